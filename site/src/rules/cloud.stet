@@ -1,0 +1,104 @@
+// The sugar on the stick, in whole numbers. The stick's tip is divided into rows and columns, as a
+// globe is, and each patch has a pile of wisps that grows outward from it. shape.stet says where
+// the piles are in the picture.
+import ./flavor { Flavor }
+import ./heat { Form }
+
+pub const rows = 18
+pub const columns = 24
+pub const pile_count = rows * columns
+
+// Lengths are in hundredths of a centimeter. Sugar sticks if it comes within `reach` of a pile.
+pub const tallest = 2300
+pub const reach = 100
+
+// A wisp that's wound on may slip this many rows and columns, into a hollow.
+const slip = 2
+
+pub type PileId = Int where 0 <= it < pile_count
+pub type Height = Int where 0 <= it <= tallest
+
+// How thick a layer one wisp makes.
+pub const tightest = 14
+pub const airiest = 62
+pub type Loft = Int where tightest <= it <= airiest
+
+// One milligram of sugar that has been wound on.
+pub data Wisp { flavor: Flavor, form: Form, loft: Loft }
+
+// A pile has no gaps: its first wisp lies on the stick, and each of the others on the one before.
+pub type Pile { pub readonly wisps: List<Wisp> = [], pub readonly height: Height = 0 }
+  claim @height == @wisps.sum(wisp => wisp.loft)
+
+// A place near the stick: the pile that it's over, and how far it is from the stick's surface.
+pub data Spot { pile: PileId, distance: Int }
+
+// `milligrams` is exactly the number of wisps.
+pub type Cloud { pub readonly piles: List<Pile>, pub readonly milligrams: Size = 0 }
+  where piles.size == pile_count
+  claim @milligrams == @piles.sum(pile => pile.wisps.size)
+
+pub fn Cloud.new() -> Cloud {
+  claim result.milligrams == 0
+
+  Cloud { piles: List.filled(pile_count, Pile {}) }
+}
+
+// Columns go round the stick, and rows stop at its ends.
+pub fn pile_at(row: Int, column: Int) -> PileId {
+  row.clamp(0, rows - 1) * columns + column.floor_mod(columns)
+}
+
+pub fn neighbor(pile: PileId, down: Int, around: Int) -> PileId {
+  pile_at(pile / columns + down, pile % columns + around)
+}
+
+spec fn are_near(a: PileId, b: PileId) -> Bool {
+  apart = (a % columns - b % columns).abs()
+  (a / columns - b / columns).abs() <= slip and (apart <= slip or apart >= columns - slip)
+}
+
+pub fn Cloud.is_touched(self, spot: Spot) -> Bool {
+  spot.distance <= @piles[spot.pile].height + reach
+}
+
+// Winds a wisp on, and returns true, if it touches the stick or the sugar that's already there.
+// This is the only way into a cloud.
+pub fn Cloud.wind(edit self, wisp: Wisp, spot: Spot) -> Bool {
+  spec touches = spot.distance <= old @piles[spot.pile].height + reach
+  spec has_room = every pile in old @piles { pile.height + wisp.loft <= tallest }
+  claim if result { touches } else { identical(self, old self) }
+  claim if touches and has_room { result }
+  claim if result { @milligrams == old @milligrams + 1 }
+  claim every id in 0..pile_count {
+    @piles[id].wisps == (old @piles)[id].wisps
+      or (are_near(id, spot.pile) and @piles[id].wisps == (old @piles)[id].wisps + [wisp])
+  }
+
+  if not @is_touched(spot) { return false }
+  hollow = @hollow_near(spot.pile)
+  height = Height.of(@piles[hollow].height + wisp.loft) else return false
+  @piles[hollow].wisps.push(wisp)
+  @piles[hollow].height = height
+  @milligrams += 1
+  true
+}
+
+// The tallest piles catch the most, so without slipping a cloud would grow into spikes.
+fn Cloud.hollow_near(self, touched: PileId) -> PileId {
+  claim are_near(result, touched)
+
+  var hollow = touched, lowest = @piles[touched].wisps.size
+  for down in -slip..=slip {
+    for around in -slip..=slip {
+      other = neighbor(touched, down, around)
+      level = @piles[other].wisps.size + (down.abs() + around.abs()) / 3
+      if level < lowest { (hollow, lowest) = (other, level) }
+    }
+  }
+
+  hollow
+}
+
+// The mean height of the piles.
+pub fn Cloud.radius(self) -> Int { @piles.sum(pile => pile.height) / pile_count }

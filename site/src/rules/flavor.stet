@@ -1,0 +1,9 @@
+// The colored sugars that the stall keeps.
+
+pub table Flavor | label: Str  | hex: u32 {
+  cherry         | "Cherry"    | 0xff7fb5
+  lemon          | "Lemon"     | 0xffe577
+  mint           | "Mint"      | 0x86f0c0
+  blueberry      | "Blueberry" | 0x78c4ff
+  grape          | "Grape"     | 0xbd92ff
+}
