@@ -91,3 +91,12 @@ pub fn Strand.has_landed(self) -> Bool {
   middle = @specks.get(@specks.size / 2) else return true
   @hold is :loose and (machine.share_of_way_out(middle.at) >= @range or @age > longest_flight)
 }
+
+// Claims weigh sugar by spec functions such as this, whose sums can't overflow.
+pub spec fn weight_of(strands: [Strand]) -> Int { strands.sum(strand => strand.specks.size) }
+
+pub fn milligrams_in(strands: [Strand]) -> Int {
+  claim result == weight_of(strands)
+
+  strands.sum(strand => strand.specks.size)
+}

@@ -1,0 +1,51 @@
+// All the sugar at the stall. Other modules can only move it by these methods, so the books
+// balance whatever they do.
+import random { Rng }
+import ./air { Air }
+import ./bowl { Bowl }
+import ./cloud { Cloud }
+import ./flavor { Flavor }
+import ./heat { Degrees }
+
+// Amounts are in milligrams.
+pub const cup_capacity = 12_000
+
+// The cup holds one flavor for each milligram, and the first to be poured is the first to be spun.
+pub type Sugar {
+  pub readonly poured: Size = 0,
+  pub readonly cup: Deque<Flavor> = Deque(),
+  pub readonly air: Air = Air(),
+  pub readonly bowl: Bowl = Bowl(),
+  pub readonly cloud: Cloud = Cloud(),
+}
+  // These aren't running totals. They count the very specks and wisps that are moved and drawn.
+  claim @poured == @cup.size + @air.weight() + @bowl.weight() + @cloud.milligrams
+  claim @cup.size <= cup_capacity
+
+pub fn Sugar.new() -> Sugar {
+  claim result.poured == 0
+
+  Sugar {}
+}
+
+// Pours as much as the cup has room for.
+pub fn Sugar.pour(edit self, flavor: Flavor, milligrams: Size) {
+  spec fits = min(milligrams, cup_capacity - old @cup.size)
+  claim @poured == old @poured + fits and @cup.size == old @cup.size + fits
+
+  for _ in 0..min(milligrams, cup_capacity - @cup.size) {
+    @cup.push_back(flavor)
+    @poured += 1
+  }
+}
+
+// Runs the machine for one step.
+pub fn Sugar.spin(edit self, degrees: Degrees, time: F32, edit dice: Rng) {
+  claim @poured == old @poured
+
+  if not @cup.is_empty() { @air.open_hole(degrees, edit dice) }
+  @air.draw_from(edit @cup, time)
+  @air.drift(time)
+  @air.drop_into(edit @bowl)
+  @bowl.melt_oldest()
+}

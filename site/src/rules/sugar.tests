@@ -1,0 +1,46 @@
+import ./heat { Form }
+import ./machine { step_seconds }
+
+fn run_machine(edit sugar: Sugar, degrees: Degrees, steps: Int) {
+  var dice = random.new(1)
+  for step in 0..steps { sugar.spin(degrees, F32(step) * step_seconds, edit dice) }
+}
+
+test "the cup takes no more than it holds" {
+  var sugar = Sugar()
+  sugar.pour(:mint, 9000)
+  sugar.pour(:lemon, 9000)
+  expect sugar.poured == 12_000 and sugar.cup.count(flavor => flavor == :lemon) == 3000
+}
+
+test "a cold head spins nothing" {
+  var sugar = Sugar()
+  sugar.pour(:mint, 500)
+  run_machine(edit sugar, 149, 60)
+  expect sugar.cup.size == 500
+}
+
+test "the heat decides whether stubs, threads or beads fly" {
+  for (degrees, form, fewest, most) in [
+    (155, Form.stub, 3, 5),
+    (182, :thread, 20, 38),
+    (215, :bead, 1, 1),
+  ] {
+    var sugar = Sugar()
+    sugar.pour(:mint, 2000)
+    run_machine(edit sugar, degrees, 60)
+    flying = sugar.air.strands.filter(strand => strand.hold is :loose)
+    expect flying.size >= 5
+    expect flying.all(strand => strand.form == form and fewest <= strand.specks.size <= most)
+  }
+}
+
+test "sugar that nobody catches ends in the bowl, where the oldest melts into a glaze" {
+  var sugar = Sugar()
+  sugar.pour(:mint, 500)
+  sugar.pour(:lemon, 2500)
+  run_machine(edit sugar, 182, 1500)
+  expect sugar.cup.is_empty() and sugar.air.strands.is_empty()
+  expect sugar.bowl.milligrams() == 3000 and sugar.bowl.glaze.sum() == 600
+  expect sugar.bowl.glaze_of(:mint) > 250 and sugar.bowl.glaze_of(:cherry) == 0
+}
