@@ -4,9 +4,12 @@ import math { tau }
 import random { Rng }
 import shading { mix }
 import ./bowl { Bowl }
+import ./cloud { Cloud }
 import ./flavor { Flavor }
 import ./heat { Degrees, Form }
+import ./stick { Stick }
 import ./strand { Feed, Strand, weight_of }
+import ./winding
 
 // This many holes in the head can be flinging sugar at once.
 const holes = 7
@@ -72,5 +75,49 @@ pub fn Air.drop_into(edit self, edit bowl: Bowl) {
     if not @strands[k].has_landed() { continue }
     strand = @strands.remove(k)
     if not strand.specks.is_empty() { bowl.add(strand) }
+  }
+}
+
+// The stick catches strands that touch it or its cloud.
+pub fn Air.snag(edit self, cloud: Cloud, stick: Stick, edit dice: Rng) {
+  claim @weight() == old @weight()
+
+  for k in reverse 0..@strands.size {
+    invariant @weight() == old @weight()
+
+    touching = winding.touching_speck(@strands[k], cloud, stick, edit dice) else continue
+    other_side = winding.catch_at(edit @strands[k], touching)
+    @strands.push(other_side)
+  }
+}
+
+// It also lifts threads that have landed. Stubs and beads stay stuck to the bowl.
+pub fn Air.lift_from(edit self, edit bowl: Bowl, cloud: Cloud, stick: Stick, edit dice: Rng) {
+  claim @weight() + bowl.weight() == old @weight() + old bowl.weight()
+
+  if bowl.litter.is_empty() { return }
+  k = dice.below(bowl.litter.size)
+  if bowl.litter[k].form is not :thread { return }
+  touching = winding.touching_speck(bowl.litter[k], cloud, stick, edit dice) else return
+  var strand = bowl.remove(k)
+  @strands.push(winding.catch_at(edit strand, touching))
+  @strands.push(strand)
+}
+
+// Reels in the strands that are caught. They slip off a stick that has stopped twirling, and a
+// rough hand snaps them.
+pub fn Air.wind_onto(edit self, edit cloud: Cloud, stick: Stick, edit dice: Rng) {
+  claim @weight() + cloud.milligrams == old @weight() + old cloud.milligrams
+  claim if not stick.is_twirling() { cloud.milligrams == old cloud.milligrams }
+
+  for edit strand in @strands {
+    invariant @weight() + cloud.milligrams == old @weight() + old cloud.milligrams
+
+    if strand.hold is not :caught { continue }
+    if stick.is_twirling() and not dice.chance(F64(stick.roughness) * 0.04) {
+      winding.reel(edit strand, edit cloud, stick)
+    } else {
+      strand.hold = :loose
+    }
   }
 }

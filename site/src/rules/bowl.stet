@@ -26,6 +26,13 @@ pub fn Bowl.add(edit self, take strand: Strand) {
   @litter.push(strand)
 }
 
+pub fn Bowl.remove(edit self, k: Size) -> Strand {
+  require k < @litter.size
+  claim identical(result, old @litter[k]) and @weight() == old @weight() - result.specks.size
+
+  @litter.remove(k)
+}
+
 // Melts one speck after another, so that a strand shortens and doesn't vanish all at once.
 pub fn Bowl.melt_oldest(edit self) {
   claim @weight() == old @weight()

@@ -100,5 +100,8 @@ fn Cloud.hollow_near(self, touched: PileId) -> PileId {
   hollow
 }
 
+// By now so many piles are at their tallest that it's no use catching more.
+pub fn Cloud.is_full(self) -> Bool { @radius() >= tallest - 250 }
+
 // The mean height of the piles.
 pub fn Cloud.radius(self) -> Int { @piles.sum(pile => pile.height) / pile_count }

@@ -19,7 +19,11 @@ pub fn unflatten(place: Vec2) -> Vec2 { vec2(place.x, place.y / slant) }
 // This is 0.0 at the middle of the bowl, and 1.0 at its wall.
 pub fn share_of_way_out(place: Vec2) -> F32 { unflatten(place).length() / bowl_radius }
 
-pub fn keep_inside(place: Vec2) -> Vec2 { place / max(share_of_way_out(place) / 0.985, 1) }
+// The wall stops whatever hits it. A strand that the stick has lifted out slides back in.
+pub fn back_inside(place: Vec2) -> Vec2 {
+  excess = place - place / max(share_of_way_out(place) / 0.985, 1)
+  place - excess.normalize_or_zero() * min(excess.length(), 1.6)
+}
 
 // The way that a hole in the head faces, as seen from above.
 pub fn hole_direction(hole: F32, time: F32) -> Vec2 { direction(hole + time * head_speed) }

@@ -3,7 +3,7 @@ import shading { Vec2 }
 import ./fiber { Fiber }
 import ./flavor { Flavor }
 import ./heat { Form }
-import ./machine { flatten, keep_inside, step_seconds }
+import ./machine { flatten, back_inside, step_seconds }
 
 pub data Speck { at: Vec2, velocity: Vec2, flavor: Flavor, fiber: Fiber }
 
@@ -12,7 +12,7 @@ pub data Speck { at: Vec2, velocity: Vec2, flavor: Flavor, fiber: Fiber }
 pub data Feed { angle: F32, speed: F32, specks_left: Int }
 
 // What has hold of a strand's last speck.
-pub type Hold = spinning(Feed) | loose
+pub type Hold = spinning(Feed) | loose | caught
 
 // It lands once it's `range` of the way to the wall. `seed` makes it look different from others.
 pub data Strand { specks: List<Speck>, form: Form, hold: Hold, range: F32, seed: F32, age: Int = 0 }
@@ -55,7 +55,11 @@ pub fn Strand.drift(edit self, time: F32) {
   }
 
   @age += 1
-  for edit speck in @specks { speck.blow(drag(@form), time) }
+  last = @specks.size - 1
+  for k, edit speck in @specks {
+    is_on_stick = @hold is :caught and k == last
+    if not is_on_stick { speck.blow(drag(@form), time) }
+  }
 
   // Working back from the end that's held leaves every link within its length.
   for k in reverse 0..@specks.size {
@@ -66,7 +70,7 @@ pub fn Strand.drift(edit self, time: F32) {
 
 fn Speck.blow(edit self, grip: F32, time: F32) {
   @velocity += (machine.wind_at(@at, time) - @velocity) * (grip * step_seconds)
-  @at = keep_inside(@at + @velocity * step_seconds)
+  @at = back_inside(@at + @velocity * step_seconds)
 }
 
 // A warm fiber draws out to span the gap to the next speck. Whatever gap is left over pulls this
@@ -89,7 +93,8 @@ const longest_flight = 900
 
 pub fn Strand.has_landed(self) -> Bool {
   middle = @specks.get(@specks.size / 2) else return true
-  @hold is :loose and (machine.share_of_way_out(middle.at) >= @range or @age > longest_flight)
+  is_spent = machine.share_of_way_out(middle.at) >= @range or @age > longest_flight
+  @hold is :loose and is_spent and @specks.all(speck => machine.share_of_way_out(speck.at) < 1)
 }
 
 // Claims weigh sugar by spec functions such as this, whose sums can't overflow.

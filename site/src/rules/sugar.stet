@@ -6,6 +6,7 @@ import ./bowl { Bowl }
 import ./cloud { Cloud }
 import ./flavor { Flavor }
 import ./heat { Degrees }
+import ./stick { Stick }
 
 // Amounts are in milligrams.
 pub const cup_capacity = 12_000
@@ -48,4 +49,17 @@ pub fn Sugar.spin(edit self, degrees: Degrees, time: F32, edit dice: Rng) {
   @air.drift(time)
   @air.drop_into(edit @bowl)
   @bowl.melt_oldest()
+}
+
+// Lets the stick gather sugar for one step.
+pub fn Sugar.gather(edit self, stick: Stick, edit dice: Rng) {
+  claim @poured == old @poured
+  claim if not stick.is_twirling() { @cloud.milligrams == old @cloud.milligrams }
+
+  if stick.is_twirling() and not @cloud.is_full() {
+    @air.snag(@cloud, stick, edit dice)
+    @air.lift_from(edit @bowl, @cloud, stick, edit dice)
+  }
+
+  @air.wind_onto(edit @cloud, stick, edit dice)
 }

@@ -1,0 +1,59 @@
+// The stick, and how the hand that holds it is moving.
+import math { tau }
+import shading { Vec2, clamp, direction, mix, noise, smoothstep, vec2 }
+import ./cloud { Loft, Spot, airiest, tightest }
+import ./heat { Form }
+import ./machine { step_seconds }
+import ./shape
+
+// In radians a second.
+const twirl_speed: F32 = 3.6
+
+// `at` is the middle of the cloud. `twirl` and `roughness` run from 0.0 to 1.0.
+pub data Stick {
+  at: Vec2,
+  velocity: Vec2 = Vec2.zero(),
+  tilt: F32 = 0,
+  turn: F32 = 0,
+  twirl: F32 = 0,
+  roughness: F32 = 0,
+}
+
+// Moves the stick toward the hand for one step.
+pub fn Stick.follow(edit self, hand: Vec2, is_twirling: Bool) {
+  @velocity = @velocity.mix((hand - @at) * 9, 0.35)
+  @at += @velocity * step_seconds
+
+  // The handle leans toward the player, and trails a little behind the tip.
+  @tilt = mix(@tilt, clamp(@at.x * 0.005 + @velocity.x * 0.001, -0.5, 0.5) - 0.12, 0.1)
+  @twirl = mix(@twirl, if is_twirling { 1 } else { 0 }, 0.12)
+  @turn = (@turn + @twirl * twirl_speed * step_seconds).floor_mod(tau)
+
+  // A jerk counts at once, and takes a second or so to be forgiven.
+  haste = smoothstep(55, 150, @velocity.length())
+  @roughness = mix(@roughness, haste, if haste > @roughness { 0.15 } else { 0.025 })
+}
+
+pub fn Stick.is_twirling(self) -> Bool { @twirl > 0.4 }
+
+// These convert between places in the picture and places on the stick, as shape.stet has them.
+pub fn Stick.to_own(self, place: Vec2) -> Vec2 { (place - @at).rotate(direction(-@tilt)) }
+pub fn Stick.to_picture(self, place: Vec2) -> Vec2 { @at + place.rotate(direction(@tilt)) }
+
+pub fn Stick.spot_of(self, place: Vec2) -> Spot { shape.spot_at(@to_own(place), @turn) }
+
+// How airily sugar lies when it's wound on at this spot. A rough hand packs it down.
+pub fn Stick.loft(self, form: Form, spot: Spot) -> Loft {
+  outward = shape.spoke_of(spot.pile, 0).outward
+
+  // Some sides of a cloud puff up more than others, which gives it billows.
+  billow = noise(vec2(outward.x + outward.y * 0.9, outward.z - outward.y * 0.6) * 2.3 + 7.5)
+  fluffiness = (1 - @roughness) * mix(0.5, 1, billow) * springiness(form)
+  mix(tightest, airiest, fluffiness).to_int_clamped(tightest, airiest)
+}
+
+table springiness(form: Form) -> F32 {
+  :stub   => 0.25
+  :thread => 1
+  :bead   => 0
+}

@@ -1,0 +1,69 @@
+// How a twirling stick catches one strand, and reels it in.
+import random { Rng }
+import shading { Vec2 }
+import ./cloud { Cloud, Wisp }
+import ./machine { step_seconds }
+import ./shape
+import ./stick { Stick }
+import ./strand { Strand }
+
+// In centimeters a step.
+const reel_speed: F32 = 0.75
+
+// A strand that's further inside the outline than this is passing underneath the cloud.
+const deepest_catch = 500
+
+// Picks one speck, and returns its position in the strand if it's touching. So the more of a strand
+// that brushes the cloud, the sooner it's caught.
+pub fn touching_speck(strand: Strand, cloud: Cloud, stick: Stick, edit dice: Rng) -> Size? {
+  claim if result is some(k) {
+    k < strand.specks.size and cloud.is_touched(stick.spot_of(strand.specks[k].at))
+  }
+
+  if strand.hold is not :loose or strand.specks.is_empty() { return none }
+  k = dice.below(strand.specks.size)
+  spot = stick.spot_of(strand.specks[k].at)
+  is_underneath = spot.distance < cloud.piles[spot.pile].height - deepest_catch
+  if is_underneath or not cloud.is_touched(spot) { return none }
+  k
+}
+
+// A strand that's caught at one speck is reeled in from both sides of it. This keeps one side, and
+// returns the other, and each then has its caught end last.
+pub fn catch_at(edit strand: Strand, k: Size) -> Strand {
+  require k < strand.specks.size
+  claim strand.specks.size == k + 1
+    and strand.specks.size + result.specks.size == old strand.specks.size
+
+  var specks = strand.specks.split_off(k + 1)
+  specks.reverse()
+  strand.hold = :caught
+  Strand { specks, form: strand.form, hold: :caught, range: strand.range, seed: strand.seed }
+}
+
+// Pulls the caught end toward the cloud, and winds its speck on if that's touching.
+pub fn reel(edit strand: Strand, edit cloud: Cloud, stick: Stick) {
+  claim strand.specks.size + cloud.milligrams == old strand.specks.size + old cloud.milligrams
+
+  if strand.specks.is_empty() { return }
+  edit end = strand.specks[strand.specks.size - 1]
+  end.at = reeled(end.at + stick.velocity * step_seconds, cloud, stick)
+  spot = stick.spot_of(end.at)
+  wisp = Wisp { flavor: end.flavor, form: strand.form, loft: stick.loft(strand.form, spot) }
+  if cloud.wind(wisp, spot) {
+    strand.specks.pop()
+  } else if cloud.is_touched(spot) {
+    // This side of the cloud can hold no more.
+    strand.hold = :loose
+  }
+}
+
+fn reeled(place: Vec2, cloud: Cloud, stick: Stick) -> Vec2 {
+  gap = tie_for(place, cloud, stick) - place
+  place + gap.normalize_or_zero() * min(gap.length(), reel_speed)
+}
+
+// Where a strand whose caught end is at `place` meets the cloud.
+pub fn tie_for(place: Vec2, cloud: Cloud, stick: Stick) -> Vec2 {
+  stick.to_picture(shape.outline_toward(cloud, stick.to_own(place), stick.turn))
+}

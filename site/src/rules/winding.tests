@@ -1,0 +1,56 @@
+import shading { direction, vec2 }
+import ./heat { Degrees }
+import ./sugar { Sugar }
+
+// Spins `milligrams` of sugar while the hand goes where `hand` says for each moment.
+fn spin_with(
+  edit sugar: Sugar,
+  milligrams: Size,
+  hand: fn(F32) -> Vec2,
+  is_twirling: Bool = true,
+  degrees: Degrees = 182,
+) {
+  var dice = random.new(1), stick = Stick { at: hand(0) }
+  sugar.pour(:cherry, milligrams)
+  for step in 0..600 {
+    time = F32(step) * step_seconds
+    stick.follow(hand(time), is_twirling)
+    sugar.spin(degrees, time, edit dice)
+    sugar.gather(stick, edit dice)
+  }
+}
+
+fn round_the_bowl(angle: F32) -> Vec2 { machine.flatten(direction(angle) * 36) }
+
+fn mean_loft(cloud: Cloud) -> Int { cloud.piles.sum(pile => pile.height) / cloud.milligrams }
+
+test "a twirling stick catches most of what's spun, and a still one catches nothing" {
+  var twirled = Sugar(), still = Sugar()
+  spin_with(edit twirled, 2000, time => round_the_bowl(time * -0.5))
+  spin_with(edit still, 2000, time => round_the_bowl(time * -0.5), is_twirling: false)
+  expect twirled.cloud.milligrams > 1000
+  expect still.cloud.milligrams == 0
+}
+
+test "a stick that's twirled just clear of the bowl catches nothing" {
+  var sugar = Sugar()
+  spin_with(edit sugar, 2000, _ => vec2(0, -39))
+  expect sugar.cloud.milligrams == 0 and sugar.bowl.milligrams() > 0
+}
+
+test "a gentle hand winds an airier cloud than a rough one, or than stubs do" {
+  var gentle = Sugar(), rough = Sugar(), stubby = Sugar()
+  spin_with(edit gentle, 2000, time => round_the_bowl(time * -0.5))
+  spin_with(edit rough, 2000, time => round_the_bowl(time * -7))
+  spin_with(edit stubby, 2000, time => round_the_bowl(time * -0.5), degrees: 155)
+  expect mean_loft(gentle.cloud) > 2 * mean_loft(rough.cloud)
+  expect mean_loft(gentle.cloud) > 2 * mean_loft(stubby.cloud) - 5
+}
+
+test "the stick picks up threads that have landed" {
+  var sugar = Sugar()
+  spin_with(edit sugar, 1000, _ => vec2(0, -60))
+  landed = sugar.bowl.milligrams()
+  spin_with(edit sugar, 0, time => round_the_bowl(time * 0.6) * 1.45)
+  expect sugar.cloud.milligrams > 100 and sugar.bowl.milligrams() < landed
+}
