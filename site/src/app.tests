@@ -1,0 +1,52 @@
+import test_tabs { BrowserTab, TestColor, css, open_blank_tab, wait }
+
+with test_tabs
+
+// At this size a centimeter is 4 pixels, and the head is at (320, 260).
+fn open_stall() -> BrowserTab {
+  tab = open_blank_tab()
+  tab.add_gpu()
+  tab.resize(640, 488)
+  tab.set_frame_rate(10)
+  tab.visit("/")
+  tab.set_gpu_drawing(false)
+  tab
+}
+
+// Drawing in software is slow, so it's only turned on for the frames that a test looks at.
+fn take_picture(tab: BrowserTab) {
+  tab.set_gpu_drawing(true)
+  wait(200ms)
+}
+
+// x and y are in the world's centimeters.
+fn color_at(tab: BrowserTab, x: F64, y: F64) -> TestColor {
+  tab.color_at(css("canvas"), 320.0 + x * 4.0, 260.0 + y * 4.0)
+}
+
+// Counts the matching pixels in a line of 20, which runs down from a place.
+fn count_below(tab: BrowserTab, x: F64, y: F64, matches: fn(TestColor) -> Bool) -> Int {
+  List.filled_by(20, k => color_at(tab, x, y + F64(k) * 0.5)).count(matches)
+}
+
+fn is_pink(color: TestColor) -> Bool { color.r > 130 and color.r > color.b > color.g + 10 }
+
+test "the machine is drawn, and threads fill its bowl" {
+  set_time_limit(2m)
+  tab = open_stall()
+  take_picture(tab)
+  (enamel, heater) = (color_at(tab, 4.2, 41.0), color_at(tab, 0.0, 4.9))
+  expect enamel.r > 120 and enamel.r > 2 * enamel.g
+  expect heater.r > 150 and heater.r > heater.g > heater.b
+  expect count_below(tab, 0.0, -28.0, is_pink) == 0
+
+  tab.set_gpu_drawing(false)
+  wait(6s)
+  take_picture(tab)
+  expect count_below(tab, 0.0, -28.0, is_pink) >= 5
+}
+
+test "a browser with no GPU is told so" {
+  tab = test_tabs.open_tab("/")
+  expect tab.is_visible("This page needs WebGPU.")
+}
