@@ -46,6 +46,29 @@ test "the machine is drawn, and threads fill its bowl" {
   expect count_below(tab, 0.0, -28.0, is_pink) >= 5
 }
 
+fn point_at(tab: BrowserTab, x: F64, y: F64) {
+  tab.point_at(css("canvas"), 320.0 + x * 4.0, 260.0 + y * 4.0)
+}
+
+fn is_paper(color: TestColor) -> Bool { color.r > 170 and color.g > 160 and color.b > 150 }
+
+test "the stick follows the pointer, and holding it down winds a cloud" {
+  set_time_limit(2m)
+  tab = open_stall()
+  point_at(tab, 24.0, 0.0)
+  tab.pointer_down()
+  wait(8s)
+
+  // The cloud is lifted clear of the bowl, so that threads can't be mistaken for it.
+  tab.pointer_up()
+  point_at(tab, 24.0, -45.0)
+  wait(2s)
+  take_picture(tab)
+  expect count_below(tab, 26.0, -50.0, is_pink) == 20
+  expect count_below(tab, 40.0, -50.0, is_pink) == 0
+  expect count_below(tab, 24.0, -15.0, is_paper) >= 5
+}
+
 test "a browser with no GPU is told so" {
   tab = test_tabs.open_tab("/")
   expect tab.is_visible("This page needs WebGPU.")

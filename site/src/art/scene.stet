@@ -1,9 +1,12 @@
 // Draws the whole stall, from back to front.
 import browser
-import graphics { Frame }
+import graphics { Frame, RenderPass }
 import shading { rgb }
+import ../rules/winding
 import ../world { World }
 import ./bowl
+import ./flakes { Pose }
+import ./floss
 import ./head
 import ./paint { Stage, camera_for }
 import ./threads { Threads }
@@ -19,12 +22,28 @@ pub fn draw(world: World, canvas: HTMLCanvasElement) {
     bowl.draw(edit pass, stage, glow)
     threads_of(world).draw(edit pass, stage)
     head.draw(edit pass, stage, world.sugar.cup, glow)
+    draw_cloud(edit pass, stage, world)
   })
+}
+
+fn draw_cloud(edit pass: RenderPass, stage: Stage, world: World) {
+  (cloud, stick) = (world.sugar.cloud, world.stick)
+  pose = Pose { at: stick.at, tilt: stick.tilt, turn: stick.turn }
+  floss.draw_shadow(edit pass, stick.at, F32(cloud.radius()) / 100)
+  floss.draw_on_cone(edit pass, stage, flakes.of_cloud(cloud, pose), pose)
 }
 
 fn threads_of(world: World) -> Threads {
   var threads = Threads()
   for strand in world.sugar.bowl.litter { threads.add_landed(strand) }
-  for strand in world.sugar.air.strands { threads.add_flying(strand) }
+  for strand in world.sugar.air.strands {
+    end = strand.specks.last() else continue
+    if strand.hold is :caught {
+      threads.add_caught(strand, winding.tie_for(end.at, world.sugar.cloud, world.stick))
+    } else {
+      threads.add_flying(strand)
+    }
+  }
+
   threads
 }

@@ -30,6 +30,15 @@ pub type Threads { pieces: List<Piece> = [], drops: List<Drop> = [] }
 pub fn Threads.new() -> Threads { Threads {} }
 
 pub fn Threads.add_flying(edit self, strand: Strand) { @add(strand, 1, 0.022) }
+
+// The last piece reaches to the place where the strand is tied to the cloud.
+pub fn Threads.add_caught(edit self, strand: Strand, tie: Vec2) {
+  @add_flying(strand)
+  if strand.form is not :bead and edit @pieces.last() is some(piece) {
+    piece.after = tie * 2 - piece.at
+  }
+}
+
 pub fn Threads.add_landed(edit self, strand: Strand) { @add(strand, 0.5, 0) }
 
 // A drop is smeared over the way that it goes in `blur_seconds`.

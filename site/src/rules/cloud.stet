@@ -20,7 +20,7 @@ pub type Height = Int where 0 <= it <= tallest
 
 // How thick a layer one wisp makes.
 pub const tightest = 14
-pub const airiest = 62
+pub const airiest = 84
 pub type Loft = Int where tightest <= it <= airiest
 
 // One milligram of sugar that has been wound on.
@@ -85,7 +85,7 @@ pub fn Cloud.wind(edit self, wisp: Wisp, spot: Spot) -> Bool {
 }
 
 // The tallest piles catch the most, so without slipping a cloud would grow into spikes.
-fn Cloud.hollow_near(self, touched: PileId) -> PileId {
+pub fn Cloud.hollow_near(self, touched: PileId) -> PileId {
   claim are_near(result, touched)
 
   var hollow = touched, lowest = @piles[touched].wisps.size

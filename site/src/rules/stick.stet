@@ -1,7 +1,7 @@
 // The stick, and how the hand that holds it is moving.
 import math { tau }
 import shading { Vec2, clamp, direction, mix, noise, smoothstep, vec2 }
-import ./cloud { Loft, Spot, airiest, tightest }
+import ./cloud { Loft, PileId, Spot, airiest, tightest }
 import ./heat { Form }
 import ./machine { step_seconds }
 import ./shape
@@ -42,13 +42,15 @@ pub fn Stick.to_picture(self, place: Vec2) -> Vec2 { @at + place.rotate(directio
 
 pub fn Stick.spot_of(self, place: Vec2) -> Spot { shape.spot_at(@to_own(place), @turn) }
 
-// How airily sugar lies when it's wound on at this spot. A rough hand packs it down.
-pub fn Stick.loft(self, form: Form, spot: Spot) -> Loft {
-  outward = shape.spoke_of(spot.pile, 0).outward
+// How airily sugar lies when it's wound onto this pile. A rough hand packs it down.
+pub fn Stick.loft(self, form: Form, pile: PileId) -> Loft {
+  outward = shape.spoke_of(pile, 0).outward
 
-  // Some sides of a cloud puff up more than others, which gives it billows.
-  billow = noise(vec2(outward.x + outward.y * 0.9, outward.z - outward.y * 0.6) * 2.3 + 7.5)
-  fluffiness = (1 - @roughness) * mix(0.5, 1, billow) * springiness(form)
+  // Some sides of a cloud puff up more than others, which gives it billows. The ends puff up
+  // least, which keeps it round.
+  billow = noise(vec2(outward.x + outward.y * 0.9, outward.z - outward.y * 0.6) * 3.1 + 7.5)
+  fluffiness =
+    (1 - @roughness) * mix(0.62, 1, billow) * (1 - outward.y * outward.y * 0.15) * springiness(form)
   mix(tightest, airiest, fluffiness).to_int_clamped(tightest, airiest)
 }
 

@@ -49,7 +49,12 @@ pub fn reel(edit strand: Strand, edit cloud: Cloud, stick: Stick) {
   edit end = strand.specks[strand.specks.size - 1]
   end.at = reeled(end.at + stick.velocity * step_seconds, cloud, stick)
   spot = stick.spot_of(end.at)
-  wisp = Wisp { flavor: end.flavor, form: strand.form, loft: stick.loft(strand.form, spot) }
+  wisp = Wisp {
+    flavor: end.flavor,
+    form: strand.form,
+    loft: stick.loft(strand.form, cloud.hollow_near(spot.pile)),
+  }
+
   if cloud.wind(wisp, spot) {
     strand.specks.pop()
   } else if cloud.is_touched(spot) {
