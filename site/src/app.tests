@@ -69,6 +69,23 @@ test "the stick follows the pointer, and holding it down winds a cloud" {
   expect count_below(tab, 24.0, -15.0, is_paper) >= 5
 }
 
+test "the stall has a striped awning, a green counter, and a fair beyond it" {
+  set_time_limit(2m)
+  tab = open_stall()
+  take_picture(tab)
+  (red, cream) = (color_at(tab, 0.0, -59.0), color_at(tab, 12.0, -59.0))
+  expect red.r > 140 and red.g < 70 and cream.r > 170 and cream.g > 150
+
+  (lamp, hub) = (color_at(tab, 6.0, -54.0), color_at(tab, -50.0, -41.0))
+  (sky, counter) = (color_at(tab, 6.0, -42.0), color_at(tab, -70.0, 42.0))
+  expect lamp.r > 240 and hub.r > 240
+  expect sky.b > sky.r > sky.g and sky.b < 110
+  expect counter.g > counter.r + 25
+
+  // The big top's roof is redder than the sky.
+  expect count_below(tab, 57.5, -39.0, color => color.r > color.b) == 20
+}
+
 test "a browser with no GPU is told so" {
   tab = test_tabs.open_tab("/")
   expect tab.is_visible("This page needs WebGPU.")

@@ -1,10 +1,20 @@
 // Colors, shapes and the camera, which all the other drawing shares.
-import shading { Camera2d, Rgb, Rgba, Vec2, saturate, smoothstep, srgb, vec2 }
+import math { tau }
+import shading { Camera2d, Rgb, Rgba, Vec2, cos, rgb, saturate, smoothstep, srgb, vec2 }
 import ../rules/flavor { Flavor }
 
 const sugar_colors: List<Rgb> = Flavor.all.map(flavor => srgb(flavor.hex))
 
 pub fn color_of(flavor: Flavor) -> Rgb { sugar_colors[Int(flavor)] }
+
+// Goes once round a wheel of candy colors as `turns` goes up by one.
+pub fn hue(turns: F32) -> Rgb {
+  (rgb(0, 0.33, 0.67) + turns).map(part => (0.55 + 0.45 * cos(part * tau)).powi(2)) * rgb(
+    1,
+    0.62,
+    1,
+  ) + rgb(0.14, 0.05, 0.08)
+}
 
 // What a shader needs to know about the frame. `pixel` is the size of one, in centimeters.
 pub data Stage { camera: Camera2d, pixel: F32, time: F32 }

@@ -1,14 +1,16 @@
 // Draws the whole stall, from back to front.
 import browser
 import graphics { Frame, RenderPass }
-import shading { rgb }
+import shading { black, transparent }
 import ../rules/winding
 import ../world { World }
 import ./bowl
+import ./fair
 import ./flakes { Pose }
 import ./floss
 import ./head
 import ./paint { Stage, camera_for }
+import ./stall
 import ./threads { Threads }
 
 pub fn draw(world: World, canvas: HTMLCanvasElement) {
@@ -17,8 +19,20 @@ pub fn draw(world: World, canvas: HTMLCanvasElement) {
   stage = Stage { camera, pixel: camera.size.y / F32(frame.height), time: world.time() }
   glow = head.glow_at(world.degrees)
 
-  frame.render_to_screen(rgb(0.01, 0.01, 0.03), (edit pass) => {
+  beyond = frame.render_to_texture(
+    (frame.width + 1) / 2,
+    (frame.height + 1) / 2,
+    transparent,
+    (edit pass) => {
+      pass.camera = camera
+      fair.draw(edit pass, Stage { ..stage, pixel: max(stage.pixel * 2, 0.35) })
+    },
+  )
+
+  frame.render_to_screen(black, (edit pass) => {
     pass.camera = camera
+    stall.draw_counter(edit pass, stage, beyond)
+    stall.draw_awning(edit pass, stage)
     bowl.draw(edit pass, stage, glow)
     threads_of(world).draw(edit pass, stage)
     head.draw(edit pass, stage, world.sugar.cup, glow)
