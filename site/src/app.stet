@@ -5,17 +5,26 @@ import graphics
 import shading { vec2 }
 import ./art/paint
 import ./art/scene
+import ./rules/flavor { Flavor }
+import ./rules/jars
 import ./rules/machine { steps_per_second }
 import ./world { Hand, World }
 
 var screen: HTMLCanvasElement? = none
 var has_gpu: Bool? = none
+var pours: List<Flavor> = []
 var hand: Hand? = none
 
 fn follow(event: PointerEvent, is_pressed: Bool) {
   window_size = vec2(F32(max(event.width, 1.0)), F32(max(event.height, 1.0)))
   camera = paint.camera_for(window_size.x / window_size.y)
   at = camera.top_left + vec2(F32(event.x), F32(event.y)) / window_size * camera.size
+  is_new_press = is_pressed and @hand?.is_pressed != true
+  if is_new_press and jars.standing_at(at) is some(flavor) {
+    @pours.push(flavor)
+    return
+  }
+
   @hand = Hand { at, is_pressed }
 }
 
@@ -47,6 +56,7 @@ task play {
     last_frame = now
     if @has_gpu != true { continue }
     if @hand is some(hand) { stall.hand = hand }
+    for flavor in @pours.take() { stall.pour(flavor) }
     while steps_due >= 1.0 {
       stall.step()
       steps_due -= 1.0

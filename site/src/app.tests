@@ -86,6 +86,25 @@ test "the stall has a striped awning, a green counter, and a fair beyond it" {
   expect count_below(tab, 57.5, -39.0, color => color.r > color.b) == 20
 }
 
+fn is_green(color: TestColor) -> Bool { color.g > 150 and color.g > color.b > color.r + 15 }
+
+test "a jar that's pressed flies over the cup, and pours its sugar in" {
+  set_time_limit(2m)
+  tab = open_stall()
+  take_picture(tab)
+  expect is_green(color_at(tab, -70.0, 21.0)) and is_pink(color_at(tab, 0.0, -4.5))
+
+  tab.set_gpu_drawing(false)
+  point_at(tab, -70.0, 19.0)
+  tab.pointer_down()
+  tab.pointer_up()
+  wait(1s)
+  take_picture(tab)
+  expect not is_green(color_at(tab, -70.0, 21.0))
+  expect is_green(color_at(tab, -9.5, -39.0)) and is_green(color_at(tab, 0.0, -4.5))
+  expect count_below(tab, -0.8, -24.0, is_green) >= 12
+}
+
 test "a browser with no GPU is told so" {
   tab = test_tabs.open_tab("/")
   expect tab.is_visible("This page needs WebGPU.")

@@ -1,7 +1,9 @@
 // Everything at the stall that changes. Nothing here draws, or needs a GPU.
 import random { Rng }
 import shading { Vec2, vec2 }
+import ./rules/flavor { Flavor }
 import ./rules/heat { Degrees }
+import ./rules/jars { Jar }
 import ./rules/machine { step_seconds, steps_per_second }
 import ./rules/stick { Stick }
 import ./rules/sugar { Sugar }
@@ -15,6 +17,7 @@ pub type World {
   pub readonly sugar: Sugar,
   pub readonly stick: Stick = Stick { at: resting_place },
   pub readonly degrees: Degrees = heat.ideal,
+  pub readonly jars: List<Jar> = jars.all(),
   pub hand: Hand = Hand { at: resting_place },
   steps: Int = 0,
   dice: Rng,
@@ -22,17 +25,18 @@ pub type World {
 
 pub fn World.new(seed: Int) -> World {
   var sugar = Sugar()
-  sugar.pour(:cherry, 4000)
-  sugar.pour(:blueberry, 4000)
-  sugar.pour(:lemon, 4000)
+  sugar.pour(:cherry, jars.scoop)
   World { sugar, dice: random.new(seed) }
 }
 
 // An F32 is too coarse for long times, so the clock starts again each hour.
 pub fn World.time(self) -> F32 { F32(@steps % (3600 * steps_per_second)) * step_seconds }
 
+pub fn World.pour(edit self, flavor: Flavor) { @jars[Int(flavor)].pick_up() }
+
 pub fn World.step(edit self) {
   @steps += 1
+  for edit jar in @jars { jar.advance(edit @sugar) }
   @stick.follow(@hand.at, @hand.is_pressed)
   @sugar.spin(@degrees, @time(), edit @dice)
   @sugar.gather(@stick, edit @dice)

@@ -9,6 +9,7 @@ import ./fair
 import ./flakes { Pose }
 import ./floss
 import ./head
+import ./jars
 import ./paint { Stage, camera_for }
 import ./stall
 import ./threads { Threads }
@@ -33,9 +34,11 @@ pub fn draw(world: World, canvas: HTMLCanvasElement) {
     pass.camera = camera
     stall.draw_counter(edit pass, stage, beyond)
     stall.draw_awning(edit pass, stage)
+    jars.draw(edit pass, stage, world.jars.filter(jar => jar.step == 0))
     bowl.draw(edit pass, stage, glow)
     threads_of(world).draw(edit pass, stage)
     head.draw(edit pass, stage, world.sugar.cup, glow)
+    jars.draw(edit pass, stage, world.jars.filter(jar => jar.step > 0))
     draw_cloud(edit pass, stage, world)
   })
 }

@@ -1,0 +1,45 @@
+// The jars of colored sugar. Each one rises from the counter, pours a scoop, and goes back.
+import shading { Vec2, smoothstep, vec2 }
+import ./flavor { Flavor }
+import ./sugar { Sugar }
+
+const lifting_steps = 30
+const pouring_steps = 50
+const trip_steps = 2 * lifting_steps + pouring_steps
+pub const scoop = 3000
+
+// `step` counts through a trip to the cup, and is 0 on the counter.
+pub data Jar { flavor: Flavor, step: Int = 0, is_flowing: Bool = false }
+
+pub fn all() -> List<Jar> { Flavor.all.map(flavor => Jar { flavor }) }
+
+pub table home_of(flavor: Flavor) -> Vec2 {
+  :cherry    => vec2(-72, -2)
+  :lemon     => vec2(-83, 9)
+  :mint      => vec2(-70, 19)
+  :blueberry => vec2(80, 3)
+  :grape     => vec2(70, 17)
+}
+
+pub fn standing_at(place: Vec2) -> Flavor? {
+  Flavor.all.last_where(flavor => ((place - home_of(flavor)) * vec2(1.35, 1)).length() < 8)
+}
+
+// A jar that's already on its way carries on.
+pub fn Jar.pick_up(edit self) { @step = max(@step, 1) }
+
+pub fn Jar.advance(edit self, edit sugar: Sugar) {
+  if @step == 0 { return }
+  before = sugar.poured
+  if lifting_steps < @step <= lifting_steps + pouring_steps {
+    sugar.pour(@flavor, scoop / pouring_steps)
+  }
+
+  @is_flowing = sugar.poured > before
+  @step = (@step + 1) % trip_steps
+}
+
+// This is 0.0 on the counter, and 1.0 over the cup.
+pub fn Jar.lift(self) -> F32 {
+  smoothstep(0, lifting_steps, F32(min(@step, trip_steps - @step)))
+}
