@@ -5,14 +5,15 @@ import graphics
 import shading { vec2 }
 import ./art/paint
 import ./art/scene
-import ./rules/flavor { Flavor }
+import ./controls { Controls }
+import ./report { Report, report_on }
 import ./rules/jars
 import ./rules/machine { steps_per_second }
 import ./world { Hand, World }
 
 var screen: HTMLCanvasElement? = none
 var has_gpu: Bool? = none
-var pours: List<Flavor> = []
+var latest = Report {}
 var hand: Hand? = none
 
 fn follow(event: PointerEvent, is_pressed: Bool) {
@@ -21,7 +22,7 @@ fn follow(event: PointerEvent, is_pressed: Bool) {
   at = camera.top_left + vec2(F32(event.x), F32(event.y)) / window_size * camera.size
   is_new_press = is_pressed and @hand?.is_pressed != true
   if is_new_press and jars.standing_at(at) is some(flavor) {
-    @pours.push(flavor)
+    controls.give(:pour(flavor))
     return
   }
 
@@ -47,7 +48,7 @@ task play {
   run while @screen is some(canvas)
 
   var stall = World.new(1)
-  var last_frame = await Window.next_frame(), steps_due = 0.25
+  var last_frame = await Window.next_frame(), steps_due = 0.25, last_report = 0.0
   loop {
     now = await Window.next_frame()
 
@@ -56,19 +57,22 @@ task play {
     last_frame = now
     if @has_gpu != true { continue }
     if @hand is some(hand) { stall.hand = hand }
-    for flavor in @pours.take() { stall.pour(flavor) }
+    stall.dial = controls.dial
+    for order in controls.take_orders() { stall.obey(order) }
     while steps_due >= 1.0 {
       stall.step()
       steps_due -= 1.0
     }
 
+    // Figures that changed on every frame would be too quick to read.
+    if now - last_report >= 100.0 { (@latest, last_report) = (report_on(stall), now) }
     graphics.resize_to_display(canvas, most_pixels: 2_600_000)
     scene.draw(stall, canvas)
   }
 }
 
 view Page() {
-  <main>
+  <main class="dark" on.keydown={controls.hear_key(event)}>
     <canvas
       role="img"
       aria-label="A cotton candy machine at a fairground"
@@ -78,6 +82,10 @@ view Page() {
       on.pointerup={follow(event, false)}
       on.pointercancel={follow(event, false)}
     ></canvas>
-    if @has_gpu == false { <p>"This page needs WebGPU."</p> }
+    if @has_gpu == false {
+      <p class="no-gpu">"This page needs WebGPU."</p>
+    } else {
+      <Controls report={@latest}/>
+    }
   </main>
 }

@@ -105,6 +105,60 @@ test "a jar that's pressed flies over the cup, and pours its sugar in" {
   expect count_below(tab, -0.8, -24.0, is_green) >= 12
 }
 
+// The figures for each place in milligrams, and last of all what was poured.
+fn figures(tab: BrowserTab) -> List<Int> {
+  tab.texts(css(".books dd"))
+    .map(text => text.replace(".", "").replace(" g", "").to_int() else panic("not a weight"))
+}
+
+fn advice(tab: BrowserTab) -> Text { tab.texts(css(".advice")).join("") }
+
+test "the figures say where the sugar is, and add up to what was poured" {
+  set_time_limit(2m)
+  tab = open_stall()
+  tab.click("Pour lemon")
+  tab.press("5")
+  wait(3s)
+  expect tab.texts(css(".books dt")) == ["Cup", "Air", "Bowl", "Cloud", "Poured"]
+  expect tab.texts(css(".books dd"))[4] == "9.000 g"
+  [cup, air, bowl, cloud, _] = figures(tab) else panic("a figure is missing")
+  expect cup + air + bowl + cloud == 9000
+  expect cup > 7500 and air > 500 and air > bowl > 0 and cloud == 0
+}
+
+test "the page says what's wrong with the heat" {
+  set_time_limit(2m)
+  tab = open_stall()
+  tab.click("Pour mint")
+  for (degrees, words) in [(220, "Too hot"), (140, "too cold to melt"), (160, "Too cool")] {
+    tab.type("Heat", "{degrees}")
+    wait(5s)
+    expect tab.is_visible("{degrees} °C") and advice(tab).contains(words)
+  }
+
+  tab.press("h")
+  expect tab.value("Heat") == "164"
+}
+
+fn is_syrup(color: TestColor) -> Bool { color.r > 130 and color.r > 2 * color.g }
+
+test "overheated sugar lands in the bowl as beads" {
+  set_time_limit(2m)
+  tab = open_stall()
+  tab.type("Heat", "220")
+  wait(12s)
+  take_picture(tab)
+  expect List.filled_by(40, k => color_at(tab, F64(k) - 20.0, -25.0)).count(is_syrup) >= 4
+}
+
+test "the help lists the keys" {
+  tab = open_stall()
+  tab.click("How to play")
+  expect tab.is_visible("Pour blueberry") and tab.is_visible("Hotter")
+  tab.click("Back to the stall")
+  expect not tab.is_visible("Hotter")
+}
+
 test "a browser with no GPU is told so" {
   tab = test_tabs.open_tab("/")
   expect tab.is_visible("This page needs WebGPU.")

@@ -13,11 +13,15 @@ const resting_place: Vec2 = vec2(34, 2)
 // `is_pressed` twirls the stick.
 pub data Hand { at: Vec2, is_pressed: Bool = false }
 
+pub type Order = pour(Flavor)
+
+// `degrees` is the heat of the head, which takes a moment to catch up with the dial.
 pub type World {
   pub readonly sugar: Sugar,
   pub readonly stick: Stick = Stick { at: resting_place },
   pub readonly degrees: Degrees = heat.ideal,
   pub readonly jars: List<Jar> = jars.all(),
+  pub dial: Degrees = heat.ideal,
   pub hand: Hand = Hand { at: resting_place },
   steps: Int = 0,
   dice: Rng,
@@ -32,10 +36,15 @@ pub fn World.new(seed: Int) -> World {
 // An F32 is too coarse for long times, so the clock starts again each hour.
 pub fn World.time(self) -> F32 { F32(@steps % (3600 * steps_per_second)) * step_seconds }
 
-pub fn World.pour(edit self, flavor: Flavor) { @jars[Int(flavor)].pick_up() }
+pub fn World.obey(edit self, order: Order) {
+  match order {
+    :pour(flavor) => @jars[Int(flavor)].pick_up()
+  }
+}
 
 pub fn World.step(edit self) {
   @steps += 1
+  if @steps % 3 == 0 { @degrees += (@dial - @degrees).clamp(-1, 1) }
   for edit jar in @jars { jar.advance(edit @sugar) }
   @stick.follow(@hand.at, @hand.is_pressed)
   @sugar.spin(@degrees, @time(), edit @dice)

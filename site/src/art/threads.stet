@@ -48,7 +48,7 @@ fn Threads.add(edit self, strand: Strand, opacity: F32, blur_seconds: F32) {
     warmth = if blur_seconds > 0 { saturate(F32(speck.fiber.warmth) / 55) } else { 0 }
     color = color_of(speck.flavor).mix(molten, warmth.powi(3) * 0.7)
     if strand.form is :bead {
-      radius = 0.45 + (strand.seed / 100).powi(2) * 0.75
+      radius = 0.35 + (strand.seed / 100).powi(3) * 0.75
       @drops.push(Drop { at: speck.at, trail: speck.velocity * blur_seconds, radius, color })
       continue
     }

@@ -8,7 +8,7 @@ import ./cloud { Cloud }
 import ./flavor { Flavor }
 import ./heat { Degrees, Form }
 import ./stick { Stick }
-import ./strand { Feed, Strand, weight_of }
+import ./strand { Feed, Strand, milligrams_in, weight_of }
 import ./winding
 
 // This many holes in the head can be flinging sugar at once.
@@ -19,6 +19,12 @@ pub type Air { pub readonly strands: List<Strand> = [] }
 pub fn Air.new() -> Air { Air {} }
 
 pub spec fn Air.weight(self) -> Int { weight_of(@strands) }
+
+pub fn Air.milligrams(self) -> Int {
+  claim result == @weight()
+
+  milligrams_in(@strands)
+}
 
 pub fn between(edit dice: Rng, low: F32, high: F32) -> F32 { mix(low, high, F32(dice.float())) }
 

@@ -29,6 +29,22 @@ pub fn Sugar.new() -> Sugar {
   Sugar {}
 }
 
+// How many milligrams are in each place.
+pub data Tally { cup: Int = 0, air: Int = 0, bowl: Int = 0, cloud: Int = 0, poured: Int = 0 }
+
+pub fn Sugar.tally(self) -> Tally {
+  claim result.cup + result.air + result.bowl + result.cloud == result.poured
+  claim result.poured == @poured
+
+  Tally {
+    cup: @cup.size,
+    air: @air.milligrams(),
+    bowl: @bowl.milligrams(),
+    cloud: @cloud.milligrams,
+    poured: @poured,
+  }
+}
+
 // Pours as much as the cup has room for.
 pub fn Sugar.pour(edit self, flavor: Flavor, milligrams: Size) {
   spec fits = min(milligrams, cup_capacity - old @cup.size)

@@ -1,0 +1,31 @@
+// What the page says about the world: where the sugar is, and what to try next.
+import ./rules/heat
+import ./rules/sugar { Tally }
+import ./world { World }
+
+pub table Advice | text: Str {
+  pour           | "The cup is empty. Pour in some sugar."
+  melt           | "The head is too cold to melt sugar. Turn the heat up."
+  stubs          | "Too cool: the threads are breaking into stubs."
+  beads          | "Too hot: the sugar is flying out as beads of syrup."
+  twirl          | "Hold the stick down among the threads to twirl it."
+  slow_down      | "Gently! A hasty hand packs the cloud tight."
+  carry_on       | "That's it. Drift round the bowl, and pour another color for a new layer."
+  full           | "What a cloud! It can't hold any more."
+}
+
+pub data Report { tally: Tally = Tally {}, advice: Advice = :twirl }
+
+pub fn report_on(world: World) -> Report {
+  Report { tally: world.sugar.tally(), advice: advice_for(world) }
+}
+
+fn advice_for(world: World) -> Advice {
+  if world.sugar.cloud.is_full() { return :full }
+  if world.sugar.cup.is_empty() { return :pour }
+  if world.degrees < heat.melting_point { return :melt }
+  if world.degrees < heat.threads_from { return :stubs }
+  if world.degrees > heat.threads_to { return :beads }
+  if not world.stick.is_twirling() { return :twirl }
+  if world.stick.roughness > 0.3 { :slow_down } else { :carry_on }
+}
