@@ -1,7 +1,7 @@
 // Works out which of a cloud's wisps can be seen, and where. Each becomes a flake, which is a patch
 // of fluff that lies flat on its layer.
 import shading { Rgb, Vec2, Vec3, direction, random, smoothstep }
-import ../rules/cloud { Cloud, PileId, Wisp, columns, neighbor }
+import ../rules/cloud { Cloud, PileId, Wisp, columns, neighbor, sides }
 import ../rules/shape
 import ./paint { color_of }
 
@@ -49,8 +49,6 @@ pub fn of_cloud(cloud: Cloud, pose: Pose) -> List<Flake> {
 
   flakes.sorted_by(flake => flake.at.z)
 }
-
-const sides: [(Int, Int); 4] = [(-1, 0), (1, 0), (0, -1), (0, 1)]
 
 fn terrain_at(cloud: Cloud, id: PileId, outwards: [Vec3]) -> Terrain {
   pile = cloud.piles[id]

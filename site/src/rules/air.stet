@@ -26,6 +26,12 @@ pub fn Air.milligrams(self) -> Int {
   milligrams_in(@strands)
 }
 
+pub fn Air.add(edit self, take strand: Strand) {
+  claim @weight() == old @weight() + strand.specks.size
+
+  @strands.push(strand)
+}
+
 pub fn between(edit dice: Rng, low: F32, high: F32) -> F32 { mix(low, high, F32(dice.float())) }
 
 // Starts a strand at a free hole, if the sugar is hot enough to get through it.

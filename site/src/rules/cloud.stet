@@ -1,6 +1,7 @@
 // The sugar on the stick, in whole numbers. The stick's tip is divided into rows and columns, as a
 // globe is, and each patch has a pile of wisps that grows outward from it. shape.stet says where
 // the piles are in the picture.
+import ./fiber { Fiber }
 import ./flavor { Flavor }
 import ./heat { Form }
 
@@ -24,7 +25,7 @@ pub const airiest = 84
 pub type Loft = Int where tightest <= it <= airiest
 
 // One milligram of sugar that has been wound on.
-pub data Wisp { flavor: Flavor, form: Form, loft: Loft }
+pub data Wisp { flavor: Flavor, form: Form, loft: Loft, fiber: Fiber }
 
 // A pile has no gaps: its first wisp lies on the stick, and each of the others on the one before.
 pub type Pile { pub readonly wisps: List<Wisp> = [], pub readonly height: Height = 0 }
@@ -48,6 +49,9 @@ pub fn Cloud.new() -> Cloud {
 pub fn pile_at(row: Int, column: Int) -> PileId {
   row.clamp(0, rows - 1) * columns + column.floor_mod(columns)
 }
+
+// How far down and around each of a pile's four neighbors is.
+pub const sides: [(Int, Int); 4] = [(-1, 0), (1, 0), (0, -1), (0, 1)]
 
 pub fn neighbor(pile: PileId, down: Int, around: Int) -> PileId {
   pile_at(pile / columns + down, pile % columns + around)
@@ -98,6 +102,24 @@ pub fn Cloud.hollow_near(self, touched: PileId) -> PileId {
   }
 
   hollow
+}
+
+// Takes the outermost wisp off a pile. This is the only way out of a cloud.
+pub fn Cloud.peel(edit self, id: PileId) -> Wisp? {
+  claim result == old @piles[id].wisps.last()
+  claim if result is some(wisp) {
+    @piles[id].wisps + [wisp] == old @piles[id].wisps and @milligrams == old @milligrams - 1
+  } else {
+    identical(self, old self)
+  }
+
+  claim every other in 0..pile_count { other == id or @piles[other] == (old @piles)[other] }
+
+  wisp = try @piles[id].wisps.last()
+  @piles[id].wisps.pop()
+  @piles[id].height -= wisp.loft
+  @milligrams -= 1
+  wisp
 }
 
 // By now so many piles are at their tallest that it's no use catching more.

@@ -1,4 +1,4 @@
-const pink = Wisp { flavor: :cherry, form: :thread, loft: 50 }
+const pink = Wisp { flavor: :cherry, form: :thread, loft: 50, fiber: Fiber.molten(0) }
 
 test "a bare stick takes sugar that touches it, and none that misses" {
   var cloud = Cloud()

@@ -27,4 +27,11 @@ pub fn Fiber.pull(edit self, span: Int) {
   @warmth -= 1
 }
 
+// Sugar that's wound into a cloud sets at the length that it has reached.
+pub fn Fiber.cooled(self) -> Fiber {
+  claim result.length == @length and not result.is_warm()
+
+  Fiber { length: @length, warmth: 0 }
+}
+
 pub fn Fiber.centimeters(self) -> F32 { F32(@length) / 100 }

@@ -1,27 +1,35 @@
 // All the sugar at the stall. Other modules can only move it by these methods, so the books
 // balance whatever they do.
 import random { Rng }
+import shading { Vec2, vec2 }
 import ./air { Air }
 import ./bowl { Bowl }
 import ./cloud { Cloud }
 import ./flavor { Flavor }
 import ./heat { Degrees }
 import ./stick { Stick }
+import ./tearing
+import ./tuft { Tuft }
 
 // Amounts are in milligrams.
 pub const cup_capacity = 12_000
 
 // The cup holds one flavor for each milligram, and the first to be poured is the first to be spun.
+// Tufts count as being in the air.
 pub type Sugar {
   pub readonly poured: Size = 0,
   pub readonly cup: Deque<Flavor> = Deque(),
   pub readonly air: Air = Air(),
+  pub readonly tufts: List<Tuft> = [],
   pub readonly bowl: Bowl = Bowl(),
   pub readonly cloud: Cloud = Cloud(),
 }
   // These aren't running totals. They count the very specks and wisps that are moved and drawn.
-  claim @poured == @cup.size + @air.weight() + @bowl.weight() + @cloud.milligrams
+  claim @poured
+    == @cup.size + @air.weight() + weight_of(@tufts) + @bowl.weight() + @cloud.milligrams
   claim @cup.size <= cup_capacity
+
+spec fn weight_of(tufts: [Tuft]) -> Int { tufts.sum(tuft => tuft.scraps.size) }
 
 pub fn Sugar.new() -> Sugar {
   claim result.poured == 0
@@ -38,7 +46,7 @@ pub fn Sugar.tally(self) -> Tally {
 
   Tally {
     cup: @cup.size,
-    air: @air.milligrams(),
+    air: @air.milligrams() + @tufts.sum(tuft => tuft.scraps.size),
     bowl: @bowl.milligrams(),
     cloud: @cloud.milligrams,
     poured: @poured,
@@ -78,4 +86,57 @@ pub fn Sugar.gather(edit self, stick: Stick, edit dice: Rng) {
   }
 
   @air.wind_onto(edit @cloud, stick, edit dice)
+}
+
+// Swings the front half of the cloud out to the right of the stick.
+pub fn Sugar.tear_open(edit self, stick: Stick) {
+  claim @poured == old @poured and @cloud.milligrams <= old @cloud.milligrams
+
+  beside = stick.at + vec2(F32(@cloud.radius()) / 50 + 9, 0)
+  scraps = tearing.tear_off(edit @cloud, :front_half, stick.turn)
+  grip = tuft.opening(beside, stick.turn)
+  @tufts.push(Tuft {
+    scraps,
+    at: stick.at,
+    tilt: stick.tilt,
+    turn: stick.turn,
+    middle: Vec2.zero(),
+    grip,
+  })
+}
+
+// Pulls a tuft from the cloud, if there's any under the fingers.
+pub fn Sugar.pinch(edit self, stick: Stick, fingers: Vec2) {
+  claim @poured == old @poured and @cloud.milligrams <= old @cloud.milligrams
+
+  center = tearing.sugar_under(@cloud, stick.to_own(fingers), stick.turn) else return
+  scraps = tearing.tear_off(edit @cloud, :pinch(center), stick.turn)
+  middle = fingers - stick.at
+  @tufts.push(Tuft {
+    scraps,
+    at: stick.at,
+    tilt: stick.tilt,
+    turn: stick.turn,
+    middle,
+    grip: :pinched,
+  })
+}
+
+// `fingers` is where they're pinched together, if they are.
+pub fn Sugar.move_tufts(edit self, fingers: Vec2?, edit dice: Rng) {
+  claim @poured == old @poured and @cloud.milligrams == old @cloud.milligrams
+
+  unravel(edit @tufts, edit @air, fingers, edit dice)
+}
+
+fn unravel(edit tufts: List<Tuft>, edit air: Air, fingers: Vec2?, edit dice: Rng) {
+  claim weight_of(tufts) + air.weight() == old weight_of(tufts) + old air.weight()
+
+  for k in reverse 0..tufts.size {
+    invariant weight_of(tufts) + air.weight() == old weight_of(tufts) + old air.weight()
+
+    tufts[k].move(fingers)
+    tufts[k].unravel(edit air, edit dice)
+    if tufts[k].scraps.is_empty() { tufts.remove(k) }
+  }
 }

@@ -1,3 +1,4 @@
+import ./helpers { layered_cloud }
 import ./heat { Form }
 import ./machine { step_seconds }
 
@@ -43,4 +44,17 @@ test "sugar that nobody catches ends in the bowl, where the oldest melts into a 
   expect sugar.cup.is_empty() and sugar.air.strands.is_empty()
   expect sugar.bowl.milligrams() == 3000 and sugar.bowl.glaze.sum() == 600
   expect sugar.bowl.glaze_of(:mint) > 250 and sugar.bowl.glaze_of(:cherry) == 0
+}
+
+test "a tuft stays whole between the fingers, and unravels into cold threads once it's dropped" {
+  var sugar = Sugar { poured: 8640, cloud: layered_cloud([:cherry, :mint]) }, dice = random.new(1)
+  sugar.pinch(Stick { at: vec2(0, -20) }, vec2(2, -22))
+  torn = 8640 - sugar.cloud.milligrams
+  for _ in 0..100 { sugar.move_tufts(vec2(30, -40), edit dice) }
+  expect torn > 100 and sugar.tufts[0].scraps.size == torn
+  expect (sugar.tufts[0].at + sugar.tufts[0].middle - vec2(30, -40)).length() < 0.1
+
+  for _ in 0..400 { sugar.move_tufts(none, edit dice) }
+  expect sugar.tufts.is_empty() and sugar.air.milligrams() == torn
+  expect sugar.air.strands.all(strand => strand.specks.all(speck => not speck.fiber.is_warm()))
 }

@@ -53,6 +53,7 @@ pub fn reel(edit strand: Strand, edit cloud: Cloud, stick: Stick) {
     flavor: end.flavor,
     form: strand.form,
     loft: stick.loft(strand.form, cloud.hollow_near(spot.pile)),
+    fiber: end.fiber.cooled(),
   }
 
   if cloud.wind(wisp, spot) {
