@@ -151,6 +151,49 @@ test "overheated sugar lands in the bowl as beads" {
   expect List.filled_by(40, k => color_at(tab, F64(k) - 20.0, -25.0)).count(is_syrup) >= 4
 }
 
+fn is_blue(color: TestColor) -> Bool { color.b > 170 and color.b > color.g > color.r + 20 }
+
+// The cloud is pink inside and blue outside.
+fn wind_two_layers(tab: BrowserTab) {
+  point_at(tab, 24.0, 0.0)
+  tab.pointer_down()
+  wait(5s)
+  tab.press("4")
+  wait(2s)
+  tab.press("4")
+  wait(15s)
+  tab.pointer_up()
+}
+
+test "a cloud that's torn open shows its layers on both halves, and a pinch pulls a tuft away" {
+  set_time_limit(3m)
+  tab = open_stall()
+  expect tab.is_disabled("Tear open")
+  wind_two_layers(tab)
+  point_at(tab, -25.0, -22.0)
+  wait(2s)
+  take_picture(tab)
+  expect count_below(tab, -23.0, -27.0, is_blue) == 20
+
+  tab.set_gpu_drawing(false)
+  tab.click("Tear open")
+  wait(3s)
+  take_picture(tab)
+  expect count_below(tab, -23.0, -27.0, is_pink) >= 12 and is_blue(color_at(tab, -34.0, -20.0))
+  expect List.filled_by(20, k => color_at(tab, F64(k) - 2.0, -22.0)).count(is_pink) >= 3
+  expect not is_blue(color_at(tab, -65.0, -30.0))
+
+  tab.set_gpu_drawing(false)
+  point_at(tab, -34.0, -20.0)
+  tab.pointer_down()
+  wait(200ms)
+  point_at(tab, -65.0, -30.0)
+  wait(1s)
+  take_picture(tab)
+  expect is_blue(color_at(tab, -65.0, -30.0))
+  expect tab.is_visible("Spin more")
+}
+
 test "the help lists the keys" {
   tab = open_stall()
   tab.click("How to play")

@@ -33,6 +33,8 @@ fn commands() -> List<Command<Shortcut>> {
   pours + [
     Command { id: Shortcut.turn_dial(-4), label: "Cooler", keys: "c" },
     Command { id: Shortcut.turn_dial(4), label: "Hotter", keys: "h" },
+    Command { id: Shortcut.order(:tear_open), label: "Tear the cloud open", keys: "t" },
+    Command { id: Shortcut.order(:spin_more), label: "Go back to spinning", keys: "b" },
     Command { id: Shortcut.help, label: "How to play", keys: "?" },
   ]
 }
@@ -73,6 +75,12 @@ pub view Controls(report: Report) {
         <span class="number">"{@dial} °C"</span>
       </div>
       <div class="actions">
+        <button
+          disabled={not report.has_cloud and not report.is_tearing}
+          on.click={give(if report.is_tearing { :spin_more } else { :tear_open })}
+        >
+          if report.is_tearing { "Spin more" } else { "Tear open" }
+        </button>
         <button
           class="ghost icon"
           aria-label="How to play"

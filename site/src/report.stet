@@ -11,16 +11,28 @@ pub table Advice | text: Str {
   twirl          | "Hold the stick down among the threads to twirl it."
   slow_down      | "Gently! A hasty hand packs the cloud tight."
   carry_on       | "That's it. Drift round the bowl, and pour another color for a new layer."
+  pinch          | "Pinch the cloud and pull to tear off a tuft."
   full           | "What a cloud! It can't hold any more."
 }
 
-pub data Report { tally: Tally = Tally {}, advice: Advice = :twirl }
+pub data Report {
+  tally: Tally = Tally {},
+  advice: Advice = :twirl,
+  has_cloud: Bool = false,
+  is_tearing: Bool = false,
+}
 
 pub fn report_on(world: World) -> Report {
-  Report { tally: world.sugar.tally(), advice: advice_for(world) }
+  Report {
+    tally: world.sugar.tally(),
+    advice: advice_for(world),
+    has_cloud: world.has_cloud(),
+    is_tearing: world.task is not :spinning,
+  }
 }
 
 fn advice_for(world: World) -> Advice {
+  if world.task is not :spinning { return :pinch }
   if world.sugar.cloud.is_full() { return :full }
   if world.sugar.cup.is_empty() { return :pour }
   if world.degrees < heat.melting_point { return :melt }

@@ -10,10 +10,16 @@ import ./rules/sugar { Sugar }
 
 const resting_place: Vec2 = vec2(34, 2)
 
-// `is_pressed` twirls the stick.
+// Pressing twirls the stick, or pinches the cloud while that's being torn.
 pub data Hand { at: Vec2, is_pressed: Bool = false }
 
-pub type Order = pour(Flavor)
+pub type Order = pour(Flavor) | tear_open | spin_more
+
+// To be torn, the cloud is first lifted out of the bowl, which takes `steps_left`.
+pub type Task = spinning | lifting(steps_left: Int) | tearing
+
+// Less than this many milligrams is too little to tear.
+const smallest_cloud = 400
 
 // `degrees` is the heat of the head, which takes a moment to catch up with the dial.
 pub type World {
@@ -23,6 +29,8 @@ pub type World {
   pub readonly jars: List<Jar> = jars.all(),
   pub dial: Degrees = heat.ideal,
   pub hand: Hand = Hand { at: resting_place },
+  pub readonly task: Task = :spinning,
+  was_pressed: Bool = false,
   steps: Int = 0,
   dice: Rng,
 }
@@ -36,9 +44,13 @@ pub fn World.new(seed: Int) -> World {
 // An F32 is too coarse for long times, so the clock starts again each hour.
 pub fn World.time(self) -> F32 { F32(@steps % (3600 * steps_per_second)) * step_seconds }
 
+pub fn World.has_cloud(self) -> Bool { @sugar.cloud.milligrams >= smallest_cloud }
+
 pub fn World.obey(edit self, order: Order) {
   match order {
     :pour(flavor) => @jars[Int(flavor)].pick_up()
+    :tear_open => if @task is :spinning and @has_cloud() { @task = :lifting(45) }
+    :spin_more => @task = :spinning
   }
 }
 
@@ -46,7 +58,31 @@ pub fn World.step(edit self) {
   @steps += 1
   if @steps % 3 == 0 { @degrees += (@dial - @degrees).clamp(-1, 1) }
   for edit jar in @jars { jar.advance(edit @sugar) }
-  @stick.follow(@hand.at, @hand.is_pressed)
+  @use_hand()
   @sugar.spin(@degrees, @time(), edit @dice)
   @sugar.gather(@stick, edit @dice)
 }
+
+fn World.use_hand(edit self) {
+  match @task {
+    :spinning => @stick.follow(@hand.at, @hand.is_pressed)
+    :lifting(steps_left) => {
+      @hold_stick_up()
+      if steps_left == 0 { @sugar.tear_open(@stick) }
+      @task = if steps_left > 0 { :lifting(steps_left - 1) } else { :tearing }
+    }
+    :tearing => {
+      @hold_stick_up()
+      if @hand.is_pressed and not @was_pressed { @sugar.pinch(@stick, @hand.at) }
+    }
+  }
+
+  @was_pressed = @hand.is_pressed
+  @sugar.move_tufts(
+    if @task is :tearing and @hand.is_pressed { @hand.at } else { none },
+    edit @dice,
+  )
+}
+
+// The stick is held to the left, which leaves room for the cloud to open on the right.
+fn World.hold_stick_up(edit self) { @stick.follow(vec2(-25, -22), false) }

@@ -2,8 +2,8 @@
 import gpu
 import graphics { RenderPass }
 import shading {
-  Quad, Rgb, Rgba, Vec2, Vec3, abs, black, direction, fract, mix, noise, rgb, saturate, sin,
-  smoothstep, sqrt, vec2, vec3, white,
+  Quad, Rgb, Rgba, Vec2, abs, black, direction, fract, mix, noise, rgb, saturate, sin, smoothstep,
+  sqrt, vec2, white,
 }
 import ../rules/shape { tip_half_length, tip_radius }
 import ./flakes { Flake, Pose }
@@ -11,7 +11,6 @@ import ./paint { Stage, bump }
 
 const cone_length: F32 = 50
 const handle_radius: F32 = 2.3
-const to_lamp: Vec3 = vec3(-0.42, -0.68, 0.6)
 
 // The flakes have to come back to front.
 pub fn draw_on_cone(edit pass: RenderPass, stage: Stage, flakes: [Flake], pose: Pose) {
@@ -59,17 +58,16 @@ fn quad_for(flake: Flake) -> Quad {
   Quad {
     center: flake.at.xy(),
     across: outward.perpendicular() * flake.radius,
-    down: outward * (flake.radius * mix(0.62, 1, abs(flake.facing.z))),
+    down: outward * (flake.radius * flake.flatness),
   }
 }
 
 // Light bounces about inside spun sugar, so its shadows are a deeper color and never gray.
 fn lit(flake: Flake) -> Rgb {
-  lamplight = smoothstep(-0.6, 1, flake.facing.dot(to_lamp)) * mix(0.4, 1, flake.exposure)
   deep = flake.color * flake.color.mix(white, 0.25) * rgb(0.62, 0.46, 0.66)
   pale = flake.color.mix(white, 0.1 + 0.2 * flake.airiness)
   rim = (1 - abs(flake.facing.z)).powi(3) * 0.16 * flake.airiness
-  deep.mix(pale, lamplight * mix(0.5, 1, flake.airiness)) + pale * rim
+  deep.mix(pale, flake.light * mix(0.5, 1, flake.airiness)) + pale * rim
 }
 
 // The hairs run round the stick, give or take, and follow the outline when they're near it.

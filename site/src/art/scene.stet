@@ -40,6 +40,7 @@ pub fn draw(world: World, canvas: HTMLCanvasElement) {
     head.draw(edit pass, stage, world.sugar.cup, glow)
     jars.draw(edit pass, stage, world.jars.filter(jar => jar.step > 0))
     draw_cloud(edit pass, stage, world)
+    for tuft in world.sugar.tufts { floss.draw_flakes(edit pass, stage, flakes.of_tuft(tuft)) }
   })
 }
 

@@ -25,7 +25,11 @@ pub fn Tuft.move(edit self, fingers: Vec2?) {
   claim @scraps.size == old @scraps.size
 
   match @grip {
-    :pinched => if fingers is some(place) { @at = @at.mix(place - @middle, 0.25) } else { @grip = :dropped }
+    :pinched => if fingers is some(place) {
+      @at = @at.mix(place - @middle, 0.25)
+    } else {
+      @grip = :dropped
+    }
     :opening(to, turn, steps_left) => {
       (@at, @turn) = (@at.mix(to, 0.06), mix(@turn, turn, 0.05))
       @grip = if steps_left > 0 { :opening(to, turn, steps_left - 1) } else { :dropped }
@@ -54,7 +58,7 @@ pub fn Tuft.unravel(edit self, edit air: Air, edit dice: Rng) {
   if @grip is not :dropped or share_of_way_out(center) > 0.8 { return }
   form = @scraps.last()?.wisp.form else return
   var specks = List<Speck>()
-  var place = center + direction(between(edit dice, -pi, pi)) * between(edit dice, 0, 9)
+  var place = center + direction(between(edit dice, -pi, pi)) * between(edit dice, 0, 13)
   while specks.size < longest_run(form) and @scraps.last()?.wisp.form == some(form) {
     invariant @scraps.size + specks.size == old @scraps.size
 
