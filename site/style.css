@@ -67,6 +67,8 @@ canvas { position: fixed; inset: 0; width: 100%; height: 100%; touch-action: non
 .books dt, .books dd { margin: 0; color: inherit; font: inherit; font-variant-numeric: tabular-nums; }
 .books div:last-child { margin-top: 0.2rem; padding-top: 0.2rem; border-top: 1px solid; color: var(--gold); }
 
+.toasts { --toasts-inset: 6rem 0.75rem auto auto; font-family: var(--font-heading); }
+
 /* With no room beside the dock, a tall window has the figures in a row above it. */
 @media (max-width: 1150px) {
   .books { position: fixed; inset: 11.5% auto auto 0.5rem; width: 8rem; font-size: 0.7rem; }

@@ -3,10 +3,12 @@ import browser
 import gpu
 import graphics
 import shading { vec2 }
+import widgets/toasts
 import ./art/paint
 import ./art/scene
+import ./art/stand { Display }
 import ./controls { Controls }
-import ./report { Report, report_on }
+import ./report { Report, report_on, verdict_on }
 import ./rules/jars
 import ./rules/machine { steps_per_second }
 import ./world { Hand, World }
@@ -14,6 +16,7 @@ import ./world { Hand, World }
 var screen: HTMLCanvasElement? = none
 var has_gpu: Bool? = none
 var latest = Report {}
+var gpus_lost = 0
 var hand: Hand? = none
 
 fn follow(event: PointerEvent, is_pressed: Bool) {
@@ -36,6 +39,7 @@ task find_gpu {
     if @has_gpu == true {
       await gpu.lost()
       @has_gpu = none
+      @gpus_lost += 1
     }
 
     await sleep(2s)
@@ -47,7 +51,7 @@ task find_gpu {
 task play {
   run while @screen is some(canvas)
 
-  var stall = World.new(1)
+  var stall = World.new(1), display = Display(), seen_lost = 0, announced = 0
   var last_frame = await Window.next_frame(), steps_due = 0.25, last_report = 0.0
   loop {
     now = await Window.next_frame()
@@ -64,10 +68,16 @@ task play {
       steps_due -= 1.0
     }
 
+    if stall.stand.count > announced and stall.stand.treats.last() is some(treat) {
+      toasts.show(verdict_on(treat.cloud))
+      announced = stall.stand.count
+    }
+
     // Figures that changed on every frame would be too quick to read.
     if now - last_report >= 100.0 { (@latest, last_report) = (report_on(stall), now) }
     graphics.resize_to_display(canvas, most_pixels: 2_600_000)
-    scene.draw(stall, canvas)
+    if seen_lost != @gpus_lost { (display, seen_lost) = (Display(), @gpus_lost) }
+    scene.draw(stall, edit display, canvas)
   }
 }
 

@@ -119,11 +119,11 @@ test "the figures say where the sugar is, and add up to what was poured" {
   tab.click("Pour lemon")
   tab.press("5")
   wait(3s)
-  expect tab.texts(css(".books dt")) == ["Cup", "Air", "Bowl", "Cloud", "Poured"]
-  expect tab.texts(css(".books dd"))[4] == "9.000 g"
-  [cup, air, bowl, cloud, _] = figures(tab) else panic("a figure is missing")
+  expect tab.texts(css(".books dt")) == ["Cup", "Air", "Bowl", "Cloud", "Served", "Poured"]
+  expect tab.texts(css(".books dd"))[5] == "9.000 g"
+  [cup, air, bowl, cloud, served, _] = figures(tab) else panic("a figure is missing")
   expect cup + air + bowl + cloud == 9000
-  expect cup > 7500 and air > 500 and air > bowl > 0 and cloud == 0
+  expect cup > 7500 and air > 500 and air > bowl > 0 and cloud == 0 and served == 0
 }
 
 test "the page says what's wrong with the heat" {
@@ -192,6 +192,28 @@ test "a cloud that's torn open shows its layers on both halves, and a pinch pull
   take_picture(tab)
   expect is_blue(color_at(tab, -65.0, -30.0))
   expect tab.is_visible("Spin more")
+}
+
+test "a cloud that's served goes to the stand, and is still there after the GPU was lost" {
+  set_time_limit(3m)
+  tab = open_stall()
+  expect tab.is_disabled("Serve")
+  wind_two_layers(tab)
+  wait(1s)
+  wound = figures(tab)[3]
+  take_picture(tab)
+  expect not is_blue(color_at(tab, 47.0, -33.0))
+
+  tab.set_gpu_drawing(false)
+  tab.click("Serve")
+  wait(2s)
+  expect figures(tab)[3] == 0 and figures(tab)[4] == wound > 4000
+  expect tab.has_text(css(".toast"), "cm across. Light as air!")
+
+  tab.lose_gpu(missing_for: 1s)
+  wait(5s)
+  take_picture(tab)
+  expect is_blue(color_at(tab, 47.0, -33.0))
 }
 
 test "the help lists the keys" {

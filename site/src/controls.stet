@@ -2,6 +2,7 @@
 import icons { Icon }
 import widgets/dialog
 import widgets/shortcuts { Command }
+import widgets/toasts
 import widgets/tooltips
 import ./report { Report }
 import ./rules/flavor { Flavor }
@@ -35,6 +36,7 @@ fn commands() -> List<Command<Shortcut>> {
     Command { id: Shortcut.turn_dial(4), label: "Hotter", keys: "h" },
     Command { id: Shortcut.order(:tear_open), label: "Tear the cloud open", keys: "t" },
     Command { id: Shortcut.order(:spin_more), label: "Go back to spinning", keys: "b" },
+    Command { id: Shortcut.order(:serve), label: "Serve the cloud", keys: "s" },
     Command { id: Shortcut.help, label: "How to play", keys: "?" },
   ]
 }
@@ -81,6 +83,9 @@ pub view Controls(report: Report) {
         >
           if report.is_tearing { "Spin more" } else { "Tear open" }
         </button>
+        <button class="primary" disabled={not report.has_cloud} on.click={give(:serve)}>
+          "Serve"
+        </button>
         <button
           class="ghost icon"
           aria-label="How to play"
@@ -93,6 +98,7 @@ pub view Controls(report: Report) {
     </div>
   </div>
   if @shows_help { <Help/> }
+  <toasts.ToastList/>
   <tooltips.Tooltips/>
 }
 
@@ -102,6 +108,7 @@ view Books(tally: Tally) {
     <Entry label="Air" milligrams={tally.air}/>
     <Entry label="Bowl" milligrams={tally.bowl}/>
     <Entry label="Cloud" milligrams={tally.cloud}/>
+    <Entry label="Served" milligrams={tally.served}/>
     <Entry label="Poured" milligrams={tally.poured}/>
   </dl>
 }

@@ -1,4 +1,5 @@
 // What the page says about the world: where the sugar is, and what to try next.
+import ./rules/cloud { Cloud }
 import ./rules/heat
 import ./rules/sugar { Tally }
 import ./world { World }
@@ -40,4 +41,19 @@ fn advice_for(world: World) -> Advice {
   if world.degrees > heat.threads_to { return :beads }
   if not world.stick.is_twirling() { return :twirl }
   if world.stick.roughness > 0.3 { :slow_down } else { :carry_on }
+}
+
+// What's said of a cloud as it's served.
+pub fn verdict_on(cloud: Cloud) -> Text {
+  loft = cloud.piles.sum(pile => pile.height) / max(cloud.milligrams, 1)
+  across = cloud.widest() / 50
+  "{(F64(cloud.milligrams) / 1000.0).to_fixed(1)} g, and {across} cm across. {praise(across, loft)}"
+}
+
+table praise(across: Int, loft: Int) -> Str {
+  _     | ..=24 => "That's more of a lollipop."
+  _     | ..=44 => "It's a little dense."
+  ..=19 | _     => "A dainty puff."
+  ..=39 | _     => "Light as air!"
+  _     | _     => "The pride of the fair!"
 }

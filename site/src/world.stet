@@ -5,6 +5,7 @@ import ./rules/flavor { Flavor }
 import ./rules/heat { Degrees }
 import ./rules/jars { Jar }
 import ./rules/machine { step_seconds, steps_per_second }
+import ./rules/stand { Stand }
 import ./rules/stick { Stick }
 import ./rules/sugar { Sugar }
 
@@ -13,12 +14,12 @@ const resting_place: Vec2 = vec2(34, 2)
 // Pressing twirls the stick, or pinches the cloud while that's being torn.
 pub data Hand { at: Vec2, is_pressed: Bool = false }
 
-pub type Order = pour(Flavor) | tear_open | spin_more
+pub type Order = pour(Flavor) | tear_open | spin_more | serve
 
 // To be torn, the cloud is first lifted out of the bowl, which takes `steps_left`.
 pub type Task = spinning | lifting(steps_left: Int) | tearing
 
-// Less than this many milligrams is too little to tear.
+// Less than this many milligrams is too little to tear or to serve.
 const smallest_cloud = 400
 
 // `degrees` is the heat of the head, which takes a moment to catch up with the dial.
@@ -27,6 +28,7 @@ pub type World {
   pub readonly stick: Stick = Stick { at: resting_place },
   pub readonly degrees: Degrees = heat.ideal,
   pub readonly jars: List<Jar> = jars.all(),
+  pub readonly stand: Stand = Stand(),
   pub dial: Degrees = heat.ideal,
   pub hand: Hand = Hand { at: resting_place },
   pub readonly task: Task = :spinning,
@@ -51,13 +53,22 @@ pub fn World.obey(edit self, order: Order) {
     :pour(flavor) => @jars[Int(flavor)].pick_up()
     :tear_open => if @task is :spinning and @has_cloud() { @task = :lifting(45) }
     :spin_more => @task = :spinning
+    :serve => if @has_cloud() { @serve() }
   }
+}
+
+// A new stick comes up from under the counter.
+fn World.serve(edit self) {
+  @stand.add(@sugar.serve(), @stick)
+  @stick = Stick { at: vec2(@hand.at.x, 80) }
+  @task = :spinning
 }
 
 pub fn World.step(edit self) {
   @steps += 1
   if @steps % 3 == 0 { @degrees += (@dial - @degrees).clamp(-1, 1) }
   for edit jar in @jars { jar.advance(edit @sugar) }
+  @stand.step()
   @use_hand()
   @sugar.spin(@degrees, @time(), edit @dice)
   @sugar.gather(@stick, edit @dice)

@@ -5,33 +5,47 @@ import shading {
   Quad, Rgb, Rgba, Vec2, abs, black, direction, fract, mix, noise, rgb, saturate, sin, smoothstep,
   sqrt, vec2, white,
 }
+import ../rules/cloud { Cloud }
 import ../rules/shape { tip_half_length, tip_radius }
+import ../rules/tuft { Tuft }
 import ./flakes { Flake, Pose }
 import ./paint { Stage, bump }
 
 const cone_length: F32 = 50
 const handle_radius: F32 = 2.3
 
-// The flakes have to come back to front.
-pub fn draw_on_cone(edit pass: RenderPass, stage: Stage, flakes: [Flake], pose: Pose) {
-  behind = flakes.partition_point(flake => flake.at.z < 0)
-  draw_flakes(edit pass, stage, flakes[..behind])
-  pass.draw_quads(
-    gpu.Buffer.of([pose]),
-    :alpha,
-    cone => Quad.stroke(
-      cone.at,
-      cone.at + vec2(0, cone_length * cone.scale).rotate(direction(cone.tilt)),
-      6 * cone.scale,
-    ),
-    (pixel, cone) => cone_color(pixel.position_2d(), stage, cone),
-  )
-  draw_flakes(edit pass, stage, flakes[behind..])
+// A cloud on its cone, ready to draw. The cone goes between the flakes behind it and those in
+// front.
+pub type Candy { behind: gpu.Buffer<Flake>, cone: gpu.Buffer<Pose>, in_front: gpu.Buffer<Flake> }
+
+pub fn Candy.of(cloud: Cloud, pose: Pose) -> Candy {
+  all = flakes.of_cloud(cloud, pose)
+  split = all.partition_point(flake => flake.at.z < 0)
+  Candy {
+    behind: gpu.Buffer.of(all[..split]),
+    cone: gpu.Buffer.of([pose]),
+    in_front: gpu.Buffer.of(all[split..]),
+  }
 }
 
-pub fn draw_flakes(edit pass: RenderPass, stage: Stage, flakes: [Flake]) {
+pub fn Candy.draw(self, edit pass: RenderPass, stage: Stage) {
+  draw_flakes(edit pass, stage, @behind)
   pass.draw_quads(
-    gpu.Buffer.of(flakes),
+    @cone,
+    :alpha,
+    cone => cone_quad(cone),
+    (pixel, cone) => cone_color(pixel.position_2d(), stage, cone),
+  )
+  draw_flakes(edit pass, stage, @in_front)
+}
+
+pub fn draw_tuft(edit pass: RenderPass, stage: Stage, tuft: Tuft) {
+  draw_flakes(edit pass, stage, gpu.Buffer.of(flakes.of_tuft(tuft)))
+}
+
+fn draw_flakes(edit pass: RenderPass, stage: Stage, back_to_front: gpu.Buffer<Flake>) {
+  pass.draw_quads(
+    back_to_front,
     :alpha,
     flake => quad_for(flake),
     (pixel, flake) => if flake.texture is :syrup {
@@ -102,6 +116,11 @@ fn bead_color(at: Vec2, stage: Stage, flake: Flake) -> Rgba? {
   (syrup + bump((from_center + 0.35).length(), 0.4)).with_alpha(
     stage.cover((from_center.length() - 1) * radius)
   )
+}
+
+fn cone_quad(cone: Pose) -> Quad {
+  to_handle = vec2(0, cone_length * cone.scale).rotate(direction(cone.tilt))
+  Quad.stroke(cone.at, cone.at + to_handle, 6 * cone.scale)
 }
 
 // The stripes wind round the cone, so they show it twirling.

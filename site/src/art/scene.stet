@@ -6,49 +6,54 @@ import ../rules/winding
 import ../world { World }
 import ./bowl
 import ./fair
+import ./fireworks
 import ./flakes { Pose }
-import ./floss
+import ./floss { Candy }
 import ./head
 import ./jars
 import ./paint { Stage, camera_for }
 import ./stall
+import ./stand { Display }
 import ./threads { Threads }
 
-pub fn draw(world: World, canvas: HTMLCanvasElement) {
+pub fn draw(world: World, edit display: Display, canvas: HTMLCanvasElement) {
   var frame = Frame.new(canvas)
   camera = camera_for(F32(frame.width) / F32(frame.height))
   stage = Stage { camera, pixel: camera.size.y / F32(frame.height), time: world.time() }
-  glow = head.glow_at(world.degrees)
+  display.update(world.stand)
 
-  beyond = frame.render_to_texture(
-    (frame.width + 1) / 2,
-    (frame.height + 1) / 2,
-    transparent,
-    (edit pass) => {
-      pass.camera = camera
-      fair.draw(edit pass, Stage { ..stage, pixel: max(stage.pixel * 2, 0.35) })
-    },
-  )
+  (width, height) = ((frame.width + 1) / 2, (frame.height + 1) / 2)
+  beyond = frame.render_to_texture(width, height, transparent, (edit pass) => {
+    pass.camera = camera
+    fair.draw(edit pass, Stage { ..stage, pixel: max(stage.pixel * 2, 0.35) })
+    if world.stand.treats.last() is some(newest) { fireworks.draw(edit pass, stage, newest) }
+  })
 
   frame.render_to_screen(black, (edit pass) => {
     pass.camera = camera
     stall.draw_counter(edit pass, stage, beyond)
     stall.draw_awning(edit pass, stage)
+    display.draw_still(edit pass, stage)
     jars.draw(edit pass, stage, world.jars.filter(jar => jar.step == 0))
-    bowl.draw(edit pass, stage, glow)
-    threads_of(world).draw(edit pass, stage)
-    head.draw(edit pass, stage, world.sugar.cup, glow)
+    draw_machine(edit pass, stage, world)
     jars.draw(edit pass, stage, world.jars.filter(jar => jar.step > 0))
+    stand.draw_moving(edit pass, stage, world.stand)
     draw_cloud(edit pass, stage, world)
-    for tuft in world.sugar.tufts { floss.draw_flakes(edit pass, stage, flakes.of_tuft(tuft)) }
   })
+}
+
+fn draw_machine(edit pass: RenderPass, stage: Stage, world: World) {
+  glow = head.glow_at(world.degrees)
+  bowl.draw(edit pass, stage, glow)
+  threads_of(world).draw(edit pass, stage)
+  head.draw(edit pass, stage, world.sugar.cup, glow)
 }
 
 fn draw_cloud(edit pass: RenderPass, stage: Stage, world: World) {
   (cloud, stick) = (world.sugar.cloud, world.stick)
-  pose = Pose { at: stick.at, tilt: stick.tilt, turn: stick.turn }
   floss.draw_shadow(edit pass, stick.at, F32(cloud.radius()) / 100)
-  floss.draw_on_cone(edit pass, stage, flakes.of_cloud(cloud, pose), pose)
+  Candy.of(cloud, Pose { at: stick.at, tilt: stick.tilt, turn: stick.turn }).draw(edit pass, stage)
+  for tuft in world.sugar.tufts { floss.draw_tuft(edit pass, stage, tuft) }
 }
 
 fn threads_of(world: World) -> Threads {

@@ -15,7 +15,7 @@ import ./tuft { Tuft }
 pub const cup_capacity = 12_000
 
 // The cup holds one flavor for each milligram, and the first to be poured is the first to be spun.
-// Tufts count as being in the air.
+// Tufts count as being in the air, and `served` is the weight of all the finished clouds.
 pub type Sugar {
   pub readonly poured: Size = 0,
   pub readonly cup: Deque<Flavor> = Deque(),
@@ -23,10 +23,11 @@ pub type Sugar {
   pub readonly tufts: List<Tuft> = [],
   pub readonly bowl: Bowl = Bowl(),
   pub readonly cloud: Cloud = Cloud(),
+  pub readonly served: Size = 0,
 }
-  // These aren't running totals. They count the very specks and wisps that are moved and drawn.
+  // This counts the very specks and wisps that are moved and drawn.
   claim @poured
-    == @cup.size + @air.weight() + weight_of(@tufts) + @bowl.weight() + @cloud.milligrams
+    == @cup.size + @air.weight() + weight_of(@tufts) + @bowl.weight() + @cloud.milligrams + @served
   claim @cup.size <= cup_capacity
 
 spec fn weight_of(tufts: [Tuft]) -> Int { tufts.sum(tuft => tuft.scraps.size) }
@@ -38,10 +39,17 @@ pub fn Sugar.new() -> Sugar {
 }
 
 // How many milligrams are in each place.
-pub data Tally { cup: Int = 0, air: Int = 0, bowl: Int = 0, cloud: Int = 0, poured: Int = 0 }
+pub data Tally {
+  cup: Int = 0,
+  air: Int = 0,
+  bowl: Int = 0,
+  cloud: Int = 0,
+  served: Int = 0,
+  poured: Int = 0,
+}
 
 pub fn Sugar.tally(self) -> Tally {
-  claim result.cup + result.air + result.bowl + result.cloud == result.poured
+  claim result.cup + result.air + result.bowl + result.cloud + result.served == result.poured
   claim result.poured == @poured
 
   Tally {
@@ -49,6 +57,7 @@ pub fn Sugar.tally(self) -> Tally {
     air: @air.milligrams() + @tufts.sum(tuft => tuft.scraps.size),
     bowl: @bowl.milligrams(),
     cloud: @cloud.milligrams,
+    served: @served,
     poured: @poured,
   }
 }
@@ -86,6 +95,15 @@ pub fn Sugar.gather(edit self, stick: Stick, edit dice: Rng) {
   }
 
   @air.wind_onto(edit @cloud, stick, edit dice)
+}
+
+// Hands the cloud over, and leaves a bare stick.
+pub fn Sugar.serve(edit self) -> Cloud {
+  claim identical(result, old @cloud) and @cloud.milligrams == 0
+  claim @served == old @served + result.milligrams and @poured == old @poured
+
+  @served += @cloud.milligrams
+  replace(edit @cloud, Cloud())
 }
 
 // Swings the front half of the cloud out to the right of the stick.
