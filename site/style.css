@@ -11,6 +11,8 @@
 
 html, body { margin: 0; height: 100%; overflow: hidden; background: #180c24; }
 canvas { position: fixed; inset: 0; width: 100%; height: 100%; touch-action: none; cursor: pointer; }
+canvas.tearing { cursor: grab; }
+canvas:focus-visible { outline: 2px solid var(--gold); outline-offset: -2px; }
 .no-gpu { position: fixed; inset: 40% 1rem auto; text-align: center; }
 
 /* Only the dock takes the pointer, so the stick can be moved behind the rest. */

@@ -1,36 +1,19 @@
-// The page: it passes input to the world, steps it 60 times a second, and draws it on each frame.
+// The page: it passes input to the game, and draws the world on each frame.
 import browser
 import gpu
 import graphics
-import shading { vec2 }
 import widgets/toasts
-import ./art/paint
 import ./art/scene
 import ./art/stand { Display }
 import ./controls { Controls }
+import ./game { Game }
+import ./pointer
 import ./report { Report, report_on, verdict_on }
-import ./rules/jars
-import ./rules/machine { steps_per_second }
-import ./world { Hand, World }
 
 var screen: HTMLCanvasElement? = none
 var has_gpu: Bool? = none
-var latest = Report {}
 var gpus_lost = 0
-var hand: Hand? = none
-
-fn follow(event: PointerEvent, is_pressed: Bool) {
-  window_size = vec2(F32(max(event.width, 1.0)), F32(max(event.height, 1.0)))
-  camera = paint.camera_for(window_size.x / window_size.y)
-  at = camera.top_left + vec2(F32(event.x), F32(event.y)) / window_size * camera.size
-  is_new_press = is_pressed and @hand?.is_pressed != true
-  if is_new_press and jars.standing_at(at) is some(flavor) {
-    controls.give(:pour(flavor))
-    return
-  }
-
-  @hand = Hand { at, is_pressed }
-}
+var latest = Report {}
 
 // A browser may take its GPU away, as after a long sleep, and then have none for a while.
 task find_gpu {
@@ -46,38 +29,37 @@ task find_gpu {
   }
 }
 
-// The world is a local, since a var this large would be copied on every frame. It keeps nothing on
+// The game is a local, since a var this large would be copied on every frame. It keeps nothing on
 // the GPU, so it just waits if that's lost.
 task play {
   run while @screen is some(canvas)
 
-  var stall = World.new(1), display = Display(), seen_lost = 0, announced = 0
-  var last_frame = await Window.next_frame(), steps_due = 0.25, last_report = 0.0
+  var visit = Game.new(1), display = Display(), seen_lost = 0
+  var last_frame = await Window.next_frame(), last_report = 0.0
   loop {
     now = await Window.next_frame()
-
-    // Steps are all the same length. A hidden tab gets no frames, so the gap is limited.
-    steps_due = min(steps_due + (now - last_frame) / 1000.0 * steps_per_second, 6.25)
-    last_frame = now
+    seconds = (now - replace(edit last_frame, now)) / 1000.0
     if @has_gpu != true { continue }
-    if @hand is some(hand) { stall.hand = hand }
-    stall.dial = controls.dial
-    for order in controls.take_orders() { stall.obey(order) }
-    while steps_due >= 1.0 {
-      stall.step()
-      steps_due -= 1.0
-    }
+    if replace(edit seen_lost, @gpus_lost) != @gpus_lost { display = Display() }
 
-    if stall.stand.count > announced and stall.stand.treats.last() is some(treat) {
-      toasts.show(verdict_on(treat.cloud))
-      announced = stall.stand.count
-    }
+    update(edit visit, seconds)
+    graphics.resize_to_display(canvas, most_pixels: 2_600_000)
+    scene.draw(visit.world, edit display, canvas)
 
     // Figures that changed on every frame would be too quick to read.
-    if now - last_report >= 100.0 { (@latest, last_report) = (report_on(stall), now) }
-    graphics.resize_to_display(canvas, most_pixels: 2_600_000)
-    if seen_lost != @gpus_lost { (display, seen_lost) = (Display(), @gpus_lost) }
-    scene.draw(stall, edit display, canvas)
+    if now - last_report >= 99.0 { (@latest, last_report) = (report_on(visit), now) }
+  }
+}
+
+fn update(edit visit: Game, seconds: F64) {
+  served_before = visit.world.stand.count
+  for command in controls.take_commands() { visit.obey(command) }
+  if pointer.hand is some(hand) { visit.move_hand(hand) }
+  visit.world.dial = controls.dial
+  visit.advance(seconds)
+
+  if visit.world.stand.count > served_before and visit.world.stand.treats.last() is some(treat) {
+    toasts.show(verdict_on(treat.cloud))
   }
 }
 
@@ -85,12 +67,17 @@ view Page() {
   <main class="dark" on.keydown={controls.hear_key(event)}>
     <canvas
       role="img"
-      aria-label="A cotton candy machine at a fairground"
+      aria-label="A cotton candy machine at a fairground. Press to twirl the stick, or hold Space and use the arrow keys."
+      tabindex="0"
+      class.tearing={@latest.is_tearing}
       on.mount={@screen = element}
-      on.pointerdown={follow(event, true)}
-      on.pointermove={follow(event, @hand?.is_pressed == true)}
-      on.pointerup={follow(event, false)}
-      on.pointercancel={follow(event, false)}
+      on.pointerdown={pointer.press(event)}
+      on.pointermove={pointer.move(event)}
+      on.pointerup={pointer.release()}
+      on.pointercancel={pointer.release()}
+      on.keydown={pointer.hear_key(event)}
+      on.keyup={if event.key == " " { pointer.release() }}
+      on.blur={pointer.release()}
     ></canvas>
     if @has_gpu == false {
       <p class="no-gpu">"This page needs WebGPU."</p>

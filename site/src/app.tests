@@ -3,13 +3,21 @@ import test_tabs { BrowserTab, TestColor, css, open_blank_tab, wait }
 with test_tabs
 
 // At this size a centimeter is 4 pixels, and the head is at (320, 260).
-fn open_stall() -> BrowserTab {
+fn open_page() -> BrowserTab {
   tab = open_blank_tab()
   tab.add_gpu()
   tab.resize(640, 488)
   tab.set_frame_rate(10)
   tab.visit("/")
   tab.set_gpu_drawing(false)
+  tab
+}
+
+// The visitor has a bare stick, a clean bowl, and a scoop of cherry in the cup.
+fn open_stall() -> BrowserTab {
+  tab = open_page()
+  tab.click("Start afresh")
+  wait(200ms)
   tab
 }
 
@@ -214,6 +222,42 @@ test "a cloud that's served goes to the stand, and is still there after the GPU 
   wait(5s)
   take_picture(tab)
   expect is_blue(color_at(tab, 47.0, -33.0))
+}
+
+test "the vendor is at work when the page opens, until the visitor takes the stick" {
+  set_time_limit(2m)
+  tab = open_page()
+  point_at(tab, 0.0, -45.0)
+  wait(1s)
+  at_first = figures(tab)[3]
+  wait(1s)
+  expect figures(tab)[3] > at_first > 2000 and advice(tab).starts_with("The vendor")
+
+  tab.pointer_down()
+  tab.pointer_up()
+  wait(1s)
+  left = figures(tab)[3]
+  wait(1s)
+  expect figures(tab)[3] == left and advice(tab).starts_with("Hold the stick down")
+
+  tab.click("Watch the vendor")
+  wait(3s)
+  expect figures(tab)[3] > left
+}
+
+test "the keyboard can move the stick and twirl it" {
+  set_time_limit(2m)
+  tab = open_stall()
+  tab.focus(css("canvas"))
+  for _ in 0..30 { tab.press("up") }
+  wait(1s)
+  tab.key_down("space")
+  wait(2s)
+  expect figures(tab)[3] == 0
+
+  for _ in 0..30 { tab.press("down") }
+  wait(3s)
+  expect figures(tab)[3] > 100
 }
 
 test "the help lists the keys" {

@@ -1,49 +1,51 @@
 // The buttons, keys and figures that lie over the picture.
 import icons { Icon }
 import widgets/dialog
-import widgets/shortcuts { Command }
+import widgets/shortcuts
 import widgets/toasts
 import widgets/tooltips
+import ./game { Command }
 import ./report { Report }
 import ./rules/flavor { Flavor }
 import ./rules/heat { Degrees }
 import ./rules/sugar { Tally }
-import ./world { Order }
 
 pub var dial: Degrees = heat.ideal
-var orders: List<Order> = []
+var given: List<Command> = []
 var shows_help = false
 var listener = shortcuts.Listener()
 
-pub fn give(order: Order) { @orders.push(order) }
+pub fn give(command: Command) { @given.push(command) }
 
-// The orders that have been given since the last frame.
-pub fn take_orders() -> List<Order> { @orders.take() }
+// The commands that have been given since the last frame.
+pub fn take_commands() -> List<Command> { @given.take() }
 
-type Shortcut = order(Order) | turn_dial(Int) | help
+type Action = give(Command) | turn_dial(Int) | help
 
 fn key_for(flavor: Flavor) -> Text { "{Int(flavor) + 1}" }
 
-fn commands() -> List<Command<Shortcut>> {
-  pours = Flavor.all.map(flavor => Command {
-    id: Shortcut.order(:pour(flavor)),
-    label: "Pour {flavor.name}",
-    keys: key_for(flavor),
-  })
+fn shortcut(keys: shortcuts.Keys, label: Str, id: Action) -> shortcuts.Command<Action> {
+  shortcuts.Command { id, label, keys }
+}
 
+fn all_shortcuts() -> List<shortcuts.Command<Action>> {
+  pours = Flavor.all.map(
+    flavor => shortcut(key_for(flavor), "Pour {flavor.name}", :give(:order(:pour(flavor))))
+  )
   pours + [
-    Command { id: Shortcut.turn_dial(-4), label: "Cooler", keys: "c" },
-    Command { id: Shortcut.turn_dial(4), label: "Hotter", keys: "h" },
-    Command { id: Shortcut.order(:tear_open), label: "Tear the cloud open", keys: "t" },
-    Command { id: Shortcut.order(:spin_more), label: "Go back to spinning", keys: "b" },
-    Command { id: Shortcut.order(:serve), label: "Serve the cloud", keys: "s" },
-    Command { id: Shortcut.help, label: "How to play", keys: "?" },
+    shortcut("c", "Cooler", :turn_dial(-4)),
+    shortcut("h", "Hotter", :turn_dial(4)),
+    shortcut("t", "Tear the cloud open", :give(:order(:tear_open))),
+    shortcut("b", "Go back to spinning", :give(:order(:spin_more))),
+    shortcut("s", "Serve the cloud", :give(:order(:serve))),
+    shortcut("v", "Watch the vendor", :give(:call_vendor)),
+    shortcut("?", "How to play", :help),
   ]
 }
 
 pub fn hear_key(event: KeyEvent) {
-  match @listener.press(event, commands()) else return {
-    :order(order) => give(order)
+  match @listener.press(event, all_shortcuts()) else return {
+    :give(command) => give(command)
     :turn_dial(change) => @dial = (@dial + change).clamp(heat.coldest, heat.hottest)
     :help => @shows_help = true
   }
@@ -54,52 +56,65 @@ pub view Controls(report: Report) {
     <Books tally={report.tally}/>
     <p class="advice" role="status">{report.advice.text}</p>
     <div class="dock">
-      <div class="sugars" role="group" aria-label="Sugar">
-        for flavor in Flavor.all {
-          <button
-            class="plain sugar {flavor.name}"
-            aria-label="Pour {flavor.name}"
-            data-tip="Pour {flavor.name}"
-            data-tip-keys={key_for(flavor)}
-            on.click={give(:pour(flavor))}
-          ></button>
-        }
-      </div>
-      <div class="heat">
-        <Icon name={icons.flame}/>
-        <input
-          type="range"
-          aria-label="Heat"
-          min={heat.coldest}
-          max={heat.hottest}
-          value={edit @dial}
-        />
-        <span class="number">"{@dial} °C"</span>
-      </div>
-      <div class="actions">
-        <button
-          disabled={not report.has_cloud and not report.is_tearing}
-          on.click={give(if report.is_tearing { :spin_more } else { :tear_open })}
-        >
-          if report.is_tearing { "Spin more" } else { "Tear open" }
-        </button>
-        <button class="primary" disabled={not report.has_cloud} on.click={give(:serve)}>
-          "Serve"
-        </button>
-        <button
-          class="ghost icon"
-          aria-label="How to play"
-          data-tip="How to play"
-          on.click={@shows_help = true}
-        >
-          <Icon name={icons.circle_question_mark}/>
-        </button>
-      </div>
+      <Sugars/>
+      <Dial/>
+      <Actions report={report}/>
     </div>
   </div>
   if @shows_help { <Help/> }
   <toasts.ToastList/>
   <tooltips.Tooltips/>
+}
+
+view Sugars() {
+  <div class="sugars" role="group" aria-label="Sugar">
+    for flavor in Flavor.all {
+      <button
+        class="plain sugar {flavor.name}"
+        aria-label="Pour {flavor.name}"
+        data-tip="Pour {flavor.name}"
+        data-tip-keys={key_for(flavor)}
+        on.click={give(:order(:pour(flavor)))}
+      ></button>
+    }
+  </div>
+}
+
+view Dial() {
+  <div class="heat">
+    <Icon name={icons.flame}/>
+    <input type="range" aria-label="Heat" min={heat.coldest} max={heat.hottest} value={edit @dial}/>
+    <span class="number">"{@dial} °C"</span>
+  </div>
+}
+
+view Actions(report: Report) {
+  <div class="actions">
+    <button
+      disabled={not report.has_cloud and not report.is_tearing}
+      on.click={give(:order(if report.is_tearing { :spin_more } else { :tear_open }))}
+    >
+      if report.is_tearing { "Spin more" } else { "Tear open" }
+    </button>
+    <button class="primary" disabled={not report.has_cloud} on.click={give(:order(:serve))}>
+      "Serve"
+    </button>
+    if report.has_vendor {
+      <IconButton label="Take the stick" icon={icons.hand} on.click={give(:take_stick)}/>
+    } else {
+      <IconButton label="Watch the vendor" icon={icons.play} on.click={give(:call_vendor)}/>
+    }
+    <IconButton label="Start afresh" icon={icons.rotate_ccw} on.click={give(:start_afresh)}/>
+    <IconButton
+      label="How to play"
+      icon={icons.circle_question_mark}
+      on.click={@shows_help = true}
+    />
+  </div>
+}
+
+view IconButton(label: Str, icon: icons.Drawing, ...button) {
+  <button class="ghost icon" aria-label={label} data-tip={label} ...><Icon name={icon}/></button>
 }
 
 view Books(tally: Tally) {
@@ -130,7 +145,8 @@ view Help() {
         "Move slowly, and the cloud grows large and airy. "
         "The best threads come between {heat.threads_from} and {heat.threads_to} °C."
       </p>
-      <shortcuts.Sheet commands={commands()}/>
+      <p>"With the picture focused, the arrow keys move the stick, and Space twirls it."</p>
+      <shortcuts.Sheet commands={all_shortcuts()}/>
       <button class="primary" on.click={@shows_help = false}>"Back to the stall"</button>
     </div>
   </dialog.Dialog>

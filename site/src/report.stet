@@ -1,4 +1,5 @@
 // What the page says about the world: where the sugar is, and what to try next.
+import ./game { Game }
 import ./rules/cloud { Cloud }
 import ./rules/heat
 import ./rules/sugar { Tally }
@@ -12,35 +13,45 @@ pub table Advice | text: Str {
   twirl          | "Hold the stick down among the threads to twirl it."
   slow_down      | "Gently! A hasty hand packs the cloud tight."
   carry_on       | "That's it. Drift round the bowl, and pour another color for a new layer."
+  watch          | "The vendor is showing how it's done. Press in the bowl to take the stick."
   pinch          | "Pinch the cloud and pull to tear off a tuft."
   full           | "What a cloud! It can't hold any more."
 }
 
 pub data Report {
   tally: Tally = Tally {},
-  advice: Advice = :twirl,
+  advice: Advice = :watch,
   has_cloud: Bool = false,
   is_tearing: Bool = false,
+  has_vendor: Bool = true,
 }
 
-pub fn report_on(world: World) -> Report {
+pub fn report_on(visit: Game) -> Report {
+  (world, has_vendor) = (visit.world, visit.vendor is not none)
   Report {
     tally: world.sugar.tally(),
-    advice: advice_for(world),
+    advice: advice_for(world, has_vendor),
+    has_vendor,
     has_cloud: world.has_cloud(),
     is_tearing: world.task is not :spinning,
   }
 }
 
-fn advice_for(world: World) -> Advice {
+fn advice_for(world: World, has_vendor: Bool) -> Advice {
+  if has_vendor { return advice_on_heat(world.degrees) else :watch }
   if world.task is not :spinning { return :pinch }
   if world.sugar.cloud.is_full() { return :full }
   if world.sugar.cup.is_empty() { return :pour }
-  if world.degrees < heat.melting_point { return :melt }
-  if world.degrees < heat.threads_from { return :stubs }
-  if world.degrees > heat.threads_to { return :beads }
+  if advice_on_heat(world.degrees) is some(advice) { return advice }
   if not world.stick.is_twirling() { return :twirl }
   if world.stick.roughness > 0.3 { :slow_down } else { :carry_on }
+}
+
+fn advice_on_heat(degrees: heat.Degrees) -> Advice? {
+  if degrees < heat.melting_point { return :melt }
+  if degrees < heat.threads_from { return :stubs }
+  if degrees > heat.threads_to { return :beads }
+  none
 }
 
 // What's said of a cloud as it's served.

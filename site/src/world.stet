@@ -9,7 +9,7 @@ import ./rules/stand { Stand }
 import ./rules/stick { Stick }
 import ./rules/sugar { Sugar }
 
-const resting_place: Vec2 = vec2(34, 2)
+pub const resting_place: Vec2 = vec2(34, 2)
 
 // Pressing twirls the stick, or pinches the cloud while that's being torn.
 pub data Hand { at: Vec2, is_pressed: Bool = false }

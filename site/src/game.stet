@@ -1,0 +1,54 @@
+// One visit to the stall: the world, who has the stick, and the clock that drives them.
+import ./rules/machine { steps_per_second }
+import ./vendor { Vendor }
+import ./world { Hand, Order, World }
+
+pub type Command = order(Order) | take_stick | call_vendor | start_afresh
+
+// `vendor` is none while the visitor has the stick. `steps_due` carries part of a step from one
+// frame to the next.
+pub type Game { pub world: World, pub readonly vendor: Vendor?, seed: Int, steps_due: F64 = 0.25 }
+
+// The vendor has already been at work for this many seconds when the page opens.
+const head_start = 13
+
+pub fn Game.new(seed: Int) -> Game {
+  var game = Game { world: World.new(seed), vendor: Vendor.new(seed), seed }
+  for _ in 0..head_start * steps_per_second { game.step() }
+  game
+}
+
+pub fn Game.obey(edit self, command: Command) {
+  match command {
+    :order(order) => {
+      // Anyone may pour while the vendor works, but to handle the cloud is to take it from him.
+      if order is not :pour(_) { @take_stick() }
+      @world.obey(order)
+    }
+    :take_stick => @take_stick()
+    :call_vendor => @vendor = Vendor.new(@seed + @world.stand.count)
+    :start_afresh => (@world, @vendor) = (World.new(@seed), none)
+  }
+}
+
+fn Game.take_stick(edit self) {
+  if @vendor.take() is not none { @world.hand.is_pressed = false }
+}
+
+pub fn Game.move_hand(edit self, hand: Hand) {
+  if @vendor is none { @world.hand = hand }
+}
+
+// Steps are all the same length. A hidden tab gets no frames, so the gap is limited.
+pub fn Game.advance(edit self, seconds: F64) {
+  @steps_due = min(@steps_due + seconds * steps_per_second, 6.25)
+  while @steps_due >= 1.0 {
+    @step()
+    @steps_due -= 1.0
+  }
+}
+
+fn Game.step(edit self) {
+  if edit @vendor is some(vendor) { vendor.act(edit @world) }
+  @world.step()
+}

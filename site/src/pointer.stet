@@ -1,0 +1,50 @@
+// The visitor's hand, which follows the pointer or the arrow keys.
+import shading { Vec2, vec2 }
+import ./art/paint { camera_for }
+import ./controls
+import ./rules/jars
+import ./world { Hand, resting_place }
+
+pub var hand: Hand? = none
+
+fn place_of(event: PointerEvent) -> Vec2 {
+  window_size = vec2(F32(max(event.width, 1.0)), F32(max(event.height, 1.0)))
+  camera = camera_for(window_size.x / window_size.y)
+  camera.top_left + vec2(F32(event.x), F32(event.y)) / window_size * camera.size
+}
+
+// A press on a jar pours it, and one anywhere else takes hold of the stick.
+pub fn press(event: PointerEvent) {
+  if event.button != 0 { return }
+  at = place_of(event)
+  if jars.standing_at(at) is some(flavor) { return controls.give(:order(:pour(flavor))) }
+  controls.give(:take_stick)
+  @hand = Hand { at, is_pressed: true }
+}
+
+pub fn move(event: PointerEvent) {
+  @hand = Hand { at: place_of(event), is_pressed: @hand?.is_pressed == true }
+}
+
+pub fn release() {
+  if edit @hand is some(held) { held.is_pressed = false }
+}
+
+// In centimeters for each press of an arrow. A key that repeats makes for a gentle hand.
+const nudge: F32 = 1.6
+
+pub fn hear_key(event: KeyEvent) {
+  way = match event.key {
+    "ArrowLeft" => vec2(-1, 0)
+    "ArrowRight" => vec2(1, 0)
+    "ArrowUp" => vec2(0, -1)
+    "ArrowDown" => vec2(0, 1)
+    " " => Vec2.zero()
+    else => return
+  }
+
+  event.prevent_default()
+  controls.give(:take_stick)
+  at = ((@hand?.at else resting_place) + way * nudge).max(vec2(-62, -55)).min(vec2(62, 45))
+  @hand = Hand { at, is_pressed: event.key == " " or @hand?.is_pressed == true }
+}

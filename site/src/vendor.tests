@@ -1,0 +1,28 @@
+fn watch(edit world: World, edit vendor: Vendor, seconds: Int) {
+  for _ in 0..seconds * steps_per_second {
+    vendor.act(edit world)
+    world.step()
+  }
+}
+
+test "the vendor makes one large cloud after another, and tears the first open" {
+  set_time_limit(2m)
+  var world = World.new(1), vendor = Vendor.new(1)
+  watch(edit world, edit vendor, 150)
+  [torn, whole, ..] = world.stand.treats else panic("too few clouds were served")
+  expect torn.cloud.widest() > 2000 and torn.cloud.piles.count(pile => pile.height < 200) > 100
+  expect whole.cloud.radius() > 1400 and whole.cloud.piles.all(pile => pile.height > 700)
+}
+
+test "the vendor carries on from wherever a visitor left off" {
+  set_time_limit(2m)
+  var world = World.new(1), vendor = Vendor.new(1)
+  watch(edit world, edit vendor, 6)
+  world.obey(:tear_open)
+  for _ in 0..100 { world.step() }
+  left = world.sugar.cloud.milligrams
+
+  vendor = Vendor.new(2)
+  watch(edit world, edit vendor, 6)
+  expect world.task is :spinning and world.sugar.cloud.milligrams > left + 1000
+}
