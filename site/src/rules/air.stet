@@ -103,7 +103,21 @@ pub fn Air.snag(edit self, cloud: Cloud, stick: Stick, edit dice: Rng) {
   }
 }
 
-// It also lifts threads that have landed. Stubs and beads stay stuck to the bowl.
+// Each caught strand tries for one of the others.
+pub fn Air.tangle(edit self, edit dice: Rng) {
+  claim @weight() == old @weight()
+
+  count = @strands.size
+  for k in 0..count {
+    invariant @weight() == old @weight() and @strands.size == count
+
+    if @strands[k].hold is not :caught { continue }
+    other = dice.below(count)
+    if other != k { @strands.edit_two(k, other, (edit caught, edit loose) => winding.tow(edit caught, edit loose)) }
+  }
+}
+
+// The stick also lifts threads that have landed. Stubs and beads stay stuck to the bowl.
 pub fn Air.lift_from(edit self, edit bowl: Bowl, cloud: Cloud, stick: Stick, edit dice: Rng) {
   claim @weight() + bowl.weight() == old @weight() + old bowl.weight()
 

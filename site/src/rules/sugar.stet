@@ -91,6 +91,7 @@ pub fn Sugar.gather(edit self, stick: Stick, edit dice: Rng) {
 
   if stick.is_twirling() and not @cloud.is_full() {
     @air.snag(@cloud, stick, edit dice)
+    @air.tangle(edit dice)
     @air.lift_from(edit @bowl, @cloud, stick, edit dice)
   }
 

@@ -5,7 +5,7 @@ import ./cloud { Cloud, Wisp }
 import ./machine { step_seconds }
 import ./shape
 import ./stick { Stick }
-import ./strand { Strand }
+import ./strand { Speck, Strand }
 
 // In centimeters a step.
 const reel_speed: F32 = 0.75
@@ -73,3 +73,25 @@ fn reeled(place: Vec2, cloud: Cloud, stick: Stick) -> Vec2 {
 pub fn tie_for(place: Vec2, cloud: Cloud, stick: Stick) -> Vec2 {
   stick.to_picture(shape.outline_toward(cloud, stick.to_own(place), stick.turn))
 }
+
+// Thread sticks to thread within this many centimeters, until a streamer has this many specks.
+const cling: F32 = 0.9
+const longest_streamer = 70
+
+// The free end of a caught thread sticks to a loose one that it brushes. That snaps there, and the
+// part that has stuck is towed in behind.
+pub fn tow(edit caught: Strand, edit loose: Strand) {
+  claim caught.specks.size + loose.specks.size == old caught.specks.size + old loose.specks.size
+  claim caught.specks.size == old caught.specks.size
+    or (old caught.hold is :caught
+      and any speck in old loose.specks { clings((old caught.specks)[0], speck) })
+
+  if caught.hold is not :caught or loose.hold is not :loose { return }
+  if caught.form is not :thread or loose.form is not :thread { return }
+  if not (0 < caught.specks.size < longest_streamer) { return }
+  k = loose.specks.find_where(speck => clings(caught.specks[0], speck)) else return
+  rest = loose.specks.split_off(k + 1)
+  caught.specks = replace(edit loose.specks, rest) + caught.specks
+}
+
+fn clings(a: Speck, b: Speck) -> Bool { (a.at - b.at).length_squared() <= cling * cling }

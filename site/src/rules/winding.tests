@@ -1,6 +1,7 @@
 import shading { direction, vec2 }
 import ./heat { Degrees }
 import ./sugar { Sugar }
+import ./fiber
 
 // Spins `milligrams` of sugar while the hand goes where `hand` says for each moment.
 fn spin_with(
@@ -53,4 +54,29 @@ test "the stick picks up threads that have landed" {
   landed = sugar.bowl.milligrams()
   spin_with(edit sugar, 0, time => round_the_bowl(time * 0.6) * 1.45)
   expect sugar.cloud.milligrams > 100 and sugar.bowl.milligrams() < landed
+}
+
+// A cold thread that runs to the right, with its specks 0.4 centimeters apart.
+fn thread_from(start: Vec2, hold: strand.Hold) -> Strand {
+  specks = List.filled_by(10, k => Speck {
+    at: start + vec2(F32(k) * 0.4, 0),
+    velocity: Vec2.zero(),
+    flavor: :mint,
+    fiber: fiber.Fiber.molten(0),
+  })
+
+  Strand { specks, form: :thread, hold, range: 1, seed: 0 }
+}
+
+test "a caught thread catches a loose one that its end brushes, and no other" {
+  var caught = thread_from(vec2(2, 0), :caught), loose = thread_from(vec2(0, 0.85), :loose)
+  tow(edit caught, edit loose)
+  expect caught.specks.size == 16 and loose.specks.size == 4
+  expect caught.specks[5].at == vec2(2, 0.85) and caught.specks[6].at == vec2(2, 0)
+
+  for (hold, gap) in [(strand.Hold.caught, F32(0.95)), (:loose, 0)] {
+    var first = thread_from(vec2(2, 0), hold), second = thread_from(vec2(0, gap), :loose)
+    tow(edit first, edit second)
+    expect first.specks.size == 10
+  }
 }
