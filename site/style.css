@@ -15,6 +15,13 @@ canvas.tearing { cursor: grab; }
 canvas:focus-visible { outline: 2px solid var(--gold); outline-offset: -2px; }
 .no-gpu { position: fixed; inset: 40% 1rem auto; text-align: center; }
 
+.sign {
+  position: fixed; top: 0.5rem; left: 50%; translate: -50%; margin: 0; padding: 0.15em 1em 0.2em;
+  border: 2px solid var(--gold); border-radius: 2em; background: #2a1038; box-shadow: 0 3px 10px #0008;
+  color: var(--cream); font: italic 600 clamp(0.9rem, 3.1vmin, 2rem)/1.3 var(--font-heading);
+  white-space: nowrap; pointer-events: none; user-select: none;
+}
+
 /* Only the dock takes the pointer, so the stick can be moved behind the rest. */
 .controls {
   position: fixed; inset: auto 0.75rem 0.6rem;
@@ -59,6 +66,7 @@ canvas:focus-visible { outline: 2px solid var(--gold); outline-offset: -2px; }
   border-radius: 50%; border-image: none; background: var(--cream); box-shadow: none; clip-path: none;
 }
 .heat input::-moz-range-thumb { border: 2px solid #180c24; background: var(--cream); }
+.actions .ghost { color: var(--cream); }
 .heat span { min-width: 3.2em; white-space: nowrap; }
 
 .books {
@@ -69,7 +77,8 @@ canvas:focus-visible { outline: 2px solid var(--gold); outline-offset: -2px; }
 .books dt, .books dd { margin: 0; color: inherit; font: inherit; font-variant-numeric: tabular-nums; }
 .books div:last-child { margin-top: 0.2rem; padding-top: 0.2rem; border-top: 1px solid; color: var(--gold); }
 
-.toasts { --toasts-inset: 6rem 0.75rem auto auto; font-family: var(--font-heading); }
+.toasts { --toasts-inset: 0.6rem 0.75rem auto auto; font-family: var(--font-heading); }
+.toast { border-color: var(--gold); background: #2a1038; color: var(--cream); }
 
 /* With no room beside the dock, a tall window has the figures in a row above it. */
 @media (max-width: 1150px) {
@@ -80,5 +89,8 @@ canvas:focus-visible { outline: 2px solid var(--gold); outline-offset: -2px; }
   .books div { flex-direction: column; text-align: center; white-space: nowrap; }
   .books div:last-child { margin: 0; padding: 0 0 0 0.6rem; border-top: 0; border-left: 1px solid; }
   .dock { column-gap: 0.7rem; }
-  .heat input { width: 6rem; }
+  .advice { font-size: 0.85rem; }
+  .sugar { width: 1.8rem; height: 1.8rem; }
+  .toasts { --toasts-inset: 3.5rem 0.75rem auto auto; }
+  .heat input { width: 4.5rem; }
 }

@@ -233,6 +233,7 @@ test "the vendor is at work when the page opens, until the visitor takes the sti
   wait(1s)
   expect figures(tab)[3] > at_first > 2000 and advice(tab).starts_with("The vendor")
 
+  tab.press("1")
   tab.pointer_down()
   tab.pointer_up()
   wait(1s)
@@ -258,6 +259,21 @@ test "the keyboard can move the stick and twirl it" {
   for _ in 0..30 { tab.press("down") }
   wait(3s)
   expect figures(tab)[3] > 100
+}
+
+test "sugar that's left in the bowl melts into a glaze of its own color" {
+  set_time_limit(2m)
+  tab = open_stall()
+  for _ in 0..3 {
+    tab.click("Pour cherry")
+    wait(2s)
+  }
+
+  wait(28s)
+  take_picture(tab)
+  is_glazed =
+    List.filled_by(20, k => color_at(tab, F64(k) - 10.0, -15.5)).map(color => color.r > color.b + 8)
+  expect is_glazed.count(is_found => is_found) >= 15
 }
 
 test "the help lists the keys" {

@@ -52,6 +52,7 @@ pub fn hear_key(event: KeyEvent) {
 }
 
 pub view Controls(report: Report) {
+  <h1 class="sign">"Spin a Sugar Cloud"</h1>
   <div class="controls">
     <Books tally={report.tally}/>
     <p class="advice" role="status">{report.advice.text}</p>

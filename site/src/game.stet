@@ -10,7 +10,7 @@ pub type Command = order(Order) | take_stick | call_vendor | start_afresh
 pub type Game { pub world: World, pub readonly vendor: Vendor?, seed: Int, steps_due: F64 = 0.25 }
 
 // The vendor has already been at work for this many seconds when the page opens.
-const head_start = 13
+const head_start = 11
 
 pub fn Game.new(seed: Int) -> Game {
   var game = Game { world: World.new(seed), vendor: Vendor.new(seed), seed }

@@ -6,7 +6,7 @@ import ./rules/flavor { Flavor }
 import ./rules/machine { flatten, steps_per_second }
 import ./world { Hand, World }
 
-// He tears every other cloud open before he serves it.
+// He tears every third cloud open before he serves it.
 type Phase = winding | admiring | showing_layers
 
 // `recipe` has the scoops that are still to be poured, with the next one last. `steps` counts from
@@ -14,7 +14,7 @@ type Phase = winding | admiring | showing_layers
 pub type Vendor { recipe: List<Flavor>, dice: Rng, phase: Phase = :winding, steps: Int = 0 }
 
 pub fn Vendor.new(seed: Int) -> Vendor {
-  Vendor { recipe: [:cherry, :blueberry, :mint, :lemon], dice: random.new(seed) }
+  Vendor { recipe: [:cherry, :grape, :lemon, :blueberry], dice: random.new(seed) }
 }
 
 pub fn Vendor.act(edit self, edit world: World) {
@@ -24,7 +24,7 @@ pub fn Vendor.act(edit self, edit world: World) {
     :admiring => {
       move_hand(edit world, vec2(0, -30), true)
       if @steps < 3 * steps_per_second { return }
-      if world.stand.count % 2 == 1 { return @serve(edit world) }
+      if world.stand.count % 3 != 0 { return @serve(edit world) }
       world.obey(:tear_open)
       @begin(:showing_layers)
     }
@@ -41,7 +41,7 @@ fn Vendor.begin(edit self, phase: Phase) { (@phase, @steps) = (phase, 0) }
 fn Vendor.wind(edit self, edit world: World) {
   world.obey(:spin_more)
   time = world.time()
-  move_hand(edit world, flatten(direction(2.9 - time * 0.35) * (37 + sin(time * 0.8) * 7)), true)
+  move_hand(edit world, flatten(direction(3.9 - time * 0.35) * (37 + sin(time * 0.8) * 7)), true)
 
   sugar = world.sugar
   needs_sugar = sugar.cup.size < 500 and world.jars.all(jar => jar.step == 0)
@@ -56,7 +56,7 @@ fn Vendor.wind(edit self, edit world: World) {
 
 fn Vendor.serve(edit self, edit world: World) {
   world.obey(:serve)
-  @recipe = @dice.sample(Flavor.all, @dice.between(3, 5))
+  @recipe = @dice.sample(Flavor.all, @dice.between(4, 5))
   @begin(:winding)
 }
 

@@ -60,7 +60,7 @@ pub fn World.obey(edit self, order: Order) {
 // A new stick comes up from under the counter.
 fn World.serve(edit self) {
   @stand.add(@sugar.serve(), @stick)
-  @stick = Stick { at: vec2(@hand.at.x, 80) }
+  @stick = Stick { at: vec2(@hand.at.x, 80), seed: F32(@dice.below(100)) }
   @task = :spinning
 }
 

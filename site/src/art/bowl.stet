@@ -6,6 +6,7 @@ import shading {
   transparent, vec2,
 }
 import ../rules/machine { bowl_radius, slant, unflatten }
+import ./glaze { Glaze }
 import ./paint { Stage, bump, over, to_ellipse }
 
 const depth: F32 = 12
@@ -14,11 +15,11 @@ const floor_radius: F32 = 47
 const floor_center: Vec2 = vec2(0, 7.5)
 
 // `glow` is the light that the heater casts.
-data Look { glow: Rgb }
+data Look { glow: Rgb, glaze: Glaze }
 
-pub fn draw(edit pass: RenderPass, stage: Stage, glow: Rgb) {
+pub fn draw(edit pass: RenderPass, stage: Stage, glow: Rgb, glaze: Glaze) {
   pass.draw_quads(
-    gpu.Buffer.of([Look { glow }]),
+    gpu.Buffer.of([Look { glow, glaze }]),
     :premultiplied,
     _ => Quad.rectangle(vec2(0, 10), vec2(150, 96), 0),
     (pixel, look) => color_at(pixel.position_2d(), stage, look),
@@ -56,8 +57,9 @@ fn steel(at: Vec2, look: Look) -> Rgb {
   streaks = noise(vec2(at.x / (bowl_radius + 14 - abs(at.x) * 0.6) * 11, 0.5)).powi(3)
   wall = (rgb(0.018, 0.016, 0.036) + rgb(0.11, 0.065, 0.085) * streaks + look.glow * 0.008)
     * (0.25 + smoothstep(floor_radius, floor_radius + 18, out)) * rings
-  floor.mix(wall, smoothstep(-0.8, 0.8, out - floor_radius))
+  bare = floor.mix(wall, smoothstep(-0.8, 0.8, out - floor_radius))
     * (1 - bump(out - floor_radius, 5) * 0.45)
+  look.glaze.over(bare, on_floor, floor_radius - out)
 }
 
 // `across` runs from -1.0 at the rim's inner edge to 1.0 at its outer one.

@@ -32,7 +32,7 @@ pub fn draw(edit pass: RenderPass, stage: Stage, treat: Treat) {
   pass.draw_quads(
     gpu.Buffer.of(sparks),
     :add,
-    spark => Quad.stroke(spark.tail, spark.at, 0.7),
+    spark => Quad.stroke(spark.tail, spark.at, 0.45),
     (pixel, spark) => spark.color.with_alpha(
       bump(pixel.uv.y - 0.5, 0.45) * smoothstep(0, 0.8, pixel.uv.x)
         * smoothstep(1, 0.85, pixel.uv.x)
@@ -46,7 +46,7 @@ fn spark(center: Vec2, k: Int, seconds: F32, color: Rgb) -> Spark {
   flicker = 1 - smoothstep(0.8, 1.5, seconds) * (0.5 + 0.5 * sin(seconds * 30 + F32(k)))
   Spark {
     at: center + flown(reach, seconds),
-    tail: center + flown(reach, seconds * 0.7),
+    tail: center + flown(reach, seconds * 0.55),
     color: white.mix(color * color, smoothstep(0, 0.3, seconds))
       * (1.5 * flicker * smoothstep(burning_seconds, 0.6, seconds)),
   }

@@ -22,7 +22,7 @@ pub data Stage { camera: Camera2d, pixel: F32, time: F32 }
 // The bowl always fits, with room below it for the controls. A tall window shows more of the fair.
 pub fn camera_for(aspect: F32) -> Camera2d {
   size = vec2(aspect, 1) * max(122, 126 / aspect)
-  bottom = 57 + (size.y - 122) * 0.42
+  bottom = 57 + (size.y - 122) * 0.5
   Camera2d { top_left: vec2(size.x / -2, bottom - size.y), size }
 }
 

@@ -9,6 +9,7 @@ import ./fair
 import ./fireworks
 import ./flakes { Pose }
 import ./floss { Candy }
+import ./glaze { Glaze }
 import ./head
 import ./jars
 import ./paint { Stage, camera_for }
@@ -44,7 +45,7 @@ pub fn draw(world: World, edit display: Display, canvas: HTMLCanvasElement) {
 
 fn draw_machine(edit pass: RenderPass, stage: Stage, world: World) {
   glow = head.glow_at(world.degrees)
-  bowl.draw(edit pass, stage, glow)
+  bowl.draw(edit pass, stage, glow, Glaze.of(world.sugar.bowl))
   threads_of(world).draw(edit pass, stage)
   head.draw(edit pass, stage, world.sugar.cup, glow)
 }

@@ -113,7 +113,9 @@ pub fn Air.tangle(edit self, edit dice: Rng) {
 
     if @strands[k].hold is not :caught { continue }
     other = dice.below(count)
-    if other != k { @strands.edit_two(k, other, (edit caught, edit loose) => winding.tow(edit caught, edit loose)) }
+    if other != k {
+      @strands.edit_two(k, other, (edit caught, edit loose) => winding.tow(edit caught, edit loose))
+    }
   }
 }
 

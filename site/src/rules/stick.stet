@@ -9,9 +9,11 @@ import ./shape
 // In radians a second.
 const twirl_speed: F32 = 3.6
 
-// `at` is the middle of the cloud. `twirl` and `roughness` run from 0.0 to 1.0.
+// `at` is the middle of the cloud. `twirl` and `roughness` run from 0.0 to 1.0, and `seed` gives
+// each stick's cloud its own billows.
 pub data Stick {
   at: Vec2,
+  seed: F32 = 0,
   velocity: Vec2 = Vec2.zero(),
   tilt: F32 = 0,
   turn: F32 = 0,
@@ -48,7 +50,7 @@ pub fn Stick.loft(self, form: Form, pile: PileId) -> Loft {
 
   // Some sides of a cloud puff up more than others, which gives it billows. The ends puff up
   // least, which keeps it round.
-  billow = noise(vec2(outward.x + outward.y * 0.9, outward.z - outward.y * 0.6) * 3.1 + 7.5)
+  billow = noise(vec2(outward.x + outward.y * 0.9, outward.z - outward.y * 0.6) * 3.1 + 7.5 + @seed)
   fluffiness =
     (1 - @roughness) * mix(0.62, 1, billow) * (1 - outward.y * outward.y * 0.15) * springiness(form)
   mix(tightest, airiest, fluffiness).to_int_clamped(tightest, airiest)
