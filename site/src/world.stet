@@ -70,8 +70,11 @@ pub fn World.step(edit self) {
   for edit jar in @jars { jar.advance(edit @sugar) }
   @stand.step()
   @use_hand()
-  @sugar.spin(@degrees, @time(), edit @dice)
+
+  // Gathering only moves the end of a strand. Spinning comes last, so that the rest has followed by
+  // the time that it's drawn.
   @sugar.gather(@stick, edit @dice)
+  @sugar.spin(@degrees, @time(), edit @dice)
 }
 
 fn World.use_hand(edit self) {

@@ -2,6 +2,7 @@ import shading { direction, vec2 }
 import ./heat { Degrees }
 import ./sugar { Sugar }
 import ./fiber
+import ./helpers
 
 // Spins `milligrams` of sugar while the hand goes where `hand` says for each moment.
 fn spin_with(
@@ -79,4 +80,30 @@ test "a caught thread catches a loose one that its end brushes, and no other" {
     tow(edit first, edit second)
     expect first.specks.size == 10
   }
+}
+
+// The cloud here is a smooth capsule, 5.7 centimeters thick on each side of the stick's axis.
+test "sugar is only caught or wound on when it touches, however the stick is held" (
+  x: i8,
+  y: i8,
+  tilt: i8,
+  turn: u8,
+) {
+  var cloud = helpers.layered_cloud([:cherry]), dice = random.new(1)
+  stick = Stick { at: vec2(7, -3), tilt: F32(tilt) / 100, turn: F32(turn) / 40, twirl: 1 }
+  place = stick.at + vec2(F32(x), F32(y)) / 8
+  axis = vec2(-stick.tilt.sin(), stick.tilt.cos())
+  along = (place - stick.at).dot(axis).clamp(-4.5, 4.5)
+  gap = (place - stick.at - axis * along).length() - 5.7
+
+  var speck = thread_from(place, :loose)
+  speck.specks.truncate(1)
+  is_caught = touching_speck(speck, cloud, stick, edit dice) is not none
+  if gap > 1.01 { expect not is_caught }
+  if -4.9 < gap < 0.99 { expect is_caught }
+
+  // Reeling first brings the speck 0.75 centimeters nearer.
+  reel(edit speck, edit cloud, stick)
+  if gap > 1.76 { expect cloud.milligrams == 4320 }
+  if gap < 1.74 { expect cloud.milligrams == 4321 and speck.specks.is_empty() }
 }

@@ -1,0 +1,100 @@
+import ./rules/strand { Strand, link_length }
+
+// Whatever a visitor might do, each for a third of a second.
+type Move = order(Order) | point(x: i8, y: i8, is_pressed: Bool) | set_dial(Degrees) | wait
+
+fn make_move(edit world: World, move: Move) {
+  match move {
+    :order(order) => world.obey(order)
+    :point(x, y, is_pressed) => world.hand = Hand { at: vec2(F32(x), F32(y) / 2), is_pressed }
+    :set_dial(degrees) => world.dial = degrees
+    :wait => {}
+  }
+}
+
+// A world with enough on the stick to tear or to serve.
+fn world_at_work() -> World {
+  var world = World.new(1)
+  world.hand = Hand { at: vec2(24, 0), is_pressed: true }
+  for _ in 0..200 { world.step() }
+  world
+}
+
+// This finds every milligram for itself, and doesn't go by the totals that the rules keep.
+fn found_of(flavor: Flavor, world: World) -> Int {
+  sugar = world.sugar
+  in_strands = (sugar.air.strands + sugar.bowl.litter).sum(
+    strand => strand.specks.count(speck => speck.flavor == flavor)
+  )
+  in_tufts = sugar.tufts.sum(tuft => tuft.scraps.count(scrap => scrap.wisp.flavor == flavor))
+  in_clouds = (world.stand.treats.map(treat => treat.cloud) + [sugar.cloud]).sum(
+    cloud => cloud.piles.sum(pile => pile.wisps.count(wisp => wisp.flavor == flavor))
+  )
+  sugar.cup.count(grain => grain == flavor)
+    + in_strands
+    + in_tufts
+    + sugar.bowl.glaze_of(flavor)
+    + in_clouds
+}
+
+test "each color keeps its weight through spinning, tearing, catching again and serving" {
+  set_time_limit(2m)
+  var world = world_at_work()
+  moves: List<Move> = [
+    :order(:pour(:mint)), :order(:pour(:grape)), :set_dial(160), :set_dial(205), :set_dial(182),
+    :wait, :order(:tear_open), :point(-27, -44, false), :point(-27, -44, true),
+    :point(30, 0, false), :order(:spin_more), :point(30, 0, true), :order(:serve), :wait,
+  ]
+
+  for k, move in moves {
+    make_move(edit world, move)
+    for _ in 0..120 { world.step() }
+    expect Flavor.all.map(flavor => found_of(flavor, world))
+      == [3000, 0, 3000, 0, if k == 0 { 0 } else { 3000 }]
+  }
+
+  expect world.stand.count == 1 and world.sugar.bowl.glaze.sum() > 0
+}
+
+fn is_within_its_fibers(strand: Strand) -> Bool {
+  List
+    .filled_by(max(strand.specks.size - 1, 0), k => (strand.specks[k], strand.specks[k + 1]))
+    .all(((a, b)) => (a.at - b.at).length() <= link_length(a, b) + 0.01)
+}
+
+test "whatever a visitor does, all the sugar can be found, and no strand outgrows its fibers" (
+  moves: [Move; 12],
+) {
+  set_time_limit(3m)
+  var world = world_at_work()
+  for move in moves {
+    make_move(edit world, move)
+    for _ in 0..20 {
+      world.step()
+      expect world.sugar.air.strands.all(is_within_its_fibers)
+    }
+
+    expect Flavor.all.sum(flavor => found_of(flavor, world)) == world.sugar.poured
+  }
+}
+
+test "a bare stick can't be torn or served" {
+  var world = World.new(1)
+  world.obey(:tear_open)
+  world.obey(:serve)
+  expect world.task is :spinning and world.stand.count == 0
+}
+
+test "the head takes a few seconds to follow the dial" {
+  var world = World.new(1)
+  world.dial = 220
+  for _ in 0..60 { world.step() }
+  expect world.degrees == 202
+  for _ in 0..120 { world.step() }
+  expect world.degrees == 220
+}
+
+test "a strand that's being reeled in isn't stretched by it" {
+  strands = world_at_work().sugar.air.strands
+  expect strands.any(strand => strand.hold is :caught) and strands.all(is_within_its_fibers)
+}
