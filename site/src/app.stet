@@ -73,8 +73,8 @@ view Page() {
       on.mount={@screen = element}
       on.pointerdown={pointer.press(event)}
       on.pointermove={pointer.move(event)}
-      on.pointerup={pointer.release()}
-      on.pointercancel={pointer.release()}
+      on.pointerup={pointer.lift(event)}
+      on.pointercancel={pointer.lift(event)}
       on.keydown={pointer.hear_key(event)}
       on.keyup={if event.key == " " { pointer.release() }}
       on.blur={pointer.release()}

@@ -6,6 +6,7 @@ with test_tabs
 fn open_page() -> BrowserTab {
   tab = open_blank_tab()
   tab.add_gpu()
+  tab.add_touch_screen()
   tab.resize(640, 488)
   tab.set_frame_rate(10)
   tab.visit("/")
@@ -274,6 +275,17 @@ test "sugar that's left in the bowl melts into a glaze of its own color" {
   is_glazed =
     List.filled_by(20, k => color_at(tab, F64(k) - 10.0, -15.5)).map(color => color.r > color.b + 8)
   expect is_glazed.count(is_found => is_found) >= 15
+}
+
+test "one finger goes on twirling while another taps a jar" {
+  set_time_limit(2m)
+  tab = open_stall()
+  tab.finger_down(css("canvas"), 420.0, 260.0)
+  tab.finger_down(css("canvas"), 40.0, 336.0, finger: 2)
+  tab.finger_move(css("canvas"), 42.0, 336.0, finger: 2)
+  tab.finger_up(finger: 2)
+  wait(4s)
+  expect figures(tab)[5] == 6000 and figures(tab)[3] > 300
 }
 
 test "the help lists the keys" {

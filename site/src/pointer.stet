@@ -7,6 +7,11 @@ import ./world { Hand, resting_place }
 
 pub var hand: Hand? = none
 
+// The pointer that's holding the stick. Another finger may pour from a jar meanwhile.
+var holder: Int? = none
+
+fn is_bystander(event: PointerEvent) -> Bool { @holder is some(id) and id != event.id }
+
 fn place_of(event: PointerEvent) -> Vec2 {
   window_size = vec2(F32(max(event.width, 1.0)), F32(max(event.height, 1.0)))
   camera = camera_for(window_size.x / window_size.y)
@@ -18,15 +23,22 @@ pub fn press(event: PointerEvent) {
   if event.button != 0 { return }
   at = place_of(event)
   if jars.standing_at(at) is some(flavor) { return controls.give(:order(:pour(flavor))) }
+  if is_bystander(event) { return }
   controls.give(:take_stick)
-  @hand = Hand { at, is_pressed: true }
+  (@hand, @holder) = (Hand { at, is_pressed: true }, event.id)
 }
 
 pub fn move(event: PointerEvent) {
+  if is_bystander(event) { return }
   @hand = Hand { at: place_of(event), is_pressed: @hand?.is_pressed == true }
 }
 
+pub fn lift(event: PointerEvent) {
+  if not is_bystander(event) { release() }
+}
+
 pub fn release() {
+  @holder = none
   if edit @hand is some(held) { held.is_pressed = false }
 }
 
