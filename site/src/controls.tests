@@ -1,0 +1,98 @@
+import test_tabs { css, wait }
+import ./visits { advice, figures, open_page, open_stall, point_at }
+
+with test_tabs
+
+test "the figures say where the sugar is, and add up to what was poured" {
+  set_time_limit(4m)
+  tab = open_stall()
+  tab.click("Pour lemon")
+  tab.press("5")
+  wait(3s)
+  expect tab.texts(css(".books dt")) == ["Cup", "Air", "Bowl", "Cloud", "Served", "Poured"]
+  expect tab.texts(css(".books dd"))[5] == "9.000 g"
+  [cup, air, bowl, cloud, served, _] = figures(tab) else panic("a figure is missing")
+  expect cup + air + bowl + cloud == 9000
+  expect cup > 7500 and air > 500 and air > bowl > 0 and cloud == 0 and served == 0
+}
+
+test "the page says what's wrong with the heat" {
+  set_time_limit(4m)
+  tab = open_stall()
+  tab.click("Pour mint")
+  for (degrees, words) in [(220, "Too hot"), (140, "too cold to melt"), (160, "Too cool")] {
+    tab.type("Heat", "{degrees}")
+    wait(5s)
+    expect tab.is_visible("{degrees} °C") and advice(tab).contains(words)
+  }
+
+  tab.press("h")
+  expect tab.value("Heat") == "164"
+}
+
+test "the vendor is at work when the page opens, until the visitor takes the stick" {
+  set_time_limit(4m)
+  tab = open_page()
+  point_at(tab, 0.0, -45.0)
+  wait(1s)
+  at_first = figures(tab)[3]
+  wait(1s)
+  expect figures(tab)[3] > at_first > 2000 and advice(tab).starts_with("The vendor")
+
+  tab.press("1")
+  tab.pointer_down()
+  tab.pointer_up()
+  wait(1s)
+  left = figures(tab)[3]
+  wait(1s)
+  expect figures(tab)[3] == left and advice(tab).starts_with("Hold the stick down")
+
+  tab.click("Watch the vendor")
+  wait(3s)
+  expect figures(tab)[3] > left
+}
+
+test "the keyboard can move the stick and twirl it" {
+  set_time_limit(4m)
+  tab = open_stall()
+  tab.focus(css("canvas"))
+  for _ in 0..30 { tab.press("up") }
+  wait(1s)
+  tab.key_down("space")
+  wait(2s)
+  expect figures(tab)[3] == 0
+
+  for _ in 0..30 { tab.press("down") }
+  wait(3s)
+  expect figures(tab)[3] > 100
+}
+
+test "one finger goes on twirling while another taps a jar" {
+  set_time_limit(4m)
+  tab = open_stall()
+  tab.finger_down(css("canvas"), 420.0, 260.0)
+  tab.finger_down(css("canvas"), 40.0, 336.0, finger: 2)
+  tab.finger_move(css("canvas"), 42.0, 336.0, finger: 2)
+  tab.finger_up(finger: 2)
+  wait(4s)
+  expect figures(tab)[5] == 6000 and figures(tab)[3] > 300
+}
+
+test "the help lists the keys" {
+  set_time_limit(4m)
+  tab = open_stall()
+  tab.click("How to play")
+  expect tab.is_visible("Pour blueberry") and tab.is_visible("Hotter")
+  tab.click("Back to the stall")
+  expect not tab.is_visible("Hotter")
+}
+
+test "a browser with no GPU is told so" {
+  tab = test_tabs.open_tab("/")
+  expect tab.is_visible("This page needs WebGPU.")
+}
+
+test "the page survives being pressed at random" {
+  set_time_limit(4m)
+  open_page().run_random_steps(25)
+}
