@@ -76,8 +76,8 @@ view Page() {
       on.pointerup={pointer.lift(event)}
       on.pointercancel={pointer.lift(event)}
       on.keydown={pointer.hear_key(event)}
-      on.keyup={if event.key == " " { pointer.release() }}
-      on.blur={pointer.release()}
+      on.keyup={if event.key == " " { pointer.release_key() }}
+      on.blur={pointer.release_key()}
     ></canvas>
     if @has_gpu == false {
       <p class="no-gpu">"This page needs WebGPU."</p>

@@ -96,3 +96,13 @@ test "the page survives being pressed at random" {
   set_time_limit(4m)
   open_page().run_random_steps(25)
 }
+
+test "the stick goes on twirling while the heat is changed" {
+  set_time_limit(4m)
+  tab = open_stall()
+  point_at(tab, 24.0, 0.0)
+  tab.pointer_down()
+  tab.type("Heat", "186")
+  wait(4s)
+  expect figures(tab)[3] > 300 and advice(tab).starts_with("That's it")
+}

@@ -34,12 +34,14 @@ pub fn move(event: PointerEvent) {
 }
 
 pub fn lift(event: PointerEvent) {
-  if not is_bystander(event) { release() }
+  if is_bystander(event) { return }
+  @holder = none
+  release_key()
 }
 
-pub fn release() {
-  @holder = none
-  if edit @hand is some(held) { held.is_pressed = false }
+// A pointer keeps its hold, even when the focus goes to a button that another finger has pressed.
+pub fn release_key() {
+  if @holder is none and edit @hand is some(held) { held.is_pressed = false }
 }
 
 // In centimeters for each press of an arrow. A key that repeats makes for a gentle hand.
