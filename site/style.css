@@ -66,6 +66,7 @@ canvas:focus-visible { outline: 2px solid var(--gold); outline-offset: -2px; }
   border-radius: 50%; border-image: none; background: var(--cream); box-shadow: none; clip-path: none;
 }
 .heat input::-moz-range-thumb { border: 2px solid #180c24; background: var(--cream); }
+.actions button:not(.ghost, .primary) { background: #4a2560; }
 .actions .ghost { color: var(--cream); }
 .heat span { min-width: 3.2em; white-space: nowrap; }
 
@@ -78,7 +79,7 @@ canvas:focus-visible { outline: 2px solid var(--gold); outline-offset: -2px; }
 .books div:last-child { margin-top: 0.2rem; padding-top: 0.2rem; border-top: 1px solid; color: var(--gold); }
 
 .toasts { --toasts-inset: 0.6rem 0.75rem auto auto; font-family: var(--font-heading); }
-.toast { border-color: var(--gold); background: #2a1038; color: var(--cream); }
+.toast, dialog { border-color: var(--gold); background: #2a1038; color: var(--cream); }
 
 /* With no room beside the dock, a tall window has the figures in a row above it. */
 @media (max-width: 1150px) {

@@ -105,8 +105,11 @@ fn flake_for(scrap: Scrap, terrain: Terrain, pose: Pose) -> Flake {
   smallest: F32 = if is_edge { 2.4 } else { 1.6 }
   radius = (smallest + F32(scrap.height) * 0.002) * (if texture is :gauze { 1.7 } else { 1 })
   lamplight = smoothstep(-0.6, 1, facing.dot(to_lamp))
+
+  // A bead is small, so it's brought forward, or the fluff round it would hide it.
+  stands_out: F32 = if texture is :syrup and place.z > 0 { 2 * pose.scale } else { 0 }
   Flake {
-    at: Vec3.of(pose.at + place.xy().rotate(lean), place.z),
+    at: Vec3.of(pose.at + place.xy().rotate(lean), place.z + stands_out),
     facing: Vec3.of(facing.xy().rotate(lean), facing.z),
     radius: radius * pose.scale,
     flatness: mix(if is_edge { 1.5 / radius } else { 0.62 }, 1, facing.z * facing.z),

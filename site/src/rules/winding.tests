@@ -107,3 +107,10 @@ test "sugar is only caught or wound on when it touches, however the stick is hel
   if gap > 1.76 { expect cloud.milligrams == 4320 }
   if gap < 1.74 { expect cloud.milligrams == 4321 and speck.specks.is_empty() }
 }
+
+test "beads that hit a cloud stick to it" {
+  var sugar = Sugar()
+  spin_with(edit sugar, 2000, _ => vec2(22, 0))
+  spin_with(edit sugar, 2000, _ => vec2(22, 0), degrees: 220)
+  expect sugar.cloud.piles.sum(pile => pile.wisps.count(wisp => wisp.form is :bead)) > 50
+}
