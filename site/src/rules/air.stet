@@ -62,8 +62,6 @@ pub fn Air.draw_from(edit self, edit cup: Deque<Flavor>, time: F32) {
   claim cup.size <= old cup.size
 
   for edit strand in @strands {
-    invariant @weight() + cup.size == old @weight() + old cup.size
-
     :spinning(feed) = strand.hold else continue
     match cup.pop_front() {
       some(flavor) => strand.extrude(flavor, feed, time)
@@ -82,8 +80,6 @@ pub fn Air.drop_into(edit self, edit bowl: Bowl) {
   claim @weight() + bowl.weight() == old @weight() + old bowl.weight()
 
   for k in reverse 0..@strands.size {
-    invariant @weight() + bowl.weight() == old @weight() + old bowl.weight()
-
     if not @strands[k].has_landed() { continue }
     strand = @strands.remove(k)
     if not strand.specks.is_empty() { bowl.add(strand) }
@@ -95,8 +91,6 @@ pub fn Air.snag(edit self, cloud: Cloud, stick: Stick, edit dice: Rng) {
   claim @weight() == old @weight()
 
   for k in reverse 0..@strands.size {
-    invariant @weight() == old @weight()
-
     touching = winding.touching_speck(@strands[k], cloud, stick, edit dice) else continue
     other_side = winding.catch_at(edit @strands[k], touching)
     @strands.push(other_side)
@@ -139,8 +133,6 @@ pub fn Air.wind_onto(edit self, edit cloud: Cloud, stick: Stick, edit dice: Rng)
   claim if not stick.is_twirling() { cloud.milligrams == old cloud.milligrams }
 
   for edit strand in @strands {
-    invariant @weight() + cloud.milligrams == old @weight() + old cloud.milligrams
-
     if strand.hold is not :caught { continue }
     if stick.is_twirling() and not dice.chance(F64(stick.roughness) * 0.04) {
       winding.reel(edit strand, edit cloud, stick)

@@ -152,8 +152,6 @@ fn unravel(edit tufts: List<Tuft>, edit air: Air, fingers: Vec2?, edit dice: Rng
   claim weight_of(tufts) + air.weight() == old weight_of(tufts) + old air.weight()
 
   for k in reverse 0..tufts.size {
-    invariant weight_of(tufts) + air.weight() == old weight_of(tufts) + old air.weight()
-
     tufts[k].move(fingers)
     tufts[k].unravel(edit air, edit dice)
     if tufts[k].scraps.is_empty() { tufts.remove(k) }

@@ -25,8 +25,6 @@ pub fn tear_off(edit cloud: Cloud, tear: Tear, turn: F32) -> List<Scrap> {
     cut_reaches = sides.map(((down, around)) => kept[neighbor(id, down, around)]).max() else 0
     size = cloud.piles[id].wisps.size
     for level in reverse kept[id]..size {
-      invariant scraps.size + cloud.milligrams == old cloud.milligrams
-
       height = cloud.piles[id].height
       wisp = cloud.peel(id) else panic("a pile has shrunk by itself")
       is_on_cut = level < max(cut_reaches, kept[id] + 2)

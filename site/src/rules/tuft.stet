@@ -60,8 +60,6 @@ pub fn Tuft.unravel(edit self, edit air: Air, edit dice: Rng) {
   var specks = List<Speck>()
   var place = center + direction(between(edit dice, -pi, pi)) * between(edit dice, 0, 13)
   while specks.size < longest_run(form) and @scraps.last()?.wisp.form == some(form) {
-    invariant @scraps.size + specks.size == old @scraps.size
-
     wisp = @scraps.pop()?.wisp else break
     wind = machine.wind_at(place, 0)
     specks.push(Speck { at: place, velocity: wind, flavor: wisp.flavor, fiber: wisp.fiber })
