@@ -1,3 +1,5 @@
+import ./plays { run, torn_cloud }
+import ./rules/helpers { has_one_near, places_of }
 import ./rules/strand { Strand, link_length }
 
 // Whatever a visitor might do, each for a third of a second.
@@ -97,4 +99,35 @@ test "the head takes a few seconds to follow the dial" {
 test "a strand that's being reeled in isn't stretched by it" {
   strands = world_at_work().sugar.air.strands
   expect strands.any(strand => strand.hold is :caught) and strands.all(is_within_its_fibers)
+}
+
+// The places are the cloud's middle, 10 centimeters to the left of it, and just inside its top.
+test "a pinch of a big cloud takes a tuft of at most a gram, which follows the fingers" {
+  torn = torn_cloud()
+  var untouched = copy torn
+  untouched.step()
+  for offset in [vec2(0, 0), vec2(-10, 0), vec2(0, -24)] {
+    var world = copy torn
+    world.hand = Hand { at: world.stick.at + offset, is_pressed: true }
+    world.step()
+    taken = untouched.sugar.tally().cloud - world.sugar.tally().cloud
+    expect 0 < taken <= 1000
+    expect world.sugar.tally().air == untouched.sugar.tally().air + taken
+
+    for fingers in [world.hand.at, vec2(40, -40)] {
+      world.hand.at = fingers
+      run(edit world, 20)
+      places = places_of(world.sugar.tufts[1])
+      expect places.size == taken and has_one_near(places, fingers, 1)
+      expect places.all(place => (place - fingers).length() < 15)
+    }
+  }
+}
+
+test "a pinch well clear of the cloud takes nothing" {
+  var world = torn_cloud()
+  before = world.sugar.tally().cloud
+  world.hand = Hand { at: world.stick.at + vec2(-32, 0), is_pressed: true }
+  run(edit world, 20)
+  expect world.sugar.tally().cloud == before and world.sugar.tufts.size == 1
 }
