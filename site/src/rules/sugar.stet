@@ -127,6 +127,8 @@ pub fn Sugar.tear_open(edit self, stick: Stick) {
 // Pulls a tuft from the cloud, if there's any under the fingers.
 pub fn Sugar.pinch(edit self, stick: Stick, fingers: Vec2) {
   claim @poured == old @poured and @cloud.milligrams <= old @cloud.milligrams
+  claim old @cloud.milligrams - @cloud.milligrams <= 1000
+  claim weight_of(@tufts) - old weight_of(@tufts) == old @cloud.milligrams - @cloud.milligrams
 
   center = tearing.sugar_under(@cloud, stick.to_own(fingers), stick.turn) else return
   scraps = tearing.tear_off(edit @cloud, :pinch(center), stick.turn)

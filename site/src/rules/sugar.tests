@@ -1,4 +1,5 @@
-import ./helpers { layered_cloud }
+import ./helpers { has_one_near, layered_cloud, places_of }
+import ./shape
 import ./heat { Form }
 import ./machine { step_seconds }
 
@@ -57,4 +58,47 @@ test "a tuft stays whole between the fingers, and unravels into cold threads onc
   for _ in 0..400 { sugar.move_tufts(none, edit dice) }
   expect sugar.tufts.is_empty() and sugar.air.milligrams() == torn
   expect sugar.air.strands.all(strand => strand.specks.all(speck => not speck.fiber.is_warm()))
+}
+
+// Where each of a cloud's wisps is in the picture.
+fn places_on(stick: Stick, cloud: Cloud) -> List<Vec2> {
+  var places = List<Vec2>()
+  for id, pile in cloud.piles {
+    var height = 0
+    for wisp in pile.wisps {
+      height += wisp.loft
+      places.push(stick.to_picture(shape.spoke_of(id, stick.turn).at_height(height).xy()))
+    }
+  }
+
+  places
+}
+
+test "wherever fingers close on sugar, they get a tuft from the top of the piles there" (
+  pinches: [(i8, i8); 6],
+  turn: u8,
+  is_torn_open: Bool,
+) {
+  var sugar = Sugar { poured: 12_960, cloud: layered_cloud([:cherry, :mint, :grape]) }
+  var dice = random.new(1)
+  stick = Stick { at: vec2(-25, -22), tilt: -0.25, turn: F32(turn) / 40 }
+  if is_torn_open { sugar.tear_open(stick) }
+  for (x, y) in pinches {
+    (before, fingers) = (copy sugar.cloud, stick.at + vec2(F32(x), F32(y)) / 6)
+    sugar.pinch(stick, fingers)
+    taken = before.milligrams - sugar.cloud.milligrams
+    expect taken <= 1000
+    if has_one_near(places_on(stick, before), fingers, 3) { expect taken > 0 }
+    if taken == 0 { continue }
+
+    // The tuft hasn't moved yet, so its wisps are where the bite is.
+    newest = sugar.tufts.size - 1
+    expect has_one_near(places_of(sugar.tufts[newest]), fingers, 4)
+    for id, pile in sugar.cloud.piles {
+      expect pile.wisps == before.piles[id].wisps[..pile.wisps.size]
+    }
+
+    for _ in 0..20 { sugar.move_tufts(fingers, edit dice) }
+    expect has_one_near(places_of(sugar.tufts[newest]), fingers, 1)
+  }
 }
