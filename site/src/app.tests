@@ -148,7 +148,7 @@ test "a cloud that's torn open shows its layers on both halves, and a pinch pull
   point_at(tab, -65.0, -30.0)
   wait(1s)
   take_picture(tab)
-  expect is_blue(color_at(tab, -65.0, -30.0))
+  expect is_blue(color_at(tab, -65.0, -30.0)) and not is_blue(color_at(tab, -34.0, -20.0))
   expect tab.is_visible("Spin more")
 }
 

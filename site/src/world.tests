@@ -119,7 +119,7 @@ test "a pinch of a big cloud takes a tuft of at most a gram, which follows the f
       run(edit world, 20)
       places = places_of(world.sugar.tufts[1])
       expect places.size == taken and has_one_near(places, fingers, 1)
-      expect places.all(place => (place - fingers).length() < 15)
+      expect places.sum(place => (place - fingers).length()) / F32(taken) < 7
     }
   }
 }

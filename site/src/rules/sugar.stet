@@ -132,7 +132,8 @@ pub fn Sugar.pinch(edit self, stick: Stick, fingers: Vec2) {
 
   center = tearing.sugar_under(@cloud, stick.to_own(fingers), stick.turn) else return
   scraps = tearing.tear_off(edit @cloud, :pinch(center), stick.turn)
-  middle = fingers - stick.at
+  held = tearing.middle_of(scraps, stick.turn) else return
+  middle = stick.to_picture(held) - stick.at
   @tufts.push(Tuft {
     scraps,
     at: stick.at,

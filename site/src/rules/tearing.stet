@@ -1,12 +1,15 @@
 // Tearing pieces off a cloud. Places here are on the stick, as shape.stet has them.
-import shading { Vec2, Vec3, random }
+import shading { Vec2, Vec3, random, vec3 }
 import ./cloud { Cloud, Height, PileId, Wisp, neighbor, pile_count, sides }
 import ./shape
 
-// What a tear takes: the half of the cloud that faces the viewer, or a ball of it.
+// What a tear takes: the half of the cloud that faces the viewer, or a tuft from around a place.
 pub type Tear = front_half | pinch(Vec3)
 
 const pinch_radius: F32 = 8
+
+// In milligrams.
+const largest_tuft = 1000
 
 // A wisp that has been torn off, and where it lay. `depth` is the number of wisps that covered it,
 // and `is_on_cut` says that the tear has laid it bare.
@@ -16,32 +19,72 @@ pub data Scrap { wisp: Wisp, pile: PileId, level: Int, height: Height, depth: In
 // scraps come last.
 pub fn tear_off(edit cloud: Cloud, tear: Tear, turn: F32) -> List<Scrap> {
   claim result.size + cloud.milligrams == old cloud.milligrams
+  claim if tear is :pinch(_) { result.size <= largest_tuft }
 
-  kept = List.filled_by(pile_count, id => wisps_kept(cloud, id, tear, turn))
+  reached = List.filled_by(pile_count, id => wisps_reached(cloud, id, tear, turn))
+  torn = if tear is :pinch(center) { tuft_from(cloud, reached, center.xy(), turn) } else { reached }
+  kept = List.filled_by(pile_count, id => cloud.piles[id].wisps.size - torn[id])
   var scraps = List<Scrap>()
   for id in 0..pile_count {
     invariant scraps.size + cloud.milligrams == old cloud.milligrams
+    invariant scraps.size == torn[..id].sum()
 
     cut_reaches = sides.map(((down, around)) => kept[neighbor(id, down, around)]).max() else 0
     size = cloud.piles[id].wisps.size
-    for level in reverse kept[id]..size {
+    for depth in 0..torn[id] {
+      level = size - 1 - depth
       height = cloud.piles[id].height
       wisp = cloud.peel(id) else panic("a pile has shrunk by itself")
       is_on_cut = level < max(cut_reaches, kept[id] + 2)
-      scraps.push(Scrap { wisp, pile: id, level, height, depth: size - 1 - level, is_on_cut })
+      scraps.push(Scrap { wisp, pile: id, level, height, depth, is_on_cut })
     }
   }
 
   scraps.sorted_by(scrap => -scrap.depth)
 }
 
-fn wisps_kept(cloud: Cloud, id: PileId, tear: Tear, turn: F32) -> Size {
+// How many of a pile's wisps the tear reaches, counting those that lie on them.
+fn wisps_reached(cloud: Cloud, id: PileId, tear: Tear, turn: F32) -> Size {
   places = places_in(cloud, id, turn)
   raggedness = random(id)
-  places.find_where(place => match tear {
+  innermost = places.find_where(place => match tear {
     :front_half => place.z > 0.3 + raggedness * 0.5
-    :pinch(center) => (place - center).length() < pinch_radius - raggedness * 2
-  }) else places.size
+    :pinch(center) => reach_between(place, center) < pinch_radius - raggedness * 2
+  }) else return 0
+
+  places.size - innermost
+}
+
+// Fingers reach well round the back of a cloud. If they didn't, that would hide their bite.
+fn reach_between(a: Vec3, b: Vec3) -> F32 { (back_flattened(a) - back_flattened(b)).length() }
+
+fn back_flattened(place: Vec3) -> Vec3 { vec3(place.x, place.y, max(place.z, place.z * 0.4)) }
+
+// How many wisps a pinch takes from each pile. Near the stick it reaches nearly all of them, so it
+// starts with one on the fingers' side, and goes on to the nearest others until it has a tuft.
+fn tuft_from(cloud: Cloud, reached: [Size], fingers: Vec2, turn: F32) -> List<Size> {
+  require reached.size == pile_count
+  claim result.size == pile_count and result.sum() <= largest_tuft
+
+  var torn = List.filled(pile_count, Size(0)), room = largest_tuft
+  piles = List.filled_by(pile_count, id => PileId(id))
+  side = shape.spot_at(fingers, turn).pile
+  first = piles
+      .filter(id => not places_under(cloud, id, fingers, turn).is_empty())
+      .min_by(id => spread(id, side, turn))
+    else return torn
+
+  for id in piles.sorted_by(id => spread(id, first, turn)) {
+    torn[id] = min(reached[id], room)
+    room -= torn[id]
+  }
+
+  torn
+}
+
+// How far apart two piles are, about halfway up.
+fn spread(a: PileId, b: PileId, turn: F32) -> F32 {
+  reach_between(shape.spoke_of(a, turn).at_height(1000), shape.spoke_of(b, turn).at_height(1000))
 }
 
 // The place of each wisp in a pile.
@@ -56,10 +99,21 @@ fn places_in(cloud: Cloud, id: PileId, turn: F32) -> List<Vec3> {
   places
 }
 
-// The sugar nearest the viewer that fingers at this place would close on, if there's any.
+fn places_under(cloud: Cloud, id: PileId, fingers: Vec2, turn: F32) -> List<Vec3> {
+  places_in(cloud, id, turn).filter(place => (place.xy() - fingers).length() < 3.5)
+}
+
+// Fingers close as deep as the sugar under them that's nearest the viewer, if there's any.
 pub fn sugar_under(cloud: Cloud, fingers: Vec2, turn: F32) -> Vec3? {
-  List
-    .filled_by(pile_count, id => places_in(cloud, id, turn))
-    .flat_map(places => places.filter(place => (place.xy() - fingers).length() < 3.5))
-    .max_by(place => place.z)
+  under = List.filled_by(pile_count, id => places_under(cloud, id, fingers, turn))
+  nearest = try under.flat_map(places => places).max_by(place => place.z)
+  Vec3.of(fingers, nearest.z)
+}
+
+// Where the scrap lay that's nearest the middle of them all, as the viewer sees them.
+pub fn middle_of(scraps: [Scrap], turn: F32) -> Vec2? {
+  places = scraps.map(scrap => shape.spoke_of(scrap.pile, turn).at_height(scrap.height).xy())
+  var total = Vec2.zero()
+  for place in places { total += place }
+  places.min_by(place => (place - total / F32(places.size)).length())
 }
