@@ -1,9 +1,10 @@
 // Helpers for the tests that play in a world, without a page.
 import shading { Vec2, vec2 }
 import ./rules/flavor { Flavor }
+import ./rules/heat { Degrees }
 import ./rules/jars
 import ./rules/sugar { cup_capacity }
-import ./world { Hand, World }
+import ./world { Hand, Order, World }
 
 pub const beside_head: Vec2 = vec2(30, 0)
 
@@ -12,6 +13,26 @@ pub fn run(edit world: World, steps: Int) {
 }
 
 pub fn is_pouring(world: World) -> Bool { world.jars.any(jar => jar.step > 0) }
+
+// Whatever a visitor might do, each for a third of a second.
+pub type Move = order(Order) | point(x: i8, y: i8, is_pressed: Bool) | set_dial(Degrees) | wait
+
+pub fn make_move(edit world: World, move: Move) {
+  match move {
+    :order(order) => world.obey(order)
+    :point(x, y, is_pressed) => world.hand = Hand { at: vec2(F32(x), F32(y) / 2), is_pressed }
+    :set_dial(degrees) => world.dial = degrees
+    :wait => {}
+  }
+}
+
+// A world with enough on the stick to tear or to serve.
+pub fn world_at_work() -> World {
+  var world = World.new(1)
+  world.hand = Hand { at: vec2(24, 0), is_pressed: true }
+  while not world.has_cloud() { world.step() }
+  world
+}
 
 // All five colors, twirled with a still hand until the cup is empty. It weighs about 12 grams.
 pub fn big_cloud() -> World {

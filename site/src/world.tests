@@ -1,26 +1,6 @@
-import ./plays { run, torn_cloud }
+import ./plays { Move, make_move, run, torn_cloud, world_at_work }
 import ./rules/helpers { has_one_near, places_of }
 import ./rules/strand { Strand, link_length }
-
-// Whatever a visitor might do, each for a third of a second.
-type Move = order(Order) | point(x: i8, y: i8, is_pressed: Bool) | set_dial(Degrees) | wait
-
-fn make_move(edit world: World, move: Move) {
-  match move {
-    :order(order) => world.obey(order)
-    :point(x, y, is_pressed) => world.hand = Hand { at: vec2(F32(x), F32(y) / 2), is_pressed }
-    :set_dial(degrees) => world.dial = degrees
-    :wait => {}
-  }
-}
-
-// A world with enough on the stick to tear or to serve.
-fn world_at_work() -> World {
-  var world = World.new(1)
-  world.hand = Hand { at: vec2(24, 0), is_pressed: true }
-  for _ in 0..200 { world.step() }
-  world
-}
 
 // This finds every milligram for itself, and doesn't go by the totals that the rules keep.
 fn found_of(flavor: Flavor, world: World) -> Int {

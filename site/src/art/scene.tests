@@ -1,6 +1,6 @@
 import math { tau }
 import shading { direction }
-import ../plays { beside_head, is_pouring, torn_cloud }
+import ../plays { Move, beside_head, is_pouring, make_move, run, torn_cloud, world_at_work }
 import ../rules/flavor { Flavor }
 import ../rules/machine { flatten, steps_per_second }
 import ../world { Hand }
@@ -49,4 +49,38 @@ test "a cloud that was torn open winds more, and draws no thread too long" {
   }
 
   expect world.sugar.cloud.milligrams > before
+}
+
+// On a fast screen, a frame may be drawn after an order and before the next step.
+test "a thread isn't left tied to the stick that replaces a served one" {
+  var world = world_at_work()
+  expect world.sugar.air.strands.any(strand => strand.hold is :caught)
+  world.obey(:serve)
+  expect world.stand.count == 1 and worst_stretch(world) <= 1
+}
+
+// Threads are being wound onto what's left of a big cloud, whose outline jumps as it turns.
+fn winding_on_a_torn_cloud() -> World {
+  var world = torn_cloud()
+  world.obey(:spin_more)
+  world.obey(:pour(:cherry))
+  world.hand = Hand { at: beside_head, is_pressed: true }
+  run(edit world, 120)
+  world
+}
+
+test "whatever a visitor does, no frame shows a strand longer than its sugar" (
+  moves: [Move; 8],
+  is_torn: Bool,
+) {
+  set_time_limit(3m)
+  var world = if is_torn { winding_on_a_torn_cloud() } else { world_at_work() }
+  for move in moves {
+    make_move(edit world, move)
+    expect worst_stretch(world) <= 1
+    for _ in 0..20 {
+      world.step()
+      expect worst_stretch(world) <= 1
+    }
+  }
 }
