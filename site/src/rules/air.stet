@@ -136,8 +136,18 @@ pub fn Air.wind_onto(edit self, edit cloud: Cloud, stick: Stick, edit dice: Rng)
     if strand.hold is not :caught { continue }
     if stick.is_twirling() and not dice.chance(F64(stick.roughness) * 0.04) {
       winding.reel(edit strand, edit cloud, stick)
+      winding.keep_up(edit strand, cloud, stick)
     } else {
       strand.hold = :loose
     }
+  }
+}
+
+// The stick has been taken away, so nothing is caught on it.
+pub fn Air.let_go(edit self) {
+  claim @weight() == old @weight()
+
+  for edit strand in @strands {
+    if strand.hold is :caught { strand.hold = :loose }
   }
 }

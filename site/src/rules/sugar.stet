@@ -103,6 +103,7 @@ pub fn Sugar.serve(edit self) -> Cloud {
   claim identical(result, old @cloud) and @cloud.milligrams == 0
   claim @served == old @served + result.milligrams and @poured == old @poured
 
+  @air.let_go()
   @served += @cloud.milligrams
   replace(edit @cloud, Cloud())
 }

@@ -5,10 +5,11 @@ import ./cloud { Cloud, Wisp }
 import ./machine { step_seconds }
 import ./shape
 import ./stick { Stick }
-import ./strand { Speck, Strand }
+import ./strand { Speck, Strand, link_length }
 
-// In centimeters a step.
+// In centimeters a step. A strand slips off if it would have to be pulled any faster to keep up.
 const reel_speed: F32 = 0.75
+const fastest_pull: F32 = 8
 
 // A strand that's further inside the outline than this is passing underneath the cloud.
 const deepest_catch = 500
@@ -69,9 +70,29 @@ fn reeled(place: Vec2, cloud: Cloud, stick: Stick) -> Vec2 {
   place + gap.normalize_or_zero() * min(gap.length(), reel_speed)
 }
 
-// Where a strand whose caught end is at `place` meets the cloud.
+// Where a strand whose caught end is at `place` meets the cloud. One that's inside already has.
 pub fn tie_for(place: Vec2, cloud: Cloud, stick: Stick) -> Vec2 {
+  spot = stick.spot_of(place)
+  if spot.distance <= cloud.piles[spot.pile].height { return place }
   stick.to_picture(shape.outline_toward(cloud, stick.to_own(place), stick.turn))
+}
+
+// A caught strand can't stretch to reach the cloud, so it's pulled along, or else it slips off.
+pub fn keep_up(edit strand: Strand, cloud: Cloud, stick: Stick) {
+  claim strand.specks.size == old strand.specks.size
+
+  if strand.hold is not :caught { return }
+  end = strand.specks.last() else return
+
+  // Its links leave half a fiber to spare at each end, and that's all it has to span a gap with.
+  spare = link_length(strand.specks[0], end)
+  gap = tie_for(end.at, cloud, stick) - end.at
+  pulled = end.at + gap.normalize_or_zero() * (gap.length() - spare).clamp(0, fastest_pull)
+  if (tie_for(pulled, cloud, stick) - pulled).length() <= spare + 0.01 {
+    strand.specks[strand.specks.size - 1].at = pulled
+  } else {
+    strand.hold = :loose
+  }
 }
 
 // Thread sticks to thread within this many centimeters, until a streamer has this many specks.

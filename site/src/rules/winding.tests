@@ -82,6 +82,17 @@ test "a caught thread catches a loose one that its end brushes, and no other" {
   }
 }
 
+// The bare tip's surface is at -0.7, and these threads have 0.4 centimeters to spare.
+test "a caught thread that falls behind is pulled along, and one that's far behind slips off" {
+  stick = Stick { at: Vec2.zero(), twirl: 1 }
+  var near = thread_from(vec2(-8, 0), :caught), far = thread_from(vec2(-18, 0), :caught)
+  keep_up(edit near, Cloud(), stick)
+  expect near.hold is :caught and (near.specks[9].at - vec2(-1.1, 0)).length() < 0.001
+
+  keep_up(edit far, Cloud(), stick)
+  expect far == thread_from(vec2(-18, 0), :loose)
+}
+
 // The cloud here is a smooth capsule, 5.7 centimeters thick on each side of the stick's axis.
 test "sugar is only caught or wound on when it touches, however the stick is held" (
   x: i8,
