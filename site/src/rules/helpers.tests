@@ -1,5 +1,5 @@
 import shading { Vec2, direction }
-import ./cloud { Cloud, Spot, Wisp, pile_count }
+import ./cloud { Cloud, Loft, PileId, Spot, Wisp, pile_count }
 import ./fiber { Fiber }
 import ./flavor { Flavor }
 import ./shape
@@ -16,6 +16,21 @@ pub fn layered_cloud(flavors: [Flavor]) -> Cloud {
     for k in 0..10 * pile_count {
       _ = cloud.wind(wisp_of(flavor), Spot { pile: k % pile_count, distance: 0 })
     }
+  }
+
+  cloud
+}
+
+// A cloud with the given number of wisps in each pile.
+pub fn shaped_cloud(loft: Loft, size_of: fn(PileId) -> Int) -> Cloud {
+  sizes = List.filled_by(pile_count, id => size_of(id))
+  var cloud = Cloud()
+  for k in 0..(sizes.max() else 0) * pile_count {
+    _ = cloud.wind(Wisp { ..wisp_of(:cherry), loft }, Spot { pile: k % pile_count, distance: 0 })
+  }
+
+  for id, size in sizes {
+    while cloud.piles[id].wisps.size > size { _ = cloud.peel(id) }
   }
 
   cloud
