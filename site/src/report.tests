@@ -1,4 +1,5 @@
-import ./rules/cloud { columns, pile_at }
+import math { pi }
+import ./rules/cloud { Loft, columns, pile_at }
 import ./rules/helpers { shaped_cloud }
 
 test "a cloud that lies 15 cm thick all round is 31 cm across" {
@@ -27,4 +28,45 @@ test "the pride of the fair has to weigh 5 g" {
   expect light.milligrams == 4999 and heavy.milligrams == 5000
   expect verdict_on(light) == "5.0 g, and 45 cm across. Light as air!"
   expect verdict_on(heavy) == "5.0 g, and 45 cm across. The pride of the fair!"
+}
+
+// Works from the angles of the patches, by the law of cosines, and uses nothing of shape.stet's.
+fn plain_width(cloud: Cloud) -> F64 {
+  var reaches = [0.0; 24]
+  for id, pile in cloud.piles {
+    rows_from_end = min(F64(min(id / 24, 17 - id / 24)) + 0.5, 7.0)
+    from_axis = (0.7 + F64(pile.height) / 100.0) * (rows_from_end / 7.0 * pi / 2.0).sin()
+    reaches[id % 24] = max(reaches[id % 24], from_axis)
+  }
+
+  var width = 0.0
+  for i, a in reaches {
+    for j, b in reaches {
+      width = max(width, (a * a + b * b - 2.0 * a * b * (F64(i - j) * pi / 12.0).cos()).sqrt())
+    }
+  }
+
+  width
+}
+
+fn plain_praise(loft: Int, across: Int, milligrams: Int) -> Str {
+  if loft < 25 { return "That's more of a lollipop." }
+  if loft < 45 { return "It's a little dense." }
+  if across < 20 { return "A dainty puff." }
+  if across >= 40 and milligrams >= 5000 { "The pride of the fair!" } else { "Light as air!" }
+}
+
+type Layers = Int where 1 <= it <= 27
+
+// Each of the twelve parts is a third of the stick's length, and a quarter of the way round it.
+test "a cloud of any shape is given its width, and the praise that goes with it" (
+  loft: Loft,
+  parts: [Layers?; 12],
+) {
+  cloud = shaped_cloud(loft, id => parts[id / 144 * 4 + id % 24 / 6] else 0)
+  if cloud.milligrams == 0 { return }
+  verdict = verdict_on(cloud)
+  across = verdict.words().list()[3].to_int() else panic("no size in {verdict}")
+  expect (F64(across) - plain_width(cloud)).abs() <= 0.501
+  expect verdict.ends_with("across. {plain_praise(loft, across, cloud.milligrams)}")
 }
