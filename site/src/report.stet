@@ -2,6 +2,7 @@
 import ./game { Game }
 import ./rules/cloud { Cloud }
 import ./rules/heat
+import ./rules/shape
 import ./rules/sugar { Tally }
 import ./world { World }
 
@@ -57,14 +58,16 @@ fn advice_on_heat(degrees: heat.Degrees) -> Advice? {
 // What's said of a cloud as it's served.
 pub fn verdict_on(cloud: Cloud) -> Text {
   loft = cloud.piles.sum(pile => pile.height) / max(cloud.milligrams, 1)
-  across = cloud.widest() / 50
-  "{(F64(cloud.milligrams) / 1000.0).to_fixed(1)} g, and {across} cm across. {praise(across, loft)}"
+  across = shape.width_of(cloud).round().to_int() else panic("a cloud has no width")
+  grams = (F64(cloud.milligrams) / 1000.0).to_fixed(1)
+  "{grams} g, and {across} cm across. {praise(across, loft, cloud.milligrams)}"
 }
 
-table praise(across: Int, loft: Int) -> Str {
-  _     | ..=24 => "That's more of a lollipop."
-  _     | ..=44 => "It's a little dense."
-  ..=19 | _     => "A dainty puff."
-  ..=39 | _     => "Light as air!"
-  _     | _     => "The pride of the fair!"
+table praise(across: Int, loft: Int, milligrams: Int) -> Str {
+  _     | ..=24 | _       => "That's more of a lollipop."
+  _     | ..=44 | _       => "It's a little dense."
+  ..=19 | _     | _       => "A dainty puff."
+  ..=39 | _     | _       => "Light as air!"
+  _     | _     | ..=4999 => "Light as air!"
+  _     | _     | _       => "The pride of the fair!"
 }

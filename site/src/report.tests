@@ -16,6 +16,19 @@ test "a tight cloud that's 2 cm wide is 2 cm across" {
     == "0.9 g, and 2 cm across. That's more of a lollipop."
 }
 
+test "the praise goes by the rounded figure" {
+  for (layers, ending) in [
+    (18, "19 cm across. A dainty puff."),
+    (19, "20 cm across. Light as air!"),
+    (38, "39 cm across. Light as air!"),
+  ] {
+    expect verdict_on(shaped_cloud(50, _ => layers)).ends_with(ending)
+  }
+
+  // This one is 39.62 centimeters wide.
+  expect verdict_on(shaped_cloud(49, _ => 39)).ends_with("40 cm across. The pride of the fair!")
+}
+
 // Two piles of 44 wisps stand opposite each other, and the other 430 share the rest.
 fn wide_cloud(milligrams: Int) -> Cloud {
   (left, right) = (pile_at(8, 0), pile_at(8, 12))

@@ -10,7 +10,8 @@ test "the vendor makes one large cloud after another, and tears the first open" 
   var world = World.new(1), vendor = Vendor.new(1)
   watch(edit world, edit vendor, 150)
   [torn, whole, ..] = world.stand.treats else panic("too few clouds were served")
-  expect torn.cloud.widest() > 2000 and torn.cloud.piles.count(pile => pile.height < 200) > 100
+  expect torn.cloud.piles.any(pile => pile.height > 2000)
+  expect torn.cloud.piles.count(pile => pile.height < 200) > 100
   expect whole.cloud.radius() > 1400 and whole.cloud.piles.all(pile => pile.height > 700)
 }
 

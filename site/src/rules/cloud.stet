@@ -125,7 +125,5 @@ pub fn Cloud.peel(edit self, id: PileId) -> Wisp? {
 // By now so many piles are at their tallest that it's no use catching more.
 pub fn Cloud.is_full(self) -> Bool { @radius() >= tallest - 250 }
 
-pub fn Cloud.widest(self) -> Int { @piles.map(pile => pile.height).max() else 0 }
-
 // The mean height of the piles.
 pub fn Cloud.radius(self) -> Int { @piles.sum(pile => pile.height) / pile_count }

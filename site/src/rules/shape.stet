@@ -57,3 +57,18 @@ pub fn outline_toward(cloud: Cloud, place: Vec2, turn: F32) -> Vec2 {
   height = cloud.piles[spot_at(place, turn).pile].height
   root + (place - root).normalize_or_zero() * (tip_radius + F32(height) / 100)
 }
+
+// The greatest distance between the tops of two piles, measured square to the stick.
+pub fn width_of(cloud: Cloud) -> F32 {
+  tops = List.filled_by(cloud.piles.size, id => {
+    top = spoke_of(id, 0).at_height(cloud.piles[id].height)
+    vec2(top.x, top.z)
+  })
+
+  var width: F32 = 0
+  for k, top in tops {
+    for other in tops[..k] { width = max(width, (top - other).length()) }
+  }
+
+  width
+}
