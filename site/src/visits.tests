@@ -2,11 +2,13 @@
 import test_tabs { BrowserTab, css, open_blank_tab, wait }
 
 // At this size a centimeter is 4 pixels, and the head is at (320, 260).
-pub fn open_page() -> BrowserTab {
+pub fn open_page() -> BrowserTab { open_window(640, 488) }
+
+pub fn open_window(width: Int, height: Int) -> BrowserTab {
   tab = open_blank_tab()
   tab.add_gpu()
   tab.add_touch_screen()
-  tab.resize(640, 488)
+  tab.resize(width, height)
   tab.set_frame_rate(10)
   tab.visit("/")
   tab.set_gpu_drawing(false)
