@@ -1,8 +1,10 @@
 // These tests check where the controls lie over the picture.
 import shading { Vec2, vec2 }
-import test_tabs { BrowserTab, css, wait }
+import test_tabs { BoundingBox, BrowserTab, css, wait }
 import ./art/paint { camera_for }
+import ./rules/flavor { Flavor }
 import ./rules/jars { home_of }
+import ./rules/machine { bowl_radius, slant }
 import ./visits { advice, figures, open_window }
 
 with test_tabs
@@ -34,4 +36,86 @@ test "on a phone held sideways, a finger reaches the grape jar and the front of 
   tap_at(tab, home_of(:grape))
   wait(2s)
   expect figures(tab)[5] == 6000
+}
+
+fn box_round(tab: BrowserTab, middle: Vec2, half_size: Vec2) -> BoundingBox {
+  corner = pixel_of(tab, middle - half_size)
+  size = pixel_of(tab, middle + half_size) - corner
+  BoundingBox { x: F64(corner.x), y: F64(corner.y), width: F64(size.x), height: F64(size.y) }
+}
+
+// Whether a box overlaps the ellipse that fills another.
+fn overlaps_ellipse(box: BoundingBox, frame: BoundingBox) -> Bool {
+  (x, y) = (frame.x + frame.width / 2.0, frame.y + frame.height / 2.0)
+  across = (x.clamp(box.x, box.x + box.width) - x) / frame.width
+  down = (y.clamp(box.y, box.y + box.height) - y) / frame.height
+  across * across + down * down < 0.25
+}
+
+// .controls is a clear box that only places what's in it.
+fn expect_clear_view(tab: BrowserTab) {
+  opening = box_round(tab, Vec2.zero(), vec2(1, slant) * bowl_radius)
+  glasses = Flavor.all.map(flavor => box_round(tab, home_of(flavor), vec2(5.5, 8.5)))
+  for box in tab.bounding_boxes(css("main > :is(h1, p), .controls *, .toast")) {
+    expect not overlaps_ellipse(box, opening)
+    expect not glasses.any(glass => glass.overlaps(box))
+  }
+}
+
+// Five colors, the heat and five actions.
+fn expect_room_for_fingers(tab: BrowserTab) {
+  window = tab.bounding_box(css("canvas"))
+  controls = tab.bounding_boxes(css(".dock :is(button, input)"))
+  expect controls.size == 11
+  for box in controls { expect box.width >= 44.0 and box.height >= 44.0 }
+
+  boxes = controls + tab.bounding_boxes(css(".sign, .books, .advice, .heat span"))
+  for k, box in boxes {
+    expect box.x >= 0.0 and box.x + box.width <= window.width
+    expect box.y >= 0.0 and box.y + box.height <= window.height
+    expect not boxes[..k].any(other => other.overlaps(box))
+  }
+}
+
+const sideways_phones = [(800, 370), (667, 375), (640, 360), (740, 320), (844, 390), (956, 440)]
+
+fn try_each_phone(tab: BrowserTab) {
+  for (width, height) in sideways_phones {
+    tab.resize(width, height)
+    expect_clear_view(tab)
+    expect_room_for_fingers(tab)
+  }
+}
+
+test "on any phone held sideways, the controls fit a finger, and leave the bowl and jars clear" {
+  set_time_limit(4m)
+  tab = open_window(800, 370)
+  wait(300ms)
+  try_each_phone(tab)
+
+  tab.click("Tear open")
+  wait(1s)
+  expect tab.is_visible("Spin more")
+  try_each_phone(tab)
+
+  // A second cloud is served while the first one's verdict still shows.
+  tab.click("Pour mint")
+  tab.click("Serve")
+  place = pixel_of(tab, vec2(30, 0))
+  tab.finger_down(css("canvas"), F64(place.x), F64(place.y))
+  wait(4s)
+  tab.finger_up()
+  tab.press("s")
+  wait(500ms)
+  expect tab.count(css(".toast")) >= 1 and figures(tab)[3] < 400
+  try_each_phone(tab)
+}
+
+test "on a desktop and an upright phone, the controls leave the bowl and jars clear" {
+  set_time_limit(4m)
+  tab = open_window(390, 800)
+  wait(300ms)
+  expect_clear_view(tab)
+  tab.resize(1280, 800)
+  expect_clear_view(tab)
 }
