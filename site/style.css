@@ -95,3 +95,36 @@ canvas:focus-visible { outline: 2px solid var(--gold); outline-offset: -2px; }
   .toasts { --toasts-inset: 3.5rem 0.75rem auto auto; }
   .heat input { width: 4.5rem; }
 }
+
+/* A phone held sideways has room for one row under the bowl, so the words go up on the awning. */
+@media (min-width: 560px) and (max-width: 1150px) and (max-height: 480px) {
+  .sign { top: 0.3rem; left: 0.5rem; translate: none; }
+  .books { top: 2.4rem; padding-block: 0.3rem; line-height: 1.25; }
+  .advice {
+    position: fixed; inset: 0.45rem 0.5rem auto 10.5rem; width: fit-content; margin-inline: auto;
+    font-size: 0.85rem;
+  }
+
+  .controls { inset: auto 0.25rem 0.25rem; grid-template-columns: 100%; }
+  .dock { flex-wrap: nowrap; gap: 0.4rem; max-width: 100%; padding: 0.15rem 0.4rem; }
+  .sugars { gap: 0; }
+  .sugar {
+    width: min(44px, 20vw - 80px); height: auto; aspect-ratio: 1;
+    border: 5px solid transparent; background-clip: padding-box;
+  }
+  .actions { gap: 0.2rem; }
+  .actions button { min-width: 44px; min-height: 44px; font-size: 0.85rem; white-space: nowrap; }
+  .actions button:not(.icon) { padding-inline: 0.6rem; }
+
+  /* The heat takes whatever width is left, with its degrees over the track. */
+  .heat { position: relative; width: 10rem; min-width: 0; }
+  .heat svg { display: none; }
+  .heat input { width: 100%; height: 44px; padding-top: 14px; background-origin: content-box; }
+  .heat span { position: absolute; inset: 0 0 auto; font-size: 0.75rem; text-align: center; pointer-events: none; }
+
+  /* A stack of verdicts would reach the bowl, so only the newest shows. */
+  .toasts { --toasts-inset: 0.2rem 0.5rem auto auto; }
+  .toast { align-items: center; margin: 0; padding-block: 0; font-size: 0.85rem; }
+  .toast ~ .toast { display: none; }
+  .toast button { min-width: 44px; min-height: 44px; }
+}

@@ -69,7 +69,7 @@ fn expect_room_for_fingers(tab: BrowserTab) {
   expect controls.size == 11
   for box in controls { expect box.width >= 44.0 and box.height >= 44.0 }
 
-  boxes = controls + tab.bounding_boxes(css(".sign, .books, .advice, .heat span"))
+  boxes = controls + tab.bounding_boxes(css(".sign, .books, .advice"))
   for k, box in boxes {
     expect box.x >= 0.0 and box.x + box.width <= window.width
     expect box.y >= 0.0 and box.y + box.height <= window.height
@@ -93,21 +93,24 @@ test "on any phone held sideways, the controls fit a finger, and leave the bowl 
   wait(300ms)
   try_each_phone(tab)
 
+  tab.click("Pour mint")
   tab.click("Tear open")
-  wait(1s)
+  wait(2s)
   expect tab.is_visible("Spin more")
   try_each_phone(tab)
 
   // A second cloud is served while the first one's verdict still shows.
-  tab.click("Pour mint")
   tab.click("Serve")
   place = pixel_of(tab, vec2(30, 0))
   tab.finger_down(css("canvas"), F64(place.x), F64(place.y))
   wait(4s)
   tab.finger_up()
+  first = figures(tab)[4]
   tab.press("s")
   wait(500ms)
-  expect tab.count(css(".toast")) >= 1 and figures(tab)[3] < 400
+  [verdict] = tab.texts(css(".toast")) else panic("just one verdict should show")
+  second = figures(tab)[4] - first
+  expect 0 < second < first - 500 and verdict.starts_with("{(F64(second) / 1000.0).to_fixed(1)} g")
   try_each_phone(tab)
 }
 
