@@ -74,11 +74,7 @@ fn places_on(stick: Stick, cloud: Cloud) -> List<Vec2> {
   places
 }
 
-test "wherever fingers close on sugar, they get a tuft from the top of the piles there" (
-  pinches: [(i8, i8); 6],
-  turn: u8,
-  is_torn_open: Bool,
-) {
+fn expect_tufts_from(pinches: [(i8, i8)], turn: u8, is_torn_open: Bool) {
   var sugar = Sugar { poured: 12_960, cloud: layered_cloud([:cherry, :mint, :grape]) }
   var dice = random.new(1)
   stick = Stick { at: vec2(-25, -22), tilt: -0.25, turn: F32(turn) / 40 }
@@ -101,4 +97,16 @@ test "wherever fingers close on sugar, they get a tuft from the top of the piles
     for _ in 0..20 { sugar.move_tufts(fingers, edit dice) }
     expect has_one_near(places_of(sugar.tufts[newest]), fingers, 1)
   }
+}
+
+test "wherever fingers close on sugar, they get a tuft from the top of the piles there" (
+  pinches: [(i8, i8); 6],
+  turn: u8,
+  is_torn_open: Bool,
+) {
+  expect_tufts_from(pinches, turn, is_torn_open)
+}
+
+test "a pinch in a deep bite starts with sugar that it can reach, and not what lies far behind" {
+  expect_tufts_from([(2, -44), (13, -50), (0, 0), (0, 0), (20, -54), (20, -54)], 98, false)
 }
