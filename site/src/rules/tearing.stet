@@ -61,7 +61,7 @@ fn reach_between(a: Vec3, b: Vec3) -> F32 { (back_flattened(a) - back_flattened(
 fn back_flattened(place: Vec3) -> Vec3 { vec3(place.x, place.y, max(place.z, place.z * 0.4)) }
 
 // How many wisps a pinch takes from each pile. Near the stick it reaches nearly all of them, so it
-// starts with one on the fingers' side, and goes on to the nearest others until it has a tuft.
+// starts with one that it grips on the fingers' side, and adds the nearest others up to the limit.
 fn tuft_from(cloud: Cloud, reached: [Size], fingers: Vec2, turn: F32) -> List<Size> {
   require reached.size == pile_count
   claim result.size == pile_count and result.sum() <= largest_tuft
@@ -69,11 +69,10 @@ fn tuft_from(cloud: Cloud, reached: [Size], fingers: Vec2, turn: F32) -> List<Si
   var torn = List.filled(pile_count, Size(0)), room = largest_tuft
   piles = List.filled_by(pile_count, id => PileId(id))
   side = shape.spot_at(fingers, turn).pile
-  first = piles
-      .filter(id => not places_under(cloud, id, fingers, turn).is_empty())
-      .min_by(id => spread(id, side, turn))
-    else return torn
-
+  gripped = piles.filter(
+    id => places_in(cloud, id, turn).reversed()[..reached[id]].any(at => is_under(at, fingers))
+  )
+  first = gripped.min_by(id => spread(id, side, turn)) else return torn
   for id in piles.sorted_by(id => spread(id, first, turn)) {
     torn[id] = min(reached[id], room)
     room -= torn[id]
@@ -99,15 +98,15 @@ fn places_in(cloud: Cloud, id: PileId, turn: F32) -> List<Vec3> {
   places
 }
 
-fn places_under(cloud: Cloud, id: PileId, fingers: Vec2, turn: F32) -> List<Vec3> {
-  places_in(cloud, id, turn).filter(place => (place.xy() - fingers).length() < 3.5)
-}
+fn is_under(place: Vec3, fingers: Vec2) -> Bool { (place.xy() - fingers).length() < 3.5 }
 
 // Fingers close as deep as the sugar under them that's nearest the viewer, if there's any.
 pub fn sugar_under(cloud: Cloud, fingers: Vec2, turn: F32) -> Vec3? {
-  under = List.filled_by(pile_count, id => places_under(cloud, id, fingers, turn))
-  nearest = try under.flat_map(places => places).max_by(place => place.z)
-  Vec3.of(fingers, nearest.z)
+  List
+    .filled_by(pile_count, id => places_in(cloud, id, turn))
+    .flat_map(places => places.filter(place => is_under(place, fingers)))
+    .max_by(place => place.z)
+    .map(nearest => Vec3.of(fingers, nearest.z))
 }
 
 // Where the scrap lay that's nearest the middle of them all, as the viewer sees them.
