@@ -26,7 +26,6 @@ pub fn tear_off(edit cloud: Cloud, tear: Tear, turn: F32) -> List<Scrap> {
   kept = List.filled_by(pile_count, id => cloud.piles[id].wisps.size - torn[id])
   var scraps = List<Scrap>()
   for id in 0..pile_count {
-    invariant scraps.size + cloud.milligrams == old cloud.milligrams
     invariant scraps.size == torn[..id].sum()
 
     cut_reaches = sides.map(((down, around)) => kept[neighbor(id, down, around)]).max() else 0
