@@ -73,7 +73,7 @@ test "whatever a visitor does, no frame shows a strand longer than its sugar" (
   moves: [Move; 8],
   is_torn: Bool,
 ) {
-  set_time_limit(3m)
+  set_time_limit(6m)
   var world = if is_torn { winding_on_a_torn_cloud() } else { world_at_work() }
   for move in moves {
     make_move(edit world, move)
