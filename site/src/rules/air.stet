@@ -59,7 +59,7 @@ fn unspun(form: Form, edit dice: Rng) -> Strand {
 // Each open hole draws one speck from the cup. When that's empty, the strands break off.
 pub fn Air.draw_from(edit self, edit cup: Deque<Flavor>, time: F32) {
   claim @weight() + cup.size == old @weight() + old cup.size
-  claim cup.size <= old cup.size
+  claim cup.size <= old cup.size and cup.items() == (old cup).items()[old cup.size - cup.size..]
 
   for edit strand in @strands {
     :spinning(feed) = strand.hold else continue

@@ -29,6 +29,9 @@ pub fn standing_at(place: Vec2) -> Flavor? {
 pub fn Jar.pick_up(edit self) { @step = max(@step, 1) }
 
 pub fn Jar.advance(edit self, edit sugar: Sugar) {
+  claim sugar.poured >= old sugar.poured and @flavor == old @flavor
+  claim sugar.pours == old sugar.pours + [@flavor].repeat(sugar.poured - old sugar.poured)
+
   if @step == 0 { return }
   before = sugar.poured
   if lifting_steps < @step <= lifting_steps + pouring_steps {

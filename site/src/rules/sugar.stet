@@ -15,7 +15,8 @@ import ./tuft { Tuft }
 pub const cup_capacity = 12_000
 
 // The cup holds one flavor for each milligram, and the first to be poured is the first to be spun.
-// Tufts count as being in the air, and `served` is the weight of all the finished clouds.
+// Tufts count as being in the air, and `served` is the weight of all the finished clouds. `pours`
+// has every milligram that was ever poured, oldest first. It's only for proofs, and isn't stored.
 pub type Sugar {
   pub readonly poured: Size = 0,
   pub readonly cup: Deque<Flavor> = Deque(),
@@ -24,11 +25,16 @@ pub type Sugar {
   pub readonly bowl: Bowl = Bowl(),
   pub readonly cloud: Cloud = Cloud(),
   pub readonly served: Size = 0,
+  pub readonly pours: ProofOnly<List<Flavor>> = proof_only([]),
 }
   // This counts the very specks and wisps that are moved and drawn.
   claim @poured
     == @cup.size + @air.weight() + weight_of(@tufts) + @bowl.weight() + @cloud.milligrams + @served
   claim @cup.size <= cup_capacity
+  // The cup holds the newest sugar in the order that it was poured, so the oldest has left first.
+  claim @pours.size == @poured and @cup.items() == @pours[@poured - @cup.size..]
+  claim every method except [pour] { @pours == old @pours }
+  claim every method except [pour, spin] { @cup.items() == old @cup.items() }
 
 spec fn weight_of(tufts: [Tuft]) -> Int { tufts.sum(tuft => tuft.scraps.size) }
 
@@ -66,10 +72,12 @@ pub fn Sugar.tally(self) -> Tally {
 pub fn Sugar.pour(edit self, flavor: Flavor, milligrams: Size) {
   spec fits = min(milligrams, cup_capacity - old @cup.size)
   claim @poured == old @poured + fits and @cup.size == old @cup.size + fits
+  claim @pours == old @pours + [flavor].repeat(fits)
 
   for _ in 0..min(milligrams, cup_capacity - @cup.size) {
     @cup.push_back(flavor)
     @poured += 1
+    @pours = proof_only(@pours + [flavor])
   }
 }
 

@@ -15,6 +15,15 @@ test "the cup takes no more than it holds" {
   expect sugar.poured == 12_000 and sugar.cup.count(flavor => flavor == :lemon) == 3000
 }
 
+test "the first sugar poured is the first to be spun" {
+  var sugar = Sugar()
+  sugar.pour(:mint, 500)
+  sugar.pour(:lemon, 500)
+  run_machine(edit sugar, 182, 30)
+  spun = sugar.air.strands.flat_map(strand => strand.specks)
+  expect spun.size > 100 and spun.all(speck => speck.flavor == :mint)
+}
+
 test "a cold head spins nothing" {
   var sugar = Sugar()
   sugar.pour(:mint, 500)
