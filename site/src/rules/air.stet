@@ -7,8 +7,9 @@ import ./bowl { Bowl }
 import ./cloud { Cloud }
 import ./flavor { Flavor }
 import ./heat { Degrees, Form }
+import ./kind { Kind }
 import ./stick { Stick }
-import ./strand { Feed, Strand, milligrams_in, weight_of }
+import ./strand { Feed, Strand, amount_in, milligrams_in, weight_of }
 import ./winding
 
 // This many holes in the head can be flinging sugar at once.
@@ -20,6 +21,8 @@ pub fn Air.new() -> Air { Air {} }
 
 pub spec fn Air.weight(self) -> Int { weight_of(@strands) }
 
+pub spec fn Air.amount(self, kind: Kind) -> Int { amount_in(@strands, kind) }
+
 pub fn Air.milligrams(self) -> Int {
   claim result == @weight()
 
@@ -28,6 +31,7 @@ pub fn Air.milligrams(self) -> Int {
 
 pub fn Air.add(edit self, take strand: Strand) {
   claim @weight() == old @weight() + strand.specks.size
+  claim every kind: Kind { @amount(kind) == old @amount(kind) + strand.amount(kind) }
 
   @strands.push(strand)
 }
@@ -37,6 +41,7 @@ pub fn between(edit dice: Rng, low: F32, high: F32) -> F32 { mix(low, high, F32(
 // Starts a strand at a free hole, if the sugar is hot enough to get through it.
 pub fn Air.open_hole(edit self, degrees: Degrees, edit dice: Rng) {
   claim @weight() == old @weight()
+  claim every kind: Kind { @amount(kind) == old @amount(kind) }
 
   if @strands.count(strand => strand.hold is :spinning(_)) >= holes { return }
   form = heat.form_at(degrees, dice.below(100)) else return
@@ -60,6 +65,10 @@ fn unspun(form: Form, edit dice: Rng) -> Strand {
 pub fn Air.draw_from(edit self, edit cup: Deque<Flavor>, time: F32) {
   claim @weight() + cup.size == old @weight() + old cup.size
   claim cup.size <= old cup.size and cup.items() == (old cup).items()[old cup.size - cup.size..]
+  claim every kind: Kind {
+    drawn = (old cup).items()[..old cup.size - cup.size]
+    @amount(kind) == old @amount(kind) + drawn.count(flavor => kind == :color(flavor))
+  }
 
   for edit strand in @strands {
     :spinning(feed) = strand.hold else continue
@@ -72,12 +81,16 @@ pub fn Air.draw_from(edit self, edit cup: Deque<Flavor>, time: F32) {
 
 pub fn Air.drift(edit self, time: F32) {
   claim @weight() == old @weight()
+  claim every kind: Kind { kind.is_kept(old @amount(kind), @amount(kind)) }
 
   for edit strand in @strands { strand.drift(time) }
 }
 
 pub fn Air.drop_into(edit self, edit bowl: Bowl) {
   claim @weight() + bowl.weight() == old @weight() + old bowl.weight()
+  claim every kind: Kind {
+    @amount(kind) + bowl.amount(kind) == old @amount(kind) + old bowl.amount(kind)
+  }
 
   for k in reverse 0..@strands.size {
     if not @strands[k].has_landed() { continue }
@@ -89,6 +102,7 @@ pub fn Air.drop_into(edit self, edit bowl: Bowl) {
 // The stick catches strands that touch it or its cloud.
 pub fn Air.snag(edit self, cloud: Cloud, stick: Stick, edit dice: Rng) {
   claim @weight() == old @weight()
+  claim every kind: Kind { @amount(kind) == old @amount(kind) }
 
   for k in reverse 0..@strands.size {
     touching = winding.touching_speck(@strands[k], cloud, stick, edit dice) else continue
@@ -100,6 +114,7 @@ pub fn Air.snag(edit self, cloud: Cloud, stick: Stick, edit dice: Rng) {
 // Each caught strand tries for one of the others.
 pub fn Air.tangle(edit self, edit dice: Rng) {
   claim @weight() == old @weight()
+  claim every kind: Kind { @amount(kind) == old @amount(kind) }
 
   count = @strands.size
   for k in 0..count {
@@ -116,6 +131,9 @@ pub fn Air.tangle(edit self, edit dice: Rng) {
 // The stick also lifts threads that have landed. Stubs and beads stay stuck to the bowl.
 pub fn Air.lift_from(edit self, edit bowl: Bowl, cloud: Cloud, stick: Stick, edit dice: Rng) {
   claim @weight() + bowl.weight() == old @weight() + old bowl.weight()
+  claim every kind: Kind {
+    @amount(kind) + bowl.amount(kind) == old @amount(kind) + old bowl.amount(kind)
+  }
 
   if bowl.litter.is_empty() { return }
   k = dice.below(bowl.litter.size)
@@ -131,6 +149,9 @@ pub fn Air.lift_from(edit self, edit bowl: Bowl, cloud: Cloud, stick: Stick, edi
 pub fn Air.wind_onto(edit self, edit cloud: Cloud, stick: Stick, edit dice: Rng) {
   claim @weight() + cloud.milligrams == old @weight() + old cloud.milligrams
   claim if not stick.is_twirling() { cloud.milligrams == old cloud.milligrams }
+  claim every kind: Kind {
+    kind.is_kept(old @amount(kind) + old cloud.amount(kind), @amount(kind) + cloud.amount(kind))
+  }
 
   for edit strand in @strands {
     if strand.hold is not :caught { continue }
@@ -146,6 +167,7 @@ pub fn Air.wind_onto(edit self, edit cloud: Cloud, stick: Stick, edit dice: Rng)
 // The stick has been taken away, so nothing is caught on it.
 pub fn Air.let_go(edit self) {
   claim @weight() == old @weight()
+  claim every kind: Kind { @amount(kind) == old @amount(kind) }
 
   for edit strand in @strands {
     if strand.hold is :caught { strand.hold = :loose }

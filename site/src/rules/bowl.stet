@@ -1,16 +1,29 @@
 // The sugar that has landed in the bowl.
 import ./flavor { Flavor }
-import ./strand { Strand, milligrams_in, weight_of }
+import ./kind { Kind }
+import ./strand { Speck, Strand, amount_in, milligrams_in, weight_of }
 
 // With more than this many milligrams lying about, the oldest strands melt into the glaze.
 pub const most_litter = 2400
 
-// The litter is oldest first. `glaze` has the milligrams of each flavor.
-pub type Bowl { pub readonly litter: List<Strand> = [], pub readonly glaze: [Size; 5] = [0; 5] }
+// The litter is oldest first. `glaze` has the milligrams of each flavor. `melted` has the specks
+// that it was made from, as they were when they melted. That's only for proofs, and isn't stored.
+pub type Bowl {
+  pub readonly litter: List<Strand> = [],
+  pub readonly glaze: [Size; 5] = [0; 5],
+  pub readonly melted: ProofOnly<List<Speck>> = proof_only([]),
+}
+  claim every flavor: Flavor {
+    @glaze[Int(flavor)] == @melted.count(speck => speck.flavor == flavor)
+  }
 
 pub fn Bowl.new() -> Bowl { Bowl {} }
 
 pub spec fn Bowl.weight(self) -> Int { weight_of(@litter) + @glaze.sum() }
+
+pub spec fn Bowl.amount(self, kind: Kind) -> Int {
+  amount_in(@litter, kind) + @melted.count(speck => kind.has(speck.flavor, speck.fiber))
+}
 
 pub fn Bowl.milligrams(self) -> Int {
   claim result == @weight()
@@ -22,6 +35,7 @@ pub fn Bowl.glaze_of(self, flavor: Flavor) -> Int { @glaze[Int(flavor)] }
 
 pub fn Bowl.add(edit self, take strand: Strand) {
   claim @weight() == old @weight() + strand.specks.size
+  claim every kind: Kind { @amount(kind) == old @amount(kind) + strand.amount(kind) }
 
   @litter.push(strand)
 }
@@ -29,6 +43,7 @@ pub fn Bowl.add(edit self, take strand: Strand) {
 pub fn Bowl.remove(edit self, k: Size) -> Strand {
   require k < @litter.size
   claim identical(result, old @litter[k]) and @weight() == old @weight() - result.specks.size
+  claim every kind: Kind { @amount(kind) == old @amount(kind) - result.amount(kind) }
 
   @litter.remove(k)
 }
@@ -36,6 +51,7 @@ pub fn Bowl.remove(edit self, k: Size) -> Strand {
 // Melts one speck after another, so that a strand shortens and doesn't vanish all at once.
 pub fn Bowl.melt_oldest(edit self) {
   claim @weight() == old @weight()
+  claim every kind: Kind { @amount(kind) == old @amount(kind) }
 
   excess = milligrams_in(@litter) - most_litter
   for _ in 0..excess {
@@ -43,7 +59,10 @@ pub fn Bowl.melt_oldest(edit self) {
 
     if @litter.is_empty() { return }
     match @litter[0].specks.pop() {
-      some(speck) => @glaze[Int(speck.flavor)] += 1
+      some(speck) => {
+        @glaze[Int(speck.flavor)] += 1
+        @melted = proof_only(@melted + [speck])
+      }
       none => @litter.remove(0)
     }
   }

@@ -4,6 +4,7 @@
 import ./fiber { Fiber }
 import ./flavor { Flavor }
 import ./heat { Form }
+import ./kind { Kind }
 
 pub const rows = 18
 pub const columns = 24
@@ -41,8 +42,13 @@ pub type Cloud { pub readonly piles: List<Pile>, pub readonly milligrams: Size =
 
 pub fn Cloud.new() -> Cloud {
   claim result.milligrams == 0
+  claim every kind: Kind { result.amount(kind) == 0 }
 
   Cloud { piles: List.filled(pile_count, Pile {}) }
+}
+
+pub spec fn Cloud.amount(self, kind: Kind) -> Int {
+  @piles.sum(pile => pile.wisps.count(wisp => kind.has(wisp.flavor, wisp.fiber)))
 }
 
 // Columns go round the stick, and rows stop at its ends.
@@ -77,6 +83,10 @@ pub fn Cloud.wind(edit self, wisp: Wisp, spot: Spot) -> Bool {
   claim every id in 0..pile_count {
     @piles[id].wisps == (old @piles)[id].wisps
       or (are_near(id, spot.pile) and @piles[id].wisps == (old @piles)[id].wisps + [wisp])
+  }
+
+  claim every kind: Kind {
+    @amount(kind) == old @amount(kind) + Int(result and kind.has(wisp.flavor, wisp.fiber))
   }
 
   if not @is_touched(spot) { return false }
@@ -114,6 +124,10 @@ pub fn Cloud.peel(edit self, id: PileId) -> Wisp? {
   }
 
   claim every other in 0..pile_count { other == id or @piles[other] == (old @piles)[other] }
+  claim every kind: Kind {
+    @amount(kind)
+      == old @amount(kind) - Int(result is some(wisp) and kind.has(wisp.flavor, wisp.fiber))
+  }
 
   wisp = try @piles[id].wisps.last()
   @piles[id].wisps.pop()

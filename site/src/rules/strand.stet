@@ -3,6 +3,7 @@ import shading { Vec2 }
 import ./fiber { Fiber }
 import ./flavor { Flavor }
 import ./heat { Form }
+import ./kind { Kind }
 import ./machine { flatten, back_inside, step_seconds }
 
 pub data Speck { at: Vec2, velocity: Vec2, flavor: Flavor, fiber: Fiber }
@@ -34,6 +35,9 @@ table warmth_of(form: Form) -> fiber.Warmth {
 // Adds a molten speck at the hole that feeds the strand.
 pub fn Strand.extrude(edit self, flavor: Flavor, feed: Feed, time: F32) {
   claim @specks.size == old @specks.size + 1
+  claim every kind: Kind {
+    @amount(kind) == old @amount(kind) + Int(kind == :color(flavor))
+  }
 
   outward = machine.hole_direction(feed.angle, time)
   @specks.push(Speck {
@@ -53,6 +57,8 @@ pub fn Strand.drift(edit self, time: F32) {
   claim every k, before in old @specks {
     before.fiber.is_warm() or @specks[k].fiber == before.fiber
   }
+
+  claim every kind: Kind { kind.is_kept(old @amount(kind), @amount(kind)) }
 
   @age += 1
   last = @specks.size - 1
@@ -99,6 +105,14 @@ pub fn Strand.has_landed(self) -> Bool {
 
 // Claims weigh sugar by spec functions such as this, whose sums can't overflow.
 pub spec fn weight_of(strands: [Strand]) -> Int { strands.sum(strand => strand.specks.size) }
+
+pub spec fn Strand.amount(self, kind: Kind) -> Int {
+  @specks.count(speck => kind.has(speck.flavor, speck.fiber))
+}
+
+pub spec fn amount_in(strands: [Strand], kind: Kind) -> Int {
+  strands.sum(strand => strand.amount(kind))
+}
 
 pub fn milligrams_in(strands: [Strand]) -> Int {
   claim result == weight_of(strands)

@@ -5,8 +5,10 @@ import shading { Vec2, vec2 }
 import ./air { Air }
 import ./bowl { Bowl }
 import ./cloud { Cloud }
+import ./fiber { Length }
 import ./flavor { Flavor }
 import ./heat { Degrees }
+import ./kind { Kind }
 import ./stick { Stick }
 import ./tearing
 import ./tuft { Tuft }
@@ -16,7 +18,8 @@ pub const cup_capacity = 12_000
 
 // The cup holds one flavor for each milligram, and the first to be poured is the first to be spun.
 // Tufts count as being in the air, and `served` is the weight of all the finished clouds. `pours`
-// has every milligram that was ever poured, oldest first. It's only for proofs, and isn't stored.
+// has every milligram that was ever poured, oldest first. `finished` has the served clouds. Those
+// two are only for proofs, and aren't stored.
 pub type Sugar {
   pub readonly poured: Size = 0,
   pub readonly cup: Deque<Flavor> = Deque(),
@@ -26,15 +29,36 @@ pub type Sugar {
   pub readonly cloud: Cloud = Cloud(),
   pub readonly served: Size = 0,
   pub readonly pours: ProofOnly<List<Flavor>> = proof_only([]),
+  pub readonly finished: ProofOnly<List<Cloud>> = proof_only([]),
 }
   // This counts the very specks and wisps that are moved and drawn.
   claim @poured
     == @cup.size + @air.weight() + weight_of(@tufts) + @bowl.weight() + @cloud.milligrams + @served
   claim @cup.size <= cup_capacity
+  claim @served == @finished.sum(cloud => cloud.milligrams)
   // The cup holds the newest sugar in the order that it was poured, so the oldest has left first.
   claim @pours.size == @poured and @cup.items() == @pours[@poured - @cup.size..]
   claim every method except [pour] { @pours == old @pours }
   claim every method except [pour, spin] { @cup.items() == old @cup.items() }
+  // Each color weighs as much outside the cup as has left it.
+  claim every flavor: Flavor {
+    @amount(:color(flavor)) == @pours[..@poured - @cup.size].count(grain => grain == flavor)
+  }
+  // A fiber that has set stays cold and keeps its length, wherever it goes.
+  claim every method {
+    every length: Length { @amount(:set_at(length)) >= old @amount(:set_at(length)) }
+  }
+
+// How much of a kind has been spun, wherever it is now.
+pub spec fn Sugar.amount(self, kind: Kind) -> Int {
+  @air.amount(kind)
+    + amount_in(@tufts, kind)
+    + @bowl.amount(kind)
+    + @cloud.amount(kind)
+    + @finished.sum(cloud => cloud.amount(kind))
+}
+
+spec fn amount_in(tufts: [Tuft], kind: Kind) -> Int { tufts.sum(tuft => tuft.amount(kind)) }
 
 spec fn weight_of(tufts: [Tuft]) -> Int { tufts.sum(tuft => tuft.scraps.size) }
 
@@ -113,6 +137,7 @@ pub fn Sugar.serve(edit self) -> Cloud {
 
   @air.let_go()
   @served += @cloud.milligrams
+  @finished = proof_only(@finished + [@cloud])
   replace(edit @cloud, Cloud())
 }
 
@@ -162,6 +187,9 @@ pub fn Sugar.move_tufts(edit self, fingers: Vec2?, edit dice: Rng) {
 
 fn unravel(edit tufts: List<Tuft>, edit air: Air, fingers: Vec2?, edit dice: Rng) {
   claim weight_of(tufts) + air.weight() == old weight_of(tufts) + old air.weight()
+  claim every kind: Kind {
+    amount_in(tufts, kind) + air.amount(kind) == old amount_in(tufts, kind) + old air.amount(kind)
+  }
 
   for k in reverse 0..tufts.size {
     tufts[k].move(fingers)

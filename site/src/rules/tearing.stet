@@ -1,6 +1,7 @@
 // Tearing pieces off a cloud. Places here are on the stick, as shape.stet has them.
 import shading { Vec2, Vec3, random, vec3 }
 import ./cloud { Cloud, Height, PileId, Wisp, neighbor, pile_count, sides }
+import ./kind { Kind }
 import ./shape
 
 // What a tear takes: the half of the cloud that faces the viewer, or a tuft from around a place.
@@ -15,10 +16,18 @@ const largest_tuft = 1000
 // and `is_on_cut` says that the tear has laid it bare.
 pub data Scrap { wisp: Wisp, pile: PileId, level: Int, height: Height, depth: Int, is_on_cut: Bool }
 
+pub spec fn amount_in(scraps: [Scrap], kind: Kind) -> Int {
+  scraps.count(scrap => kind.has(scrap.wisp.flavor, scrap.wisp.fiber))
+}
+
 // A wisp takes all those that lie on it, so nothing is left hanging in the air. The outermost
 // scraps come last.
 pub fn tear_off(edit cloud: Cloud, tear: Tear, turn: F32) -> List<Scrap> {
   claim result.size + cloud.milligrams == old cloud.milligrams
+  claim every kind: Kind {
+    amount_in(result, kind) + cloud.amount(kind) == old cloud.amount(kind)
+  }
+
   claim if tear is :pinch(_) { result.size <= largest_tuft }
 
   reached = List.filled_by(pile_count, id => wisps_reached(cloud, id, tear, turn))

@@ -5,6 +5,7 @@ import random { Rng }
 import shading { Vec2, direction, mix, vec2 }
 import ./air { Air, between }
 import ./heat { Form }
+import ./kind { Kind }
 import ./machine { share_of_way_out }
 import ./strand { Speck, Strand }
 import ./tearing { Scrap }
@@ -16,13 +17,15 @@ pub type Grip = pinched | opening(to: Vec2, turn: F32, steps_left: Int) | droppe
 // stick that's no longer there. `middle` is the offset from `at` to where the tuft is held.
 pub data Tuft { scraps: List<Scrap>, at: Vec2, tilt: F32, turn: F32, middle: Vec2, grip: Grip }
 
+pub spec fn Tuft.amount(self, kind: Kind) -> Int { tearing.amount_in(@scraps, kind) }
+
 // How long half of a cloud is held open for.
 const showing_steps = 260
 
 pub fn opening(to: Vec2, turn: F32) -> Grip { :opening(to, turn - pi, showing_steps) }
 
 pub fn Tuft.move(edit self, fingers: Vec2?) {
-  claim @scraps.size == old @scraps.size
+  claim identical(@scraps, old @scraps)
 
   match @grip {
     :pinched => if fingers is some(place) {
@@ -53,6 +56,9 @@ table longest_run(form: Form) -> Int {
 // Gives the air one strand from the outside of the tuft, if that's lying in the bowl.
 pub fn Tuft.unravel(edit self, edit air: Air, edit dice: Rng) {
   claim @scraps.size + air.weight() == old @scraps.size + old air.weight()
+  claim every kind: Kind {
+    @amount(kind) + air.amount(kind) == old @amount(kind) + old air.amount(kind)
+  }
 
   center = @at + @middle
   if @grip is not :dropped or share_of_way_out(center) > 0.8 { return }
@@ -60,6 +66,11 @@ pub fn Tuft.unravel(edit self, edit air: Air, edit dice: Rng) {
   var specks = List<Speck>()
   var place = center + direction(between(edit dice, -pi, pi)) * between(edit dice, 0, 13)
   while specks.size < longest_run(form) and @scraps.last()?.wisp.form == some(form) {
+    invariant every kind: Kind {
+      @amount(kind) + specks.count(speck => kind.has(speck.flavor, speck.fiber))
+        == old @amount(kind)
+    }
+
     wisp = @scraps.pop()?.wisp else break
     wind = machine.wind_at(place, 0)
     specks.push(Speck { at: place, velocity: wind, flavor: wisp.flavor, fiber: wisp.fiber })

@@ -2,6 +2,7 @@
 import random { Rng }
 import shading { Vec2 }
 import ./cloud { Cloud, Wisp }
+import ./kind { Kind }
 import ./machine { step_seconds }
 import ./shape
 import ./stick { Stick }
@@ -35,6 +36,9 @@ pub fn catch_at(edit strand: Strand, k: Size) -> Strand {
   require k < strand.specks.size
   claim strand.specks.size == k + 1
     and strand.specks.size + result.specks.size == old strand.specks.size
+  claim every kind: Kind {
+    strand.amount(kind) + result.amount(kind) == old strand.amount(kind)
+  }
 
   var specks = strand.specks.split_off(k + 1)
   specks.reverse()
@@ -45,6 +49,12 @@ pub fn catch_at(edit strand: Strand, k: Size) -> Strand {
 // Pulls the caught end toward the cloud, and winds its speck on if that's touching.
 pub fn reel(edit strand: Strand, edit cloud: Cloud, stick: Stick) {
   claim strand.specks.size + cloud.milligrams == old strand.specks.size + old cloud.milligrams
+  claim every kind: Kind {
+    kind.is_kept(
+      old strand.amount(kind) + old cloud.amount(kind),
+      strand.amount(kind) + cloud.amount(kind),
+    )
+  }
 
   if strand.specks.is_empty() { return }
   edit end = strand.specks[strand.specks.size - 1]
@@ -80,6 +90,7 @@ pub fn tie_for(place: Vec2, cloud: Cloud, stick: Stick) -> Vec2 {
 // A caught strand can't stretch to reach the cloud, so it's pulled along, or else it slips off.
 pub fn keep_up(edit strand: Strand, cloud: Cloud, stick: Stick) {
   claim strand.specks.size == old strand.specks.size
+  claim every kind: Kind { strand.amount(kind) == old strand.amount(kind) }
 
   if strand.hold is not :caught { return }
   end = strand.specks.last() else return
@@ -106,6 +117,9 @@ pub fn tow(edit caught: Strand, edit loose: Strand) {
   claim caught.specks.size == old caught.specks.size
     or (old caught.hold is :caught
       and any speck in old loose.specks { clings((old caught.specks)[0], speck) })
+  claim every kind: Kind {
+    caught.amount(kind) + loose.amount(kind) == old caught.amount(kind) + old loose.amount(kind)
+  }
 
   if caught.hold is not :caught or loose.hold is not :loose { return }
   if caught.form is not :thread or loose.form is not :thread { return }
