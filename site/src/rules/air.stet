@@ -89,7 +89,7 @@ pub fn Air.drift(edit self, time: F32) {
 pub fn Air.drop_into(edit self, edit bowl: Bowl) {
   claim @weight() + bowl.weight() == old @weight() + old bowl.weight()
   claim every kind: Kind {
-    @amount(kind) + bowl.amount(kind) == old @amount(kind) + old bowl.amount(kind)
+    kind.is_kept(old @amount(kind) + old bowl.amount(kind), @amount(kind) + bowl.amount(kind))
   }
 
   for k in reverse 0..@strands.size {

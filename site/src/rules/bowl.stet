@@ -13,6 +13,7 @@ pub type Bowl {
   pub readonly glaze: [Size; 5] = [0; 5],
   pub readonly melted: ProofOnly<List<Speck>> = proof_only([]),
 }
+  claim every strand in @litter { strand.is_cold() }
   claim every flavor: Flavor {
     @glaze[Int(flavor)] == @melted.count(speck => speck.flavor == flavor)
   }
@@ -35,8 +36,11 @@ pub fn Bowl.glaze_of(self, flavor: Flavor) -> Int { @glaze[Int(flavor)] }
 
 pub fn Bowl.add(edit self, take strand: Strand) {
   claim @weight() == old @weight() + strand.specks.size
-  claim every kind: Kind { @amount(kind) == old @amount(kind) + strand.amount(kind) }
+  claim every kind: Kind {
+    kind.is_kept(old @amount(kind) + strand.amount(kind), @amount(kind))
+  }
 
+  strand.set()
   @litter.push(strand)
 }
 

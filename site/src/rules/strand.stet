@@ -94,6 +94,19 @@ pub fn link_length(a: Speck, b: Speck) -> F32 {
   (a.fiber.centimeters() + b.fiber.centimeters()) / 2
 }
 
+// Sugar that has landed sets at the length that it has reached.
+pub fn Strand.set(edit self) {
+  claim @is_cold() and @specks.size == old @specks.size
+  claim every k, before in old @specks { @specks[k].fiber.length == before.fiber.length }
+  claim every kind: Kind { kind.is_kept(old @amount(kind), @amount(kind)) }
+
+  for edit speck in @specks { speck.fiber = speck.fiber.cooled() }
+}
+
+pub spec fn Strand.is_cold(self) -> Bool {
+  every speck in @specks { speck.fiber.warmth == 0 }
+}
+
 // Nothing stays up for longer than this many steps.
 const longest_flight = 900
 

@@ -111,6 +111,11 @@ pub fn Sugar.spin(edit self, degrees: Degrees, time: F32, edit dice: Rng) {
 
   if not @cup.is_empty() { @air.open_hole(degrees, edit dice) }
   @air.draw_from(edit @cup, time)
+
+  // What the head has just drawn comes next in the order of pouring.
+  spec (gone, drawn) = (@poured - old @cup.size, old @cup.size - @cup.size)
+  prove @pours[..gone + drawn] == @pours[..gone] + (old @cup).items()[..drawn]
+
   @air.drift(time)
   @air.drop_into(edit @bowl)
   @bowl.melt_oldest()

@@ -1,5 +1,7 @@
 import ./helpers { has_one_near, layered_cloud, places_of }
+import ./fiber { Fiber }
 import ./shape
+import ./strand { Speck, Strand }
 import ./heat { Form }
 import ./machine { step_seconds }
 
@@ -118,4 +120,29 @@ test "wherever fingers close on sugar, they get a tuft from the top of the piles
 
 test "a pinch in a deep bite starts with sugar that it can reach, and not what lies far behind" {
   expect_tufts_from([(2, -44), (13, -50), (0, 0), (0, 0), (20, -54), (20, -54)], 98, false)
+}
+
+test "a thread that lands while it's warm has set by the time that the stick picks it up" {
+  var sugar = Sugar(), dice = random.new(1)
+  specks = List.filled_by(10, k => Speck {
+    at: vec2(50, F32(k) * 0.4),
+    velocity: Vec2.zero(),
+    flavor: :mint,
+    fiber: Fiber.molten(50),
+  })
+
+  sugar.air.add(Strand { specks, form: :thread, hold: :loose, range: 0.84, seed: 0 })
+  run_machine(edit sugar, 182, 600)
+  expect sugar.bowl.milligrams() == 10
+  landed = sugar.bowl.litter[0].specks.map(speck => speck.fiber.length)
+
+  for step in 0..20 {
+    sugar.gather(Stick { at: vec2(50 - F32(step), 0), twirl: 1 }, edit dice)
+    sugar.spin(182, 0, edit dice)
+  }
+
+  lifted = sugar.air.strands.flat_map(strand => strand.specks).map(speck => speck.fiber)
+    + sugar.cloud.piles.flat_map(pile => pile.wisps).map(wisp => wisp.fiber)
+  expect lifted.map(fiber => fiber.length).sorted() == landed.sorted()
+  expect not lifted.any(fiber => fiber.is_warm())
 }
