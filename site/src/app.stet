@@ -9,6 +9,11 @@ import ./controls { Controls }
 import ./game { Game }
 import ./pointer
 import ./report { Report, report_on, verdict_on }
+import ./rules/fiber
+import ./rules/strand
+
+// Only the head makes molten sugar, so nothing can warm a strand up again.
+claim never uses fiber.Fiber.molten except [strand.Strand.extrude]
 
 var screen: HTMLCanvasElement? = none
 var has_gpu: Bool? = none

@@ -1,6 +1,7 @@
 // Everything at the stall that changes. Nothing here draws, or needs a GPU.
 import random { Rng }
 import shading { Vec2, vec2 }
+import ./rules/fiber { Length }
 import ./rules/flavor { Flavor }
 import ./rules/heat { Degrees }
 import ./rules/jars { Jar }
@@ -36,6 +37,15 @@ pub type World {
   steps: Int = 0,
   dice: Rng,
 }
+  // The sugar's own claims hold from step to step, since it's never swapped for other sugar.
+  claim every method {
+    @sugar.poured >= old @sugar.poured and @sugar.pours[..old @sugar.poured] == old @sugar.pours
+  }
+  claim every method {
+    every length: Length {
+      @sugar.amount(:set_at(length)) >= old @sugar.amount(:set_at(length))
+    }
+  }
 
 pub fn World.new(seed: Int) -> World {
   var sugar = Sugar()

@@ -32,6 +32,7 @@ pub fn Air.milligrams(self) -> Int {
 pub fn Air.add(edit self, take strand: Strand) {
   claim @weight() == old @weight() + strand.specks.size
   claim every kind: Kind { @amount(kind) == old @amount(kind) + strand.amount(kind) }
+  claim identical(@strands, old @strands + [strand])
 
   @strands.push(strand)
 }

@@ -26,7 +26,7 @@ pub const airiest = 84
 pub type Loft = Int where tightest <= it <= airiest
 
 // One milligram of sugar that has been wound on.
-pub data Wisp { flavor: Flavor, form: Form, loft: Loft, fiber: Fiber }
+pub data Wisp { flavor: Flavor, form: Form, loft: Loft, fiber: Fiber } where fiber.warmth == 0
 
 // A pile has no gaps: its first wisp lies on the stick, and each of the others on the one before.
 pub type Pile { pub readonly wisps: List<Wisp> = [], pub readonly height: Height = 0 }

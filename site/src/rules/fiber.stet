@@ -11,6 +11,7 @@ pub type Warmth = Int where 0 <= it <= 100
 
 pub type Fiber { pub readonly length: Length, pub readonly warmth: Warmth }
 
+// Only the head makes these, as a claim in app.stet says.
 pub fn Fiber.molten(warmth: Warmth) -> Fiber { Fiber { length: shortest, warmth } }
 
 pub fn Fiber.is_warm(self) -> Bool { @warmth > 0 }

@@ -1,5 +1,6 @@
 // The jars of colored sugar. Each one rises from the counter, pours a scoop, and goes back.
 import shading { Vec2, smoothstep, vec2 }
+import ./fiber { Length }
 import ./flavor { Flavor }
 import ./sugar { Sugar }
 
@@ -31,6 +32,9 @@ pub fn Jar.pick_up(edit self) { @step = max(@step, 1) }
 pub fn Jar.advance(edit self, edit sugar: Sugar) {
   claim sugar.poured >= old sugar.poured and @flavor == old @flavor
   claim sugar.pours == old sugar.pours + [@flavor].repeat(sugar.poured - old sugar.poured)
+  claim every length: Length {
+    sugar.amount(:set_at(length)) >= old sugar.amount(:set_at(length))
+  }
 
   if @step == 0 { return }
   before = sugar.poured

@@ -58,6 +58,10 @@ pub fn Strand.drift(edit self, time: F32) {
     before.fiber.is_warm() or @specks[k].fiber == before.fiber
   }
 
+  claim every k, before in old @specks {
+    @specks[k].fiber.warmth == max(before.fiber.warmth - 1, 0)
+  }
+
   claim every kind: Kind { kind.is_kept(old @amount(kind), @amount(kind)) }
 
   @age += 1

@@ -60,6 +60,11 @@ pub fn Tuft.unravel(edit self, edit air: Air, edit dice: Rng) {
     @amount(kind) + air.amount(kind) == old @amount(kind) + old air.amount(kind)
   }
 
+  claim identical(air.strands[..old air.strands.size], old air.strands)
+  claim every strand in air.strands[old air.strands.size..] {
+    strand.is_cold() and strand.hold is :loose
+  }
+
   center = @at + @middle
   if @grip is not :dropped or share_of_way_out(center) > 0.8 { return }
   form = @scraps.last()?.wisp.form else return
