@@ -35,10 +35,12 @@ pub fn world_at_work() -> World {
 }
 
 // All five colors, twirled with a still hand until the cup is empty. It weighs about 12 grams.
-pub fn big_cloud() -> World {
+pub fn big_cloud() -> World { cloud_of_cherry_and([:lemon, :mint, :blueberry, :grape]) }
+
+pub fn cloud_of_cherry_and(scoops: [Flavor]) -> World {
   var world = World.new(1)
   world.hand = Hand { at: beside_head, is_pressed: true }
-  for flavor in [Flavor.lemon, :mint, :blueberry, :grape] {
+  for flavor in scoops {
     while is_pouring(world) or world.sugar.cup.size > cup_capacity - jars.scoop { world.step() }
     world.obey(:pour(flavor))
   }

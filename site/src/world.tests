@@ -1,4 +1,4 @@
-import ./plays { Move, make_move, run, torn_cloud, world_at_work }
+import ./plays { Move, cloud_of_cherry_and, make_move, run, torn_cloud, world_at_work }
 import ./rules/helpers { has_one_near, places_of }
 import ./rules/strand { Strand, link_length }
 
@@ -58,6 +58,23 @@ test "whatever a visitor does, all the sugar can be found, and no strand outgrow
 
     expect Flavor.all.sum(flavor => found_of(flavor, world)) == world.sugar.poured
   }
+}
+
+// This compares each pair of wisps in a pile. A thread may go round the bowl several times before
+// it's caught, so about one pair in twenty is the wrong way up.
+test "the layers lie in the order that they were poured" {
+  set_time_limit(2m)
+  poured: List<Flavor> = [:cherry, :grape, :lemon, :blueberry, :mint]
+  var in_order = 0, out_of_order = 0
+  for pile in cloud_of_cherry_and(poured[1..]).sugar.cloud.piles {
+    layers = pile.wisps.map(wisp => poured.find(wisp.flavor) else panic("it was never poured"))
+    for k, outer in layers {
+      in_order += layers[..k].count(inner => inner < outer)
+      out_of_order += layers[..k].count(inner => inner > outer)
+    }
+  }
+
+  expect in_order > 100_000 and out_of_order < in_order / 15
 }
 
 test "a bare stick can't be torn or served" {

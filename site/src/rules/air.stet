@@ -150,6 +150,7 @@ pub fn Air.lift_from(edit self, edit bowl: Bowl, cloud: Cloud, stick: Stick, edi
 pub fn Air.wind_onto(edit self, edit cloud: Cloud, stick: Stick, edit dice: Rng) {
   claim @weight() + cloud.milligrams == old @weight() + old cloud.milligrams
   claim if not stick.is_twirling() { cloud.milligrams == old cloud.milligrams }
+  claim (old cloud).is_core_of(cloud)
   claim every kind: Kind {
     kind.is_kept(old @amount(kind) + old cloud.amount(kind), @amount(kind) + cloud.amount(kind))
   }

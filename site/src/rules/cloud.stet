@@ -51,6 +51,15 @@ pub spec fn Cloud.amount(self, kind: Kind) -> Int {
   @piles.sum(pile => pile.wisps.count(wisp => kind.has(wisp.flavor, wisp.fiber)))
 }
 
+// Each of the other cloud's piles begins with this one's, in the same order, and may have more on
+// top.
+pub spec fn Cloud.is_core_of(self, other: Cloud) -> Bool {
+  every id in 0..pile_count {
+    (inner, outer) = (@piles[id].wisps, other.piles[id].wisps)
+    inner.size <= outer.size and inner == outer[..inner.size]
+  }
+}
+
 // Columns go round the stick, and rows stop at its ends.
 pub fn pile_at(row: Int, column: Int) -> PileId {
   row.clamp(0, rows - 1) * columns + column.floor_mod(columns)

@@ -48,6 +48,7 @@ pub type Sugar {
   claim every method {
     every length: Length { @amount(:set_at(length)) >= old @amount(:set_at(length)) }
   }
+  claim every method except [gather, serve, tear_open, pinch] { identical(@cloud, old @cloud) }
 
 // How much of a kind has been spun, wherever it is now.
 pub spec fn Sugar.amount(self, kind: Kind) -> Int {
@@ -81,6 +82,8 @@ pub data Tally {
 pub fn Sugar.tally(self) -> Tally {
   claim result.cup + result.air + result.bowl + result.cloud + result.served == result.poured
   claim result.poured == @poured
+  claim result.cup == @cup.size and result.air == @air.weight() + weight_of(@tufts)
+  claim result.bowl == @bowl.weight() and result.cloud == @cloud.milligrams
 
   Tally {
     cup: @cup.size,
@@ -126,6 +129,9 @@ pub fn Sugar.gather(edit self, stick: Stick, edit dice: Rng) {
   claim @poured == old @poured
   claim if not stick.is_twirling() { @cloud.milligrams == old @cloud.milligrams }
 
+  // New sugar only goes on top, so the layers lie in the order that they were wound.
+  claim (old @cloud).is_core_of(@cloud)
+
   if stick.is_twirling() and not @cloud.is_full() {
     @air.snag(@cloud, stick, edit dice)
     @air.tangle(edit dice)
@@ -149,6 +155,7 @@ pub fn Sugar.serve(edit self) -> Cloud {
 // Swings the front half of the cloud out to the right of the stick.
 pub fn Sugar.tear_open(edit self, stick: Stick) {
   claim @poured == old @poured and @cloud.milligrams <= old @cloud.milligrams
+  claim @cloud.is_core_of(old @cloud)
 
   beside = stick.at + vec2(F32(@cloud.radius()) / 50 + 9, 0)
   scraps = tearing.tear_off(edit @cloud, :front_half, stick.turn)
@@ -166,6 +173,7 @@ pub fn Sugar.tear_open(edit self, stick: Stick) {
 // Pulls a tuft from the cloud, if there's any under the fingers.
 pub fn Sugar.pinch(edit self, stick: Stick, fingers: Vec2) {
   claim @poured == old @poured and @cloud.milligrams <= old @cloud.milligrams
+  claim @cloud.is_core_of(old @cloud)
   claim old @cloud.milligrams - @cloud.milligrams <= 1000
   claim weight_of(@tufts) - old weight_of(@tufts) == old @cloud.milligrams - @cloud.milligrams
 

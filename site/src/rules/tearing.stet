@@ -28,6 +28,7 @@ pub fn tear_off(edit cloud: Cloud, tear: Tear, turn: F32) -> List<Scrap> {
     amount_in(result, kind) + cloud.amount(kind) == old cloud.amount(kind)
   }
 
+  claim cloud.is_core_of(old cloud)
   claim if tear is :pinch(_) { result.size <= largest_tuft }
 
   reached = List.filled_by(pile_count, id => wisps_reached(cloud, id, tear, turn))

@@ -49,6 +49,7 @@ pub fn catch_at(edit strand: Strand, k: Size) -> Strand {
 // Pulls the caught end toward the cloud, and winds its speck on if that's touching.
 pub fn reel(edit strand: Strand, edit cloud: Cloud, stick: Stick) {
   claim strand.specks.size + cloud.milligrams == old strand.specks.size + old cloud.milligrams
+  claim (old cloud).is_core_of(cloud)
   claim every kind: Kind {
     kind.is_kept(
       old strand.amount(kind) + old cloud.amount(kind),
