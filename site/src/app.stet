@@ -9,11 +9,16 @@ import ./controls { Controls }
 import ./game { Game }
 import ./pointer
 import ./report { Report, report_on, verdict_on }
+import ./rules/cloud
 import ./rules/fiber
 import ./rules/strand
+import ./rules/winding
 
 // Only the head makes molten sugar, so nothing can warm a strand up again.
 claim never uses fiber.Fiber.molten except [strand.Strand.extrude]
+
+// Sugar only gets into a cloud by reeling, which proves that the speck itself is touching.
+claim never uses cloud.Cloud.wind except [winding.reel]
 
 var screen: HTMLCanvasElement? = none
 var has_gpu: Bool? = none

@@ -75,6 +75,10 @@ fn World.serve(edit self) {
 }
 
 pub fn World.step(edit self) {
+  // The sugar meets the stick and the heat that are drawn.
+  claim every Sugar.gather(stick: used) returned _ { identical(used, @stick) }
+  claim every Sugar.spin(degrees: used) returned _ { used == @degrees }
+
   @steps += 1
   if @steps % 3 == 0 { @degrees += (@dial - @degrees).clamp(-1, 1) }
   for edit jar in @jars { jar.advance(edit @sugar) }

@@ -16,12 +16,16 @@ import ./winding
 const holes = 7
 
 pub type Air { pub readonly strands: List<Strand> = [] }
+  // Only these catch a strand, or take in one that may be caught. Their own claims say when.
+  claim every method except [snag, lift_from, add] { @caught() <= old @caught() }
 
 pub fn Air.new() -> Air { Air {} }
 
 pub spec fn Air.weight(self) -> Int { weight_of(@strands) }
 
 pub spec fn Air.amount(self, kind: Kind) -> Int { amount_in(@strands, kind) }
+
+pub spec fn Air.caught(self) -> Int { @strands.count(strand => strand.hold is :caught) }
 
 pub fn Air.milligrams(self) -> Int {
   claim result == @weight()
@@ -104,6 +108,12 @@ pub fn Air.drop_into(edit self, edit bowl: Bowl) {
 pub fn Air.snag(edit self, cloud: Cloud, stick: Stick, edit dice: Rng) {
   claim @weight() == old @weight()
   claim every kind: Kind { @amount(kind) == old @amount(kind) }
+  claim @strands.size >= old @strands.size and every k, before in old @strands {
+    winding.brushes(before, cloud, stick) or identical(@strands[k], before)
+  }
+
+  claim identical(self, old self)
+    or any strand in old @strands { winding.brushes(strand, cloud, stick) }
 
   for k in reverse 0..@strands.size {
     touching = winding.touching_speck(@strands[k], cloud, stick, edit dice) else continue
@@ -116,10 +126,24 @@ pub fn Air.snag(edit self, cloud: Cloud, stick: Stick, edit dice: Rng) {
 pub fn Air.tangle(edit self, edit dice: Rng) {
   claim @weight() == old @weight()
   claim every kind: Kind { @amount(kind) == old @amount(kind) }
+  claim @strands.size == old @strands.size and every k, before in old @strands {
+    before.hold is :caught
+      or identical(@strands[k], before)
+      or any caught in old @strands { winding.tail_meets(caught, before) }
+  }
 
   count = @strands.size
   for k in 0..count {
     invariant @weight() == old @weight() and @strands.size == count
+    invariant every j, before in old @strands { identical(@strands[j].hold, before.hold) }
+    invariant every j, before in old @strands {
+      identical(@strands[j], before)
+        or if before.hold is :caught {
+          j < k
+        } else {
+          any caught in old @strands { winding.tail_meets(caught, before) }
+        }
+    }
 
     if @strands[k].hold is not :caught { continue }
     other = dice.below(count)
@@ -134,6 +158,11 @@ pub fn Air.lift_from(edit self, edit bowl: Bowl, cloud: Cloud, stick: Stick, edi
   claim @weight() + bowl.weight() == old @weight() + old bowl.weight()
   claim every kind: Kind {
     @amount(kind) + bowl.amount(kind) == old @amount(kind) + old bowl.amount(kind)
+  }
+
+  claim identical(@strands[..old @strands.size], old @strands)
+  claim identical((self, bowl), (old self, old bowl)) or any k, strand in old bowl.litter {
+    winding.brushes(strand, cloud, stick) and identical(bowl.litter, (old bowl.litter).without(k))
   }
 
   if bowl.litter.is_empty() { return }
@@ -151,6 +180,12 @@ pub fn Air.wind_onto(edit self, edit cloud: Cloud, stick: Stick, edit dice: Rng)
   claim @weight() + cloud.milligrams == old @weight() + old cloud.milligrams
   claim if not stick.is_twirling() { cloud.milligrams == old cloud.milligrams }
   claim (old cloud).is_core_of(cloud)
+  claim @strands.size == old @strands.size and every k, before in old @strands {
+    @strands[k].specks.size == before.specks.size
+      or (@strands[k].specks.size == before.specks.size - 1
+        and winding.arrives(before, cloud, stick))
+  }
+
   claim every kind: Kind {
     kind.is_kept(old @amount(kind) + old cloud.amount(kind), @amount(kind) + cloud.amount(kind))
   }

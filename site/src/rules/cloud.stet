@@ -56,7 +56,9 @@ pub spec fn Cloud.amount(self, kind: Kind) -> Int {
 pub spec fn Cloud.is_core_of(self, other: Cloud) -> Bool {
   every id in 0..pile_count {
     (inner, outer) = (@piles[id].wisps, other.piles[id].wisps)
-    inner.size <= outer.size and inner == outer[..inner.size]
+    inner.size <= outer.size
+      and inner == outer[..inner.size]
+      and @piles[id].height <= other.piles[id].height
   }
 }
 
@@ -72,7 +74,7 @@ pub fn neighbor(pile: PileId, down: Int, around: Int) -> PileId {
   pile_at(pile / columns + down, pile % columns + around)
 }
 
-spec fn are_near(a: PileId, b: PileId) -> Bool {
+pub spec fn are_near(a: PileId, b: PileId) -> Bool {
   apart = (a % columns - b % columns).abs()
   (a / columns - b / columns).abs() <= slip and (apart <= slip or apart >= columns - slip)
 }

@@ -12,6 +12,7 @@ import ./kind { Kind }
 import ./stick { Stick }
 import ./tearing
 import ./tuft { Tuft }
+import ./winding
 
 // Amounts are in milligrams.
 pub const cup_capacity = 12_000
@@ -49,6 +50,7 @@ pub type Sugar {
     every length: Length { @amount(:set_at(length)) >= old @amount(:set_at(length)) }
   }
   claim every method except [gather, serve, tear_open, pinch] { identical(@cloud, old @cloud) }
+  claim every method except [gather] { @air.caught() <= old @air.caught() }
 
 // How much of a kind has been spun, wherever it is now.
 pub spec fn Sugar.amount(self, kind: Kind) -> Int {
@@ -131,6 +133,17 @@ pub fn Sugar.gather(edit self, stick: Stick, edit dice: Rng) {
 
   // New sugar only goes on top, so the layers lie in the order that they were wound.
   claim (old @cloud).is_core_of(@cloud)
+
+  // A stick that's clear of all the sugar catches none and gains none.
+  claim if old @air.caught() == 0
+      and (every strand in old @air.strands { not winding.brushes(strand, old @cloud, stick) })
+      and (every strand in old @bowl.litter { not winding.brushes(strand, old @cloud, stick) }) {
+    @air.caught() == 0 and @cloud.milligrams == old @cloud.milligrams
+  }
+
+  // Touching is always judged by this stick, where it is.
+  claim before winding.touching_speck(stick: used) { identical(used, stick) }
+  claim before winding.reel(stick: used) { identical(used, stick) }
 
   if stick.is_twirling() and not @cloud.is_full() {
     @air.snag(@cloud, stick, edit dice)

@@ -1,7 +1,7 @@
 // How a twirling stick catches one strand, and reels it in.
 import random { Rng }
 import shading { Vec2 }
-import ./cloud { Cloud, Wisp }
+import ./cloud { Cloud, Wisp, are_near, pile_count }
 import ./kind { Kind }
 import ./machine { step_seconds }
 import ./shape
@@ -14,6 +14,31 @@ const fastest_pull: F32 = 8
 
 // A strand that's further inside the outline than this is passing underneath the cloud.
 const deepest_catch = 500
+
+// The place is inside the pile that it's over, or within a centimeter of its top.
+pub spec fn touches(place: Vec2, cloud: Cloud, stick: Stick) -> Bool {
+  spot = stick.spot_of(place)
+  spot.distance <= cloud.piles[spot.pile].height + 100
+}
+
+pub spec fn brushes(strand: Strand, cloud: Cloud, stick: Stick) -> Bool {
+  any speck in strand.specks { touches(speck.at, cloud, stick) }
+}
+
+// In one step a caught speck moves with the stick, and is tugged at most 0.755 centimeters more.
+spec fn is_slight(tug: Vec2) -> Bool { tug.length_squared() <= 0.57 }
+
+spec fn tugged(speck: Speck, tug: Vec2, stick: Stick) -> Vec2 {
+  speck.at + stick.velocity * step_seconds + tug
+}
+
+// The strand is caught, and one step's reeling can bring its end to touch the cloud.
+pub spec fn arrives(strand: Strand, cloud: Cloud, stick: Stick) -> Bool {
+  end = strand.specks.last() else return false
+  strand.hold is :caught and any tug: Vec2 {
+    is_slight(tug) and touches(tugged(end, tug, stick), cloud, stick)
+  }
+}
 
 // Picks one speck, and returns its position in the strand if it's touching. So the more of a strand
 // that brushes the cloud, the sooner it's caught.
@@ -36,6 +61,7 @@ pub fn catch_at(edit strand: Strand, k: Size) -> Strand {
   require k < strand.specks.size
   claim strand.specks.size == k + 1
     and strand.specks.size + result.specks.size == old strand.specks.size
+  claim identical(strand.specks + result.specks.reversed(), old strand.specks)
   claim every kind: Kind {
     strand.amount(kind) + result.amount(kind) == old strand.amount(kind)
   }
@@ -50,6 +76,19 @@ pub fn catch_at(edit strand: Strand, k: Size) -> Strand {
 pub fn reel(edit strand: Strand, edit cloud: Cloud, stick: Stick) {
   claim strand.specks.size + cloud.milligrams == old strand.specks.size + old cloud.milligrams
   claim (old cloud).is_core_of(cloud)
+
+  // Only the end joins the cloud, and only if it touches, and it goes on the piles where it does.
+  claim identical(cloud, old cloud)
+    or (old strand.specks.last() is some(end)
+      and identical(strand.specks + [end], old strand.specks)
+      and any tug: Vec2 {
+        place = tugged(end, tug, stick)
+        is_slight(tug) and touches(place, old cloud, stick) and every id in 0..pile_count {
+          are_near(id, stick.spot_of(place).pile)
+            or cloud.piles[id].wisps == (old cloud).piles[id].wisps
+        }
+      })
+
   claim every kind: Kind {
     kind.is_kept(
       old strand.amount(kind) + old cloud.amount(kind),
@@ -59,7 +98,8 @@ pub fn reel(edit strand: Strand, edit cloud: Cloud, stick: Stick) {
 
   if strand.specks.is_empty() { return }
   edit end = strand.specks[strand.specks.size - 1]
-  end.at = reeled(end.at + stick.velocity * step_seconds, cloud, stick)
+  carried = end.at + stick.velocity * step_seconds
+  end.at = carried + tug_across(tie_for(carried, cloud, stick) - carried)
   spot = stick.spot_of(end.at)
   wisp = Wisp {
     flavor: end.flavor,
@@ -76,9 +116,12 @@ pub fn reel(edit strand: Strand, edit cloud: Cloud, stick: Stick) {
   }
 }
 
-fn reeled(place: Vec2, cloud: Cloud, stick: Stick) -> Vec2 {
-  gap = tie_for(place, cloud, stick) - place
-  place + gap.normalize_or_zero() * min(gap.length(), reel_speed)
+// A gap that's all but closed, or that's too wide for the stall, has no direction to rely on.
+fn tug_across(gap: Vec2) -> Vec2 {
+  claim is_slight(result)
+
+  length = gap.length()
+  if 0.0001 <= length <= 10_000 { gap / length * min(length, reel_speed) } else { Vec2.zero() }
 }
 
 // Where a strand whose caught end is at `place` meets the cloud. One that's inside already has.
@@ -118,6 +161,9 @@ pub fn tow(edit caught: Strand, edit loose: Strand) {
   claim caught.specks.size == old caught.specks.size
     or (old caught.hold is :caught
       and any speck in old loose.specks { clings((old caught.specks)[0], speck) })
+  claim tail_meets(old caught, old loose) or identical((caught, loose), (old caught, old loose))
+  claim old loose.hold is :loose or identical((caught, loose), (old caught, old loose))
+  claim identical((caught.hold, loose.hold), (old caught.hold, old loose.hold))
   claim every kind: Kind {
     caught.amount(kind) + loose.amount(kind) == old caught.amount(kind) + old loose.amount(kind)
   }
@@ -128,6 +174,13 @@ pub fn tow(edit caught: Strand, edit loose: Strand) {
   k = loose.specks.find_where(speck => clings(caught.specks[0], speck)) else return
   rest = loose.specks.split_off(k + 1)
   caught.specks = replace(edit loose.specks, rest) + caught.specks
+}
+
+// The free end of a caught strand is within 0.91 centimeters of some speck of the other.
+pub spec fn tail_meets(caught: Strand, other: Strand) -> Bool {
+  tail = caught.specks.first() else return false
+  caught.hold is :caught
+    and any speck in other.specks { (tail.at - speck.at).length_squared() <= 0.82 }
 }
 
 fn clings(a: Speck, b: Speck) -> Bool { (a.at - b.at).length_squared() <= cling * cling }

@@ -119,6 +119,24 @@ test "sugar is only caught or wound on when it touches, however the stick is hel
   if gap < 1.74 { expect cloud.milligrams == 4321 and speck.specks.is_empty() }
 }
 
+// The piles on one half of the stick are 20 centimeters tall, and the rest are bare. The stick is
+// turned so that the tall half is on its right, and then on its left.
+test "a lopsided cloud takes a speck on its tall side, and not one as far out on its bare side" {
+  lopsided = helpers.shaped_cloud(50, id => if id % 24 < 12 { 40 } else { 0 })
+  turns: [(F32, F32)] = [(4.8, 1), (1.6, -1)]
+  cases: [(F32, Bool)] = [(22.4, true), (22.5, false), (-2.4, true), (-2.5, false), (-20, false)]
+  for (turn, tall_side) in turns {
+    stick = Stick { at: vec2(7, -3), tilt: 0.3, turn, twirl: 1 }
+    across = vec2(stick.tilt.cos(), stick.tilt.sin()) * tall_side
+    for (out, is_wound) in cases {
+      var cloud = copy lopsided, speck = thread_from(stick.at + across * out, :caught)
+      speck.specks.truncate(1)
+      reel(edit speck, edit cloud, stick)
+      expect cloud.milligrams == lopsided.milligrams + Int(is_wound)
+    }
+  }
+}
+
 test "beads that hit a cloud stick to it" {
   var sugar = Sugar()
   spin_with(edit sugar, 2000, _ => vec2(22, 0))
