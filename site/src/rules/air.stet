@@ -27,6 +27,12 @@ pub spec fn Air.amount(self, kind: Kind) -> Int { amount_in(@strands, kind) }
 
 pub spec fn Air.caught(self) -> Int { @strands.count(strand => strand.hold is :caught) }
 
+pub spec fn Air.open_holes(self) -> Int { @strands.count(strand => strand.hold is :spinning(_)) }
+
+pub spec fn Air.strands_of(self, form: Form) -> Int {
+  @strands.count(strand => strand.form == form)
+}
+
 pub fn Air.milligrams(self) -> Int {
   claim result == @weight()
 
@@ -47,6 +53,11 @@ pub fn between(edit dice: Rng, low: F32, high: F32) -> F32 { mix(low, high, F32(
 pub fn Air.open_hole(edit self, degrees: Degrees, edit dice: Rng) {
   claim @weight() == old @weight()
   claim every kind: Kind { @amount(kind) == old @amount(kind) }
+  claim every form: Form {
+    form.comes_at(degrees) or @strands_of(form) == old @strands_of(form)
+  }
+
+  claim @open_holes() == old @open_holes() + Int(degrees >= 150 and old @open_holes() < holes)
 
   if @strands.count(strand => strand.hold is :spinning(_)) >= holes { return }
   form = heat.form_at(degrees, dice.below(100)) else return
@@ -75,6 +86,9 @@ pub fn Air.draw_from(edit self, edit cup: Deque<Flavor>, time: F32) {
     @amount(kind) == old @amount(kind) + drawn.count(flavor => kind == :color(flavor))
   }
 
+  claim old cup.size - cup.size == min(old cup.size, old @open_holes())
+  claim every form: Form { @strands_of(form) == old @strands_of(form) }
+
   for edit strand in @strands {
     :spinning(feed) = strand.hold else continue
     match cup.pop_front() {
@@ -87,6 +101,7 @@ pub fn Air.draw_from(edit self, edit cup: Deque<Flavor>, time: F32) {
 pub fn Air.drift(edit self, time: F32) {
   claim @weight() == old @weight()
   claim every kind: Kind { kind.is_kept(old @amount(kind), @amount(kind)) }
+  claim every form: Form { @strands_of(form) == old @strands_of(form) }
 
   for edit strand in @strands { strand.drift(time) }
 }
@@ -96,6 +111,8 @@ pub fn Air.drop_into(edit self, edit bowl: Bowl) {
   claim every kind: Kind {
     kind.is_kept(old @amount(kind) + old bowl.amount(kind), @amount(kind) + bowl.amount(kind))
   }
+
+  claim every form: Form { @strands_of(form) <= old @strands_of(form) }
 
   for k in reverse 0..@strands.size {
     if not @strands[k].has_landed() { continue }

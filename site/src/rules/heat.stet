@@ -13,6 +13,16 @@ pub const ideal = 182
 // A stub is only half melted, so it breaks off short. A bead is too runny to hold a thread at all.
 pub type Form = stub | thread | bead
 
+// The heats at which each form may come, in the figures that visitors are told. Only threads come
+// from 172 to 192.
+pub spec fn Form.comes_at(self, degrees: Degrees) -> Bool {
+  match self {
+    :stub => 150 <= degrees < 172
+    :thread => 158 < degrees < 210
+    :bead => 192 < degrees
+  }
+}
+
 pub type Percent = Int where 0 <= it < 100
 
 // What comes out of a hole in the head, or none if the sugar hasn't melted. `luck` is a random

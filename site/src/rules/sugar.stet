@@ -7,7 +7,7 @@ import ./bowl { Bowl }
 import ./cloud { Cloud }
 import ./fiber { Length }
 import ./flavor { Flavor }
-import ./heat { Degrees }
+import ./heat { Degrees, Form }
 import ./kind { Kind }
 import ./stick { Stick }
 import ./tearing
@@ -113,6 +113,15 @@ pub fn Sugar.pour(edit self, flavor: Flavor, milligrams: Size) {
 // Runs the machine for one step.
 pub fn Sugar.spin(edit self, degrees: Degrees, time: F32, edit dice: Rng) {
   claim @poured == old @poured
+
+  // The head only begins the strands that its heat allows. It always spins when it's hot enough to
+  // melt sugar, and otherwise only finishes what it has begun.
+  claim every form: Form {
+    form.comes_at(degrees) or @air.strands_of(form) <= old @air.strands_of(form)
+  }
+
+  claim (@cup.size < old @cup.size)
+    == (old @cup.size > 0 and (degrees >= 150 or old @air.open_holes() > 0))
 
   if not @cup.is_empty() { @air.open_hole(degrees, edit dice) }
   @air.draw_from(edit @cup, time)

@@ -2,7 +2,6 @@ import ./helpers { has_one_near, layered_cloud, places_of }
 import ./fiber { Fiber }
 import ./shape
 import ./strand { Speck, Strand }
-import ./heat { Form }
 import ./machine { step_seconds }
 
 fn run_machine(edit sugar: Sugar, degrees: Degrees, steps: Int) {
