@@ -1,8 +1,9 @@
 // Helpers for the tests that play in a world, without a page.
-import shading { Vec2, vec2 }
+import shading { Vec2, direction, vec2 }
 import ./rules/flavor { Flavor }
 import ./rules/heat { Degrees }
 import ./rules/jars
+import ./rules/machine { flatten, steps_per_second }
 import ./rules/sugar { cup_capacity }
 import ./world { Hand, Order, World }
 
@@ -56,4 +57,58 @@ pub fn torn_cloud() -> World {
   world.obey(:tear_open)
   run(edit world, 120)
   world
+}
+
+// The stick has stopped catching, and there's still sugar in the cup and the air.
+pub fn full_cloud() -> World {
+  var world = big_cloud()
+  while not world.sugar.cloud.is_full() {
+    if world.sugar.cup.size < jars.scoop { world.obey(:pour(:cherry)) }
+    world.step()
+  }
+
+  world
+}
+
+pub type Start = tiny | big | torn | full
+
+pub fn world_from(start: Start) -> World {
+  match start {
+    :tiny => world_at_work()
+    :big => big_cloud()
+    :torn => torn_cloud()
+    :full => full_cloud()
+  }
+}
+
+// How the hand moves. It circles the bowl at up to 8 radians a second, or jabs at the place where
+// a cloud is torn, or is left as it was.
+pub type Habit = circle(radius: u8, speed: i8) | jab(x: i8, y: i8) | rest
+
+// Five seconds of a long game. A scoop is usually poured, so that there's sugar to play with.
+pub data Spell { scoop: Flavor?, move: Move, habit: Habit }
+
+// `look` is given the world after each spell's orders, and after each step.
+pub fn play(edit world: World, spells: [Spell], look: fn(World)) {
+  for spell in spells {
+    if spell.scoop is some(flavor) { world.obey(:pour(flavor)) }
+    make_move(edit world, spell.move)
+    look(world)
+    for step in 0..5 * steps_per_second {
+      world.hand = match spell.habit {
+        :circle(radius, speed) => Hand {
+          at: flatten(direction(world.time() * F32(speed) / 16) * (20 + F32(radius) / 5)),
+          is_pressed: true,
+        }
+        :jab(x, y) => Hand {
+          at: vec2(-25, -22) + vec2(F32(x), F32(y)) / 5,
+          is_pressed: step % 60 < 30,
+        }
+        :rest => world.hand
+      }
+
+      world.step()
+      look(world)
+    }
+  }
 }

@@ -1,3 +1,5 @@
+import ./audit { Audit }
+
 fn watch(edit world: World, edit vendor: Vendor, seconds: Int) {
   for _ in 0..seconds * steps_per_second {
     vendor.act(edit world)
@@ -26,4 +28,17 @@ test "the vendor carries on from wherever a visitor left off" {
   vendor = Vendor.new(2)
   watch(edit world, edit vendor, 6)
   expect world.task is :spinning and world.sugar.cloud.milligrams > left + 1000
+}
+
+test "the vendor keeps every color and every cold fiber, through more clouds than the stand holds" {
+  set_time_limit(4m)
+  var world = World.new(3), vendor = Vendor.new(3)
+  var audit = Audit(world)
+  for _ in 0..480 * steps_per_second {
+    vendor.act(edit world)
+    world.step()
+    audit.check(world)
+  }
+
+  expect world.stand.count > world.stand.treats.size
 }

@@ -1,6 +1,9 @@
-import ./plays { Move, cloud_of_cherry_and, make_move, run, torn_cloud, world_at_work }
+import ./audit { Audit, is_within_its_fibers }
+import ./plays {
+  Move, Spell, Start, cloud_of_cherry_and, make_move, play, run, torn_cloud, world_at_work,
+  world_from,
+}
 import ./rules/helpers { has_one_near, places_of }
-import ./rules/strand { Strand, link_length }
 
 // This finds every milligram for itself, and doesn't go by the totals that the rules keep.
 fn found_of(flavor: Flavor, world: World) -> Int {
@@ -38,12 +41,6 @@ test "each color keeps its weight through spinning, tearing, catching again and 
   expect world.stand.count == 1 and world.sugar.bowl.glaze.sum() > 0
 }
 
-fn is_within_its_fibers(strand: Strand) -> Bool {
-  List
-    .filled_by(max(strand.specks.size - 1, 0), k => (strand.specks[k], strand.specks[k + 1]))
-    .all(((a, b)) => (a.at - b.at).length() <= link_length(a, b) + 0.01)
-}
-
 test "whatever a visitor does, all the sugar can be found, and no strand outgrows its fibers" (
   moves: [Move; 12],
 ) {
@@ -58,6 +55,16 @@ test "whatever a visitor does, all the sugar can be found, and no strand outgrow
 
     expect Flavor.all.sum(flavor => found_of(flavor, world)) == world.sugar.poured
   }
+}
+
+test "a minute of any play, from a cloud of any size, keeps every color and every cold fiber" (
+  start: Start,
+  spells: [Spell; 12],
+) {
+  set_time_limit(6m)
+  var world = world_from(start)
+  var audit = Audit(world)
+  play(edit world, spells, now => audit.check(now))
 }
 
 // This compares each pair of wisps in a pile. A thread may go round the bowl several times before
@@ -127,4 +134,36 @@ test "a pinch well clear of the cloud takes nothing" {
   world.hand = Hand { at: world.stick.at + vec2(-32, 0), is_pressed: true }
   run(edit world, 20)
   expect world.sugar.tally().cloud == before and world.sugar.tufts.size == 1
+}
+
+test "a full cloud catches no more, though threads still fly past it" {
+  set_time_limit(2m)
+  var world = world_from(:full)
+  run(edit world, 120)
+  full = copy world.sugar.cloud
+  expect full.milligrams > 13_000 and full.piles.count(pile => pile.height > 2216) > 100
+  world.obey(:pour(:mint))
+  run(edit world, 300)
+  expect world.sugar.air.milligrams() > 300 and world.sugar.cloud == full
+}
+
+test "a full cloud that's torn, pinched, wound again and served keeps every color and cold fiber" {
+  set_time_limit(2m)
+  var world = world_from(:full)
+  var audit = Audit(world), weights = [world.sugar.cloud.milligrams].list()
+  spells: List<Spell> = [
+    Spell { scoop: none, move: :order(:tear_open), habit: :rest },
+    Spell { scoop: none, move: :wait, habit: :jab(-50, 0) },
+    Spell { scoop: :mint, move: :order(:spin_more), habit: :circle(80, -8) },
+    Spell { scoop: none, move: :set_dial(200), habit: :circle(160, 12) },
+    Spell { scoop: :grape, move: :order(:serve), habit: :jab(0, 0) },
+  ]
+
+  for spell in spells {
+    play(edit world, [spell], now => audit.check(now))
+    weights.push(world.sugar.cloud.milligrams)
+  }
+
+  expect weights[0] > weights[1] > weights[2] and weights[2] < weights[3] < weights[4]
+  expect world.sugar.served == weights[4] and world.sugar.bowl.glaze.sum() > 0
 }

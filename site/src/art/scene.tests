@@ -1,6 +1,9 @@
 import math { tau }
 import shading { direction }
-import ../plays { Move, beside_head, is_pouring, make_move, run, torn_cloud, world_at_work }
+import ../plays {
+  Move, Spell, Start, beside_head, is_pouring, make_move, play, run, torn_cloud, world_at_work,
+  world_from,
+}
 import ../rules/flavor { Flavor }
 import ../rules/machine { flatten, steps_per_second }
 import ../world { Hand }
@@ -83,4 +86,13 @@ test "whatever a visitor does, no frame shows a strand longer than its sugar" (
       expect worst_stretch(world) <= 1
     }
   }
+}
+
+test "no frame of a long game shows a strand longer than its sugar, from a cloud of any size" (
+  start: Start,
+  spells: [Spell; 6],
+) {
+  set_time_limit(6m)
+  var world = world_from(start)
+  play(edit world, spells, now => { expect worst_stretch(now) <= 1 })
 }
