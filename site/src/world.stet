@@ -79,6 +79,12 @@ pub fn World.step(edit self) {
   claim every Sugar.gather(stick: used) returned _ { identical(used, @stick) }
   claim every Sugar.spin(degrees: used) returned _ { used == @degrees }
 
+  // Unless it's being torn open, the cloud only loses a gram, and only as the fingers close.
+  spec is_pinch = old @task is :tearing and old @hand.is_pressed and not old @was_pressed
+  claim old @task is :lifting(0)
+    or old @sugar.cloud.milligrams - @sugar.cloud.milligrams <= if is_pinch { 1000 } else { 0 }
+  claim @was_pressed == old @hand.is_pressed
+
   @steps += 1
   if @steps % 3 == 0 { @degrees += (@dial - @degrees).clamp(-1, 1) }
   for edit jar in @jars { jar.advance(edit @sugar) }

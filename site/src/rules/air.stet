@@ -222,6 +222,7 @@ pub fn Air.wind_onto(edit self, edit cloud: Cloud, stick: Stick, edit dice: Rng)
 pub fn Air.let_go(edit self) {
   claim @weight() == old @weight()
   claim every kind: Kind { @amount(kind) == old @amount(kind) }
+  claim @caught() == 0
 
   for edit strand in @strands {
     if strand.hold is :caught { strand.hold = :loose }

@@ -141,7 +141,7 @@ pub fn Sugar.gather(edit self, stick: Stick, edit dice: Rng) {
   claim if not stick.is_twirling() { @cloud.milligrams == old @cloud.milligrams }
 
   // New sugar only goes on top, so the layers lie in the order that they were wound.
-  claim (old @cloud).is_core_of(@cloud)
+  claim (old @cloud).is_core_of(@cloud) and @cloud.milligrams >= old @cloud.milligrams
 
   // A stick that's clear of all the sugar catches none and gains none.
   claim if old @air.caught() == 0
@@ -167,6 +167,7 @@ pub fn Sugar.gather(edit self, stick: Stick, edit dice: Rng) {
 pub fn Sugar.serve(edit self) -> Cloud {
   claim identical(result, old @cloud) and @cloud.milligrams == 0
   claim @served == old @served + result.milligrams and @poured == old @poured
+  claim @air.caught() == 0
 
   @air.let_go()
   @served += @cloud.milligrams
