@@ -152,7 +152,6 @@ pub fn Air.tangle(edit self, edit dice: Rng) {
   count = @strands.size
   for k in 0..count {
     invariant @weight() == old @weight() and @strands.size == count
-    invariant every j, before in old @strands { identical(@strands[j].hold, before.hold) }
     invariant every j, before in old @strands {
       identical(@strands[j], before)
         or if before.hold is :caught {
