@@ -62,12 +62,21 @@ pub fn torn_cloud() -> World {
 // The stick has stopped catching, and there's still sugar in the cup and the air.
 pub fn full_cloud() -> World {
   var world = big_cloud()
-  while not world.sugar.cloud.is_full() {
+  expect fills_up(edit world)
+  world
+}
+
+// Twirls good threads with a still hand until the cloud is full, or for three minutes.
+pub fn fills_up(edit world: World) -> Bool {
+  world.obey(:spin_more)
+  (world.dial, world.hand) = (heat.ideal, Hand { at: beside_head, is_pressed: true })
+  for _ in 0..180 * steps_per_second {
+    if world.sugar.cloud.is_full() { return true }
     if world.sugar.cup.size < jars.scoop { world.obey(:pour(:cherry)) }
     world.step()
   }
 
-  world
+  false
 }
 
 pub type Start = tiny | big | torn | full

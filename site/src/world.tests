@@ -1,7 +1,7 @@
 import ./audit { Audit, is_within_its_fibers }
 import ./plays {
-  Move, Spell, Start, cloud_of_cherry_and, make_move, play, run, torn_cloud, world_at_work,
-  world_from,
+  Move, Spell, Start, cloud_of_cherry_and, fills_up, make_move, play, run, torn_cloud,
+  world_at_work, world_from,
 }
 import ./rules/helpers { has_one_near, places_of }
 
@@ -166,4 +166,16 @@ test "a full cloud that's torn, pinched, wound again and served keeps every colo
 
   expect weights[0] > weights[1] > weights[2] and weights[2] < weights[3] < weights[4]
   expect world.sugar.served == weights[4] and world.sugar.bowl.glaze.sum() > 0
+}
+
+test "a torn cloud that's patched with stubs goes on growing until it's full" {
+  set_time_limit(2m)
+  var world = world_from(:full)
+  world.hand.is_pressed = false
+  world.obey(:tear_open)
+  run(edit world, 1200)
+  world.obey(:spin_more)
+  hasty = Spell { scoop: :cherry, move: :set_dial(155), habit: :circle(80, -96) }
+  play(edit world, [hasty].repeat(12), _ => {})
+  expect fills_up(edit world)
 }
