@@ -90,6 +90,9 @@ pub fn Cloud.wind(edit self, wisp: Wisp, spot: Spot) -> Bool {
   spec has_room = every pile in old @piles { pile.height + wisp.loft <= tallest }
   claim if result { touches } else { identical(self, old self) }
   claim if touches and has_room { result }
+
+  // A pile with a centimeter to spare turns nothing away, however full the others are.
+  claim if touches and old @piles[spot.pile].height <= 2200 { result }
   claim if result { @milligrams == old @milligrams + 1 }
   claim every id in 0..pile_count {
     @piles[id].wisps == (old @piles)[id].wisps
