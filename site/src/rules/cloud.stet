@@ -32,6 +32,8 @@ pub data Wisp { flavor: Flavor, form: Form, loft: Loft, fiber: Fiber } where fib
 pub type Pile { pub readonly wisps: List<Wisp> = [], pub readonly height: Height = 0 }
   claim @height == @wisps.sum(wisp => wisp.loft)
 
+fn Pile.has_room(self) -> Bool { @height + airiest <= tallest }
+
 // A place near the stick: the pile that it's over, and how far it is from the stick's surface.
 pub data Spot { pile: PileId, distance: Int }
 
@@ -115,13 +117,15 @@ pub fn Cloud.wind(edit self, wisp: Wisp, spot: Spot) -> Bool {
 // The tallest piles catch the most, so without slipping a cloud would grow into spikes.
 pub fn Cloud.hollow_near(self, touched: PileId) -> PileId {
   claim are_near(result, touched)
+  claim result == touched or @piles[result].has_room()
 
-  var hollow = touched, lowest = @piles[touched].wisps.size
+  var hollow = touched
+  var lowest = if @piles[touched].has_room() { @piles[touched].wisps.size } else { Int.max_value() }
   for down in -slip..=slip {
     for around in -slip..=slip {
       other = neighbor(touched, down, around)
       level = @piles[other].wisps.size + (down.abs() + around.abs()) / 3
-      if level < lowest { (hollow, lowest) = (other, level) }
+      if level < lowest and @piles[other].has_room() { (hollow, lowest) = (other, level) }
     }
   }
 
