@@ -1,5 +1,5 @@
 import test_tabs { css, wait }
-import ./visits { advice, figures, open_page, open_stall, point_at }
+import ./visits { advice, figures, open_page, open_stall, open_torn_cloud, point_at }
 
 with test_tabs
 
@@ -105,4 +105,15 @@ test "the stick goes on twirling while the heat is changed" {
   tab.type("Heat", "186")
   wait(4s)
   expect figures(tab)[3] > 300 and advice(tab).starts_with("That's it")
+}
+
+test "a tap that's over before the next frame still pinches the cloud" {
+  set_time_limit(4m)
+  tab = open_torn_cloud()
+  before = figures(tab)[3]
+  point_at(tab, -25.0, -22.0)
+  tab.pointer_down()
+  tab.pointer_up()
+  wait(500ms)
+  expect 0 < before - figures(tab)[3] <= 1000
 }

@@ -23,6 +23,15 @@ pub fn open_stall() -> BrowserTab {
   tab
 }
 
+// The visitor has torn the vendor's first cloud open, and its middle is at (-25, -22).
+pub fn open_torn_cloud() -> BrowserTab {
+  tab = open_page()
+  wait(300ms)
+  tab.click("Tear open")
+  wait(2s)
+  tab
+}
+
 pub fn point_at(tab: BrowserTab, x: F64, y: F64) {
   tab.point_at(css("canvas"), 320.0 + x * 4.0, 260.0 + y * 4.0)
 }
