@@ -1,0 +1,26 @@
+import shading { vec2 }
+import ./plays { run, torn_cloud }
+
+// A hand over a torn cloud. If a frame comes before the next gesture, it's this many milliseconds
+// since the last.
+data Gesture { x: i8, y: i8, is_pressed: Bool, frame: u8? }
+
+test "quick pinches take the same sugar as slow ones, wherever the frames fall" (
+  gestures: [Gesture; 8],
+) {
+  set_time_limit(4m)
+  var slow = torn_cloud()
+  run(edit slow, 120)
+  var quick = Game { world: slow, vendor: none, seed: 1 }
+  for gesture in gestures {
+    at = vec2(-25, -22) + vec2(F32(gesture.x), F32(gesture.y)) / 5
+    slow.hand = Hand { at, is_pressed: gesture.is_pressed }
+    run(edit slow, 2)
+    quick.move_hand(slow.hand)
+    if gesture.frame is some(milliseconds) { quick.advance(F64(milliseconds) / 1000.0) }
+  }
+
+  for _ in 0..2 { quick.advance(0.1) }
+  expect quick.world.sugar.cloud.milligrams == slow.sugar.cloud.milligrams
+  expect quick.world.sugar.cloud == slow.sugar.cloud and quick.world.hand == slow.hand
+}
