@@ -3,11 +3,19 @@ import ./rules/machine { steps_per_second }
 import ./vendor { Vendor }
 import ./world { Hand, Order, World }
 
-pub type Command = order(Order) | take_stick | call_vendor | start_afresh
+pub type Command = order(Order) | move_hand(Hand) | take_stick | call_vendor | start_afresh
 
 // `vendor` is none while the visitor has the stick. `steps_due` carries part of a step from one
-// frame to the next.
-pub type Game { pub world: World, pub readonly vendor: Vendor?, seed: Int, steps_due: F64 = 0.25 }
+// frame to the next. `hand` is the visitor's, and `grips` has its presses and releases that no step
+// has seen yet, since several may come between two steps.
+pub type Game {
+  pub world: World,
+  pub readonly vendor: Vendor?,
+  seed: Int,
+  steps_due: F64 = 0.25,
+  hand: Hand? = none,
+  grips: Deque<Hand> = Deque(),
+}
 
 // The vendor has already been at work for this many seconds when the page opens.
 const head_start = 11
@@ -25,6 +33,7 @@ pub fn Game.obey(edit self, command: Command) {
       if order is not :pour(_) { @take_stick() }
       @world.obey(order)
     }
+    :move_hand(hand) => @move_hand(hand)
     :take_stick => @take_stick()
     :call_vendor => @vendor = Vendor.new(@seed + @world.stand.count)
     :start_afresh => (@world, @vendor) = (World.new(@seed), none)
@@ -36,7 +45,8 @@ fn Game.take_stick(edit self) {
 }
 
 pub fn Game.move_hand(edit self, hand: Hand) {
-  if @vendor is none { @world.hand = hand }
+  if hand.is_pressed != (@hand?.is_pressed else false) { @grips.push_back(hand) }
+  @hand = hand
 }
 
 // Steps are all the same length. A hidden tab gets no frames, so the gap is limited.
@@ -49,6 +59,7 @@ pub fn Game.advance(edit self, seconds: F64) {
 }
 
 fn Game.step(edit self) {
-  if edit @vendor is some(vendor) { vendor.act(edit @world) }
+  next = @grips.pop_front() else @hand else @world.hand
+  if edit @vendor is some(vendor) { vendor.act(edit @world) } else { @world.hand = next }
   @world.step()
 }

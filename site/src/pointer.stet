@@ -26,6 +26,12 @@ pub fn press(event: PointerEvent) {
   if is_bystander(event) { return }
   controls.give(:take_stick)
   (@hand, @holder) = (Hand { at, is_pressed: true }, event.id)
+  report_grip()
+}
+
+// The game looks at the hand once a frame, which would miss a quick press.
+fn report_grip() {
+  if @hand is some(now) { controls.give(:move_hand(now)) }
 }
 
 pub fn move(event: PointerEvent) {
@@ -42,6 +48,7 @@ pub fn lift(event: PointerEvent) {
 // A pointer keeps its hold, even when the focus goes to a button that another finger has pressed.
 pub fn release_key() {
   if @holder is none and edit @hand is some(held) { held.is_pressed = false }
+  report_grip()
 }
 
 // In centimeters for each press of an arrow. A key that repeats makes for a gentle hand.
@@ -61,4 +68,5 @@ pub fn hear_key(event: KeyEvent) {
   controls.give(:take_stick)
   at = ((@hand?.at else resting_place) + way * nudge).max(vec2(-62, -55)).min(vec2(62, 45))
   @hand = Hand { at, is_pressed: event.key == " " or @hand?.is_pressed == true }
+  report_grip()
 }
