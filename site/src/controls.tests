@@ -117,3 +117,16 @@ test "a tap that's over before the next frame still pinches the cloud" {
   wait(500ms)
   expect 0 < before - figures(tab)[3] <= 1000
 }
+
+test "Space goes on twirling while the mouse pours from a jar" {
+  set_time_limit(4m)
+  tab = open_stall()
+  tab.focus(css("canvas"))
+  tab.key_down("space")
+  point_at(tab, -70.0, 19.0)
+  tab.pointer_down()
+  tab.pointer_up()
+  point_at(tab, 24.0, 0.0)
+  wait(4s)
+  expect figures(tab)[5] == 6000 and figures(tab)[3] > 300
+}
