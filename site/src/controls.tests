@@ -130,3 +130,27 @@ test "Space goes on twirling while the mouse pours from a jar" {
   wait(4s)
   expect figures(tab)[5] == 6000 and figures(tab)[3] > 300
 }
+
+// The inputs are Space, a finger in the bowl and a finger on a jar. This order presses or releases
+// each of them from each of the eight ways that they can be held.
+const every_change = [0, 1, 2, 2, 1, 2, 2, 0, 1, 2, 0, 0, 2, 0, 0, 1, 2, 0, 1, 1, 0, 1, 1, 2]
+
+test "the stick twirls just while Space or a finger holds it, whatever else is pressed" {
+  set_time_limit(4m)
+  tab = open_stall()
+  tab.focus(css("canvas"))
+  var is_down = [false; 3]
+  for input in every_change {
+    is_down[input] = not is_down[input]
+    match (input, is_down[input]) {
+      (0, true) => tab.key_down("space")
+      (0, false) => tab.key_up("space")
+      (1, true) => tab.finger_down(css("canvas"), 420.0, 260.0)
+      (_, true) => tab.finger_down(css("canvas"), 40.0, 336.0, finger: 2)
+      (_, false) => tab.finger_up(finger: input)
+    }
+
+    wait(500ms)
+    expect advice(tab).starts_with("Hold the stick") == (not is_down[0] and not is_down[1])
+  }
+}
