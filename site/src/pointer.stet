@@ -5,10 +5,18 @@ import ./controls
 import ./rules/jars
 import ./world { Hand, resting_place }
 
-pub var hand: Hand? = none
+var place: Vec2? = none
+var is_space_down = false
 
 // The pointer that's holding the stick. Another finger may pour from a jar meanwhile.
 var holder: Int? = none
+
+pub live hand = @place.map(at => Hand { at, is_pressed: @is_space_down or @holder is not none })
+
+// The game looks at the hand once a frame, which would miss a quick press.
+fn report_grip() {
+  if @hand is some(now) { controls.give(:move_hand(now)) }
+}
 
 fn is_bystander(event: PointerEvent) -> Bool { @holder is some(id) and id != event.id }
 
@@ -25,29 +33,22 @@ pub fn press(event: PointerEvent) {
   if jars.standing_at(at) is some(flavor) { return controls.give(:order(:pour(flavor))) }
   if is_bystander(event) { return }
   controls.give(:take_stick)
-  (@hand, @holder) = (Hand { at, is_pressed: true }, event.id)
+  (@place, @holder) = (at, event.id)
   report_grip()
 }
 
-// The game looks at the hand once a frame, which would miss a quick press.
-fn report_grip() {
-  if @hand is some(now) { controls.give(:move_hand(now)) }
-}
-
 pub fn move(event: PointerEvent) {
-  if is_bystander(event) { return }
-  @hand = Hand { at: place_of(event), is_pressed: @hand?.is_pressed == true }
+  if not is_bystander(event) { @place = place_of(event) }
 }
 
 pub fn lift(event: PointerEvent) {
   if is_bystander(event) { return }
   @holder = none
-  release_key()
+  report_grip()
 }
 
-// A pointer keeps its hold, even when the focus goes to a button that another finger has pressed.
 pub fn release_key() {
-  if @holder is none and edit @hand is some(held) { held.is_pressed = false }
+  @is_space_down = false
   report_grip()
 }
 
@@ -66,7 +67,7 @@ pub fn hear_key(event: KeyEvent) {
 
   event.prevent_default()
   controls.give(:take_stick)
-  at = ((@hand?.at else resting_place) + way * nudge).max(vec2(-62, -55)).min(vec2(62, 45))
-  @hand = Hand { at, is_pressed: event.key == " " or @hand?.is_pressed == true }
+  @place = ((@place else resting_place) + way * nudge).max(vec2(-62, -55)).min(vec2(62, 45))
+  if event.key == " " { @is_space_down = true }
   report_grip()
 }
