@@ -1,5 +1,5 @@
-import test_tabs { css, wait }
-import ./visits { advice, figures, open_page, open_stall, open_torn_cloud, point_at }
+import test_tabs { BrowserTab, css, wait }
+import ./visits { advice, figures, open_page, open_stall, open_torn_cloud, open_window, point_at }
 
 with test_tabs
 
@@ -153,4 +153,26 @@ test "the stick twirls just while Space or a finger holds it, whatever else is p
     wait(500ms)
     expect advice(tab).starts_with("Hold the stick") == (not is_down[0] and not is_down[1])
   }
+}
+
+// An upright phone shows no jars. One finger is twirling the stick beside the head.
+fn twirl_on_a_phone() -> BrowserTab {
+  tab = open_window(390, 800)
+  tab.click("Start afresh")
+  tab.finger_down(css("canvas"), 290.0, 410.0)
+  wait(300ms)
+  tab
+}
+
+fn tap_with_second_finger(tab: BrowserTab, target: Str) {
+  tab.finger_down(target, 14.0, 14.0, finger: 2)
+  tab.finger_up(finger: 2)
+}
+
+test "one finger goes on twirling while another taps a color's button" {
+  set_time_limit(4m)
+  tab = twirl_on_a_phone()
+  tap_with_second_finger(tab, "Pour mint")
+  wait(4s)
+  expect figures(tab)[5] == 6000 and figures(tab)[3] > 300
 }
