@@ -1,4 +1,4 @@
-import test_tabs { BrowserTab, css, wait }
+import test_tabs { BrowserTab, becomes_true, css, wait }
 import ./visits { advice, figures, open_page, open_stall, open_torn_cloud, open_window, point_at }
 
 with test_tabs
@@ -175,4 +175,30 @@ test "one finger goes on twirling while another taps a color's button" {
   tap_with_second_finger(tab, "Pour mint")
   wait(4s)
   expect figures(tab)[5] == 6000 and figures(tab)[3] > 300
+}
+
+test "a second finger works each control that's needed while twirling, and a tap counts once" {
+  set_time_limit(4m)
+  tab = twirl_on_a_phone()
+  for k, name in ["cherry", "lemon", "mint", "blueberry", "grape"] {
+    expect becomes_true(20s, () => figures(tab)[0] <= 9000)
+    tap_with_second_finger(tab, "Pour {name}")
+    wait(2s)
+    expect figures(tab)[5] == 6000 + k * 3000
+  }
+
+  tap_with_second_finger(tab, "Heat")
+  expect tab.value("Heat") < "170"
+
+  // A finger that slides off a button has changed its mind. A lone one's tap is a click as well.
+  tab.finger_up()
+  tab.click("Start afresh")
+  tab.finger_down(css("canvas"), 290.0, 410.0)
+  tab.finger_down("Pour lemon", 14.0, 14.0, finger: 2)
+  tab.finger_move("Pour lemon", 14.0, -60.0, finger: 2)
+  tab.finger_up(finger: 2)
+  tab.finger_up()
+  tab.tap("Pour mint")
+  wait(4s)
+  expect figures(tab)[5] == 6000
 }
