@@ -67,6 +67,12 @@ pub view Controls(report: Report) {
   <tooltips.Tooltips/>
 }
 
+fn is_tap(event: PointerEvent) -> Bool {
+  event.touch and 0.0 <= event.x <= event.width and 0.0 <= event.y <= event.height
+}
+
+// A browser sends no click for a tap while another finger is twirling. If it does send one, that
+// pours no more, since the jar is already on its way.
 view Sugars() {
   <div class="sugars" role="group" aria-label="Sugar">
     for flavor in Flavor.all {
@@ -76,6 +82,7 @@ view Sugars() {
         data-tip="Pour {flavor.name}"
         data-tip-keys={key_for(flavor)}
         on.click={give(:order(:pour(flavor)))}
+        on.pointerup={if is_tap(event) { give(:order(:pour(flavor))) }}
       ></button>
     }
   </div>
