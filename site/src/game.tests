@@ -24,3 +24,15 @@ test "quick pinches take the same sugar as slow ones, wherever the frames fall" 
   expect quick.world.sugar.cloud.milligrams == slow.sugar.cloud.milligrams
   expect quick.world.sugar.cloud == slow.sugar.cloud and quick.world.hand == slow.hand
 }
+
+test "starting afresh with the heat at 140 melts nothing" {
+  var game = Game.new(1)
+  game.world.dial = 140
+  for _ in 0..50 { game.advance(0.1) }
+  game.obey(:start_afresh)
+
+  // The page sets the dial on every frame.
+  game.world.dial = 140
+  for _ in 0..50 { game.advance(0.1) }
+  expect game.world.sugar.cup.size == 3000
+}
