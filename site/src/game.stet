@@ -27,6 +27,8 @@ pub fn Game.new(seed: Int) -> Game {
 }
 
 pub fn Game.obey(edit self, command: Command) {
+  claim @world.heats_on_from(old @world)
+
   match command {
     :order(order) => {
       // Anyone may pour while the vendor works, but to handle the cloud is to take it from him.

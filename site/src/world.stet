@@ -47,6 +47,11 @@ pub type World {
     }
   }
 
+// The dial is where it was, and the head has only moved toward it.
+pub spec fn World.heats_on_from(self, before: World) -> Bool {
+  @dial == before.dial and min(before.degrees, @dial) <= @degrees <= max(before.degrees, @dial)
+}
+
 pub fn World.new(seed: Int) -> World {
   var sugar = Sugar()
   sugar.pour(:cherry, jars.scoop)
@@ -78,6 +83,7 @@ pub fn World.step(edit self) {
   // The sugar meets the stick and the heat that are drawn.
   claim every Sugar.gather(stick: used) returned _ { identical(used, @stick) }
   claim every Sugar.spin(degrees: used) returned _ { used == @degrees }
+  claim @heats_on_from(old self)
 
   // Unless it's being torn open, the cloud only loses a gram, and only as the fingers close.
   spec is_pinch = old @task is :tearing and old @hand.is_pressed and not old @was_pressed
