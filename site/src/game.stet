@@ -38,7 +38,7 @@ pub fn Game.obey(edit self, command: Command) {
     :move_hand(hand) => @move_hand(hand)
     :take_stick => @take_stick()
     :call_vendor => @vendor = Vendor.new(@seed + @world.stand.count)
-    :start_afresh => (@world, @vendor) = (World.new(@seed), none)
+    :start_afresh => (@world, @vendor) = (@world.afresh(@seed), none)
   }
 }
 

@@ -30,9 +30,6 @@ test "starting afresh with the heat at 140 melts nothing" {
   game.world.dial = 140
   for _ in 0..50 { game.advance(0.1) }
   game.obey(:start_afresh)
-
-  // The page sets the dial on every frame.
-  game.world.dial = 140
   for _ in 0..50 { game.advance(0.1) }
   expect game.world.sugar.cup.size == 3000
 }

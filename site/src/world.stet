@@ -58,6 +58,11 @@ pub fn World.new(seed: Int) -> World {
   World { sugar, dice: random.new(seed) }
 }
 
+// A new world, whose machine is as hot as this one's.
+pub fn World.afresh(self, seed: Int) -> World {
+  World { ..World.new(seed), dial: @dial, degrees: @degrees }
+}
+
 // An F32 is too coarse for long times, so the clock starts again each hour.
 pub fn World.time(self) -> F32 { F32(@steps % (3600 * steps_per_second)) * step_seconds }
 
