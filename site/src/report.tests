@@ -1,4 +1,5 @@
 import math { pi }
+import ./plays { run, world_at_work }
 import ./rules/cloud { Loft, columns, pile_at }
 import ./rules/helpers { shaped_cloud }
 
@@ -82,4 +83,12 @@ test "a cloud of any shape is given its width, and the praise that goes with it"
   across = verdict.words().list()[3].to_int() else panic("no size in {verdict}")
   expect (F64(across) - plain_width(cloud)).abs() <= 0.501
   expect verdict.ends_with("across. {plain_praise(loft, across, cloud.milligrams)}")
+}
+
+test "a hand that keeps still while a cloud is served isn't told to slow down" {
+  var world = world_at_work()
+  run(edit world, 120)
+  world.obey(:serve)
+  run(edit world, 30)
+  expect advice_for(world, false) is :carry_on
 }
