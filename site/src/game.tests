@@ -33,3 +33,31 @@ test "starting afresh with the heat at 140 melts nothing" {
   for _ in 0..50 { game.advance(0.1) }
   expect game.world.sugar.cup.size == 3000
 }
+
+// A finger is put down anywhere, and never moves while it's down.
+type Calm = touch(x: i8, y: i8) | lift | order(Order) | take_stick | call_vendor | start_afresh
+
+test "a hand that's still while it twirls is never rough, however far the stick has to come" (
+  moves: [Calm; 6],
+) {
+  set_time_limit(4m)
+  var game = Game.new(1), at = vec2(30, 0)
+  for move in moves {
+    before = game.world.stick.roughness
+    match move {
+      :touch(x, y) => {
+        game.move_hand(Hand { at })
+        at = vec2(F32(x), F32(y)) / 2
+        game.move_hand(Hand { at, is_pressed: true })
+      }
+      :lift => game.move_hand(Hand { at })
+      :order(order) => game.obey(:order(order))
+      :take_stick => game.obey(:take_stick)
+      :call_vendor => game.obey(:call_vendor)
+      :start_afresh => game.obey(:start_afresh)
+    }
+
+    for _ in 0..4 { game.advance(0.1) }
+    expect game.world.stick.roughness <= before
+  }
+}
