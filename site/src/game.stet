@@ -43,7 +43,7 @@ pub fn Game.obey(edit self, command: Command) {
 }
 
 fn Game.take_stick(edit self) {
-  if @vendor.take() is not none { @world.hand.is_pressed = false }
+  if @vendor.take() is not none { @world.change_hands() }
 }
 
 pub fn Game.move_hand(edit self, hand: Hand) {

@@ -1,5 +1,5 @@
 import math { pi }
-import ./plays { run, world_at_work }
+import ./plays { Spell, play, run, world_at_work }
 import ./rules/cloud { Loft, columns, pile_at }
 import ./rules/helpers { shaped_cloud }
 
@@ -91,4 +91,10 @@ test "a hand that keeps still while a cloud is served isn't told to slow down" {
   world.obey(:serve)
   run(edit world, 30)
   expect advice_for(world, false) is :carry_on
+}
+
+test "a hand that goes round the bowl in a second and a half is told to slow down" {
+  var world = world_at_work()
+  play(edit world, [Spell { scoop: :mint, move: :wait, habit: :circle(80, -67) }], _ => {})
+  expect advice_for(world, false) is :slow_down
 }

@@ -77,6 +77,9 @@ pub fn World.obey(edit self, order: Order) {
   }
 }
 
+// The next hand is someone else's, so the way to it isn't a stroke.
+pub fn World.change_hands(edit self) { (@hand.is_pressed, @stick.grip) = (false, none) }
+
 // A new stick comes up from under the counter.
 fn World.serve(edit self) {
   @stand.add(@sugar.serve(), @stick)

@@ -10,7 +10,8 @@ import ./shape
 const twirl_speed: F32 = 3.6
 
 // `at` is the middle of the cloud. `twirl` and `roughness` run from 0.0 to 1.0, and `seed` gives
-// each stick's cloud its own billows.
+// each stick's cloud its own billows. `grip` is where the hand was a step ago, if it was twirling,
+// and `pace` is its velocity of late while it was.
 pub data Stick {
   at: Vec2,
   seed: F32 = 0,
@@ -19,6 +20,8 @@ pub data Stick {
   turn: F32 = 0,
   twirl: F32 = 0,
   roughness: F32 = 0,
+  grip: Vec2? = none,
+  pace: Vec2 = Vec2.zero(),
 }
 
 // Moves the stick toward the hand for one step.
@@ -31,8 +34,13 @@ pub fn Stick.follow(edit self, hand: Vec2, is_twirling: Bool) {
   @twirl = mix(@twirl, if is_twirling { 1 } else { 0 }, 0.12)
   @turn = (@turn + @twirl * twirl_speed * step_seconds).floor_mod(tau)
 
+  // The stick may have to fly a long way to reach the hand, which is no fault of the hand's.
+  stroke = if is_twirling and @grip is some(was) { hand - was } else { Vec2.zero() }
+  @grip = if is_twirling { hand } else { none }
+  @pace = @pace.mix(stroke / step_seconds, 0.2)
+  haste = smoothstep(55, 150, min(@velocity.length(), @pace.length()))
+
   // A jerk counts at once, and takes a second or so to be forgiven.
-  haste = smoothstep(55, 150, @velocity.length())
   @roughness = mix(@roughness, haste, if haste > @roughness { 0.15 } else { 0.025 })
 }
 
