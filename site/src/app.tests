@@ -1,6 +1,6 @@
 // These tests look in the picture. controls.tests has the ones that only read the page.
 import test_tabs { BrowserTab, TestColor, css, wait }
-import ./visits { figures, open_stall, point_at }
+import ./visits { figures, open_stall, open_torn_cloud, point_at }
 
 with test_tabs
 
@@ -217,4 +217,19 @@ test "threads fly over the bowl's floor, and stubs from a cool head come to rest
   take_picture(tab)
   expect figures(tab)[1] == 0
   expect [9.0, 11.0, 13.0].sum(y => count_beside(tab, -32.0, y, is_pink)) >= 4
+}
+
+fn has_ring_at(tab: BrowserTab, x: F64, y: F64) -> Bool {
+  [(2.5, 0.0), (-2.5, 0.0), (0.0, 2.5), (0.0, -2.5)].all(((across, down)) => {
+    color = color_at(tab, x + across, y + down)
+    color.r + color.g + color.b > 750
+  })
+}
+
+test "a visitor with only a keyboard can see where a pinch will close" {
+  set_time_limit(4m)
+  tab = open_torn_cloud()
+  tab.press_in(css("canvas"), "left")
+  take_picture(tab)
+  expect has_ring_at(tab, 32.4, 2.0)
 }
