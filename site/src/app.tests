@@ -233,3 +233,26 @@ test "a visitor with only a keyboard can see where a pinch will close" {
   take_picture(tab)
   expect has_ring_at(tab, 32.4, 2.0)
 }
+
+// The first place is over the cloud, and the others are well clear of it.
+test "the ring follows each arrow, Space pinches at it, and the pointer puts it away" {
+  set_time_limit(6m)
+  tab = open_torn_cloud()
+  for (key, from, to) in [
+    ("left", (-25.0, -22.0), (-26.6, -22.0)),
+    ("right", (40.0, -40.0), (41.6, -40.0)),
+    ("up", (-50.0, 10.0), (-50.0, 8.4)),
+    ("down", (10.0, -50.0), (10.0, -48.4)),
+  ] {
+    point_at(tab, from.0, from.1)
+    tab.press_in(css("canvas"), key)
+    before = figures(tab)[3]
+    tab.press("space")
+    take_picture(tab)
+    expect has_ring_at(tab, to.0, to.1) and (figures(tab)[3] < before) == (key == "left")
+  }
+
+  point_at(tab, 10.0, -48.4)
+  take_picture(tab)
+  expect not has_ring_at(tab, 10.0, -48.4)
+}
