@@ -153,7 +153,10 @@ view Help() {
         "Move slowly, and the cloud grows large and airy. "
         "The best threads come between {heat.threads_from} and {heat.threads_to} °C."
       </p>
-      <p>"With the picture focused, the arrow keys move the stick, and Space twirls it."</p>
+      <p>
+        "With the picture focused, the arrow keys move the stick, and Space twirls it. "
+        "Once the cloud is torn open, they move a ring, and Space pinches there."
+      </p>
       <shortcuts.Sheet commands={all_shortcuts()}/>
       <button class="primary" on.click={@shows_help = false}>"Back to the stall"</button>
     </div>

@@ -8,6 +8,9 @@ import ./world { Hand, resting_place }
 var place: Vec2? = none
 var is_space_down = false
 
+// The keys moved it last, so no cursor shows where it is.
+pub var is_on_keys = false
+
 // The pointer that's holding the stick. Another finger may pour from a jar meanwhile.
 var holder: Int? = none
 
@@ -33,12 +36,12 @@ pub fn press(event: PointerEvent) {
   if jars.standing_at(at) is some(flavor) { return controls.give(:order(:pour(flavor))) }
   if is_bystander(event) { return }
   controls.give(:take_stick)
-  (@place, @holder) = (at, event.id)
+  (@place, @is_on_keys, @holder) = (at, false, event.id)
   report_grip()
 }
 
 pub fn move(event: PointerEvent) {
-  if not is_bystander(event) { @place = place_of(event) }
+  if not is_bystander(event) { (@place, @is_on_keys) = (place_of(event), false) }
 }
 
 pub fn lift(event: PointerEvent) {
@@ -68,6 +71,7 @@ pub fn hear_key(event: KeyEvent) {
   event.prevent_default()
   controls.give(:take_stick)
   @place = ((@place else resting_place) + way * nudge).max(vec2(-62, -55)).min(vec2(62, 45))
+  @is_on_keys = true
   if event.key == " " { @is_space_down = true }
   report_grip()
 }

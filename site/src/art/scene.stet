@@ -6,6 +6,7 @@ import ../rules/winding
 import ../world { World }
 import ./bowl
 import ./fair
+import ./fingers
 import ./fireworks
 import ./flakes { Pose }
 import ./floss { Candy }
@@ -17,7 +18,7 @@ import ./stall
 import ./stand { Display }
 import ./threads { Threads }
 
-pub fn draw(world: World, edit display: Display, canvas: HTMLCanvasElement) {
+pub fn draw(world: World, edit display: Display, canvas: HTMLCanvasElement, is_on_keys: Bool) {
   var frame = Frame.new(canvas)
   camera = camera_for(F32(frame.width) / F32(frame.height))
   stage = Stage { camera, pixel: camera.size.y / F32(frame.height), time: world.time() }
@@ -40,6 +41,7 @@ pub fn draw(world: World, edit display: Display, canvas: HTMLCanvasElement) {
     jars.draw(edit pass, stage, world.jars.filter(jar => jar.step > 0))
     stand.draw_moving(edit pass, stage, world.stand)
     draw_cloud(edit pass, stage, world)
+    if is_on_keys and world.task is not :spinning { fingers.draw(edit pass, stage, world.hand.at) }
   })
 }
 
