@@ -122,3 +122,18 @@ test "on a desktop and an upright phone, the controls leave the bowl and jars cl
   tab.resize(1280, 800)
   expect_clear_view(tab)
 }
+
+fn expect_all_in_window(tab: BrowserTab, width: Int, height: Int) {
+  tab.resize(width, height)
+  for box in tab.bounding_boxes(css(".sign, .controls *")) {
+    expect box.x >= 0.0 and box.x + box.width <= F64(width)
+    expect box.y >= 0.0 and box.y + box.height <= F64(height)
+  }
+}
+
+test "on a small upright phone, no button or figure is off the edge" {
+  set_time_limit(4m)
+  tab = open_window(320, 568)
+  wait(300ms)
+  expect_all_in_window(tab, 320, 568)
+}
