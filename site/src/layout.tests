@@ -137,3 +137,17 @@ test "on a small upright phone, no button or figure is off the edge" {
   wait(300ms)
   expect_all_in_window(tab, 320, 568)
 }
+
+test "in a window of any size from 320 pixels up, no button or figure is off the edge" {
+  set_time_limit(6m)
+  tab = open_window(320, 568)
+  wait(15s)
+  tab.press("t")
+  wait(300ms)
+  expect tab.is_visible("Spin more") and figures(tab)[5] >= 10_000
+
+  // These lie on both sides of each size at which the layout changes.
+  for width in [320, 344, 360, 379, 380, 559, 560, 768, 1150, 1151] {
+    for height in [320, 480, 481, 1200] { expect_all_in_window(tab, width, height) }
+  }
+}
