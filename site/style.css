@@ -96,6 +96,15 @@ canvas:focus-visible { outline: 2px solid var(--gold); outline-offset: -2px; }
   .heat input { width: 4.5rem; }
 }
 
+/* The smallest phones need narrower buttons, and less room between the figures. */
+@media (max-width: 379px) {
+  .controls { inset-inline: 0.25rem; }
+  .dock { column-gap: 0.3rem; padding-inline: 0.25rem; }
+  .sugars, .heat, .actions { gap: 0.2rem; }
+  .actions button:not(.icon) { padding-inline: 0.5rem; font-size: 0.85rem; white-space: nowrap; }
+  .books { column-gap: 0.3rem; padding-inline: 0.4rem; font-size: 0.65rem; }
+}
+
 /* A phone held sideways has room for one row under the bowl, so the words go up on the awning. */
 @media (min-width: 560px) and (max-width: 1150px) and (max-height: 480px) {
   .sign { top: 0.3rem; left: 0.5rem; translate: none; }
