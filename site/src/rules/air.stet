@@ -131,6 +131,7 @@ pub fn Air.snag(edit self, cloud: Cloud, stick: Stick, edit dice: Rng) {
 
   claim identical(self, old self)
     or any strand in old @strands { winding.brushes(strand, cloud, stick) }
+  claim before winding.catch_at(caught, at) { winding.touches(caught.specks[at].at, cloud, stick) }
 
   for k in reverse 0..@strands.size {
     touching = winding.touching_speck(@strands[k], cloud, stick, edit dice) else continue
@@ -176,6 +177,7 @@ pub fn Air.lift_from(edit self, edit bowl: Bowl, cloud: Cloud, stick: Stick, edi
     @amount(kind) + bowl.amount(kind) == old @amount(kind) + old bowl.amount(kind)
   }
 
+  claim before winding.catch_at(caught, at) { winding.touches(caught.specks[at].at, cloud, stick) }
   claim identical(@strands[..old @strands.size], old @strands)
   claim identical((self, bowl), (old self, old bowl)) or any k, strand in old bowl.litter {
     winding.brushes(strand, cloud, stick) and identical(bowl.litter, (old bowl.litter).without(k))

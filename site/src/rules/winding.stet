@@ -76,6 +76,9 @@ pub fn catch_at(edit strand: Strand, k: Size) -> Strand {
 pub fn reel(edit strand: Strand, edit cloud: Cloud, stick: Stick) {
   claim strand.specks.size + cloud.milligrams == old strand.specks.size + old cloud.milligrams
   claim (old cloud).is_core_of(cloud)
+  claim every k, speck in strand.specks {
+    identical(speck, Speck { ..(old strand.specks)[k], at: speck.at })
+  }
 
   // Only the end joins the cloud, and only if it touches, and it goes on the piles where it does.
   claim identical(cloud, old cloud)
@@ -136,18 +139,40 @@ pub fn keep_up(edit strand: Strand, cloud: Cloud, stick: Stick) {
   claim strand.specks.size == old strand.specks.size
   claim every kind: Kind { strand.amount(kind) == old strand.amount(kind) }
 
+  // Nothing changes but the place of the caught end, and that only so far.
+  claim every k, before in old strand.specks {
+    identical(strand.specks[k], before)
+      or (k == strand.specks.size - 1 and any pull: Vec2 {
+        is_within_reach(pull)
+          and identical(strand.specks[k], Speck { ..before, at: before.at + pull })
+      })
+  }
+
   if strand.hold is not :caught { return }
   end = strand.specks.last() else return
 
   // Its links leave half a fiber to spare at each end, and that's all it has to span a gap with.
   spare = link_length(strand.specks[0], end)
-  gap = tie_for(end.at, cloud, stick) - end.at
-  pulled = end.at + gap.normalize_or_zero() * (gap.length() - spare).clamp(0, fastest_pull)
+  pulled = end.at + pull_across(tie_for(end.at, cloud, stick) - end.at, spare)
   if (tie_for(pulled, cloud, stick) - pulled).length() <= spare + 0.01 {
     strand.specks[strand.specks.size - 1].at = pulled
   } else {
     strand.hold = :loose
   }
+}
+
+// The pull is no more than 8.01 centimeters.
+spec fn is_within_reach(pull: Vec2) -> Bool { pull.length_squared() <= 64.16 }
+
+fn pull_across(gap: Vec2, spare: F32) -> Vec2 {
+  claim is_within_reach(result)
+
+  length = gap.length()
+  distance = min(length - spare, fastest_pull)
+  if not (0.0001 <= distance and 0.0001 <= length <= 10_000) { return Vec2.zero() }
+  way = gap / length
+  prove way.length_squared() <= 1.001
+  way * distance
 }
 
 // Thread sticks to thread within this many centimeters, until a streamer has this many specks.
@@ -164,6 +189,13 @@ pub fn tow(edit caught: Strand, edit loose: Strand) {
   claim tail_meets(old caught, old loose) or identical((caught, loose), (old caught, old loose))
   claim old loose.hold is :loose or identical((caught, loose), (old caught, old loose))
   claim identical((caught.hold, loose.hold), (old caught.hold, old loose.hold))
+
+  // The towed specks are as they were, and go behind the free end, in their own order.
+  claim any towed in 0..=old loose.specks.size {
+    identical(caught.specks, (old loose.specks)[..towed] + old caught.specks)
+      and identical(loose.specks, (old loose.specks)[towed..])
+  }
+
   claim every kind: Kind {
     caught.amount(kind) + loose.amount(kind) == old caught.amount(kind) + old loose.amount(kind)
   }
