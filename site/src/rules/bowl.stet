@@ -61,7 +61,6 @@ pub fn Bowl.melt_oldest(edit self) {
   for _ in 0..excess {
     invariant @weight() == old @weight()
 
-    if @litter.is_empty() { return }
     match @litter[0].specks.pop() {
       some(speck) => {
         @glaze[Int(speck.flavor)] += 1

@@ -202,7 +202,7 @@ pub fn Sugar.pinch(edit self, stick: Stick, fingers: Vec2) {
 
   center = tearing.sugar_under(@cloud, stick.to_own(fingers), stick.turn) else return
   scraps = tearing.tear_off(edit @cloud, :pinch(center), stick.turn)
-  held = tearing.middle_of(scraps, stick.turn) else return
+  held = tearing.middle_of(scraps, stick.turn) else panic("a pinch of sugar took none")
   middle = stick.to_picture(held) - stick.at
   @tufts.push(Tuft {
     scraps,

@@ -76,7 +76,7 @@ pub fn Tuft.unravel(edit self, edit air: Air, edit dice: Rng) {
         == old @amount(kind)
     }
 
-    wisp = @scraps.pop()?.wisp else break
+    wisp = @scraps.remove(@scraps.size - 1).wisp
     wind = machine.wind_at(place, 0)
     specks.push(Speck { at: place, velocity: wind, flavor: wisp.flavor, fiber: wisp.fiber })
     place += wind.normalize_or_zero() * wisp.fiber.centimeters()
