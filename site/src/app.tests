@@ -140,7 +140,7 @@ test "a cloud that's torn open shows its layers on both halves, and a pinch pull
   take_picture(tab)
   expect count_below(tab, -23.0, -27.0, is_pink) >= 12 and is_blue(color_at(tab, -34.0, -20.0))
   expect count_beside(tab, -2.0, -22.0, is_pink) >= 3
-  expect not is_blue(color_at(tab, -65.0, -30.0)) and is_bright(color_at(tab, -33.0, -16.0))
+  expect not is_blue(color_at(tab, -65.0, -30.0)) and is_bright(color_at(tab, -34.0, -15.0))
 
   point_at(tab, -34.0, -20.0)
   tab.pointer_down()
@@ -151,7 +151,7 @@ test "a cloud that's torn open shows its layers on both halves, and a pinch pull
   expect is_blue(color_at(tab, -65.0, -30.0))
 
   // The bowl's dark floor shows through the bite. Higher up, there are blue threads behind it.
-  expect not is_bright(color_at(tab, -33.0, -16.0))
+  expect not is_bright(color_at(tab, -34.0, -15.0))
   expect tab.is_visible("Spin more")
 }
 
