@@ -50,6 +50,14 @@ pub fn cloud_of_cherry_and(scoops: [Flavor]) -> World {
   world
 }
 
+// The hand has let go of a big cloud, and the air has cleared.
+pub fn finished_cloud() -> World {
+  var world = big_cloud()
+  world.hand.is_pressed = false
+  while world.sugar.tally().air > 0 { world.step() }
+  world
+}
+
 // The half that was torn off is still held open.
 pub fn torn_cloud() -> World {
   var world = big_cloud()

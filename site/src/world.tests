@@ -1,7 +1,7 @@
 import ./audit { Audit, is_within_its_fibers }
 import ./plays {
-  Move, Spell, Start, cloud_of_cherry_and, fills_up, make_move, play, run, torn_cloud,
-  world_at_work, world_from,
+  Move, Spell, Start, cloud_of_cherry_and, fills_up, finished_cloud, make_move, play, run,
+  torn_cloud, world_at_work, world_from,
 }
 import ./rules/helpers { has_one_near, places_of }
 
@@ -178,4 +178,17 @@ test "a torn cloud that's patched with stubs goes on growing until it's full" {
   hasty = Spell { scoop: :cherry, move: :set_dial(155), habit: :circle(80, -96) }
   play(edit world, [hasty].repeat(12), _ => {})
   expect fills_up(edit world)
+}
+
+test "looking at a cloud's layers for a minute costs nothing" {
+  set_time_limit(2m)
+  var world = finished_cloud()
+  before = copy world.sugar
+  world.obey(:tear_open)
+  run(edit world, 60 * steps_per_second)
+  expect world.task is :tearing and world.sugar.tally() == before.tally()
+
+  world.obey(:spin_more)
+  run(edit world, steps_per_second)
+  expect world.task is :spinning and world.sugar.cloud == before.cloud
 }
