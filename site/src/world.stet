@@ -69,6 +69,8 @@ pub fn World.time(self) -> F32 { F32(@steps % (3600 * steps_per_second)) * step_
 pub fn World.has_cloud(self) -> Bool { @sugar.cloud.milligrams >= smallest_cloud }
 
 pub fn World.obey(edit self, order: Order) {
+  claim order is :serve or identical(@sugar.cloud, old @sugar.cloud)
+
   match order {
     :pour(flavor) => @jars[Int(flavor)].pick_up()
     :tear_open => if @task is :spinning and @has_cloud() { @task = :lifting(45) }
@@ -93,10 +95,11 @@ pub fn World.step(edit self) {
   claim every Sugar.spin(degrees: used) returned _ { used == @degrees }
   claim @heats_on_from(old self)
 
-  // Unless it's being torn open, the cloud only loses a gram, and only as the fingers close.
+  // The cloud only loses a gram, and only as the fingers close. Nothing else changes it, unless the
+  // stick is being used for spinning.
   spec is_pinch = old @task is :tearing and old @hand.is_pressed and not old @was_pressed
-  claim old @task is :lifting(0)
-    or old @sugar.cloud.milligrams - @sugar.cloud.milligrams <= if is_pinch { 1000 } else { 0 }
+  claim old @sugar.cloud.milligrams - @sugar.cloud.milligrams <= if is_pinch { 1000 } else { 0 }
+  claim is_pinch or old @task is :spinning or identical(@sugar.cloud, old @sugar.cloud)
   claim @was_pressed == old @hand.is_pressed
 
   @steps += 1

@@ -192,3 +192,19 @@ test "looking at a cloud's layers for a minute costs nothing" {
   run(edit world, steps_per_second)
   expect world.task is :spinning and world.sugar.cloud == before.cloud
 }
+
+// Each order is followed by some steps. The hand never lets go, so it can't pinch.
+test "opening and closing a cloud at any moment never changes it, even in the midst of twirling" (
+  orders: [(Bool, u8); 10],
+) {
+  set_time_limit(3m)
+  var world = world_at_work()
+  for (opens, steps) in orders {
+    world.obey(if opens { :tear_open } else { :spin_more })
+    for _ in 0..steps {
+      (before, was_spinning) = (copy world.sugar.cloud, world.task is :spinning)
+      world.step()
+      expect was_spinning or world.sugar.cloud == before
+    }
+  }
+}
