@@ -152,7 +152,7 @@ test "a cloud that's torn open shows its layers on both halves, and a pinch pull
 
   // The bowl's dark floor shows through the bite. Higher up, there are blue threads behind it.
   expect not is_bright(color_at(tab, -34.0, -15.0))
-  expect tab.is_visible("Spin more")
+  expect tab.is_visible("Close it")
 }
 
 test "a cloud that's served sets off fireworks, and stays on the stand even if the GPU is lost" {

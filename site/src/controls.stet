@@ -36,7 +36,7 @@ fn all_shortcuts() -> List<shortcuts.Command<Action>> {
     shortcut("c", "Cooler", :turn_dial(-4)),
     shortcut("h", "Hotter", :turn_dial(4)),
     shortcut("t", "Tear the cloud open", :give(:order(:tear_open))),
-    shortcut("b", "Go back to spinning", :give(:order(:spin_more))),
+    shortcut("b", "Close it, and spin more", :give(:order(:close))),
     shortcut("s", "Serve the cloud", :give(:order(:serve))),
     shortcut("v", "Watch the vendor", :give(:call_vendor)),
     shortcut("?", "How to play", :help),
@@ -100,9 +100,9 @@ view Actions(report: Report) {
   <div class="actions">
     <button
       disabled={not report.has_cloud and not report.is_tearing}
-      on.click={give(:order(if report.is_tearing { :spin_more } else { :tear_open }))}
+      on.click={give(:order(if report.is_tearing { :close } else { :tear_open }))}
     >
-      if report.is_tearing { "Spin more" } else { "Tear open" }
+      if report.is_tearing { "Close it" } else { "Tear open" }
     </button>
     <button class="primary" disabled={not report.has_cloud} on.click={give(:order(:serve))}>
       "Serve"

@@ -13,7 +13,7 @@ test "quick pinches take the same sugar as slow ones, wherever the frames fall" 
   run(edit slow, 120)
   var quick = Game { world: slow, vendor: none, seed: 1 }
   for gesture in gestures {
-    at = vec2(-25, -22) + vec2(F32(gesture.x), F32(gesture.y)) / 5
+    at = vec2(0, -22) + vec2(F32(gesture.x) * 2, F32(gesture.y)) / 5
     slow.hand = Hand { at, is_pressed: gesture.is_pressed }
     run(edit slow, 2)
     quick.move_hand(slow.hand)

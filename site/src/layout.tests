@@ -96,7 +96,7 @@ test "on any phone held sideways, the controls fit a finger, and leave the bowl 
   tab.click("Pour mint")
   tab.click("Tear open")
   wait(2s)
-  expect tab.is_visible("Spin more")
+  expect tab.is_visible("Close it")
   try_each_phone(tab)
 
   // A second cloud is served while the first one's verdict still shows.
@@ -144,7 +144,7 @@ test "in a window of any size from 320 pixels up, no button or figure is off the
   wait(15s)
   tab.press("t")
   wait(300ms)
-  expect tab.is_visible("Spin more") and figures(tab)[5] >= 10_000
+  expect tab.is_visible("Close it") and figures(tab)[5] >= 10_000
 
   // These lie on both sides of each size at which the layout changes.
   for width in [320, 344, 360, 379, 380, 559, 560, 768, 1150, 1151] {

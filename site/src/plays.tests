@@ -2,6 +2,7 @@
 import shading { Vec2, direction, vec2 }
 import ./rules/flavor { Flavor }
 import ./rules/heat { Degrees }
+import ./rules/helpers { places_on }
 import ./rules/jars
 import ./rules/machine { flatten, steps_per_second }
 import ./rules/sugar { cup_capacity }
@@ -58,12 +59,37 @@ pub fn finished_cloud() -> World {
   world
 }
 
-// The half that was torn off is still held open.
+// A big cloud is wide open.
 pub fn torn_cloud() -> World {
   var world = big_cloud()
   world.hand.is_pressed = false
   world.obey(:tear_open)
   run(edit world, 120)
+  world
+}
+
+// Pinches, and lets go.
+pub fn pinch_at(edit world: World, at: Vec2) {
+  for is_pressed in [true, false] {
+    world.hand = Hand { at, is_pressed }
+    world.step()
+  }
+}
+
+// Pinches an open cloud's right half away, tuft by tuft.
+pub fn eat_half(edit world: World) {
+  for _ in 0..200 {
+    place = places_on(world.parts()[1], world.sugar.cloud).last() else return
+    pinch_at(edit world, place)
+  }
+
+  panic("the right half can't be pinched away")
+}
+
+// A big cloud is open, with only its left half left. The tufts are still falling.
+pub fn half_cloud() -> World {
+  var world = torn_cloud()
+  eat_half(edit world)
   world
 }
 
@@ -76,7 +102,7 @@ pub fn full_cloud() -> World {
 
 // Twirls good threads with a still hand until the cloud is full, or for three minutes.
 pub fn fills_up(edit world: World) -> Bool {
-  world.obey(:spin_more)
+  world.obey(:close)
   (world.dial, world.hand) = (heat.ideal, Hand { at: beside_head, is_pressed: true })
   for _ in 0..180 * steps_per_second {
     if world.sugar.cloud.is_full() { return true }
@@ -87,19 +113,20 @@ pub fn fills_up(edit world: World) -> Bool {
   false
 }
 
-pub type Start = tiny | big | torn | full
+pub type Start = tiny | big | torn | half | full
 
 pub fn world_from(start: Start) -> World {
   match start {
     :tiny => world_at_work()
     :big => big_cloud()
     :torn => torn_cloud()
+    :half => half_cloud()
     :full => full_cloud()
   }
 }
 
-// How the hand moves. It circles the bowl at up to 8 radians a second, or jabs at the place where
-// a cloud is torn, or is left as it was.
+// How the hand moves. It circles the bowl at up to 8 radians a second, or jabs at the places where
+// an open cloud's halves are, or is left as it was.
 pub type Habit = circle(radius: u8, speed: i8) | jab(x: i8, y: i8) | rest
 
 // Five seconds of a long game. A scoop is usually poured, so that there's sugar to play with.
@@ -118,7 +145,7 @@ pub fn play(edit world: World, spells: [Spell], look: fn(World)) {
           is_pressed: true,
         }
         :jab(x, y) => Hand {
-          at: vec2(-25, -22) + vec2(F32(x), F32(y)) / 5,
+          at: vec2(0, -22) + vec2(F32(x) * 2, F32(y)) / 5,
           is_pressed: step % 60 < 30,
         }
         :rest => world.hand

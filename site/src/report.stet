@@ -34,13 +34,13 @@ pub fn report_on(visit: Game) -> Report {
     advice: advice_for(world, has_vendor),
     has_vendor,
     has_cloud: world.has_cloud(),
-    is_tearing: world.task is not :spinning,
+    is_tearing: world.is_tearing(),
   }
 }
 
 fn advice_for(world: World, has_vendor: Bool) -> Advice {
   if has_vendor { return advice_on_heat(world.degrees) else :watch }
-  if world.task is not :spinning { return :pinch }
+  if world.is_tearing() { return :pinch }
   if world.sugar.cloud.is_full() { return :full }
   if world.sugar.cup.is_empty() { return :pour }
   if advice_on_heat(world.degrees) is some(advice) { return advice }

@@ -39,7 +39,7 @@ fn Vendor.begin(edit self, phase: Phase) { (@phase, @steps) = (phase, 0) }
 
 // He circles the bowl against the wind, and weaves in and out so as to sweep the wall too.
 fn Vendor.wind(edit self, edit world: World) {
-  world.obey(:spin_more)
+  world.obey(:close)
   time = world.time()
   move_hand(edit world, flatten(direction(3.9 - time * 0.35) * (37 + sin(time * 0.8) * 7)), true)
 

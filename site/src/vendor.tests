@@ -7,14 +7,20 @@ fn watch(edit world: World, edit vendor: Vendor, seconds: Int) {
   }
 }
 
-test "the vendor makes one large cloud after another, and tears the first open" {
+test "the vendor makes one large cloud after another, and serves the first open but whole" {
   set_time_limit(2m)
   var world = World.new(1), vendor = Vendor.new(1)
-  watch(edit world, edit vendor, 150)
-  [torn, whole, ..] = world.stand.treats else panic("too few clouds were served")
-  expect torn.cloud.piles.any(pile => pile.height > 2000)
-  expect torn.cloud.piles.count(pile => pile.height < 200) > 100
-  expect whole.cloud.radius() > 1400 and whole.cloud.piles.all(pile => pile.height > 700)
+  while not world.is_tearing() { watch(edit world, edit vendor, 1) }
+  shown = copy world.sugar.cloud
+  watch(edit world, edit vendor, 4)
+  expect world.parts().size == 2 and world.stand.count == 0
+
+  watch(edit world, edit vendor, 110)
+  [first, second, ..] = world.stand.treats else panic("too few clouds were served")
+  expect first.cloud == shown and first.book is none
+  for treat in [first, second] {
+    expect treat.cloud.radius() > 1400 and treat.cloud.piles.all(pile => pile.height > 700)
+  }
 }
 
 test "the vendor carries on from wherever a visitor left off" {

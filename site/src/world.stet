@@ -1,6 +1,7 @@
 // Everything at the stall that changes. Nothing here draws, or needs a GPU.
 import random { Rng }
 import shading { Vec2, vec2 }
+import ./rules/book { Book, Part, parts_of }
 import ./rules/fiber { Length }
 import ./rules/flavor { Flavor }
 import ./rules/heat { Degrees }
@@ -15,10 +16,15 @@ pub const resting_place: Vec2 = vec2(34, 2)
 // Pressing twirls the stick, or pinches the cloud while that's being torn.
 pub data Hand { at: Vec2, is_pressed: Bool = false }
 
-pub type Order = pour(Flavor) | tear_open | spin_more | serve
+pub type Order = pour(Flavor) | tear_open | close | serve
 
-// To be torn, the cloud is first lifted out of the bowl, which takes `steps_left`.
-pub type Task = spinning | lifting(steps_left: Int) | tearing
+// To be torn, the cloud is first lifted out of the bowl, which takes `steps_left`. It's then open,
+// and can be pinched, until it's told to close.
+pub type Task = spinning | lifting(steps_left: Int) | tearing(Book) | closing(Book)
+
+fn Task.book(self) -> Book? {
+  if self is :tearing(book) | :closing(book) { book } else { none }
+}
 
 // Less than this many milligrams is too little to tear or to serve.
 const smallest_cloud = 400
@@ -68,13 +74,21 @@ pub fn World.time(self) -> F32 { F32(@steps % (3600 * steps_per_second)) * step_
 
 pub fn World.has_cloud(self) -> Bool { @sugar.cloud.milligrams >= smallest_cloud }
 
+// The cloud has been torn open, or is about to be, and hasn't been told to close.
+pub fn World.is_tearing(self) -> Bool { @task is :lifting(_) | :tearing(_) }
+
+// Where the cloud is, whole or in halves.
+pub fn World.parts(self) -> List<Part> { parts_of(@stick, @task.book()) }
+
 pub fn World.obey(edit self, order: Order) {
   claim order is :serve or identical(@sugar.cloud, old @sugar.cloud)
 
   match order {
     :pour(flavor) => @jars[Int(flavor)].pick_up()
-    :tear_open => if @task is :spinning and @has_cloud() { @task = :lifting(45) }
-    :spin_more => @task = :spinning
+    :tear_open => if @has_cloud() and not @is_tearing() {
+      @task = if @task.book() is some(book) { :tearing(book) } else { :lifting(45) }
+    }
+    :close => @task = if @task.book() is some(book) { :closing(book) } else { :spinning }
     :serve => if @has_cloud() { @serve() }
   }
 }
@@ -84,7 +98,7 @@ pub fn World.change_hands(edit self) { (@hand.is_pressed, @stick.grip) = (false,
 
 // A new stick comes up from under the counter.
 fn World.serve(edit self) {
-  @stand.add(@sugar.serve(), @stick)
+  @stand.add(@sugar.serve(), @stick, @task.book())
   @stick = Stick { at: vec2(@hand.at.x, 80), seed: F32(@dice.below(100)) }
   @task = :spinning
 }
@@ -97,7 +111,7 @@ pub fn World.step(edit self) {
 
   // The cloud only loses a gram, and only as the fingers close. Nothing else changes it, unless the
   // stick is being used for spinning.
-  spec is_pinch = old @task is :tearing and old @hand.is_pressed and not old @was_pressed
+  spec is_pinch = old @task is :tearing(_) and old @hand.is_pressed and not old @was_pressed
   claim old @sugar.cloud.milligrams - @sugar.cloud.milligrams <= if is_pinch { 1000 } else { 0 }
   claim is_pinch or old @task is :spinning or identical(@sugar.cloud, old @sugar.cloud)
   claim @was_pressed == old @hand.is_pressed
@@ -106,11 +120,12 @@ pub fn World.step(edit self) {
   if @steps % 3 == 0 { @degrees += (@dial - @degrees).clamp(-1, 1) }
   for edit jar in @jars { jar.advance(edit @sugar) }
   @stand.step()
+  is_spinning = @task is :spinning
   @use_hand()
 
   // Gathering only moves the end of a strand. Spinning comes last, so that the rest has followed by
   // the time that it's drawn.
-  @sugar.gather(@stick, edit @dice)
+  if is_spinning { @sugar.gather(@stick, edit @dice) } else { @sugar.let_go() }
   @sugar.spin(@degrees, @time(), edit @dice)
 }
 
@@ -119,18 +134,26 @@ fn World.use_hand(edit self) {
     :spinning => @stick.follow(@hand.at, @hand.is_pressed)
     :lifting(steps_left) => {
       @hold_stick_up()
-      if steps_left == 0 { @sugar.tear_open(@stick) }
-      @task = if steps_left > 0 { :lifting(steps_left - 1) } else { :tearing }
+      @task = if steps_left > 0 {
+        :lifting(steps_left - 1)
+      } else {
+        :tearing(Book(@sugar.cloud, @stick))
+      }
     }
-    :tearing => {
+    :tearing(book) => {
       @hold_stick_up()
-      if @hand.is_pressed and not @was_pressed { @sugar.pinch(@stick, @hand.at) }
+      @task = :tearing(book.wider())
+      if @hand.is_pressed and not @was_pressed { @sugar.pinch(@parts(), @hand.at) }
+    }
+    :closing(book) => {
+      @hold_stick_up()
+      @task = if book.narrower() is some(narrower) { :closing(narrower) } else { :spinning }
     }
   }
 
   @was_pressed = @hand.is_pressed
   @sugar.move_tufts(
-    if @task is :tearing and @hand.is_pressed { @hand.at } else { none },
+    if @task is :tearing(_) and @hand.is_pressed { @hand.at } else { none },
     edit @dice,
   )
 }

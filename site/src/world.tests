@@ -1,6 +1,6 @@
 import ./audit { Audit, is_within_its_fibers }
 import ./plays {
-  Move, Spell, Start, cloud_of_cherry_and, fills_up, finished_cloud, make_move, play, run,
+  Move, Spell, Start, cloud_of_cherry_and, eat_half, fills_up, finished_cloud, make_move, play, run,
   torn_cloud, world_at_work, world_from,
 }
 import ./rules/helpers { has_one_near, places_of }
@@ -28,7 +28,7 @@ test "each color keeps its weight through spinning, tearing, catching again and 
   moves: List<Move> = [
     :order(:pour(:mint)), :order(:pour(:grape)), :set_dial(160), :set_dial(205), :set_dial(182),
     :wait, :order(:tear_open), :point(-27, -44, false), :point(-27, -44, true),
-    :point(30, 0, false), :order(:spin_more), :point(30, 0, true), :order(:serve), :wait,
+    :point(30, 0, false), :order(:close), :point(30, 0, true), :order(:serve), :wait,
   ]
 
   for k, move in moves {
@@ -105,23 +105,26 @@ test "a strand that's being reeled in isn't stretched by it" {
   expect strands.any(strand => strand.hold is :caught) and strands.all(is_within_its_fibers)
 }
 
-// The places are the cloud's middle, 10 centimeters to the left of it, and just inside its top.
-test "a pinch of a big cloud takes a tuft of at most a gram, which follows the fingers" {
+// The places are a half's middle, 10 centimeters to the left of it, and just inside its top.
+test "a pinch of either half of a big cloud takes a tuft of at most a gram, which follows the fingers" {
   torn = torn_cloud()
   var untouched = copy torn
   untouched.step()
+  half = torn.parts()[each(0, 1)]
   for offset in [vec2(0, 0), vec2(-10, 0), vec2(0, -24)] {
     var world = copy torn
-    world.hand = Hand { at: world.stick.at + offset, is_pressed: true }
+    world.hand = Hand { at: half.stick.at + offset, is_pressed: true }
     world.step()
     taken = untouched.sugar.tally().cloud - world.sugar.tally().cloud
     expect 0 < taken <= 1000
     expect world.sugar.tally().air == untouched.sugar.tally().air + taken
 
+    expect world.sugar.tufts[0].scraps.all(scrap => half.has(scrap.pile))
+
     for fingers in [world.hand.at, vec2(40, -40)] {
       world.hand.at = fingers
       run(edit world, 20)
-      places = places_of(world.sugar.tufts[1])
+      places = places_of(world.sugar.tufts[0])
       expect places.size == taken and has_one_near(places, fingers, 1)
       expect places.sum(place => (place - fingers).length()) / F32(taken) < 7
     }
@@ -133,7 +136,7 @@ test "a pinch well clear of the cloud takes nothing" {
   before = world.sugar.tally().cloud
   world.hand = Hand { at: world.stick.at + vec2(-32, 0), is_pressed: true }
   run(edit world, 20)
-  expect world.sugar.tally().cloud == before and world.sugar.tufts.size == 1
+  expect world.sugar.tally().cloud == before and world.sugar.tufts.is_empty()
 }
 
 test "a full cloud catches no more, though threads still fly past it" {
@@ -153,10 +156,11 @@ test "a full cloud that's torn, pinched, wound again and served keeps every colo
   var audit = Audit(world), weights = [world.sugar.cloud.milligrams].list()
   spells: List<Spell> = [
     Spell { scoop: none, move: :order(:tear_open), habit: :rest },
-    Spell { scoop: none, move: :wait, habit: :jab(-50, 0) },
-    Spell { scoop: :mint, move: :order(:spin_more), habit: :circle(80, -8) },
+    Spell { scoop: none, move: :wait, habit: :jab(-88, 0) },
+    Spell { scoop: none, move: :wait, habit: :jab(62, 0) },
+    Spell { scoop: :mint, move: :order(:close), habit: :circle(80, -8) },
     Spell { scoop: none, move: :set_dial(200), habit: :circle(160, 12) },
-    Spell { scoop: :grape, move: :order(:serve), habit: :jab(0, 0) },
+    Spell { scoop: :grape, move: :order(:serve), habit: :jab(-62, 0) },
   ]
 
   for spell in spells {
@@ -164,17 +168,19 @@ test "a full cloud that's torn, pinched, wound again and served keeps every colo
     weights.push(world.sugar.cloud.milligrams)
   }
 
-  expect weights[0] > weights[1] > weights[2] and weights[2] < weights[3] < weights[4]
-  expect world.sugar.served == weights[4] and world.sugar.bowl.glaze.sum() > 0
+  expect weights[0] == weights[1] > weights[2] > weights[3] and weights[3] < weights[4] < weights[5]
+  expect world.sugar.served == weights[5] and world.sugar.bowl.glaze.sum() > 0
 }
 
-test "a torn cloud that's patched with stubs goes on growing until it's full" {
+test "half a cloud that's patched with stubs goes on growing until it's full" {
   set_time_limit(2m)
   var world = world_from(:full)
   world.hand.is_pressed = false
   world.obey(:tear_open)
-  run(edit world, 1200)
-  world.obey(:spin_more)
+  run(edit world, 120)
+  eat_half(edit world)
+  run(edit world, 1080)
+  world.obey(:close)
   hasty = Spell { scoop: :cherry, move: :set_dial(155), habit: :circle(80, -96) }
   play(edit world, [hasty].repeat(12), _ => {})
   expect fills_up(edit world)
@@ -186,9 +192,9 @@ test "looking at a cloud's layers for a minute costs nothing" {
   before = copy world.sugar
   world.obey(:tear_open)
   run(edit world, 60 * steps_per_second)
-  expect world.task is :tearing and world.sugar.tally() == before.tally()
+  expect world.task is :tearing(..) and world.sugar.tally() == before.tally()
 
-  world.obey(:spin_more)
+  world.obey(:close)
   run(edit world, steps_per_second)
   expect world.task is :spinning and world.sugar.cloud == before.cloud
 }
@@ -200,7 +206,7 @@ test "opening and closing a cloud at any moment never changes it, even in the mi
   set_time_limit(3m)
   var world = world_at_work()
   for (opens, steps) in orders {
-    world.obey(if opens { :tear_open } else { :spin_more })
+    world.obey(if opens { :tear_open } else { :close })
     for _ in 0..steps {
       (before, was_spinning) = (copy world.sugar.cloud, world.task is :spinning)
       world.step()

@@ -1,15 +1,21 @@
 // Works out which of a cloud's wisps can be seen, and where. Each becomes a flake, which is a patch
 // of fluff that lies flat on its layer.
 import shading { Rgb, Vec2, Vec3, direction, mix, random, smoothstep, vec3 }
+import ../rules/book { Part }
 import ../rules/cloud { Cloud, PileId, columns, neighbor, sides }
 import ../rules/heat { Form }
 import ../rules/shape
+import ../rules/stick { Stick }
 import ../rules/tearing { Scrap }
 import ../rules/tuft { Tuft }
 import ./paint { color_of }
 
 // Where the sugar is in the picture, and how it's turned.
 pub data Pose { at: Vec2, tilt: F32 = 0, turn: F32 = 0, scale: F32 = 1 }
+
+pub fn Pose.of(stick: Stick, scale: F32) -> Pose {
+  Pose { at: stick.at, tilt: stick.tilt, turn: stick.turn, scale }
+}
 
 // Gauze is a wide, thin flake, which softens the outline.
 pub type Texture = fluff | gauze | syrup
@@ -42,11 +48,13 @@ const cliff = 6
 const to_lamp: Vec3 = vec3(-0.42, -0.68, 0.6)
 
 // The flakes come back to front, here and below.
-pub fn of_cloud(cloud: Cloud, pose: Pose) -> List<Flake> {
+pub fn of_cloud(cloud: Cloud, part: Part, scale: F32) -> List<Flake> {
+  pose = Pose.of(part.stick, scale)
   outwards = List.filled_by(cloud.piles.size, id => shape.spoke_of(id, pose.turn).outward)
   var flakes = List<Flake>()
   for id, pile in cloud.piles {
-    terrain = terrain_at(cloud, id, outwards)
+    if not part.has(id) { continue }
+    terrain = terrain_at(cloud, part, id, outwards)
     size = pile.wisps.size
     is_behind = outwards[id].z < -0.45
     first_seen = terrain.lowest - (if is_behind { 1 } else { layers_seen })
@@ -73,16 +81,23 @@ pub fn of_tuft(tuft: Tuft) -> List<Flake> {
     .sorted_by(flake => flake.at.z)
 }
 
-fn terrain_at(cloud: Cloud, id: PileId, outwards: [Vec3]) -> Terrain {
+// A neighbor that's in the other half has gone, and left this pile's side bare.
+fn terrain_at(cloud: Cloud, part: Part, id: PileId, outwards: [Vec3]) -> Terrain {
   pile = cloud.piles[id]
   var slope = Vec3.zero(), overhang: F32 = 0, lowest = pile.wisps.size
   for (down, around) in sides {
     other = neighbor(id, down, around)
-    rise =
-      (F32(cloud.piles[other].height - pile.height) / F32(pile.height + 400)).clamp(-0.15, 0.15)
+    beside = cloud.piles[other]
+    (height, size) = if part.has(other) {
+      (Int(beside.height), Int(beside.wisps.size))
+    } else {
+      (0, 0)
+    }
+
+    rise = (F32(height - pile.height) / F32(pile.height + 400)).clamp(-0.15, 0.15)
     slope += (outwards[id] - outwards[other]).normalize_or_zero() * (rise * 2.4)
     overhang += rise
-    lowest = min(lowest, cloud.piles[other].wisps.size)
+    lowest = min(lowest, size)
   }
 
   Terrain { slope, exposure: smoothstep(0.4, -0.15, overhang), lowest }

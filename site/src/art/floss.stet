@@ -5,6 +5,7 @@ import shading {
   Quad, Rgb, Rgba, Vec2, abs, black, direction, fract, mix, noise, rgb, saturate, sin, smoothstep,
   sqrt, vec2, white,
 }
+import ../rules/book { Part }
 import ../rules/cloud { Cloud }
 import ../rules/shape { tip_half_length, tip_radius }
 import ../rules/tuft { Tuft }
@@ -18,13 +19,14 @@ const handle_radius: F32 = 2.3
 // front.
 pub type Candy { behind: gpu.Buffer<Flake>, cone: gpu.Buffer<Pose>, in_front: gpu.Buffer<Flake> }
 
-pub fn Candy.of(cloud: Cloud, pose: Pose) -> Candy {
-  all = flakes.of_cloud(cloud, pose)
-  split = all.partition_point(flake => flake.at.z < 0)
+pub fn Candy.of(cloud: Cloud, parts: [Part], scale: F32) -> Candy {
+  on_cone = flakes.of_cloud(cloud, parts[0], scale)
+  swung_out = parts[1..].flat_map(part => flakes.of_cloud(cloud, part, scale))
+  split = on_cone.partition_point(flake => flake.at.z < 0)
   Candy {
-    behind: gpu.Buffer.of(all[..split]),
-    cone: gpu.Buffer.of([pose]),
-    in_front: gpu.Buffer.of(all[split..]),
+    behind: gpu.Buffer.of(on_cone[..split]),
+    cone: gpu.Buffer.of([Pose.of(parts[0].stick, scale)]),
+    in_front: gpu.Buffer.of(on_cone[split..] + swung_out),
   }
 }
 

@@ -8,7 +8,6 @@ import ./bowl
 import ./fair
 import ./fingers
 import ./fireworks
-import ./flakes { Pose }
 import ./floss { Candy }
 import ./glaze { Glaze }
 import ./head
@@ -41,7 +40,7 @@ pub fn draw(world: World, edit display: Display, canvas: HTMLCanvasElement, is_o
     jars.draw(edit pass, stage, world.jars.filter(jar => jar.step > 0))
     stand.draw_moving(edit pass, stage, world.stand)
     draw_cloud(edit pass, stage, world)
-    if is_on_keys and world.task is not :spinning { fingers.draw(edit pass, stage, world.hand.at) }
+    if is_on_keys and world.is_tearing() { fingers.draw(edit pass, stage, world.hand.at) }
   })
 }
 
@@ -55,7 +54,7 @@ fn draw_machine(edit pass: RenderPass, stage: Stage, world: World) {
 fn draw_cloud(edit pass: RenderPass, stage: Stage, world: World) {
   (cloud, stick) = (world.sugar.cloud, world.stick)
   floss.draw_shadow(edit pass, stick.at, F32(cloud.radius()) / 100)
-  Candy.of(cloud, Pose { at: stick.at, tilt: stick.tilt, turn: stick.turn }).draw(edit pass, stage)
+  Candy.of(cloud, world.parts(), 1).draw(edit pass, stage)
   for tuft in world.sugar.tufts { floss.draw_tuft(edit pass, stage, tuft) }
 }
 

@@ -1,7 +1,7 @@
 import math { tau }
 import shading { direction }
 import ../plays {
-  Move, Spell, Start, beside_head, is_pouring, make_move, play, run, torn_cloud, world_at_work,
+  Move, Spell, Start, beside_head, half_cloud, is_pouring, make_move, play, run, world_at_work,
   world_from,
 }
 import ../rules/flavor { Flavor }
@@ -39,11 +39,11 @@ test "circling the bowl winds a big cloud, and draws no thread too long" {
   expect world.sugar.poured == 15_000 and world.sugar.cloud.milligrams >= 12_000
 }
 
-test "a cloud that was torn open winds more, and draws no thread too long" {
+test "a cloud that has lost a half winds more, and draws no thread too long" {
   set_time_limit(3m)
-  var world = torn_cloud()
+  var world = half_cloud()
   before = world.sugar.cloud.milligrams
-  world.obey(:spin_more)
+  world.obey(:close)
   world.obey(:pour(:cherry))
   world.hand = Hand { at: beside_head, is_pressed: true }
   for _ in 0..15 * steps_per_second {
@@ -64,11 +64,11 @@ test "a thread isn't left tied to the stick that replaces a served one" {
 
 // Threads are being wound onto what's left of a big cloud, whose outline jumps as it turns.
 fn winding_on_a_torn_cloud() -> World {
-  var world = torn_cloud()
-  world.obey(:spin_more)
+  var world = half_cloud()
+  world.obey(:close)
   world.obey(:pour(:cherry))
   world.hand = Hand { at: beside_head, is_pressed: true }
-  run(edit world, 120)
+  run(edit world, 165)
   world
 }
 

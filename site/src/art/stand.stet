@@ -2,8 +2,9 @@
 import graphics { RenderPass }
 import math { pi }
 import shading { Vec2, mix, sin, smoothstep, vec2 }
+import ../rules/book { Book, parts_of }
 import ../rules/stand { Stand, Treat, carrying_steps, places }
-import ./flakes { Pose }
+import ../rules/stick { Stick }
 import ./floss { Candy }
 import ./paint { Stage }
 
@@ -40,10 +41,13 @@ fn candy_for(treat: Treat) -> Candy {
   spot = spots[treat.number % places]
   arrival = smoothstep(0, carrying_steps, F32(treat.age))
   departure = (F32(treat.sold_for) / carrying_steps).powi(2)
-  Candy.of(treat.cloud, Pose {
+  scale = mix(1, 0.42, arrival)
+  stick = Stick {
+    ..treat.from,
     at: treat.from.at.mix(spot, arrival) - vec2(0, sin(arrival * pi) * 10 + departure * 150),
     tilt: mix(treat.from.tilt, spot.x * 0.001, arrival),
-    turn: treat.from.turn,
-    scale: mix(1, 0.42, arrival),
-  })
+  }
+
+  book = treat.book.map(open => Book { ..open, spread: open.spread * scale })
+  Candy.of(treat.cloud, parts_of(stick, book), scale)
 }

@@ -1,8 +1,10 @@
 import shading { Vec2, direction }
+import ./book { Book, Part, parts_of }
 import ./cloud { Cloud, Loft, PileId, Spot, Wisp, pile_count }
 import ./fiber { Fiber }
 import ./flavor { Flavor }
 import ./shape
+import ./stick { Stick }
 import ./tuft { Tuft }
 
 pub fn wisp_of(flavor: Flavor) -> Wisp {
@@ -34,6 +36,28 @@ pub fn shaped_cloud(loft: Loft, size_of: fn(PileId) -> Int) -> Cloud {
   }
 
   cloud
+}
+
+// The halves of a cloud that's wide open.
+pub fn halves_of(cloud: Cloud, stick: Stick) -> List<Part> {
+  var book = Book(cloud, stick)
+  for _ in 0..60 { book = book.wider() }
+  parts_of(stick, book)
+}
+
+// Where each wisp in a part of a cloud is in the picture.
+pub fn places_on(part: Part, cloud: Cloud) -> List<Vec2> {
+  var places = List<Vec2>()
+  for id, pile in cloud.piles {
+    if not part.has(id) { continue }
+    var height = 0
+    for wisp in pile.wisps {
+      height += wisp.loft
+      places.push(part.stick.to_picture(shape.spoke_of(id, part.stick.turn).at_height(height).xy()))
+    }
+  }
+
+  places
 }
 
 // Where each of a tuft's wisps is in the picture.

@@ -3,7 +3,7 @@ import shading
 test "the stand keeps the six newest clouds" {
   var stand = Stand()
   for _ in 0..8 {
-    stand.add(Cloud(), Stick { at: shading.Vec2.zero() })
+    stand.add(Cloud(), Stick { at: shading.Vec2.zero() }, none)
     stand.step()
   }
 

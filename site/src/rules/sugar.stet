@@ -1,8 +1,9 @@
 // All the sugar at the stall. Other modules can only move it by these methods, so the books
 // balance whatever they do.
 import random { Rng }
-import shading { Vec2, vec2 }
+import shading { Vec2 }
 import ./air { Air }
+import ./book { Part }
 import ./bowl { Bowl }
 import ./cloud { Cloud }
 import ./fiber { Length }
@@ -49,7 +50,7 @@ pub type Sugar {
   claim every method {
     every length: Length { @amount(:set_at(length)) >= old @amount(:set_at(length)) }
   }
-  claim every method except [gather, serve, tear_open, pinch] { identical(@cloud, old @cloud) }
+  claim every method except [gather, serve, pinch] { identical(@cloud, old @cloud) }
   claim every method except [gather] { @air.caught() <= old @air.caught() }
 
 // How much of a kind has been spun, wherever it is now.
@@ -163,6 +164,13 @@ pub fn Sugar.gather(edit self, stick: Stick, edit dice: Rng) {
   @air.wind_onto(edit @cloud, stick, edit dice)
 }
 
+// Whatever is caught on the stick slips off it.
+pub fn Sugar.let_go(edit self) {
+  claim @air.caught() == 0
+
+  @air.let_go()
+}
+
 // Hands the cloud over, and leaves a bare stick.
 pub fn Sugar.serve(edit self) -> Cloud {
   claim identical(result, old @cloud) and @cloud.milligrams == 0
@@ -175,33 +183,17 @@ pub fn Sugar.serve(edit self) -> Cloud {
   replace(edit @cloud, Cloud())
 }
 
-// Swings the front half of the cloud out to the right of the stick.
-pub fn Sugar.tear_open(edit self, stick: Stick) {
-  claim @poured == old @poured and @cloud.milligrams <= old @cloud.milligrams
-  claim @cloud.is_core_of(old @cloud)
-
-  beside = stick.at + vec2(F32(@cloud.radius()) / 50 + 9, 0)
-  scraps = tearing.tear_off(edit @cloud, :front_half, stick.turn)
-  grip = tuft.opening(beside, stick.turn)
-  @tufts.push(Tuft {
-    scraps,
-    at: stick.at,
-    tilt: stick.tilt,
-    turn: stick.turn,
-    middle: Vec2.zero(),
-    grip,
-  })
-}
-
-// Pulls a tuft from the cloud, if there's any under the fingers.
-pub fn Sugar.pinch(edit self, stick: Stick, fingers: Vec2) {
+// Pulls a tuft from the part of the cloud that's under the fingers, if any is.
+pub fn Sugar.pinch(edit self, parts: [Part], fingers: Vec2) {
   claim @poured == old @poured and @cloud.milligrams <= old @cloud.milligrams
   claim @cloud.is_core_of(old @cloud)
   claim old @cloud.milligrams - @cloud.milligrams <= 1000
   claim weight_of(@tufts) - old weight_of(@tufts) == old @cloud.milligrams - @cloud.milligrams
 
-  center = tearing.sugar_under(@cloud, stick.to_own(fingers), stick.turn) else return
-  scraps = tearing.tear_off(edit @cloud, :pinch(center), stick.turn)
+  part = tearing.part_at(@cloud, parts, fingers) else return
+  stick = part.stick
+  center = tearing.sugar_under(@cloud, part, stick.to_own(fingers)) else return
+  scraps = tearing.tear_off(edit @cloud, part, center)
   held = tearing.middle_of(scraps, stick.turn) else panic("a pinch of sugar took none")
   middle = stick.to_picture(held) - stick.at
   @tufts.push(Tuft {

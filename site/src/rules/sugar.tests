@@ -1,6 +1,6 @@
-import ./helpers { has_one_near, layered_cloud, places_of }
+import shading { vec2 }
+import ./helpers { halves_of, has_one_near, layered_cloud, places_of, places_on }
 import ./fiber { Fiber }
-import ./shape
 import ./strand { Speck, Strand }
 import ./machine { step_seconds }
 
@@ -59,7 +59,7 @@ test "sugar that nobody catches ends in the bowl, where the oldest melts into a 
 
 test "a tuft stays whole between the fingers, and unravels into cold threads once it's dropped" {
   var sugar = Sugar { poured: 8640, cloud: layered_cloud([:cherry, :mint]) }, dice = random.new(1)
-  sugar.pinch(Stick { at: vec2(0, -20) }, vec2(2, -22))
+  sugar.pinch([Part { stick: Stick { at: vec2(0, -20) } }], vec2(2, -22))
   torn = 8640 - sugar.cloud.milligrams
   for _ in 0..100 { sugar.move_tufts(vec2(30, -40), edit dice) }
   expect torn > 100 and sugar.tufts[0].scraps.size == torn
@@ -70,31 +70,21 @@ test "a tuft stays whole between the fingers, and unravels into cold threads onc
   expect sugar.air.strands.all(strand => strand.specks.all(speck => not speck.fiber.is_warm()))
 }
 
-// Where each of a cloud's wisps is in the picture.
-fn places_on(stick: Stick, cloud: Cloud) -> List<Vec2> {
-  var places = List<Vec2>()
-  for id, pile in cloud.piles {
-    var height = 0
-    for wisp in pile.wisps {
-      height += wisp.loft
-      places.push(stick.to_picture(shape.spoke_of(id, stick.turn).at_height(height).xy()))
-    }
-  }
+// Which part of a cloud is pinched.
+type Side = whole | left | right
 
-  places
-}
-
-fn expect_tufts_from(pinches: [(i8, i8)], turn: u8, is_torn_open: Bool) {
+fn expect_tufts_from(pinches: [(i8, i8)], turn: u8, side: Side) {
   var sugar = Sugar { poured: 12_960, cloud: layered_cloud([:cherry, :mint, :grape]) }
   var dice = random.new(1)
   stick = Stick { at: vec2(-25, -22), tilt: -0.25, turn: F32(turn) / 40 }
-  if is_torn_open { sugar.tear_open(stick) }
+  parts = if side is :whole { [Part { stick }].list() } else { halves_of(sugar.cloud, stick) }
+  aimed_at = parts[Int(side is :right)]
   for (x, y) in pinches {
-    (before, fingers) = (copy sugar.cloud, stick.at + vec2(F32(x), F32(y)) / 6)
-    sugar.pinch(stick, fingers)
+    (before, fingers) = (copy sugar.cloud, aimed_at.stick.at + vec2(F32(x), F32(y)) / 6)
+    sugar.pinch(parts, fingers)
     taken = before.milligrams - sugar.cloud.milligrams
     expect taken <= 1000
-    if has_one_near(places_on(stick, before), fingers, 3) { expect taken > 0 }
+    if parts.any(part => has_one_near(places_on(part, before), fingers, 3)) { expect taken > 0 }
     if taken == 0 { continue }
 
     // The tuft hasn't moved yet, so its wisps are where the bite is.
@@ -104,6 +94,11 @@ fn expect_tufts_from(pinches: [(i8, i8)], turn: u8, is_torn_open: Bool) {
       expect pile.wisps == before.piles[id].wisps[..pile.wisps.size]
     }
 
+    // It's all from one half, which is the one that the fingers are on.
+    scraps = sugar.tufts[newest].scraps
+    expect parts.any(part => scraps.all(scrap => part.has(scrap.pile)))
+    if has_one_near(places_on(aimed_at, before), fingers, 1) { expect aimed_at.has(scraps[0].pile) }
+
     for _ in 0..20 { sugar.move_tufts(fingers, edit dice) }
     expect has_one_near(places_of(sugar.tufts[newest]), fingers, 1)
   }
@@ -112,13 +107,13 @@ fn expect_tufts_from(pinches: [(i8, i8)], turn: u8, is_torn_open: Bool) {
 test "wherever fingers close on sugar, they get a tuft from the top of the piles there" (
   pinches: [(i8, i8); 6],
   turn: u8,
-  is_torn_open: Bool,
+  side: Side,
 ) {
-  expect_tufts_from(pinches, turn, is_torn_open)
+  expect_tufts_from(pinches, turn, side)
 }
 
 test "a pinch in a deep bite starts with sugar that it can reach, and not what lies far behind" {
-  expect_tufts_from([(2, -44), (13, -50), (0, 0), (0, 0), (20, -54), (20, -54)], 98, false)
+  expect_tufts_from([(2, -44), (13, -50), (0, 0), (0, 0), (20, -54), (20, -54)], 98, :whole)
 }
 
 test "a thread that lands while it's warm has set by the time that the stick picks it up" {

@@ -2,7 +2,7 @@
 // unravels it into cold strands, which can be caught again.
 import math { pi }
 import random { Rng }
-import shading { Vec2, direction, mix, vec2 }
+import shading { Vec2, direction, vec2 }
 import ./air { Air, between }
 import ./heat { Form }
 import ./kind { Kind }
@@ -10,19 +10,13 @@ import ./machine { share_of_way_out }
 import ./strand { Speck, Strand }
 import ./tearing { Scrap }
 
-// A half that's `opening` swings out to a place and a turn, like the cover of a book.
-pub type Grip = pinched | opening(to: Vec2, turn: F32, steps_left: Int) | dropped
+pub type Grip = pinched | dropped
 
 // The scraps keep the places that they had on the stick, so `at`, `tilt` and `turn` are those of a
 // stick that's no longer there. `middle` is the offset from `at` to where the tuft is held.
 pub data Tuft { scraps: List<Scrap>, at: Vec2, tilt: F32, turn: F32, middle: Vec2, grip: Grip }
 
 pub spec fn Tuft.amount(self, kind: Kind) -> Int { tearing.amount_in(@scraps, kind) }
-
-// How long half of a cloud is held open for.
-const showing_steps = 260
-
-pub fn opening(to: Vec2, turn: F32) -> Grip { :opening(to, turn - pi, showing_steps) }
 
 pub fn Tuft.move(edit self, fingers: Vec2?) {
   claim identical(@scraps, old @scraps)
@@ -32,10 +26,6 @@ pub fn Tuft.move(edit self, fingers: Vec2?) {
       @at = @at.mix(place - @middle, 0.25)
     } else {
       @grip = :dropped
-    }
-    :opening(to, turn, steps_left) => {
-      (@at, @turn) = (@at.mix(to, 0.06), mix(@turn, turn, 0.05))
-      @grip = if steps_left > 0 { :opening(to, turn, steps_left - 1) } else { :dropped }
     }
     :dropped => {
       place = @at + @middle
