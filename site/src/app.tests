@@ -155,6 +155,40 @@ test "a cloud that's torn open shows its layers on both halves, and a pinch pull
   expect tab.is_visible("Close it")
 }
 
+// The right half's middle is at (9, -22), and the bowl's dark wall is behind its lower right side.
+test "the right half stays up, shows its own bite, and is seen to swing shut" {
+  set_time_limit(6m)
+  tab = open_stall()
+  wind_two_layers(tab)
+  wait(15s)
+  before = figures(tab)
+  tab.click("Tear open")
+  wait(30s)
+  take_picture(tab)
+  expect figures(tab) == before
+  expect count_below(tab, 9.0, -27.0, is_pink) == 20 and is_blue(color_at(tab, 17.0, -17.5))
+  expect count_beside(tab, -16.0, -26.0, is_pink) == 0
+
+  point_at(tab, 14.0, -22.0)
+  tab.pointer_down()
+  wait(200ms)
+  point_at(tab, 65.0, -30.0)
+  wait(1s)
+  take_picture(tab)
+  expect is_blue(color_at(tab, 68.0, -30.0)) and not is_bright(color_at(tab, 17.0, -17.5))
+
+  // Partway, its cherry core has moved to the left. A second later, it's hidden.
+  tab.pointer_up()
+  point_at(tab, -25.0, -22.0)
+  wait(3s)
+  tab.press("b")
+  take_picture(tab)
+  expect count_beside(tab, -16.0, -26.0, is_pink) >= 3
+  wait(600ms)
+  take_picture(tab)
+  expect not is_bright(color_at(tab, 2.5, -14.0)) and is_blue(color_at(tab, -26.0, -29.0))
+}
+
 test "a cloud that's served sets off fireworks, and stays on the stand even if the GPU is lost" {
   set_time_limit(6m)
   tab = open_stall()

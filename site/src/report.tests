@@ -1,5 +1,5 @@
 import math { pi }
-import ./plays { Spell, play, run, world_at_work }
+import ./plays { Spell, finished_cloud, play, run, world_at_work }
 import ./rules/cloud { Loft, columns, pile_at }
 import ./rules/helpers { shaped_cloud }
 
@@ -97,4 +97,21 @@ test "a hand that goes round the bowl in a second and a half is told to slow dow
   var world = world_at_work()
   play(edit world, [Spell { scoop: :mint, move: :wait, habit: :circle(80, -67) }], _ => {})
   expect advice_for(world, false) is :slow_down
+}
+
+test "a cloud that's served open gets the same verdict and weight, and stands closed" {
+  set_time_limit(2m)
+  var shut = finished_cloud(), open = finished_cloud()
+  weight = shut.sugar.cloud.milligrams
+  open.obey(:tear_open)
+  run(edit open, each(20, 60, 120))
+  shut.obey(:serve)
+  open.obey(:serve)
+  expect verdict_on(open.stand.treats[0].cloud) == verdict_on(shut.stand.treats[0].cloud)
+  expect shut.sugar.served == weight and open.sugar.served == weight
+
+  // A treat that's still is drawn once and for all, so it has to be shut by then.
+  while not open.stand.treats[0].is_still() { open.step() }
+  expect open.stand.treats[0].book is none and open.parts().size == 1
+  expect open.stand.treats[0].cloud == shut.stand.treats[0].cloud
 }

@@ -1,9 +1,11 @@
 import ./audit { Audit, is_within_its_fibers }
 import ./plays {
-  Move, Spell, Start, cloud_of_cherry_and, eat_half, fills_up, finished_cloud, make_move, play, run,
-  torn_cloud, world_at_work, world_from,
+  Move, Spell, Start, cloud_of_cherry_and, eat_half, fills_up, finished_cloud, make_move, pinch_at,
+  play, run, torn_cloud, world_at_work, world_from,
 }
+import ./rules/cloud { PileId }
 import ./rules/helpers { has_one_near, places_of }
+import ./rules/sugar { Tally }
 
 // This finds every milligram for itself, and doesn't go by the totals that the rules keep.
 fn found_of(flavor: Flavor, world: World) -> Int {
@@ -212,5 +214,103 @@ test "opening and closing a cloud at any moment never changes it, even in the mi
       world.step()
       expect was_spinning or world.sugar.cloud == before
     }
+  }
+}
+
+// The first is closed while it's being lifted, and the next two while they're swinging open.
+test "a cloud that's opened and closed ten times, early or late, has each wisp where it was" {
+  set_time_limit(2m)
+  var world = finished_cloud()
+  before = copy world.sugar
+  for steps in [10, 46, 70, 120, 0, 45, 47, 90, 91, 600] {
+    world.obey(:tear_open)
+    run(edit world, steps)
+    expect world.parts().size == if steps > 45 { 2 } else { 1 }
+    world.obey(:close)
+    run(edit world, steps_per_second)
+    expect world.task is :spinning and world.parts().size == 1
+    expect world.sugar.cloud == before.cloud and world.sugar.tally() == before.tally()
+  }
+}
+
+// How far the right half is from the stick, in centimeters.
+fn gap_in(world: World) -> F32 {
+  if world.parts() is [left, right] { right.stick.at.x - left.stick.at.x } else { 0 }
+}
+
+test "the halves swing, and don't jump, even if they're sent back halfway" {
+  var world = torn_cloud()
+  wide = gap_in(world)
+  for (order, steps, least, most) in [
+    (Order.close, 22, wide * 0.4, wide * 0.6),
+    (Order.tear_open, 22, wide, wide),
+    (:close, 59, 0, 0),
+  ] {
+    var last = gap_in(world)
+    world.obey(order)
+    for _ in 0..steps {
+      world.step()
+      expect (replace(edit last, gap_in(world)) - gap_in(world)).abs() < 2
+    }
+
+    expect wide > 40 and least - 0.01 <= last <= most + 0.01
+  }
+}
+
+test "a cloud that's pinched on each half and closed is short by just the two tufts" {
+  set_time_limit(2m)
+  var world = finished_cloud(), tufts = 0
+  before = world.sugar.tally()
+  world.obey(:tear_open)
+  run(edit world, 120)
+  for half in world.parts().reversed() {
+    was = copy world.sugar.cloud
+    pinch_at(edit world, half.stick.at)
+    taken = was.milligrams - world.sugar.cloud.milligrams
+    expect 0 < taken <= 1000 and world.sugar.tally().air == taken
+    for id, pile in world.sugar.cloud.piles { expect half.has(id) or pile == was.piles[id] }
+    tufts += taken
+    run(edit world, 30 * steps_per_second)
+  }
+
+  world.obey(:close)
+  run(edit world, steps_per_second)
+  expect world.sugar.tally()
+    == Tally { ..before, cloud: before.cloud - tufts, bowl: before.bowl + tufts }
+}
+
+test "a press while the halves are closing takes no tuft, and twirls once they've met" {
+  var world = torn_cloud()
+  before = copy world.sugar.cloud
+  world.obey(:close)
+  world.hand = Hand { at: world.stick.at, is_pressed: true }
+  run(edit world, 45)
+  expect world.sugar.cloud == before and not world.stick.is_twirling()
+  run(edit world, 15)
+  expect world.stick.is_twirling()
+}
+
+test "a cloud that's opened and closed goes on growing, and both halves get the new layer" {
+  set_time_limit(2m)
+  var world = cloud_of_cherry_and([])
+  for order in [Order.tear_open, :close] {
+    world.obey(order)
+    run(edit world, 120)
+  }
+
+  before = world.sugar.cloud.milligrams
+  world.obey(:pour(:lemon))
+  run(edit world, 15 * steps_per_second)
+  world.obey(:tear_open)
+  run(edit world, 120)
+  expect world.sugar.cloud.milligrams > before + 2000 and world.parts().size == 2
+
+  // Each half has 216 piles. Threads seldom reach the 24 of them that are nearest the handle.
+  for half in world.parts() {
+    layers = List
+      .filled_by(432, id => PileId(id))
+      .filter(id => half.has(id))
+      .map(id => world.sugar.cloud.piles[id].wisps.map(wisp => wisp.flavor))
+    expect layers.count(pile => pile.first() == some(Flavor.cherry) and pile.has(:lemon)) >= 192
   }
 }

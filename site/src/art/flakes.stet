@@ -67,6 +67,22 @@ pub fn of_cloud(cloud: Cloud, part: Part, scale: F32) -> List<Flake> {
       flakes.push(flake_for(scrap, terrain, pose))
       height -= scrap.wisp.loft
     }
+
+    // A half is lined with its innermost wisps, or its outside would show through the stick's
+    // groove.
+    if part.column_count < columns and first_seen > 0 {
+      wisp = pile.wisps[0]
+      lining = Scrap {
+        wisp,
+        pile: id,
+        level: 0,
+        height: wisp.loft,
+        depth: size - 1,
+        is_on_cut: true,
+      }
+
+      flakes.push(flake_for(lining, terrain, pose))
+    }
   }
 
   flakes.sorted_by(flake => flake.at.z)
