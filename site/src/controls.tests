@@ -202,3 +202,14 @@ test "a second finger works each control that's needed while twirling, and a tap
   wait(4s)
   expect figures(tab)[5] == 6000
 }
+
+test "one stray tap doesn't take the visitor's cloud" {
+  set_time_limit(4m)
+  tab = open_page()
+  tab.click("Take the stick")
+  wait(500ms)
+  before = figures(tab)[3]
+  tab.click(each("Start afresh", "Watch the vendor"))
+  wait(2s)
+  expect figures(tab)[3] == before > 2000 and not advice(tab).starts_with("The vendor")
+}
