@@ -29,6 +29,12 @@ pub fn Game.new(seed: Int) -> Game {
 pub fn Game.obey(edit self, command: Command) {
   claim @world.heats_on_from(old @world)
 
+  // The visitor keeps a cloud of 0.4 g or more until they serve it.
+  spec holds_cloud = old @vendor is none and old @world.sugar.cloud.milligrams >= 400
+  claim if holds_cloud and command is not :order(:serve) {
+    @vendor is none and identical(@world.sugar.cloud, old @world.sugar.cloud)
+  }
+
   match command {
     :order(order) => {
       // Anyone may pour while the vendor works, but to handle the cloud is to take it from him.
