@@ -2,6 +2,7 @@
 import browser
 import gpu
 import graphics
+import widgets/dialog
 import widgets/toasts
 import ./art/scene
 import ./art/stand { Display }
@@ -19,6 +20,9 @@ claim never uses fiber.Fiber.molten except [strand.Strand.extrude]
 
 // Sugar only gets into a cloud by reeling, which proves that the speck itself is touching.
 claim never uses cloud.Cloud.wind except [winding.reel]
+
+// The game only hears a yes that the visitor gave.
+claim before controls.give(command) { command is not :answer(true) or dialog.confirm returned true }
 
 var screen: HTMLCanvasElement? = none
 var has_gpu: Bool? = none
@@ -64,6 +68,7 @@ task play {
 fn update(edit visit: Game, seconds: F64) {
   served_before = visit.world.stand.count
   for command in controls.take_commands() { visit.obey(command) }
+  if visit.question is some(question) { controls.ask(question) }
   if pointer.hand is some(hand) { visit.move_hand(hand) }
   visit.world.dial = controls.dial
   visit.advance(seconds)
@@ -94,5 +99,6 @@ view Page() {
     } else {
       <Controls report={@latest}/>
     }
+    <dialog.ConfirmDialog/>
   </main>
 }

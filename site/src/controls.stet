@@ -4,7 +4,7 @@ import widgets/dialog
 import widgets/shortcuts
 import widgets/toasts
 import widgets/tooltips
-import ./game { Command }
+import ./game { Command, Question, Request }
 import ./report { Report }
 import ./rules/flavor { Flavor }
 import ./rules/heat { Degrees }
@@ -19,6 +19,25 @@ pub fn give(command: Command) { @given.push(command) }
 
 // The commands that have been given since the last frame.
 pub fn take_commands() -> List<Command> { @given.take() }
+
+pub action ask(question: Question) {
+  skip if running
+
+  is_yes = await dialog.confirm(
+    if question.request is :start_afresh { "Start afresh?" } else { "Watch the vendor?" },
+    detail: loss_from(question.request, question.loses_cloud, question.loses_servings),
+    accept: "Go ahead",
+    is_destructive: true,
+  )
+  give(:answer(is_yes))
+}
+
+table loss_from(request: Request, loses_cloud: Bool, loses_servings: Bool) -> Str {
+  :call_vendor | _     | _     => "You'll lose the cloud on your stick. He'll take it, and serve it."
+  _            | true  | true  => "You'll lose the cloud on your stick, and all that you've served."
+  _            | true  | false => "You'll lose the cloud on your stick."
+  _            | false | _     => "You'll lose all that you've served."
+}
 
 type Action = give(Command) | turn_dial(Int) | help
 
@@ -38,12 +57,13 @@ fn all_shortcuts() -> List<shortcuts.Command<Action>> {
     shortcut("t", "Tear the cloud open", :give(:order(:tear_open))),
     shortcut("b", "Close it, and spin more", :give(:order(:close))),
     shortcut("s", "Serve the cloud", :give(:order(:serve))),
-    shortcut("v", "Watch the vendor", :give(:call_vendor)),
+    shortcut("v", "Watch the vendor", :give(:request(:call_vendor))),
     shortcut("?", "How to play", :help),
   ]
 }
 
 pub fn hear_key(event: KeyEvent) {
+  if ask.running { return }
   match @listener.press(event, all_shortcuts()) else return {
     :give(command) => give(command)
     :turn_dial(change) => @dial = (@dial + change).clamp(heat.coldest, heat.hottest)
@@ -110,9 +130,17 @@ view Actions(report: Report) {
     if report.has_vendor {
       <IconButton label="Take the stick" icon={icons.hand} on.click={give(:take_stick)}/>
     } else {
-      <IconButton label="Watch the vendor" icon={icons.play} on.click={give(:call_vendor)}/>
+      <IconButton
+        label="Watch the vendor"
+        icon={icons.play}
+        on.click={give(:request(:call_vendor))}
+      />
     }
-    <IconButton label="Start afresh" icon={icons.rotate_ccw} on.click={give(:start_afresh)}/>
+    <IconButton
+      label="Start afresh"
+      icon={icons.rotate_ccw}
+      on.click={give(:request(:start_afresh))}
+    />
     <IconButton
       label="How to play"
       icon={icons.circle_question_mark}

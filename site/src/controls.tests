@@ -1,5 +1,7 @@
 import test_tabs { BrowserTab, becomes_true, css, wait }
-import ./visits { advice, figures, open_page, open_stall, open_torn_cloud, open_window, point_at }
+import ./visits {
+  advice, figures, open_page, open_stall, open_torn_cloud, open_window, point_at, question,
+}
 
 with test_tabs
 
@@ -48,6 +50,8 @@ test "the vendor is at work when the page opens, until the visitor takes the sti
   expect figures(tab)[3] == left and advice(tab).starts_with("Hold the stick down")
 
   tab.click("Watch the vendor")
+  wait(200ms)
+  tab.click("Go ahead")
   wait(3s)
   expect figures(tab)[3] > left
 }
@@ -193,6 +197,8 @@ test "a second finger works each control that's needed while twirling, and a tap
   // A finger that slides off a button has changed its mind. A lone one's tap is a click as well.
   tab.finger_up()
   tab.click("Start afresh")
+  wait(200ms)
+  tab.click("Go ahead")
   tab.finger_down(css("canvas"), 290.0, 410.0)
   tab.finger_down("Pour lemon", 14.0, 14.0, finger: 2)
   tab.finger_move("Pour lemon", 14.0, -60.0, finger: 2)
@@ -212,4 +218,82 @@ test "one stray tap doesn't take the visitor's cloud" {
   tab.click(each("Start afresh", "Watch the vendor"))
   wait(2s)
   expect figures(tab)[3] == before > 2000 and not advice(tab).starts_with("The vendor")
+}
+
+fn press_and_wait(tab: BrowserTab, keys: [Str]) {
+  for key in keys {
+    tab.press(key)
+    wait(200ms)
+  }
+}
+
+fn click_and_wait(tab: BrowserTab, target: Str) {
+  tab.click(target)
+  wait(200ms)
+}
+
+test "a question says what would be lost, and only going ahead loses it" {
+  set_time_limit(6m)
+  tab = open_page()
+  wait(25s)
+  tab.click("Take the stick")
+  expect becomes_true(30s, () => figures(tab)[0] + figures(tab)[1] == 0)
+  before = figures(tab)
+  click_and_wait(tab, "Start afresh")
+  expect question(tab) == ["Start afresh?", "You'll lose the cloud on your stick."]
+  expect tab.is_focused("Cancel") and before[3] > 12_000
+  press_and_wait(tab, ["s", "t", "1", "h", "v", "?", "escape"])
+  wait(2s)
+  expect question(tab).is_empty() and figures(tab) == before
+  expect tab.value("Heat") == "182" and tab.is_visible("Tear open")
+
+  press_and_wait(tab, ["v"])
+  expect question(tab)
+    == ["Watch the vendor?", "You'll lose the cloud on your stick. He'll take it, and serve it."]
+  press_and_wait(tab, ["enter"])
+  expect question(tab).is_empty() and figures(tab) == before and tab.is_visible("Watch the vendor")
+
+  click_and_wait(tab, "Start afresh")
+  click_and_wait(tab, "Go ahead")
+  expect question(tab).is_empty() and figures(tab)[3..] == [0, 0, 3000]
+}
+
+test "starting afresh asks about what the visitor has served, and watching the vendor doesn't" {
+  set_time_limit(4m)
+  tab = open_page()
+  wait(300ms)
+  click_and_wait(tab, "Serve")
+  click_and_wait(tab, "Start afresh")
+  expect question(tab) == ["Start afresh?", "You'll lose all that you've served."]
+  click_and_wait(tab, "Cancel")
+  click_and_wait(tab, "Watch the vendor")
+  expect question(tab).is_empty() and advice(tab).starts_with("The vendor")
+
+  expect becomes_true(20s, () => figures(tab)[3] > 400)
+  click_and_wait(tab, "Take the stick")
+  click_and_wait(tab, "Start afresh")
+  expect question(tab)[1] == "You'll lose the cloud on your stick, and all that you've served."
+}
+
+test "the machine runs on behind a question, and the keys are dead wherever the focus is" {
+  set_time_limit(4m)
+  tab = open_stall()
+  point_at(tab, 24.0, 0.0)
+  tab.pointer_down()
+  wait(4s)
+  press_and_wait(tab, ["v"])
+  in_cup = figures(tab)[0]
+
+  // The pointer lets go while the question is up, and then presses outside it.
+  tab.pointer_up()
+  tab.point_at(css("dialog"), -20.0, -20.0)
+  tab.pointer_down()
+  tab.pointer_up()
+  press_and_wait(tab, ["s", "h", "2"])
+  expect question(tab).size == 2 and figures(tab)[0] < in_cup
+
+  click_and_wait(tab, "Cancel")
+  wait(500ms)
+  expect figures(tab)[4..] == [0, 3000] and tab.value("Heat") == "182"
+  expect advice(tab).starts_with("Hold the stick down")
 }

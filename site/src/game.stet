@@ -3,14 +3,28 @@ import ./rules/machine { steps_per_second }
 import ./vendor { Vendor }
 import ./world { Hand, Order, World }
 
-pub type Command = order(Order) | move_hand(Hand) | take_stick | call_vendor | start_afresh
+pub type Command =
+  | order(Order)
+  | move_hand(Hand)
+  | take_stick
+  | request(Request)
+  | answer(is_yes: Bool)
+
+// These may cost the visitor something, and then they wait for an answer.
+pub type Request = call_vendor | start_afresh
+
+// A request that's waiting, and what the visitor would lose by it.
+pub data Question { request: Request, loses_cloud: Bool, loses_servings: Bool }
 
 // `vendor` is none while the visitor has the stick. `steps_due` carries part of a step from one
 // frame to the next. `hand` is the visitor's, and `grips` has its presses and releases that no step
-// has seen yet, since several may come between two steps.
+// has seen yet, since several may come between two steps. `has_served` is whether the visitor has
+// served a cloud in this world.
 pub type Game {
   pub world: World,
   pub readonly vendor: Vendor?,
+  pub readonly question: Question? = none,
+  has_served: Bool = false,
   seed: Int,
   steps_due: F64 = 0.25,
   hand: Hand? = none,
@@ -29,22 +43,57 @@ pub fn Game.new(seed: Int) -> Game {
 pub fn Game.obey(edit self, command: Command) {
   claim @world.heats_on_from(old @world)
 
-  // The visitor keeps a cloud of 0.4 g or more until they serve it.
+  // The visitor keeps a cloud of 0.4 g or more until they serve it, or agree to lose it. They keep
+  // what they've served until they agree, too.
   spec holds_cloud = old @vendor is none and old @world.sugar.cloud.milligrams >= 400
-  claim if holds_cloud and command is not :order(:serve) {
+  spec agrees = old @question is not none and command is :answer(true)
+  claim if holds_cloud and not agrees and command is not :order(:serve) {
     @vendor is none and identical(@world.sugar.cloud, old @world.sugar.cloud)
   }
 
+  claim if old @has_served and not agrees {
+    @has_served and @world.sugar.served >= old @world.sugar.served
+  }
+
+  claim if @world.sugar.served > old @world.sugar.served { @has_served }
+
+  // While a question is waiting, only a yes changes the world or who has the stick.
+  claim if old @question is not none and not agrees {
+    identical((@world, @vendor), (old @world, old @vendor))
+  }
+
+  if @question is not none and command is not :move_hand(_) | :answer(_) { return }
   match command {
     :order(order) => {
       // Anyone may pour while the vendor works, but to handle the cloud is to take it from him.
       if order is not :pour(_) { @take_stick() }
+      if order is :serve and @world.has_cloud() { @has_served = true }
       @world.obey(order)
     }
     :move_hand(hand) => @move_hand(hand)
     :take_stick => @take_stick()
+    :request(request) => {
+      @question = @question_for(request)
+      if @question is none { @grant(request) }
+    }
+    :answer(is_yes) => if @question.take() is some(question) and is_yes { @grant(question.request) }
+  }
+}
+
+fn Game.question_for(self, request: Request) -> Question? {
+  loses_cloud = @vendor is none and @world.has_cloud()
+  loses_servings = request is :start_afresh and @has_served
+  if loses_cloud or loses_servings {
+    Question { request, loses_cloud, loses_servings }
+  } else {
+    none
+  }
+}
+
+fn Game.grant(edit self, request: Request) {
+  match request {
     :call_vendor => @vendor = Vendor.new(@seed + @world.stand.count)
-    :start_afresh => (@world, @vendor) = (@world.afresh(@seed), none)
+    :start_afresh => (@world, @vendor, @has_served) = (@world.afresh(@seed), none, false)
   }
 }
 

@@ -1,5 +1,5 @@
 import shading { vec2 }
-import ./plays { run, torn_cloud }
+import ./plays { beside_head, run, torn_cloud }
 
 // A hand over a torn cloud. If a frame comes before the next gesture, it's this many milliseconds
 // since the last.
@@ -29,13 +29,13 @@ test "starting afresh with the heat at 140 melts nothing" {
   var game = Game.new(1)
   game.world.dial = 140
   for _ in 0..50 { game.advance(0.1) }
-  game.obey(:start_afresh)
+  game.obey(:request(:start_afresh))
   for _ in 0..50 { game.advance(0.1) }
   expect game.world.sugar.cup.size == 3000
 }
 
 // A finger is put down anywhere, and never moves while it's down.
-type Calm = touch(x: i8, y: i8) | lift | order(Order) | take_stick | call_vendor | start_afresh
+type Calm = touch(x: i8, y: i8) | lift | order(Order) | take_stick | request(Request)
 
 test "a hand that's still while it twirls is never rough, however far the stick has to come" (
   moves: [Calm; 6],
@@ -53,11 +53,77 @@ test "a hand that's still while it twirls is never rough, however far the stick 
       :lift => game.move_hand(Hand { at })
       :order(order) => game.obey(:order(order))
       :take_stick => game.obey(:take_stick)
-      :call_vendor => game.obey(:call_vendor)
-      :start_afresh => game.obey(:start_afresh)
+      :request(request) => {
+        game.obey(:request(request))
+        game.obey(:answer(true))
+      }
     }
 
     for _ in 0..4 { game.advance(0.1) }
     expect game.world.stick.roughness <= before
   }
+}
+
+// The visitor has the stick, with just so much on it.
+fn game_with(milligrams: Int) -> Game {
+  for seed in 1..50 {
+    var world = World.new(seed)
+    world.hand = Hand { at: beside_head, is_pressed: true }
+    while world.sugar.cloud.milligrams < milligrams { world.step() }
+    if world.sugar.cloud.milligrams == milligrams { return Game { world, vendor: none, seed } }
+  }
+
+  panic("no cloud came to {milligrams} mg")
+}
+
+fn asks(game: Game, request: Request) -> Bool {
+  var tried = copy game
+  tried.obey(:request(request))
+
+  // It either asks or acts.
+  has_acted = match request {
+    :call_vendor => tried.vendor is not none
+    :start_afresh => tried.world.sugar.cup.size == tried.world.sugar.poured
+  }
+
+  expect tried.question is not none or has_acted
+  tried.question is not none
+}
+
+test "both requests ask from 0.4 g on the visitor's stick" {
+  request = each(Request.call_vendor, Request.start_afresh)
+  expect not asks(game_with(399), request) and asks(game_with(400), request)
+}
+
+test "only starting afresh asks about the visitor's servings, and only until it's done" {
+  var game = game_with(399)
+  game.obey(:order(:serve))
+  expect not asks(game, :start_afresh)
+
+  game = game_with(400)
+  game.obey(:order(:serve))
+  expect asks(game, :start_afresh) and not asks(game, :call_vendor)
+  game.obey(:request(:call_vendor))
+  expect asks(game, :start_afresh) and not asks(game, :call_vendor)
+
+  game.obey(:request(:start_afresh))
+  game.obey(:answer(true))
+  expect game.world.sugar.served == 0 and not asks(game, :start_afresh)
+}
+
+test "the vendor's cloud and servings are never asked about" {
+  set_time_limit(2m)
+  var game = Game.new(1)
+  while game.world.stand.count == 0 or not game.world.has_cloud() { game.advance(0.1) }
+  expect not asks(game, :start_afresh) and not asks(game, :call_vendor)
+}
+
+test "a key that comes in the same frame as a question does nothing" {
+  var game = game_with(400)
+  for command in [Command.request(:call_vendor), :order(:serve), :request(:start_afresh)] {
+    game.obey(command)
+  }
+
+  game.obey(:answer(true))
+  expect game.vendor is not none and game.world.sugar.cloud.milligrams == 400
 }

@@ -33,6 +33,8 @@ test "on a phone held sideways, a finger reaches the grape jar and the front of 
   expect tab.is_visible("Watch the vendor")
 
   tab.click("Start afresh")
+  wait(200ms)
+  tab.click("Go ahead")
   tap_at(tab, home_of(:grape))
   wait(2s)
   expect figures(tab)[5] == 6000

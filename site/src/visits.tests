@@ -43,3 +43,6 @@ pub fn figures(tab: BrowserTab) -> List<Int> {
 }
 
 pub fn advice(tab: BrowserTab) -> Text { tab.texts(css(".advice")).join("") }
+
+// The heading and the words of the question that's up, if one is.
+pub fn question(tab: BrowserTab) -> List<Text> { tab.texts(css("dialog :is(h2, p)")) }
