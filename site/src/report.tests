@@ -40,8 +40,13 @@ fn wide_cloud(milligrams: Int) -> Cloud {
 test "the pride of the fair has to weigh 5 g" {
   (light, heavy) = (wide_cloud(4999), wide_cloud(5000))
   expect light.milligrams == 4999 and heavy.milligrams == 5000
-  expect verdict_on(light) == "5.0 g, and 45 cm across. Light as air!"
+  expect verdict_on(light) == "4.9 g, and 45 cm across. Light as air!"
   expect verdict_on(heavy) == "5.0 g, and 45 cm across. The pride of the fair!"
+}
+
+test "a cloud of 12.651 g isn't said to weigh 12.7" {
+  big = shaped_cloud(50, id => if id < 123 { 30 } else { 29 })
+  expect big.milligrams == 12_651 and verdict_on(big).starts_with("12.6 g")
 }
 
 // Works from the angles of the patches, by the law of cosines, and uses nothing of shape.stet's.
