@@ -75,16 +75,19 @@ fn plain_praise(loft: Int, across: Int, milligrams: Int) -> Str {
   if across >= 40 and milligrams >= 5000 { "The pride of the fair!" } else { "Light as air!" }
 }
 
+type Grams = Decimal(1)
 type Layers = Int where 1 <= it <= 27
 
 // Each of the twelve parts is a third of the stick's length, and a quarter of the way round it.
-test "a cloud of any shape is given its width, and the praise that goes with it" (
+test "a cloud of any shape is given its weight, its width, and the praise that goes with it" (
   loft: Loft,
   parts: [Layers?; 12],
 ) {
   cloud = shaped_cloud(loft, id => parts[id / 144 * 4 + id % 24 / 6] else 0)
   if cloud.milligrams == 0 { return }
   verdict = verdict_on(cloud)
+  grams = Grams.read(verdict.words().list()[0]) else panic("no weight in {verdict}")
+  expect grams.units * 100 <= cloud.milligrams < (grams.units + 1) * 100
   across = verdict.words().list()[3].to_int() else panic("no size in {verdict}")
   expect (F64(across) - plain_width(cloud)).abs() <= 0.501
   expect verdict.ends_with("across. {plain_praise(loft, across, cloud.milligrams)}")
