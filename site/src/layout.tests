@@ -112,7 +112,7 @@ test "on any phone held sideways, the controls fit a finger, and leave the bowl 
   wait(500ms)
   [verdict] = tab.texts(css(".toast")) else panic("just one verdict should show")
   second = figures(tab)[4] - first
-  expect 0 < second < first - 500 and verdict.starts_with("{(F64(second) / 1000.0).to_fixed(1)} g")
+  expect 0 < second < first - 500 and verdict.starts_with("{second / 1000}.{second / 100 % 10} g")
   try_each_phone(tab)
 }
 

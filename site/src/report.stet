@@ -55,11 +55,11 @@ fn advice_on_heat(degrees: heat.Degrees) -> Advice? {
   none
 }
 
-// What's said of a cloud as it's served.
+// What's said of a cloud as it's served. Its weight is rounded down.
 pub fn verdict_on(cloud: Cloud) -> Text {
   loft = cloud.piles.sum(pile => pile.height) / max(cloud.milligrams, 1)
   across = shape.width_of(cloud).round().to_int() else panic("a cloud has no width")
-  grams = (F64(cloud.milligrams) / 1000.0).to_fixed(1)
+  grams = "{cloud.milligrams / 1000}.{cloud.milligrams % 1000 / 100}"
   "{grams} g, and {across} cm across. {praise(across, loft, cloud.milligrams)}"
 }
 

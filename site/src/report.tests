@@ -4,7 +4,7 @@ import ./rules/cloud { Loft, columns, pile_at }
 import ./rules/helpers { shaped_cloud }
 
 test "a cloud that lies 15 cm thick all round is 31 cm across" {
-  expect verdict_on(shaped_cloud(50, _ => 30)) == "13.0 g, and 31 cm across. Light as air!"
+  expect verdict_on(shaped_cloud(50, _ => 30)) == "12.9 g, and 31 cm across. Light as air!"
 }
 
 test "a quarter of that cloud is 19 cm across" {
@@ -14,7 +14,7 @@ test "a quarter of that cloud is 19 cm across" {
 
 test "a tight cloud that's 2 cm wide is 2 cm across" {
   expect verdict_on(shaped_cloud(14, _ => 2))
-    == "0.9 g, and 2 cm across. That's more of a lollipop."
+    == "0.8 g, and 2 cm across. That's more of a lollipop."
 }
 
 test "the praise goes by the rounded figure" {
