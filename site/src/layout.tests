@@ -153,3 +153,15 @@ test "in a window of any size from 320 pixels up, no button or figure is off the
     for height in [320, 480, 481, 1200] { expect_all_in_window(tab, width, height) }
   }
 }
+
+test "in a small window, nothing hides the bowl, and a press at its front takes the stick" {
+  set_time_limit(4m)
+  (width, height) = each((320, 568), (375, 553), (540, 320))
+  tab = open_window(width, height)
+  wait(300ms)
+  expect advice(tab).starts_with("The vendor")
+  expect_clear_view(tab)
+  tap_at(tab, vec2(0, 30))
+  wait(300ms)
+  expect tab.is_visible("Watch the vendor")
+}
