@@ -65,11 +65,11 @@ fn expect_clear_view(tab: BrowserTab) {
 }
 
 // Five colors, the heat and five actions.
-fn expect_room_for_fingers(tab: BrowserTab) {
+fn expect_room_for_fingers(tab: BrowserTab, least: F64) {
   window = tab.bounding_box(css("canvas"))
   controls = tab.bounding_boxes(css(".dock :is(button, input)"))
   expect controls.size == 11
-  for box in controls { expect box.width >= 44.0 and box.height >= 44.0 }
+  for box in controls { expect box.width >= least and box.height >= least }
 
   boxes = controls + tab.bounding_boxes(css(".sign, .books, .advice"))
   for k, box in boxes {
@@ -85,7 +85,7 @@ fn try_each_phone(tab: BrowserTab) {
   for (width, height) in sideways_phones {
     tab.resize(width, height)
     expect_clear_view(tab)
-    expect_room_for_fingers(tab)
+    expect_room_for_fingers(tab, 44.0)
   }
 }
 
@@ -164,4 +164,49 @@ test "in a small window, nothing hides the bowl, and a press at its front takes 
   tap_at(tab, vec2(0, 30))
   wait(300ms)
   expect tab.is_visible("Watch the vendor")
+}
+
+// These lie on both sides of each size at which the layout changes.
+fn small_windows() -> List<(Int, Int)> {
+  upright = [320, 344, 360, 375, 379, 380, 414].flat_map(
+    width => [0, 30, 60, 90, 120, 150].map(more => (width, width / 2 + 360 + more))
+  )
+  sideways = [500, 540, 559, 560, 600].flat_map(width => [320, 360].map(height => (width, height)))
+  [(320, 568), (375, 553)] + upright + sideways
+}
+
+fn try_small_windows(tab: BrowserTab) {
+  for (width, height) in small_windows() {
+    tab.resize(width, height)
+    expect_clear_view(tab)
+    expect_room_for_fingers(tab, 28.0)
+    for box in tab.bounding_boxes(css(".toast button")) {
+      expect min(box.width, box.height) >= 28.0
+    }
+  }
+}
+
+test "in any small window, the controls fit a finger and leave the bowl clear, whatever they say" {
+  set_time_limit(6m)
+  tab = open_window(320, 568)
+  wait(15s)
+  expect advice(tab).starts_with("The vendor") and figures(tab)[5] >= 10_000
+  try_small_windows(tab)
+
+  tab.press("t")
+  wait(300ms)
+  expect tab.is_visible("Close it")
+  try_small_windows(tab)
+
+  // A second cloud is served while the first one's verdict still shows.
+  tab.resize(320, 568)
+  tab.press("s")
+  place = pixel_of(tab, vec2(30, 0))
+  tab.finger_down(css("canvas"), F64(place.x), F64(place.y))
+  wait(3500ms)
+  expect advice(tab).starts_with("That's it") and tab.count(css(".toast")) == 1
+  tab.press("s")
+  wait(500ms)
+  expect figures(tab)[3] < 400
+  try_small_windows(tab)
 }
