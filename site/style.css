@@ -80,6 +80,7 @@ canvas:focus-visible { outline: 2px solid var(--gold); outline-offset: -2px; }
 
 .toasts { --toasts-inset: 0.6rem 0.75rem auto auto; font-family: var(--font-heading); }
 .toast, dialog { border-color: var(--gold); background: #2a1038; color: var(--cream); }
+.toast button { min-width: 28px; min-height: 28px; }
 
 /* With no room beside the dock, a tall window has the figures in a row above it. */
 @media (max-width: 1150px) {
@@ -97,16 +98,25 @@ canvas:focus-visible { outline: 2px solid var(--gold); outline-offset: -2px; }
 }
 
 /* The smallest phones need narrower buttons, and less room between the figures. */
-@media (max-width: 379px) {
+@media (max-width: 389px) {
   .controls { inset-inline: 0.25rem; }
   .dock { column-gap: 0.3rem; padding-inline: 0.25rem; }
   .sugars, .heat, .actions { gap: 0.2rem; }
+  .heat input { width: min(4.5rem, 100vw - 260px); }
   .actions button:not(.icon) { padding-inline: 0.5rem; font-size: 0.85rem; white-space: nowrap; }
   .books { column-gap: 0.3rem; padding-inline: 0.4rem; font-size: 0.65rem; }
 }
 
+/* An upright window has 50vh - 28vw under the bowl. If that's too little, the advice goes above it. */
+@media (max-width: 559px) and (orientation: portrait) and (max-height: calc(440px + 56vw)) {
+  .advice { position: fixed; inset: 2.7rem 0.5rem auto; width: fit-content; margin-inline: auto; }
+  .controls { bottom: 0.25rem; }
+  .toasts { --toasts-inset: 2.5rem 0.5rem auto auto; }
+  .toast ~ .toast { display: none; }
+}
+
 /* A phone held sideways has room for one row under the bowl, so the words go up on the awning. */
-@media (min-width: 560px) and (max-width: 1150px) and (max-height: 480px) {
+@media (min-width: 500px) and (max-width: 1150px) and (max-height: 480px) {
   .sign { top: 0.3rem; left: 0.5rem; translate: none; }
   .books { top: 2.4rem; padding-block: 0.3rem; line-height: 1.25; }
   .advice {
@@ -136,4 +146,12 @@ canvas:focus-visible { outline: 2px solid var(--gold); outline-offset: -2px; }
   .toast { align-items: center; margin: 0; padding-block: 0; font-size: 0.85rem; }
   .toast ~ .toast { display: none; }
   .toast button { min-width: 44px; min-height: 44px; }
+}
+
+/* In the narrowest of those, the row only fits with smaller buttons, and the bowl is nearer the figures. */
+@media (min-width: 500px) and (max-width: 559px) and (max-height: 480px) {
+  .books { left: 0.25rem; width: 6.4rem; padding-inline: 0.4rem; font-size: 0.65rem; }
+  .sugar { width: 30px; border-width: 2px; }
+  .actions button { min-width: 32px; }
+  .actions .icon { width: 32px; padding: 0; }
 }

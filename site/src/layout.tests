@@ -149,7 +149,7 @@ test "in a window of any size from 320 pixels up, no button or figure is off the
   expect tab.is_visible("Close it") and figures(tab)[5] >= 10_000
 
   // These lie on both sides of each size at which the layout changes.
-  for width in [320, 344, 360, 379, 380, 559, 560, 768, 1150, 1151] {
+  for width in [320, 344, 360, 389, 390, 499, 500, 559, 560, 768, 1150, 1151] {
     for height in [320, 480, 481, 1200] { expect_all_in_window(tab, width, height) }
   }
 }
@@ -168,7 +168,7 @@ test "in a small window, nothing hides the bowl, and a press at its front takes 
 
 // These lie on both sides of each size at which the layout changes.
 fn small_windows() -> List<(Int, Int)> {
-  upright = [320, 344, 360, 375, 379, 380, 414].flat_map(
+  upright = [320, 344, 360, 375, 389, 390, 414].flat_map(
     width => [0, 30, 60, 90, 120, 150].map(more => (width, width / 2 + 360 + more))
   )
   sideways = [500, 540, 559, 560, 600].flat_map(width => [320, 360].map(height => (width, height)))
@@ -180,9 +180,7 @@ fn try_small_windows(tab: BrowserTab) {
     tab.resize(width, height)
     expect_clear_view(tab)
     expect_room_for_fingers(tab, 28.0)
-    for box in tab.bounding_boxes(css(".toast button")) {
-      expect min(box.width, box.height) >= 28.0
-    }
+    for box in tab.bounding_boxes(css("button")) { expect min(box.width, box.height) >= 28.0 }
   }
 }
 
@@ -193,6 +191,7 @@ test "in any small window, the controls fit a finger and leave the bowl clear, w
   expect advice(tab).starts_with("The vendor") and figures(tab)[5] >= 10_000
   try_small_windows(tab)
 
+  tab.press("3")
   tab.press("t")
   wait(300ms)
   expect tab.is_visible("Close it")
