@@ -130,6 +130,12 @@ pub fn World.step(edit self) {
 }
 
 fn World.use_hand(edit self) {
+  spec is_pinch = old @task is :tearing(_) and old @hand.is_pressed and not old @was_pressed
+  claim is_pinch or identical(@sugar.cloud, old @sugar.cloud)
+  claim old @sugar.cloud.milligrams - @sugar.cloud.milligrams <= 1000
+  claim @was_pressed == old @hand.is_pressed
+  claim @dial == old @dial and @degrees == old @degrees
+
   match @task {
     :spinning => @stick.follow(@hand.at, @hand.is_pressed)
     :lifting(steps_left) => {
