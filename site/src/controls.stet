@@ -55,7 +55,7 @@ fn all_shortcuts() -> List<shortcuts.Command<Action>> {
     shortcut("c", "Cooler", :turn_dial(-4)),
     shortcut("h", "Hotter", :turn_dial(4)),
     shortcut("t", "Tear the cloud open", :give(:order(:tear_open))),
-    shortcut("b", "Close it, and spin more", :give(:order(:close))),
+    shortcut("b", "Close the cloud", :give(:order(:close))),
     shortcut("s", "Serve the cloud", :give(:order(:serve))),
     shortcut("v", "Watch the vendor", :give(:request(:call_vendor))),
     shortcut("?", "How to play", :help),
