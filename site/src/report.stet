@@ -1,6 +1,6 @@
 // What the page says about the world: where the sugar is, and what to try next.
 import ./game { Game }
-import ./rules/cloud { Cloud }
+import ./rules/cloud { Cloud, Density }
 import ./rules/heat
 import ./rules/shape
 import ./rules/sugar { Tally }
@@ -57,17 +57,16 @@ fn advice_on_heat(degrees: heat.Degrees) -> Advice? {
 
 // What's said of a cloud as it's served. Its weight is rounded down.
 pub fn verdict_on(cloud: Cloud) -> Text {
-  loft = cloud.piles.sum(pile => pile.height) / max(cloud.milligrams, 1)
   across = shape.width_of(cloud).round().to_int() else panic("a cloud has no width")
   grams = "{cloud.milligrams / 1000}.{cloud.milligrams % 1000 / 100}"
-  "{grams} g, and {across} cm across. {praise(across, loft, cloud.milligrams)}"
+  "{grams} g, and {across} cm across. {praise(across, cloud.density(), cloud.milligrams)}"
 }
 
-table praise(across: Int, loft: Int, milligrams: Int) -> Str {
-  _     | ..=24 | _       => "That's more of a lollipop."
-  _     | ..=44 | _       => "It's a little dense."
-  ..=19 | _     | _       => "A dainty puff."
-  ..=39 | _     | _       => "Light as air!"
-  _     | _     | ..=4999 => "Light as air!"
-  _     | _     | _       => "The pride of the fair!"
+table praise(across: Int, density: Density, milligrams: Int) -> Str {
+  _     | :lollipop | _       => "That's more of a lollipop."
+  _     | :dense    | _       => "It's a little dense."
+  ..=19 | _         | _       => "A dainty puff."
+  ..=39 | _         | _       => "Light as air!"
+  _     | _         | ..=4999 => "Light as air!"
+  _     | _         | _       => "The pride of the fair!"
 }

@@ -159,3 +159,14 @@ pub fn Cloud.is_full(self) -> Bool { @radius() >= tallest - 250 }
 
 // The mean height of the piles.
 pub fn Cloud.radius(self) -> Int { @piles.sum(pile => pile.height) / pile_count }
+
+pub type Density = lollipop | dense | airy
+
+// This goes by the mean loft of the wisps.
+pub fn Cloud.density(self) -> Density {
+  match @piles.sum(pile => pile.height) / max(@milligrams, 1) {
+    ..=24 => :lollipop
+    ..=44 => :dense
+    else => :airy
+  }
+}

@@ -25,17 +25,45 @@ pub fn layered_cloud(flavors: [Flavor]) -> Cloud {
 
 // A cloud with the given number of wisps in each pile.
 pub fn shaped_cloud(loft: Loft, size_of: fn(PileId) -> Int) -> Cloud {
-  sizes = List.filled_by(pile_count, id => size_of(id))
+  piled_cloud(loft, id => List.filled(size_of(id), Flavor.cherry))
+}
+
+// A cloud with these piles, which are listed from the inside out. A wisp only slips into a lower
+// pile, so they're all built up level by level, and then cut down to size.
+pub fn piled_cloud(loft: Loft, pile_of: fn(PileId) -> List<Flavor>) -> Cloud {
+  piles = List.filled_by(pile_count, id => pile_of(id))
   var cloud = Cloud()
-  for k in 0..(sizes.max() else 0) * pile_count {
-    _ = cloud.wind(Wisp { ..wisp_of(:cherry), loft }, Spot { pile: k % pile_count, distance: 0 })
+  for level in 0..(piles.map(pile => pile.size).max() else 0) {
+    for id, pile in piles {
+      wisp = Wisp { ..wisp_of(pile.get(level) else :cherry), loft }
+      _ = cloud.wind(wisp, Spot { pile: id, distance: 0 })
+    }
   }
 
-  for id, size in sizes {
-    while cloud.piles[id].wisps.size > size { _ = cloud.peel(id) }
+  for id, pile in piles {
+    while cloud.piles[id].wisps.size > pile.size { _ = cloud.peel(id) }
   }
 
   cloud
+}
+
+// A pile is spelled by its colors' first letters, as in "LLM".
+pub fn spelled(letters: Str) -> List<Flavor> {
+  letters.bytes.map(
+    letter => Flavor.all.first_where(flavor => flavor.label[0] == letter) else panic("no such color")
+  )
+}
+
+// An airy cloud whose piles are all spelled alike.
+pub fn spelled_cloud(letters: Str) -> Cloud { piled_cloud(50, _ => spelled(letters)) }
+
+// A cloud with so many milligrams of each color, which are dealt round the piles in turn.
+pub fn weighed_cloud(amounts: [(Flavor, Int)], loft: Loft = 50) -> Cloud {
+  wisps = amounts.flat_map(((flavor, milligrams)) => [flavor].repeat(milligrams))
+  piled_cloud(
+    loft,
+    id => List.filled_by((wisps.size - id).ceil_div(pile_count), k => wisps[id + k * pile_count]),
+  )
 }
 
 // The halves of a cloud that's wide open.
