@@ -6,6 +6,7 @@ import ./flavor { Flavor }
 import ./shape
 import ./stick { Stick }
 import ./tuft { Tuft }
+import ./wish { Wish }
 
 pub fn wisp_of(flavor: Flavor) -> Wisp {
   Wisp { flavor, form: :thread, loft: 50, fiber: Fiber.molten(0) }
@@ -64,6 +65,17 @@ pub fn weighed_cloud(amounts: [(Flavor, Int)], loft: Loft = 50) -> Cloud {
     loft,
     id => List.filled_by((wisps.size - id).ceil_div(pile_count), k => wisps[id + k * pile_count]),
   )
+}
+
+// A cloud that's all that a customer wishes for. Marbling changes color at each level.
+pub fn cloud_for(wish: Wish) -> Cloud {
+  levels = (wish.grams * 1000).ceil_div(pile_count)
+  pile = List.filled_by(levels, level => match wish.pattern {
+    :layered => wish.colors[level * wish.colors.size / levels]
+    :marbled => wish.colors[level % wish.colors.size]
+  })
+
+  piled_cloud(50, _ => pile)
 }
 
 // The halves of a cloud that's wide open.

@@ -1,0 +1,71 @@
+// An evening's customers: who is at the counter, how long they've waited, and what they've paid.
+import random { Rng }
+import ./cloud { Cloud }
+import ./score { Score, judge, top_price }
+import ./wish { Wish, customers, first_wishes, later_wishes }
+
+// A customer takes this many steps to walk up. After a sale, they first let the buyer move off.
+pub const walking_steps = 90
+const handover_steps = 75
+
+pub const top_till = customers * top_price
+
+// `number` counts the evenings before this one, and `payments` has what each buyer paid. The next
+// customer is `steps_away` from the counter, and then `waited` is their clock. `since_refusal` is
+// in steps too. `best` is the greatest till of any evening that has closed.
+pub type Evening {
+  pub readonly number: Size = 0,
+  pub readonly wishes: List<Wish> = first_wishes,
+  pub readonly payments: List<Int> = [],
+  pub readonly steps_away: Size = walking_steps,
+  pub readonly waited: Size = 0,
+  pub readonly since_refusal: Size? = none,
+  pub readonly best: Int = 0,
+  dice: Rng,
+}
+
+pub fn Evening.new(seed: Int) -> Evening { Evening { dice: random.new(seed) } }
+
+pub fn Evening.till(self) -> Int { @payments.sum() }
+
+pub fn Evening.is_closed(self) -> Bool { @payments.size == customers }
+
+// The order that's showing, if one is.
+pub fn Evening.wish(self) -> Wish? {
+  if @is_closed() or @steps_away > 0 { none } else { @wishes[@payments.size] }
+}
+
+// Counts the customers who came before the next one, on any evening.
+pub fn Evening.customer(self) -> Size { @number * customers + @payments.size }
+
+// What the customer at the counter would make of a cloud.
+pub fn Evening.score_for(self, cloud: Cloud) -> Score? { judge(cloud, try @wish(), @waited) }
+
+// Returns the cloud's score if it's bought.
+pub fn Evening.offer(edit self, cloud: Cloud) -> Score? {
+  score = try @score_for(cloud)
+  if not score.colors {
+    @since_refusal = 0
+    return none
+  }
+
+  @payments.push(score.coins())
+  (@steps_away, @waited, @since_refusal) = (handover_steps + walking_steps, 0, none)
+  if @is_closed() { @best = max(@best, @till()) }
+  score
+}
+
+pub fn Evening.step(edit self, is_clock_running: Bool) {
+  if is_clock_running and @wish() is not none { @waited += 1 }
+  if @steps_away > 0 { @steps_away -= 1 }
+  if @since_refusal is some(steps) { @since_refusal = steps + 1 }
+}
+
+// This does nothing before closing time.
+pub fn Evening.begin_next(edit self) {
+  if not @is_closed() { return }
+  wishes = later_wishes(edit @dice)
+  self = Evening { number: @number + 1, wishes, best: @best, dice: @dice }
+}
+
+pub fn Evening.go_back_to_first(edit self) { self = Evening { best: @best, dice: @dice } }
