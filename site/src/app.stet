@@ -9,7 +9,7 @@ import ./art/stand { Display }
 import ./controls { Controls }
 import ./game { Game }
 import ./pointer
-import ./report { Report, report_on, verdict_on }
+import ./report { Report, last_verdict, report_on }
 import ./rules/cloud
 import ./rules/fiber
 import ./rules/strand
@@ -66,15 +66,15 @@ task play {
 }
 
 fn update(edit visit: Game, seconds: F64) {
-  served_before = visit.world.stand.count
+  served_before = visit.world.sugar.served
   for command in controls.take_commands() { visit.obey(command) }
   if visit.question is some(question) { controls.ask(question) }
   if pointer.hand is some(hand) { visit.move_hand(hand) }
-  visit.world.dial = controls.dial
+  (visit.world.dial, visit.shows_help) = (controls.dial, controls.shows_help)
   visit.advance(seconds)
 
-  if visit.world.stand.count > served_before and visit.world.stand.treats.last() is some(treat) {
-    toasts.show(verdict_on(treat.cloud))
+  if visit.world.sugar.served > served_before and last_verdict(visit) is some(verdict) {
+    toasts.show(verdict)
   }
 }
 

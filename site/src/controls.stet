@@ -11,8 +11,8 @@ import ./rules/heat { Degrees }
 import ./rules/sugar { Tally }
 
 pub var dial: Degrees = heat.ideal
+pub var shows_help = false
 var given: List<Command> = []
-var shows_help = false
 var listener = shortcuts.Listener()
 
 pub fn give(command: Command) { @given.push(command) }
@@ -25,7 +25,8 @@ pub action ask(question: Question) {
 
   is_yes = await dialog.confirm(
     if question.request is :start_afresh { "Start afresh?" } else { "Watch the vendor?" },
-    detail: loss_from(question.request, question.loses_cloud, question.loses_servings),
+    detail: loss_from(question.request, question.loses_cloud, question.loses_servings)
+      + loss_of(question.coins_lost),
     accept: "Go ahead",
     is_destructive: true,
   )
@@ -37,6 +38,14 @@ table loss_from(request: Request, loses_cloud: Bool, loses_servings: Bool) -> St
   _            | true  | true  => "You'll lose the cloud on your stick, and all that you've served."
   _            | true  | false => "You'll lose the cloud on your stick."
   _            | false | _     => "You'll lose all that you've served."
+}
+
+fn loss_of(coins: Int) -> Text {
+  if coins == 0 {
+    ""
+  } else {
+    " You'll also lose the {coins.with_noun("coin", "coins")} in the till."
+  }
 }
 
 type Action = give(Command) | turn_dial(Int) | help
@@ -57,6 +66,7 @@ fn all_shortcuts() -> List<shortcuts.Command<Action>> {
     shortcut("t", "Tear the cloud open", :give(:order(:tear_open))),
     shortcut("b", "Close the cloud", :give(:order(:close))),
     shortcut("s", "Serve the cloud", :give(:order(:serve))),
+    shortcut("n", "Next evening, at closing time", :give(:next_evening)),
     shortcut("v", "Watch the vendor", :give(:request(:call_vendor))),
     shortcut("?", "How to play", :help),
   ]

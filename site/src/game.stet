@@ -1,5 +1,9 @@
-// One visit to the stall: the world, who has the stick, and the clock that drives them.
+// One visit to the stall: the world, its customers, who has the stick, and the clock that drives
+// them.
+import ./rules/buyer { Buyer }
+import ./rules/evening { Evening }
 import ./rules/machine { steps_per_second }
+import ./rules/stand { Treat }
 import ./vendor { Vendor }
 import ./world { Hand, Order, World }
 
@@ -7,6 +11,7 @@ pub type Command =
   | order(Order)
   | move_hand(Hand)
   | take_stick
+  | next_evening
   | request(Request)
   | answer(is_yes: Bool)
 
@@ -14,16 +19,19 @@ pub type Command =
 pub type Request = call_vendor | start_afresh
 
 // A request that's waiting, and what the visitor would lose by it.
-pub data Question { request: Request, loses_cloud: Bool, loses_servings: Bool }
+pub data Question { request: Request, loses_cloud: Bool, loses_servings: Bool, coins_lost: Int }
 
 // `vendor` is none while the visitor has the stick. `steps_due` carries part of a step from one
 // frame to the next. `hand` is the visitor's, and `grips` has its presses and releases that no step
 // has seen yet, since several may come between two steps. `has_served` is whether the visitor has
-// served a cloud in this world.
+// served a cloud in this world. The newest of the `buyers` is last.
 pub type Game {
   pub world: World,
   pub readonly vendor: Vendor?,
   pub readonly question: Question? = none,
+  pub readonly evening: Evening,
+  pub readonly buyers: List<Buyer> = [],
+  pub shows_help: Bool = false,
   has_served: Bool = false,
   seed: Int,
   steps_due: F64 = 0.25,
@@ -35,7 +43,7 @@ pub type Game {
 const head_start = 11
 
 pub fn Game.new(seed: Int) -> Game {
-  var game = Game { world: World.new(seed), vendor: Vendor.new(seed), seed }
+  var game = Game { world: World.new(seed), vendor: Vendor.new(seed), evening: Evening(seed), seed }
   for _ in 0..head_start * steps_per_second { game.step() }
   game
 }
@@ -67,11 +75,11 @@ pub fn Game.obey(edit self, command: Command) {
     :order(order) => {
       // Anyone may pour while the vendor works, but to handle the cloud is to take it from him.
       if order is not :pour(_) { @take_stick() }
-      if order is :serve and @world.has_cloud() { @has_served = true }
-      @world.obey(order)
+      if order is :serve and @world.has_cloud() { @serve() } else { @world.obey(order) }
     }
     :move_hand(hand) => @move_hand(hand)
     :take_stick => @take_stick()
+    :next_evening => @evening.begin_next()
     :request(request) => {
       @question = @question_for(request)
       if @question is none { @grant(request) }
@@ -80,11 +88,33 @@ pub fn Game.obey(edit self, command: Command) {
   }
 }
 
+// The vendor serves without coming here, so he never sells.
+fn Game.serve(edit self) {
+  @has_served = true
+  customer = @evening.customer()
+  match @evening.offer(@world.sugar.cloud) {
+    some(score) => @buyers.push(Buyer { treat: @world.hand_over(customer), score })
+    none => @world.obey(:serve)
+  }
+}
+
+// The buyer of the last cloud that was served, if it was bought and they haven't gone.
+pub fn Game.last_buyer(self) -> read Buyer? {
+  buyer = try @buyers.last()
+  if @world.stand.treats.any(treat => treat.age < buyer.treat.age) { none } else { buyer }
+}
+
+// The last cloud that was served, until its buyer has gone.
+pub fn Game.last_served(self) -> read Treat? {
+  if @last_buyer() is some(buyer) { buyer.treat } else { @world.stand.treats.last() }
+}
+
 fn Game.question_for(self, request: Request) -> Question? {
   loses_cloud = @vendor is none and @world.has_cloud()
   loses_servings = request is :start_afresh and @has_served
-  if loses_cloud or loses_servings {
-    Question { request, loses_cloud, loses_servings }
+  coins_lost = if request is :start_afresh { @evening.till() } else { 0 }
+  if loses_cloud or loses_servings or coins_lost > 0 {
+    Question { request, loses_cloud, loses_servings, coins_lost }
   } else {
     none
   }
@@ -93,7 +123,10 @@ fn Game.question_for(self, request: Request) -> Question? {
 fn Game.grant(edit self, request: Request) {
   match request {
     :call_vendor => @vendor = Vendor.new(@seed + @world.stand.count)
-    :start_afresh => (@world, @vendor, @has_served) = (@world.afresh(@seed), none, false)
+    :start_afresh => {
+      (@world, @vendor, @has_served, @buyers) = (@world.afresh(@seed), none, false, [])
+      @evening.go_back_to_first()
+    }
   }
 }
 
@@ -118,5 +151,12 @@ pub fn Game.advance(edit self, seconds: F64) {
 fn Game.step(edit self) {
   next = @grips.pop_front() else @hand else @world.hand
   if edit @vendor is some(vendor) { vendor.act(edit @world) } else { @world.hand = next }
+  @evening.step(@is_clock_running())
+  buyer.step(edit @buyers)
   @world.step()
+}
+
+// A customer only counts the time that the visitor could have spent spinning.
+fn Game.is_clock_running(self) -> Bool {
+  @vendor is none and @world.task is :spinning and @question is none and not @shows_help
 }

@@ -11,7 +11,7 @@ test "quick pinches take the same sugar as slow ones, wherever the frames fall" 
   set_time_limit(4m)
   var slow = torn_cloud()
   run(edit slow, 120)
-  var quick = Game { world: slow, vendor: none, seed: 1 }
+  var quick = Game { world: slow, vendor: none, evening: Evening(1), seed: 1 }
   for gesture in gestures {
     at = vec2(0, -22) + vec2(F32(gesture.x) * 2, F32(gesture.y)) / 5
     slow.hand = Hand { at, is_pressed: gesture.is_pressed }
@@ -70,7 +70,9 @@ fn game_with(milligrams: Int) -> Game {
     var world = World.new(seed)
     world.hand = Hand { at: beside_head, is_pressed: true }
     while world.sugar.cloud.milligrams < milligrams { world.step() }
-    if world.sugar.cloud.milligrams == milligrams { return Game { world, vendor: none, seed } }
+    if world.sugar.cloud.milligrams == milligrams {
+      return Game { world, vendor: none, evening: Evening(seed), seed }
+    }
   }
 
   panic("no cloud came to {milligrams} mg")

@@ -55,8 +55,14 @@ fn advice_on_heat(degrees: heat.Degrees) -> Advice? {
   none
 }
 
+// What's said of the last cloud that was served, and of what it earned.
+pub fn last_verdict(visit: Game) -> Text? {
+  verdict = verdict_on(try visit.last_served()?.cloud)
+  if visit.last_buyer() is some(buyer) { "{verdict} {buyer.score.words()}" } else { verdict }
+}
+
 // What's said of a cloud as it's served. Its weight is rounded down.
-pub fn verdict_on(cloud: Cloud) -> Text {
+fn verdict_on(cloud: Cloud) -> Text {
   across = shape.width_of(cloud).round().to_int() else panic("a cloud has no width")
   grams = "{cloud.milligrams / 1000}.{cloud.milligrams % 1000 / 100}"
   "{grams} g, and {across} cm across. {praise(across, cloud.density(), cloud.milligrams)}"

@@ -7,7 +7,7 @@ import ./rules/flavor { Flavor }
 import ./rules/heat { Degrees }
 import ./rules/jars { Jar }
 import ./rules/machine { step_seconds, steps_per_second }
-import ./rules/stand { Stand }
+import ./rules/stand { Stand, Treat }
 import ./rules/stick { Stick }
 import ./rules/sugar { Sugar }
 
@@ -96,9 +96,20 @@ pub fn World.obey(edit self, order: Order) {
 // The next hand is someone else's, so the way to it isn't a stroke.
 pub fn World.change_hands(edit self) { (@hand.is_pressed, @stick.grip) = (false, none) }
 
-// A new stick comes up from under the counter.
 fn World.serve(edit self) {
   @stand.add(@sugar.serve(), @stick, @task.book())
+  @fetch_stick()
+}
+
+// Serves the cloud to a customer, so that it doesn't go on the stand.
+pub fn World.hand_over(edit self, customer: Size) -> Treat {
+  treat = Treat { number: customer, cloud: @sugar.serve(), from: @stick, book: @task.book() }
+  @fetch_stick()
+  treat
+}
+
+// A new stick comes up from under the counter.
+fn World.fetch_stick(edit self) {
   @stick = Stick { at: vec2(@hand.at.x, 80), seed: F32(@dice.below(100)) }
   @task = :spinning
 }

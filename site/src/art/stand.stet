@@ -40,7 +40,7 @@ pub fn draw_moving(edit pass: RenderPass, stage: Stage, stand: Stand) {
 fn candy_for(treat: Treat) -> Candy {
   spot = spots[treat.number % places]
   arrival = smoothstep(0, carrying_steps, F32(treat.age))
-  departure = (F32(treat.sold_for) / carrying_steps).powi(2)
+  departure = (F32(treat.cleared_for) / carrying_steps).powi(2)
   scale = mix(1, 0.42, arrival)
   stick = Stick {
     ..treat.from,

@@ -51,7 +51,8 @@ pub fn piled_cloud(loft: Loft, pile_of: fn(PileId) -> List<Flavor>) -> Cloud {
 // A pile is spelled by its colors' first letters, as in "LLM".
 pub fn spelled(letters: Str) -> List<Flavor> {
   letters.bytes.map(
-    letter => Flavor.all.first_where(flavor => flavor.label[0] == letter) else panic("no such color")
+    letter => Flavor.all.first_where(flavor => flavor.label[0] == letter)
+      else panic("no such color")
   )
 }
 
