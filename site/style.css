@@ -115,9 +115,11 @@ canvas:focus-visible { outline: 2px solid var(--gold); outline-offset: -2px; }
   .toast ~ .toast { display: none; }
 }
 
-/* A phone held sideways has room for one row under the bowl, so the words go up on the awning. */
-@media (min-width: 500px) and (max-width: 1150px) and (max-height: 480px) {
-  .sign { top: 0.3rem; left: 0.5rem; translate: none; }
+/* A phone held sideways has room for one row under the bowl, so the words go up on the awning. So
+   does a window that's too narrow for the full-sized row, and too low for two. */
+@media (min-width: 500px) and (max-width: 1150px) and (max-height: 480px),
+  (min-width: 500px) and (max-width: 839px) and (max-height: 660px) and (orientation: landscape) {
+  .sign { top: 0.3rem; left: 0.5rem; translate: none; font-size: 0.9rem; }
   .books { top: 2.4rem; padding-block: 0.3rem; line-height: 1.25; }
   .advice {
     position: fixed; inset: 0.45rem 0.5rem auto 10.5rem; width: fit-content; margin-inline: auto;
@@ -149,7 +151,7 @@ canvas:focus-visible { outline: 2px solid var(--gold); outline-offset: -2px; }
 }
 
 /* In the narrowest of those, the row only fits with smaller buttons, and the bowl is nearer the figures. */
-@media (min-width: 500px) and (max-width: 559px) and (max-height: 480px) {
+@media (min-width: 500px) and (max-width: 559px) and (orientation: landscape) {
   .books { left: 0.25rem; width: 6.4rem; padding-inline: 0.4rem; font-size: 0.65rem; }
   .sugar { width: 30px; border-width: 2px; }
   .actions button { min-width: 32px; }

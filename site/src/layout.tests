@@ -156,7 +156,7 @@ test "in a window of any size from 320 pixels up, no button or figure is off the
 
 test "in a small window, nothing hides the bowl, and a press at its front takes the stick" {
   set_time_limit(4m)
-  (width, height) = each((320, 568), (375, 553), (540, 320))
+  (width, height) = each((320, 568), (375, 553), (540, 320), (800, 488))
   tab = open_window(width, height)
   wait(300ms)
   expect advice(tab).starts_with("The vendor")
@@ -172,7 +172,8 @@ fn small_windows() -> List<(Int, Int)> {
     width => [0, 30, 60, 90, 120, 150].map(more => (width, width / 2 + 360 + more))
   )
   sideways = [500, 540, 559, 560, 600].flat_map(width => [320, 360].map(height => (width, height)))
-  [(320, 568), (375, 553)] + upright + sideways
+  low = [839, 840].flat_map(width => [488, 660, 661].map(height => (width, height)))
+  [(320, 568), (375, 553), (800, 488)] + upright + sideways + low
 }
 
 fn try_small_windows(tab: BrowserTab) {
