@@ -58,7 +58,7 @@ task play {
 
     update(edit visit, seconds)
     graphics.resize_to_display(canvas, most_pixels: 2_600_000)
-    scene.draw(visit.world, edit display, canvas, pointer.is_on_keys and visit.vendor is none)
+    scene.draw(visit, edit display, canvas, pointer.is_on_keys and visit.vendor is none)
 
     // Figures that changed on every frame would be too quick to read.
     if now - last_report >= 99.0 { (@latest, last_report) = (report_on(visit), now) }

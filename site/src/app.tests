@@ -198,7 +198,7 @@ test "a cloud that's served sets off fireworks, and stays on the stand even if t
   wound = figures(tab)[3]
   take_picture(tab)
   expect not is_blue(color_at(tab, 47.0, -33.0))
-  expect count_beside(tab, -20.0, -43.0, is_bright) == 0
+  expect count_beside(tab, -10.0, -43.0, is_bright) == 0
 
   tab.click("Serve")
   wait(2s)
@@ -207,7 +207,7 @@ test "a cloud that's served sets off fireworks, and stays on the stand even if t
 
   take_picture(tab)
   expect [-46.0, -43.0, -40.0, -37.0].sum(
-    y => count_beside(tab, -20.0, y, is_bright) + count_beside(tab, 0.0, y, is_bright)
+    y => count_beside(tab, -10.0, y, is_bright) + count_beside(tab, 10.0, y, is_bright)
   ) >= 5
 
   tab.lose_gpu(missing_for: 1s)
@@ -289,4 +289,40 @@ test "the ring follows each arrow, Space pinches at it, and the pointer puts it 
   point_at(tab, 10.0, -48.4)
   take_picture(tab)
   expect not has_ring_at(tab, 10.0, -48.4)
+}
+
+// A waiting customer's face is at (-26, -43), and this is the bridge of their nose.
+fn has_customer(tab: BrowserTab) -> Bool {
+  color = color_at(tab, -25.4, -43.0)
+  color.r > 170 and color.r > color.g + 20 and color.g > color.b + 20
+}
+
+fn has_top_hat(tab: BrowserTab) -> Bool {
+  color = color_at(tab, -26.0, -51.5)
+  color.b > color.g > 70 and (color.r - color.g).abs() < 6
+}
+
+fn is_inside_mouth(color: TestColor) -> Bool { color.r > 2 * color.g }
+
+test "a customer walks up, grins at their cloud and carries it off, and another comes" {
+  set_time_limit(6m)
+  tab = open_stall()
+  take_picture(tab)
+  expect not has_customer(tab)
+  point_at(tab, 24.0, 0.0)
+  tab.pointer_down()
+  wait(7s)
+  take_picture(tab)
+  expect has_customer(tab) and not has_top_hat(tab) and not is_pink(color_at(tab, -11.5, -49.0))
+  expect count_below(tab, -25.4, -40.5, is_inside_mouth) <= 2
+
+  tab.press("s")
+  wait(1100ms)
+  take_picture(tab)
+  expect is_pink(color_at(tab, -11.5, -49.0)) and not is_pink(color_at(tab, 47.0, -33.0))
+  expect count_below(tab, -25.0, -40.5, is_inside_mouth) >= 3
+
+  wait(5s)
+  take_picture(tab)
+  expect has_customer(tab) and has_top_hat(tab) and not is_pink(color_at(tab, -11.5, -49.0))
 }

@@ -7,7 +7,7 @@ import shading {
 }
 import ../rules/jars { Jar, home_of }
 import ./head { cup_center }
-import ./paint { Stage, bump, color_of, over, to_ellipse }
+import ./paint { Stage, bump, color_of, over, to_ellipse, to_rounded_box }
 
 // How far the mouth is from the middle of a jar.
 const mouth: F32 = 7.6
@@ -78,9 +78,4 @@ fn glass_color(offset: Vec2, stage: Stage, glass: Glass) -> Rgba {
   color = over(color, sugar, stage.cover(max(outline + 0.5, level)))
   color = over(color, white, shine * stage.cover(outline))
   over(color, lip, stage.cover(to_rounded_box(at - vec2(0, 0.4 - mouth), vec2(3.9, 0.8), 0.6)))
-}
-
-fn to_rounded_box(at: Vec2, half_size: Vec2, corner: F32) -> F32 {
-  past = at.abs() - half_size + corner
-  past.max(Vec2.zero()).length() + min(max(past.x, past.y), 0) - corner
 }

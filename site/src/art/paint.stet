@@ -35,6 +35,11 @@ pub fn to_ellipse(at: Vec2, radii: Vec2) -> F32 {
   (scaled - 1) * scaled / max((at / (radii * radii)).length(), 0.0001)
 }
 
+pub fn to_rounded_box(at: Vec2, half_size: Vec2, corner: F32) -> F32 {
+  past = at.abs() - half_size + corner
+  past.max(Vec2.zero()).length() + min(max(past.x, past.y), 0) - corner
+}
+
 pub fn to_segment(at: Vec2, from: Vec2, to: Vec2) -> F32 {
   along = saturate((at - from).dot(to - from) / (to - from).length_squared())
   (at - from.mix(to, along)).length()

@@ -23,7 +23,7 @@ pub fn Display.update(edit self, stand: Stand) {
     (number, _) => stand.treats.any(treat => treat.number == number and treat.is_still())
   )
   for treat in stand.treats {
-    if treat.is_still() and not @still.has(treat.number) { @still[treat.number] = candy_for(treat) }
+    if treat.is_still() and not @still.has(treat.number) { @still[treat.number] = on_stand(treat) }
   }
 }
 
@@ -33,19 +33,24 @@ pub fn Display.draw_still(self, edit pass: RenderPass, stage: Stage) {
 
 pub fn draw_moving(edit pass: RenderPass, stage: Stage, stand: Stand) {
   for treat in stand.treats {
-    if not treat.is_still() { candy_for(treat).draw(edit pass, stage) }
+    if not treat.is_still() { on_stand(treat).draw(edit pass, stage) }
   }
 }
 
-fn candy_for(treat: Treat) -> Candy {
+fn on_stand(treat: Treat) -> Candy {
   spot = spots[treat.number % places]
+  candy_for(treat, spot, spot.x * 0.001)
+}
+
+// A treat that's at a spot, or on its way there.
+pub fn candy_for(treat: Treat, spot: Vec2, tilt: F32) -> Candy {
   arrival = smoothstep(0, carrying_steps, F32(treat.age))
   departure = (F32(treat.cleared_for) / carrying_steps).powi(2)
   scale = mix(1, 0.42, arrival)
   stick = Stick {
     ..treat.from,
     at: treat.from.at.mix(spot, arrival) - vec2(0, sin(arrival * pi) * 10 + departure * 150),
-    tilt: mix(treat.from.tilt, spot.x * 0.001, arrival),
+    tilt: mix(treat.from.tilt, tilt, arrival),
   }
 
   book = treat.book.map(open => Book { ..open, spread: open.spread * scale })
