@@ -6,6 +6,7 @@ import widgets/dialog
 import widgets/toasts
 import ./art/scene
 import ./art/stand { Display }
+import ./card { Card }
 import ./controls { Controls }
 import ./game { Game }
 import ./pointer
@@ -98,6 +99,7 @@ view Page() {
       <p class="no-gpu">"This page needs WebGPU."</p>
     } else {
       <Controls report={@latest}/>
+      <Card trade={@latest.trade}/>
     }
     <dialog.ConfirmDialog/>
   </main>

@@ -192,6 +192,31 @@ view Help() {
         "The best threads come between {heat.threads_from} and {heat.threads_to} °C."
       </p>
       <p>
+        "Five customers come each evening. Make the cloud on their card and serve it, "
+        "and they pay a coin for each of these."
+      </p>
+      <ul>
+        <li>
+          <strong>"Colors. "</strong>
+          "Each one is at least a tenth of the cloud, and together they're at least four fifths. "
+          "Otherwise the customer refuses it, and waits on."
+        </li>
+        <li>
+          <strong>"Pattern. "</strong>
+          "For layers, pour the inside color first. For marbling, pour both at once."
+        </li>
+        <li><strong>"Weight. "</strong>"If it's too heavy, tear it open and pinch some off."</li>
+        <li><strong>"Airiness. "</strong>"It's neither dense nor a lollipop."</li>
+        <li>
+          <strong>"Time. "</strong>
+          "You have 30 seconds. The clock stops while the cloud is open, the vendor has the stick, "
+          "or a question or this help is up."
+        </li>
+      </ul>
+      <p>
+        "After the fifth sale it's closing time, and you can try for all 25 coins next evening."
+      </p>
+      <p>
         "With the picture focused, the arrow keys move the stick, and Space twirls it. "
         "Once the cloud is torn open, they move a ring, and Space pinches there."
       </p>

@@ -1,9 +1,12 @@
-// What the page says about the world: where the sugar is, and what to try next.
+// What the page says about the world: where the sugar is, how trade is going, and what to try next.
 import ./game { Game }
 import ./rules/cloud { Cloud, Density }
 import ./rules/heat
+import ./rules/machine { steps_per_second }
+import ./rules/score { Score, time_allowed }
 import ./rules/shape
 import ./rules/sugar { Tally }
+import ./rules/wish { Wish }
 import ./world { World }
 
 pub table Advice | text: Str {
@@ -19,8 +22,21 @@ pub table Advice | text: Str {
   full           | "What a cloud! It can't hold any more."
 }
 
+// How the cloud on the stick measures up to an order, and the coins that serving it would earn.
+pub data Progress { wish: Wish, score: Score, seconds_left: Int, coins: Int }
+
+// `customer` counts from 1, and `progress` is none while no order shows.
+pub data Trade {
+  customer: Int = 1,
+  progress: Progress? = none,
+  till: Int = 0,
+  best: Int = 0,
+  is_closed: Bool = false,
+}
+
 pub data Report {
   tally: Tally = Tally {},
+  trade: Trade = Trade {},
   advice: Advice = :watch,
   has_cloud: Bool = false,
   is_tearing: Bool = false,
@@ -31,10 +47,31 @@ pub fn report_on(visit: Game) -> Report {
   (world, has_vendor) = (visit.world, visit.vendor is not none)
   Report {
     tally: world.sugar.tally(),
+    trade: trade_in(visit),
     advice: advice_for(world, has_vendor),
     has_vendor,
     has_cloud: world.has_cloud(),
     is_tearing: world.is_tearing(),
+  }
+}
+
+fn trade_in(visit: Game) -> Trade {
+  Trade {
+    customer: visit.evening.payments.size + 1,
+    progress: progress_in(visit),
+    till: visit.evening.till(),
+    best: visit.evening.best,
+    is_closed: visit.evening.is_closed(),
+  }
+}
+
+fn progress_in(visit: Game) -> Progress? {
+  score = try visit.evening.score_for(visit.world.sugar.cloud)
+  Progress {
+    wish: try visit.evening.wish(),
+    score,
+    seconds_left: max(time_allowed - visit.evening.waited, 0).ceil_div(steps_per_second),
+    coins: if visit.world.has_cloud() { score.coins() } else { 0 },
   }
 }
 
