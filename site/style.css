@@ -151,11 +151,15 @@ canvas:focus-visible { outline: 2px solid var(--gold); outline-offset: -2px; }
   .books { column-gap: 0.3rem; padding-inline: 0.4rem; font-size: 0.65rem; }
 }
 
+/* With no room between the sign and the card, a verdict goes over the sign. */
+@media (max-width: 1150px) and (orientation: portrait) and (max-height: calc(450px + 82vw)) {
+  .toasts { --toasts-inset: 0.4rem 0.5rem auto auto; width: calc(100vw - 1rem); }
+}
+
 /* An upright window has 50vh - 28vw under the bowl. If that's too little, the advice goes above it. */
 @media (max-width: 559px) and (orientation: portrait) and (max-height: calc(440px + 56vw)) {
   .advice { position: fixed; inset: 2.4rem 0.5rem auto; width: fit-content; margin-inline: auto; line-height: 1.1; }
   .controls { bottom: 0.25rem; }
-  .toasts { --toasts-inset: 0.4rem 0.5rem auto auto; width: calc(100vw - 1rem); }
   .toast { min-height: 4rem; }
 }
 

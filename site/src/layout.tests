@@ -1,11 +1,12 @@
 // These tests check where the controls lie over the picture.
 import shading { Vec2, vec2 }
 import test_tabs { BoundingBox, BrowserTab, css, wait }
+import ./art/customers { waiting_place }
 import ./art/paint { camera_for }
 import ./rules/flavor { Flavor }
 import ./rules/jars { home_of }
 import ./rules/machine { bowl_radius, slant }
-import ./visits { advice, figures, open_window }
+import ./visits { advice, card, figures, open_window, serve_four, wind_scoops }
 
 with test_tabs
 
@@ -56,9 +57,13 @@ fn overlaps_ellipse(box: BoundingBox, frame: BoundingBox) -> Bool {
 
 // .controls is a clear box that only places what's in it.
 fn expect_clear_view(tab: BrowserTab) {
+  expect_off_the_machine(tab, "main > :is(h1, p), .controls *, .toast, .order")
+}
+
+fn expect_off_the_machine(tab: BrowserTab, selector: Str) {
   opening = box_round(tab, Vec2.zero(), vec2(1, slant) * bowl_radius)
   glasses = Flavor.all.map(flavor => box_round(tab, home_of(flavor), vec2(5.5, 8.5)))
-  for box in tab.bounding_boxes(css("main > :is(h1, p), .controls *, .toast")) {
+  for box in tab.bounding_boxes(css(selector)) {
     expect not overlaps_ellipse(box, opening)
     expect not glasses.any(glass => glass.overlaps(box))
   }
@@ -71,7 +76,7 @@ fn expect_room_for_fingers(tab: BrowserTab, least: F64) {
   expect controls.size == 11
   for box in controls { expect box.width >= least and box.height >= least }
 
-  boxes = controls + tab.bounding_boxes(css(".sign, .books, .advice"))
+  boxes = controls + tab.bounding_boxes(css(".sign, .books, .advice, .order"))
   for k, box in boxes {
     expect box.x >= 0.0 and box.x + box.width <= window.width
     expect box.y >= 0.0 and box.y + box.height <= window.height
@@ -127,7 +132,7 @@ test "on a desktop and an upright phone, the controls leave the bowl and jars cl
 
 fn expect_all_in_window(tab: BrowserTab, width: Int, height: Int) {
   tab.resize(width, height)
-  for box in tab.bounding_boxes(css(".sign, .controls *")) {
+  for box in tab.bounding_boxes(css(".sign, .controls *, .order")) {
     expect box.x >= 0.0 and box.x + box.width <= F64(width)
     expect box.y >= 0.0 and box.y + box.height <= F64(height)
   }
@@ -140,6 +145,13 @@ test "on a small upright phone, no button or figure is off the edge" {
   expect_all_in_window(tab, 320, 568)
 }
 
+// These lie on both sides of each size at which the layout changes.
+fn any_windows() -> List<(Int, Int)> {
+  [320, 344, 360, 389, 390, 499, 500, 559, 560, 768, 1150, 1151].flat_map(
+    width => [320, 480, 481, 1200].map(height => (width, height))
+  )
+}
+
 test "in a window of any size from 320 pixels up, no button or figure is off the edge" {
   set_time_limit(6m)
   tab = open_window(320, 568)
@@ -148,10 +160,7 @@ test "in a window of any size from 320 pixels up, no button or figure is off the
   wait(300ms)
   expect tab.is_visible("Close it") and figures(tab)[5] >= 10_000
 
-  // These lie on both sides of each size at which the layout changes.
-  for width in [320, 344, 360, 389, 390, 499, 500, 559, 560, 768, 1150, 1151] {
-    for height in [320, 480, 481, 1200] { expect_all_in_window(tab, width, height) }
-  }
+  for (width, height) in any_windows() { expect_all_in_window(tab, width, height) }
 }
 
 test "in a small window, nothing hides the bowl, and a press at its front takes the stick" {
@@ -209,4 +218,79 @@ test "in any small window, the controls fit a finger and leave the bowl clear, w
   wait(500ms)
   expect figures(tab)[3] < 400
   try_small_windows(tab)
+}
+
+fn is_inside(inner: BoundingBox, outer: BoundingBox) -> Bool {
+  outer.x <= inner.x
+    and inner.x + inner.width <= outer.x + outer.width
+    and outer.y <= inner.y
+    and inner.y + inner.height <= outer.y + outer.height
+}
+
+// The card is whole, with no line under 12 pixels high, and covers nothing that matters.
+fn expect_room_for_card(tab: BrowserTab) {
+  expect_off_the_machine(tab, ".order")
+  frame = tab.bounding_box(css(".order"))
+  expect is_inside(frame, tab.bounding_box(css("canvas")))
+  expect not tab.bounding_boxes(css(".sign, .dock, .books, .advice, .toast"))
+    .any(box => box.overlaps(frame))
+
+  parts = tab.bounding_boxes(css(".order :is(.pair > *, .cut, .headline, li, .best, button)"))
+  for k, part in parts {
+    expect is_inside(part, frame) and part.height >= 12.0
+    expect not parts[..k].any(other => other.overlaps(part))
+  }
+
+  if tab.is_visible("Next evening") {
+    button = tab.bounding_box("Next evening")
+    expect min(button.width, button.height) >= 28.0
+  }
+}
+
+// The face is from the brows to the chin.
+fn expect_clear_face(tab: BrowserTab) {
+  face = box_round(tab, waiting_place + vec2(0, 1.5), vec2(6, 4.5))
+  expect is_inside(face, tab.bounding_box(css("canvas")))
+  expect not tab.bounding_boxes(css(".sign, .dock, .books, .advice, .toast, .order"))
+    .any(box => box.overlaps(face))
+}
+
+// Some of `any_windows` are too small for even the controls to leave the bowl clear.
+fn try_card_everywhere(tab: BrowserTab) {
+  for (width, height) in small_windows()
+      + sideways_phones
+      + [(390, 800), (1280, 760), (1280, 800)] {
+    tab.resize(width, height)
+    expect_room_for_card(tab)
+    expect_clear_view(tab)
+    expect_clear_face(tab)
+    books = tab.bounding_box(css(".books"))
+    expect not tab.bounding_boxes(css(".dock, .advice, .toast")).any(box => box.overlaps(books))
+  }
+
+  for (width, height) in any_windows() {
+    tab.resize(width, height)
+    expect_room_for_card(tab)
+  }
+}
+
+test "at each size, the longest order, a long verdict and closing time leave the stall clear" {
+  set_time_limit(10m)
+  tab = open_window(640, 488)
+  tab.click("Start afresh")
+  serve_four(tab)
+  expect card(tab)[..3]
+    == ["Customer 5 of 5", "Till: 19", "Cherry inside lemon inside blueberry, 7 to 8 g."]
+  try_card_everywhere(tab)
+
+  // Stubs that are poured the wrong way round miss all the points that a buyer can name.
+  tab.resize(640, 488)
+  tab.type("Heat", "158")
+  wind_scoops(tab, ["4", "2", "1"])
+  wait(10s)
+  tab.press("s")
+  wait(300ms)
+  expect tab.has_text(css(".toast"), "dense. 1 coin. Missed: pattern, weight, airiness, time.")
+  expect card(tab) == ["Closing time! The till has 20 of 25.", "Best evening: 20", "Next evening"]
+  try_card_everywhere(tab)
 }
