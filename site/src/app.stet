@@ -12,6 +12,7 @@ import ./game { Game }
 import ./pointer
 import ./report { Report, last_verdict, report_on }
 import ./rules/cloud
+import ./rules/evening
 import ./rules/fiber
 import ./rules/strand
 import ./rules/winding
@@ -21,6 +22,9 @@ claim never uses fiber.Fiber.molten except [strand.Strand.extrude]
 
 // Sugar only gets into a cloud by reeling, which proves that the speck itself is touching.
 claim never uses cloud.Cloud.wind except [winding.reel]
+
+// Customers only pay for a cloud that the visitor serves, which takes it off the stick.
+claim never uses evening.Evening.offer except [game.Game.obey]
 
 // The game only hears a yes that the visitor gave.
 claim before controls.give(command) { command is not :answer(true) or dialog.confirm returned true }

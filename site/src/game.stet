@@ -70,6 +70,39 @@ pub fn Game.obey(edit self, command: Command) {
     identical((@world, @vendor), (old @world, old @vendor))
   }
 
+  // A payment is for the cloud that was on the stick, which goes to its buyer and nowhere else.
+  // That leaves the stick bare, so the cloud can't be sold again.
+  spec paid = old @evening.payments
+  spec cloud = old @world.sugar.cloud
+  claim if @evening.payments.size > paid.size {
+    command is :order(:serve)
+      and old @evening.score_for(cloud) is some(score)
+      and score.colors
+      and @evening.payments == paid + [score.coins()]
+      and @buyers.last() is some(buyer)
+      and identical(buyer.treat.cloud, cloud)
+      and identical(@world.stand, old @world.stand)
+      and @world.sugar.cloud.milligrams == 0
+      and @world.sugar.served == old @world.sugar.served + cloud.milligrams
+  }
+
+  // A cloud in the colors of the order that's showing is always bought.
+  claim if command is :order(:serve)
+      and old @question is none
+      and cloud.milligrams >= 400
+      and old @evening.score_for(cloud) is some(score)
+      and score.colors {
+    @evening.payments.size > paid.size
+  }
+
+  // The till is only emptied for the next evening, or once the visitor has agreed.
+  spec moves_on = command is :next_evening and old @evening.is_closed()
+  claim @evening.payments.size > paid.size
+    or @evening.payments == paid
+    or (@evening.payments.is_empty() and (agrees or moves_on))
+  claim @evening.best >= old @evening.best
+  claim if command is :next_evening { identical(@world, old @world) }
+
   if @question is not none and command is not :move_hand(_) | :answer(_) { return }
   match command {
     :order(order) => {
@@ -141,6 +174,9 @@ pub fn Game.move_hand(edit self, hand: Hand) {
 
 // Steps are all the same length. A hidden tab gets no frames, so the gap is limited.
 pub fn Game.advance(edit self, seconds: F64) {
+  // Neither time nor the vendor changes the till.
+  claim @evening.payments == old @evening.payments and @evening.best == old @evening.best
+
   @steps_due = min(@steps_due + seconds * steps_per_second, 6.25)
   while @steps_due >= 1.0 {
     @step()
@@ -149,6 +185,13 @@ pub fn Game.advance(edit self, seconds: F64) {
 }
 
 fn Game.step(edit self) {
+  claim if old @vendor is not none
+      or old @world.task is not :spinning
+      or @question is not none
+      or @shows_help {
+    @evening.waited == old @evening.waited
+  }
+
   next = @grips.pop_front() else @hand else @world.hand
   if edit @vendor is some(vendor) { vendor.act(edit @world) } else { @world.hand = next }
   @evening.step(@is_clock_running())

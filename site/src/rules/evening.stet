@@ -1,7 +1,7 @@
 // An evening's customers: who is at the counter, how long they've waited, and what they've paid.
 import random { Rng }
 import ./cloud { Cloud }
-import ./score { Score, judge, top_price }
+import ./score { Score, is_in_colors, judge, top_price }
 import ./wish { Wish, customers, first_wishes, later_wishes }
 
 // A customer takes this many steps to walk up. After a sale, they first let the buyer move off.
@@ -23,6 +23,11 @@ pub type Evening {
   pub readonly best: Int = 0,
   dice: Rng,
 }
+  claim @wishes.size == 5 and @payments.size <= 5
+  claim every coins in @payments { 1 <= coins <= 5 }
+  claim if @payments.size == 5 { @best >= @payments.sum() }
+  claim every method except [offer, begin_next, go_back_to_first] { @payments == old @payments }
+  claim every method except [offer] { @best == old @best }
 
 pub fn Evening.new(seed: Int) -> Evening { Evening { dice: random.new(seed) } }
 
@@ -43,6 +48,24 @@ pub fn Evening.score_for(self, cloud: Cloud) -> Score? { judge(cloud, try @wish(
 
 // Returns the cloud's score if it's bought.
 pub fn Evening.offer(edit self, cloud: Cloud) -> Score? {
+  // Only the customer at the counter buys, and only in their own colors. They pay once, and go.
+  claim (result is not none) == (old @wish() is some(wish) and is_in_colors(cloud, wish.colors))
+  claim if result is some(score) {
+    result == old @score_for(cloud)
+      and @payments == old @payments + [score.coins()]
+      and @wish() is none
+  } else {
+    @payments == old @payments and @wish() == old @wish() and @waited == old @waited
+  }
+
+  claim @best == if @is_closed() { max(old @best, @till()) } else { old @best }
+
+  // Nobody pays for a bare stick, or for a cloud that lacks a color that they asked for.
+  claim if @till() != old @till() {
+    cloud.milligrams > 0
+      and every flavor in @wishes[old @payments.size].colors { cloud.amount(:color(flavor)) > 0 }
+  }
+
   score = try @score_for(cloud)
   if not score.colors {
     @since_refusal = 0
@@ -50,8 +73,8 @@ pub fn Evening.offer(edit self, cloud: Cloud) -> Score? {
   }
 
   @payments.push(score.coins())
+  if @payments.size == customers { @best = max(@best, @payments.sum()) }
   (@steps_away, @waited, @since_refusal) = (handover_steps + walking_steps, 0, none)
-  if @is_closed() { @best = max(@best, @till()) }
   score
 }
 
@@ -63,9 +86,15 @@ pub fn Evening.step(edit self, is_clock_running: Bool) {
 
 // This does nothing before closing time.
 pub fn Evening.begin_next(edit self) {
+  claim if old @is_closed() { @payments.is_empty() } else { identical(self, old self) }
+
   if not @is_closed() { return }
   wishes = later_wishes(edit @dice)
   self = Evening { number: @number + 1, wishes, best: @best, dice: @dice }
 }
 
-pub fn Evening.go_back_to_first(edit self) { self = Evening { best: @best, dice: @dice } }
+pub fn Evening.go_back_to_first(edit self) {
+  claim @payments.is_empty() and @wishes == first_wishes
+
+  self = Evening { best: @best, dice: @dice }
+}

@@ -1,5 +1,5 @@
 // How a customer judges a cloud, and what they pay for it.
-import ./cloud { Cloud, Pile }
+import ./cloud { Cloud, Pile, Wisp }
 import ./flavor { Flavor }
 import ./machine { steps_per_second }
 import ./wish { Wish }
@@ -29,14 +29,69 @@ pub const top_price = 5
 
 // A cloud that's in the wrong colors is refused.
 pub fn Score.coins(self) -> Int {
+  claim result
+    == if @colors {
+      1 + Int(@pattern) + Int(@weight) + Int(@airiness) + Int(@time)
+    } else {
+      0
+    }
+
   if @colors { Point.all.count(point => @meets(point)) } else { 0 }
 }
 
 // In steps.
 pub const time_allowed = 30 * steps_per_second
 
+// Each color is at least a tenth of the cloud, and together they're at least four fifths.
+pub spec fn is_in_colors(cloud: Cloud, colors: [Flavor]) -> Bool {
+  cloud.milligrams > 0
+    and (every flavor in colors { 10 * cloud.amount(:color(flavor)) >= cloud.milligrams })
+    and 5 * colors.sum(flavor => cloud.amount(:color(flavor))) >= 4 * cloud.milligrams
+}
+
+// Some wisps of the two colors share a pile, and the inner one is underneath in at least three
+// quarters of those pairs.
+spec fn is_layered(cloud: Cloud, inner: Flavor, outer: Flavor) -> Bool {
+  pairs = cloud.piles.sum(
+    pile => pile.wisps.count(wisp => wisp.flavor == inner)
+      * pile.wisps.count(wisp => wisp.flavor == outer)
+  )
+  pairs > 0 and 4 * cloud.piles.sum(pile => underneath(pile.wisps, inner, outer)) >= 3 * pairs
+}
+
+spec fn underneath(wisps: [Wisp], inner: Flavor, outer: Flavor) -> Int {
+  range_list(0, wisps.size).sum(k => if wisps[k].flavor == outer {
+    wisps[..k].count(wisp => wisp.flavor == inner)
+  } else {
+    0
+  })
+}
+
+// Some wisps lie directly on another, and at least a third of those differ from it.
+spec fn is_mixed(cloud: Cloud) -> Bool {
+  stacked = cloud.piles.sum(pile => if pile.wisps.is_empty() { 0 } else { pile.wisps.size - 1 })
+  stacked > 0 and 3 * cloud.piles.sum(pile => unlike_below(pile.wisps)) >= stacked
+}
+
+spec fn unlike_below(wisps: [Wisp]) -> Int {
+  range_list(0, wisps.size).count(k => k > 0 and wisps[k].flavor != wisps[k - 1].flavor)
+}
+
 // `waited` is the number of steps on the customer's clock.
 pub fn judge(cloud: Cloud, wish: Wish, waited: Int) -> Score {
+  claim result.colors == is_in_colors(cloud, wish.colors)
+  claim result.pattern == match wish.pattern {
+    :layered => every k in 1..wish.colors.size {
+      is_layered(cloud, wish.colors[k - 1], wish.colors[k])
+    }
+    :marbled => is_mixed(cloud)
+  }
+
+  claim result.weight == (1000 * wish.grams <= cloud.milligrams <= 1000 * wish.grams + 1000)
+  claim result.airiness
+    == (cloud.milligrams > 0 and cloud.piles.sum(pile => pile.height) >= 45 * cloud.milligrams)
+  claim result.time == (waited <= 30 * 60)
+
   Score {
     colors: has_colors(cloud, wish.colors),
     pattern: match wish.pattern {
@@ -50,15 +105,24 @@ pub fn judge(cloud: Cloud, wish: Wish, waited: Int) -> Score {
 }
 
 fn has_colors(cloud: Cloud, colors: [Flavor]) -> Bool {
-  amounts = colors.map(flavor => cloud.piles.sum(pile => count_in(pile, flavor)))
+  claim result == is_in_colors(cloud, colors)
+
   cloud.milligrams > 0
-    and amounts.all(amount => amount * 10 >= cloud.milligrams)
-    and amounts.sum() * 5 >= cloud.milligrams * 4
+    and colors.all(flavor => milligrams_of(cloud, flavor) * 10 >= cloud.milligrams)
+    and colors.sum(flavor => milligrams_of(cloud, flavor)) * 5 >= cloud.milligrams * 4
+}
+
+fn milligrams_of(cloud: Cloud, flavor: Flavor) -> Int {
+  claim result == cloud.amount(:color(flavor))
+
+  cloud.piles.sum(pile => count_in(pile, flavor))
 }
 
 fn count_in(pile: Pile, flavor: Flavor) -> Int { pile.wisps.count(wisp => wisp.flavor == flavor) }
 
 fn has_layers(cloud: Cloud, colors: [Flavor]) -> Bool {
+  claim result == every k in 1..colors.size { is_layered(cloud, colors[k - 1], colors[k]) }
+
   for k in 1..colors.size {
     if not lies_inside(cloud, colors[k - 1], colors[k]) { return false }
   }
@@ -67,12 +131,18 @@ fn has_layers(cloud: Cloud, colors: [Flavor]) -> Bool {
 }
 
 fn lies_inside(cloud: Cloud, inner: Flavor, outer: Flavor) -> Bool {
+  claim result == is_layered(cloud, inner, outer)
+
   pairs = cloud.piles.sum(pile => count_in(pile, inner) * count_in(pile, outer))
-  pairs > 0 and cloud.piles.sum(pile => pairs_in_order(pile, inner, outer)) * 4 >= pairs * 3
+  in_order = cloud.piles.sum(pile => pairs_in_order(pile, inner, outer))
+  prove in_order == cloud.piles.sum(pile => underneath(pile.wisps, inner, outer))
+  pairs > 0 and in_order * 4 >= pairs * 3
 }
 
 // The pairs of wisps in which the inner color is underneath.
 fn pairs_in_order(pile: Pile, inner: Flavor, outer: Flavor) -> Int {
+  claim result == underneath(pile.wisps, inner, outer)
+
   var below = 0, pairs = 0
   for wisp in pile.wisps {
     if wisp.flavor == outer { pairs += below }
@@ -83,12 +153,16 @@ fn pairs_in_order(pile: Pile, inner: Flavor, outer: Flavor) -> Int {
 }
 
 fn is_marbled(cloud: Cloud) -> Bool {
+  claim result == is_mixed(cloud)
+
   stacked = cloud.piles.sum(pile => max(pile.wisps.size - 1, 0))
   stacked > 0 and cloud.piles.sum(changes_in) * 3 >= stacked
 }
 
 // The wisps that lie directly on one of another color.
 fn changes_in(pile: Pile) -> Int {
+  claim result == unlike_below(pile.wisps)
+
   var changes = 0
   for k in 1..pile.wisps.size {
     if pile.wisps[k].flavor != pile.wisps[k - 1].flavor { changes += 1 }

@@ -20,6 +20,8 @@ pub const first_wishes: List<Wish> = [
 
 // A later evening has the same wishes, shuffled and in new colors.
 pub fn later_wishes(edit dice: Rng) -> List<Wish> {
+  claim result.size == customers
+
   var wishes = first_wishes
   dice.shuffle(edit wishes)
   for edit wish in wishes { wish.colors = dice.sample(Flavor.all, wish.colors.size) }
