@@ -141,10 +141,11 @@ test "closing time gives the till and the best, and then the next evening can be
   expect card(tab)[..2] == ["Customer 1 of 5", "Till: 0"] and figures(tab) == before
 }
 
-test "the help explains the customers" {
+test "the help opens at its top, and explains the customers" {
   set_time_limit(4m)
   tab = open_stall()
   tab.click("How to play")
+  expect tab.bounding_box(css("dialog h2")).y > 0.0
   expect tab.has_text(css("dialog"), "Five customers come each evening.")
   expect tab.texts(css("dialog li strong"))
     == ["Colors.", "Pattern.", "Weight.", "Airiness.", "Time."]

@@ -185,7 +185,8 @@ view Entry(label: Str, milligrams: Int) {
 view Help() {
   <dialog.Dialog aria-label="How to play" on.close={@shows_help = false}>
     <div class="stack">
-      <h2>"Spin a Sugar Cloud"</h2>
+      // The focus would otherwise go to the button, and scroll the rules out of sight.
+      <h2 tabindex="-1" autofocus>"Spin a Sugar Cloud"</h2>
       <p>
         "Pour some sugar, and hold the stick down among the threads to twirl it. "
         "Move slowly, and the cloud grows large and airy. "
