@@ -313,16 +313,16 @@ test "a customer walks up, grins at their cloud and carries it off, and another 
   tab.pointer_down()
   wait(7s)
   take_picture(tab)
-  expect has_customer(tab) and not has_top_hat(tab) and not is_pink(color_at(tab, -11.5, -49.0))
+  expect has_customer(tab) and not has_top_hat(tab) and not is_pink(color_at(tab, -10.5, -49.0))
   expect count_below(tab, -25.4, -40.5, is_inside_mouth) <= 2
 
   tab.press("s")
   wait(1100ms)
   take_picture(tab)
-  expect is_pink(color_at(tab, -11.5, -49.0)) and not is_pink(color_at(tab, 47.0, -33.0))
+  expect is_pink(color_at(tab, -10.5, -49.0)) and not is_pink(color_at(tab, 47.0, -33.0))
   expect count_below(tab, -25.0, -40.5, is_inside_mouth) >= 3
 
   wait(5s)
   take_picture(tab)
-  expect has_customer(tab) and has_top_hat(tab) and not is_pink(color_at(tab, -11.5, -49.0))
+  expect has_customer(tab) and has_top_hat(tab) and not is_pink(color_at(tab, -10.5, -49.0))
 }

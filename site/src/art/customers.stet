@@ -20,8 +20,8 @@ pub const waiting_place: Vec2 = vec2(-26, -43)
 const shaking_steps = 110
 
 // These are measured from the head.
-const holding_hand: Vec2 = vec2(13.5, 7)
-const held_cloud: Vec2 = vec2(14.5, -4)
+const holding_hand: Vec2 = vec2(14.5, 8)
+const held_cloud: Vec2 = vec2(15.5, -3.5)
 
 // The machine is drawn later, so nobody can cover it.
 pub fn draw(edit pass: RenderPass, stage: Stage, evening: Evening, buyers: [Buyer]) {
@@ -43,7 +43,7 @@ pub fn draw_handovers(edit pass: RenderPass, stage: Stage, buyers: [Buyer]) {
 }
 
 fn candy_of(stage: Stage, buyer: Buyer) -> Candy {
-  candy_for(buyer.treat, place_of(stage, buyer) + held_cloud, 0.09)
+  candy_for(buyer.treat, place_of(stage, buyer) + held_cloud, 0.09, 0.58)
 }
 
 // Someone who's `away` by 1.0 is off the left of the picture, and by -1.0, off the right.

@@ -39,14 +39,14 @@ pub fn draw_moving(edit pass: RenderPass, stage: Stage, stand: Stand) {
 
 fn on_stand(treat: Treat) -> Candy {
   spot = spots[treat.number % places]
-  candy_for(treat, spot, spot.x * 0.001)
+  candy_for(treat, spot, spot.x * 0.001, 0.42)
 }
 
 // A treat that's at a spot, or on its way there.
-pub fn candy_for(treat: Treat, spot: Vec2, tilt: F32) -> Candy {
+pub fn candy_for(treat: Treat, spot: Vec2, tilt: F32, scale_there: F32) -> Candy {
   arrival = smoothstep(0, carrying_steps, F32(treat.age))
   departure = (F32(treat.cleared_for) / carrying_steps).powi(2)
-  scale = mix(1, 0.42, arrival)
+  scale = mix(1, scale_there, arrival)
   stick = Stick {
     ..treat.from,
     at: treat.from.at.mix(spot, arrival) - vec2(0, sin(arrival * pi) * 10 + departure * 150),

@@ -90,7 +90,10 @@ pub fn Evening.begin_next(edit self) {
 
   if not @is_closed() { return }
   wishes = later_wishes(edit @dice)
-  self = Evening { number: @number + 1, wishes, best: @best, dice: @dice }
+
+  // The last buyer may not have moved off yet.
+  steps_away = max(@steps_away, walking_steps)
+  self = Evening { number: @number + 1, wishes, steps_away, best: @best, dice: @dice }
 }
 
 pub fn Evening.go_back_to_first(edit self) {

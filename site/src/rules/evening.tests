@@ -62,7 +62,7 @@ test "only an evening that closes can be the best, and nothing forgets it" {
   serve_all(edit evening, 3)
   evening.begin_next()
   expect evening.till() == 0 and evening.best == 22 and evening.wishes != first_wishes
-  expect evening.customer() == 5
+  expect evening.customer() == 5 and evening.steps_away > walking_steps
 
   serve_all(edit evening, 1)
   evening.go_back_to_first()
