@@ -1,7 +1,7 @@
 // These tests sell clouds in a whole game, with only a visitor's controls and no page.
 import shading { direction }
 import ./game { Command, Game }
-import ./report { last_verdict }
+import ./report { last_verdict, report_on }
 import ./rules/flavor { Flavor }
 import ./rules/machine { flatten, step_seconds }
 import ./rules/score { Score }
@@ -250,4 +250,41 @@ test "a gentle hand earns 25 of 25, which stays the best through later evenings"
   pass(edit game, 1801)
   for _ in 0..5 { _ = fill_order(edit game) }
   expect game.evening.is_closed() and game.evening.till() < 25 and game.evening.best == 25
+}
+
+// Whatever a visitor might do next. A scoop is of the first color in the order that shows.
+// A hand is only moved by twirling and letting go, since a generated place may not be a number.
+type Act = give(Command) | scoop | twirl(steps: u8)
+
+test "whatever a visitor does, the till has just what the verdicts said, and the sugar adds up" (
+  acts: [Act; 24],
+) {
+  set_time_limit(4m)
+  var game = fresh_game(), till = 0, buyers = 0
+  wind_to(edit game, 500)
+  for act in acts[..] + [Act.give(:answer(false)), :give(:order(:serve))] {
+    before = game.world.sugar.tally()
+    (on_counter, question) = (game.world.stand.count, game.question)
+    match act {
+      :give(:move_hand(_)) => let_go(edit game)
+      :give(command) => game.obey(command)
+      :scoop => game.obey(:order(:pour(game.evening.wish()?.colors[0] else :grape)))
+      :twirl(steps) => circle(edit game, steps)
+    }
+
+    after = game.world.sugar.tally()
+    if act is :give(:answer(true)) and question?.request is some(:start_afresh) {
+      expect question?.coins_lost == till
+      (till, buyers) = (0, 0)
+    } else if after.served > before.served and game.world.stand.count == on_counter {
+      verdict = last_verdict(game) else panic("no verdict")
+      till += (verdict.cut_text(" coin").0.cut_last(' ').1 else "").to_int() else panic("{verdict}")
+      buyers += 1
+      expect after.served == before.served + before.cloud and after.cloud == 0
+    }
+
+    trade = report_on(game).trade
+    expect trade.till == till and trade.customer == buyers + 1
+    expect after.cup + after.air + after.bowl + after.cloud + after.served == after.poured
+  }
 }

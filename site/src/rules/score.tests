@@ -130,3 +130,14 @@ test "a customer's score agrees with a plain model, for clouds with three kinds 
       == plain_score(piles, loft, wish, waited)
   }
 }
+
+// The page judges the cloud ten times a second.
+test "the heaviest cloud that a stick can hold is judged like any other" {
+  set_time_limit(2m)
+  layers = first_wishes[4].colors.flat_map(flavor => [flavor].repeat(54))
+  cloud = piled_cloud(14, _ => layers)
+  expect cloud.milligrams == 69_984
+  for _ in 0..100 {
+    expect said_by(5, cloud) == "3 coins. Missed: weight, airiness."
+  }
+}
