@@ -1,4 +1,5 @@
 import ../rules/helpers { cloud_for, weighed_cloud }
+import ../rules/score { Score }
 import ../rules/stand { Treat }
 import ../rules/stick { Stick }
 import ./paint { camera_for }
@@ -55,4 +56,20 @@ test "in a window of any shape, customers come from out of sight, and go out of 
 
   expect leaving_customer(stage, Buyer { treat, score })
     .all(cutout => cutout.at.x - cutout.size.x > edge)
+}
+
+test "a buyer is pleased from 3 coins up, and delighted at 5" {
+  treat = Treat { number: 0, cloud: weighed_cloud([]), from: Stick { at: Vec2.zero() }, book: none }
+  coins = each(1..=5)
+  score = Score {
+    colors: true,
+    pattern: coins > 1,
+    weight: coins > 2,
+    airiness: coins > 3,
+    time: coins > 4,
+  }
+
+  buyer = Buyer { treat, score }
+  expect mood_of(buyer) == [Mood.let_down, :let_down, :pleased, :pleased, :pleased][coins - 1]
+  expect is_delighted(buyer) == (coins == 5)
 }
