@@ -86,7 +86,7 @@ canvas:focus-visible { outline: 2px solid var(--gold); outline-offset: -2px; }
   display: grid; grid-template-columns: auto 1fr; align-items: center; gap: 0.3em 0;
   width: var(--card-width); padding: 0.5em 0.7em;
   border: 1px solid var(--gold); border-radius: 0.7em; background: rgb(24 12 36 / 0.92); color: var(--cream);
-  font-size: clamp(0.6875rem, min(3.2vh, 1.6vw), 0.9rem); line-height: 1.2;
+  font-size: clamp(0.6875rem, min(3.2vh, 1.6vw, var(--card-width) / 15), 0.9rem); line-height: 1.2;
   pointer-events: none; user-select: none;
 }
 .order > * { grid-column: 1 / -1; margin: 0; }
@@ -156,6 +156,11 @@ canvas:focus-visible { outline: 2px solid var(--gold); outline-offset: -2px; }
   .toasts { --toasts-inset: 0.4rem 0.5rem auto auto; width: calc(100vw - 1rem); }
 }
 
+/* One that's nearly square has no room over the customer, so the card goes to their right. */
+@media (min-width: 560px) and (max-width: 1150px) and (orientation: portrait) and (max-height: calc(325px + 76vw)) {
+  .order { inset: max(3.8rem, 7vw) 0.5rem auto auto; width: min(54vw, 27em); }
+}
+
 /* An upright window has 50vh - 28vw under the bowl. If that's too little, the advice goes above it. */
 @media (max-width: 559px) and (orientation: portrait) and (max-height: calc(440px + 56vw)) {
   .advice { position: fixed; inset: 2.4rem 0.5rem auto; width: fit-content; margin-inline: auto; line-height: 1.1; }
@@ -163,8 +168,8 @@ canvas:focus-visible { outline: 2px solid var(--gold); outline-offset: -2px; }
   .toast { min-height: 4rem; }
 }
 
-/* Under 500 pixels wide and too short for that, the card takes the top right corner, and the rest
-   keeps to its left or under it. */
+/* In a narrow window with no room over the customer, the card takes the top right corner, and the
+   rest keeps to its left or under it. */
 @media (max-width: 559px) and (orientation: portrait) and (max-height: calc(262px + 76vw)),
   (max-width: 499px) and (orientation: landscape) {
   .sign { top: 0.25rem; left: 0.25rem; translate: none; padding-inline: 0.5em; font-size: 0.7rem; }

@@ -33,6 +33,8 @@ fn headline_for(trade: Trade) -> Text {
   trade.progress?.wish.words() else "Here comes a customer…"
 }
 
+fn earnings(coins: Int) -> Text { if coins == 0 { "nothing" } else { coins.with_noun("coin", "coins") } }
+
 view Points(progress: Progress) {
   <ul class="points">
     for point in Point.all {
@@ -49,12 +51,13 @@ view Points(progress: Progress) {
   <p class="pair outlook">
     <span class="number" role="timer">"{progress.seconds_left} s left"</span>
     <strong>
-      "Earns {if progress.coins == 0 { "nothing" } else { progress.coins.with_noun("coin", "coins") }}"
+      "Earns {earnings(progress.coins)}"
       <span class="sr-only">" if served now"</span>
     </strong>
   </p>
 }
 
+// A scalloped outline, about 36 units across.
 const puff = "M0-17q6-4 9 2q7 0 6 6q6 4 2 9q4 6-2 9q0 7-6 6q-4 6-9 2q-6 4-9-2q-7 0-6-6q-6-4-2-9q-4-6 2-9q0-7 6-6q4-6 9-2"
 
 // The cloud is cut open, so each layer is a smaller puff on top of the one outside it.

@@ -255,6 +255,10 @@ fn expect_clear_face(tab: BrowserTab) {
     .any(box => box.overlaps(face))
 }
 
+const squarish_windows = [
+  (560, 560), (560, 752), (800, 850), (900, 850), (1150, 1150), (1200, 1300),
+]
+
 // Some of `any_windows` are too small for even the controls to leave the bowl clear.
 fn try_card_everywhere(tab: BrowserTab) {
   for (width, height) in small_windows()
@@ -271,6 +275,12 @@ fn try_card_everywhere(tab: BrowserTab) {
   for (width, height) in any_windows() {
     tab.resize(width, height)
     expect_room_for_card(tab)
+  }
+
+  for (width, height) in squarish_windows {
+    tab.resize(width, height)
+    expect_room_for_card(tab)
+    expect_clear_face(tab)
   }
 }
 
