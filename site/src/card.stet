@@ -33,7 +33,9 @@ fn headline_for(trade: Trade) -> Text {
   trade.progress?.wish.words() else "Here comes a customer…"
 }
 
-fn earnings(coins: Int) -> Text { if coins == 0 { "nothing" } else { coins.with_noun("coin", "coins") } }
+fn earnings(coins: Int) -> Text {
+  if coins == 0 { "nothing" } else { coins.with_noun("coin", "coins") }
+}
 
 view Points(progress: Progress) {
   <ul class="points">

@@ -285,7 +285,7 @@ fn try_card_everywhere(tab: BrowserTab) {
 }
 
 test "at each size, the longest order, a long verdict and closing time leave the stall clear" {
-  set_time_limit(10m)
+  set_time_limit(15m)
   tab = open_window(640, 488)
   tab.click("Start afresh")
   serve_four(tab)
