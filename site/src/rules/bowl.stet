@@ -1,21 +1,33 @@
 // The sugar that has landed in the bowl.
+import ./fiber { Fiber }
 import ./flavor { Flavor }
 import ./kind { Kind }
-import ./strand { Speck, Strand, amount_in, milligrams_in, weight_of }
+import ./strand { Strand, amount_in, milligrams_in, weight_of }
 
 // With more than this many milligrams lying about, the oldest strands melt into the glaze.
 pub const most_litter = 2400
 
-// The litter is oldest first. `glaze` has the milligrams of each flavor. `melted` has the specks
-// that it was made from, as they were when they melted. That's only for proofs, and isn't stored.
+// A milligram as it was when it joined the glaze. One that came from the cup has no fiber.
+pub data Grain { flavor: Flavor, fiber: Fiber? }
+
+spec fn Grain.is_of(self, kind: Kind) -> Bool {
+  if @fiber is some(spun) { kind.has(@flavor, spun) } else { kind == :color(@flavor) }
+}
+
+// The litter is oldest first. `glaze` has the milligrams of each flavor. `melted` has the grains
+// that it was made from. That's only for proofs, and isn't stored.
 pub type Bowl {
   pub readonly litter: List<Strand> = [],
   pub readonly glaze: [Size; 5] = [0; 5],
-  pub readonly melted: ProofOnly<List<Speck>> = proof_only([]),
+  pub readonly melted: ProofOnly<List<Grain>> = proof_only([]),
 }
   claim every strand in @litter { strand.is_cold() }
   claim every flavor: Flavor {
-    @glaze[Int(flavor)] == @melted.count(speck => speck.flavor == flavor)
+    @glaze[Int(flavor)] == @melted.count(grain => grain.flavor == flavor)
+  }
+  // Nothing ever leaves the glaze.
+  claim every method {
+    every flavor: Flavor { @glaze_of(flavor) >= old @glaze_of(flavor) }
   }
 
 pub fn Bowl.new() -> Bowl { Bowl {} }
@@ -23,7 +35,7 @@ pub fn Bowl.new() -> Bowl { Bowl {} }
 pub spec fn Bowl.weight(self) -> Int { weight_of(@litter) + @glaze.sum() }
 
 pub spec fn Bowl.amount(self, kind: Kind) -> Int {
-  amount_in(@litter, kind) + @melted.count(speck => kind.has(speck.flavor, speck.fiber))
+  amount_in(@litter, kind) + @melted.count(grain => grain.is_of(kind))
 }
 
 pub fn Bowl.milligrams(self) -> Int {
@@ -62,11 +74,22 @@ pub fn Bowl.melt_oldest(edit self) {
     invariant @weight() == old @weight()
 
     match @litter[0].specks.pop() {
-      some(speck) => {
-        @glaze[Int(speck.flavor)] += 1
-        @melted = proof_only(@melted + [speck])
-      }
+      some(speck) => @melt(speck.flavor, speck.fiber)
       none => @litter.remove(0)
     }
   }
 }
+
+// Adds one milligram to the glaze.
+pub fn Bowl.melt(edit self, flavor: Flavor, fiber: Fiber?) {
+  @glaze[Int(flavor)] += 1
+  @melted = proof_only(@melted + [Grain { flavor, fiber }])
+}
+
+pub fn Bowl.melt_strands(edit self, strands: [Strand]) {
+  for strand in strands {
+    for speck in strand.specks { @melt(speck.flavor, speck.fiber) }
+  }
+}
+
+pub fn Bowl.melt_litter(edit self) { @melt_strands(@litter.take()) }

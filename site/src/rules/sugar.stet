@@ -41,7 +41,7 @@ pub type Sugar {
   // The cup holds the newest sugar in the order that it was poured, so the oldest has left first.
   claim @pours.size == @poured and @cup.items() == @pours[@poured - @cup.size..]
   claim every method except [pour] { @pours == old @pours }
-  claim every method except [pour, spin] { @cup.items() == old @cup.items() }
+  claim every method except [pour, spin, wipe] { @cup.items() == old @cup.items() }
   // Each color weighs as much outside the cup as has left it.
   claim every flavor: Flavor {
     @amount(:color(flavor)) == @pours[..@poured - @cup.size].count(grain => grain == flavor)
@@ -50,7 +50,7 @@ pub type Sugar {
   claim every method {
     every length: Length { @amount(:set_at(length)) >= old @amount(:set_at(length)) }
   }
-  claim every method except [gather, serve, pinch] { identical(@cloud, old @cloud) }
+  claim every method except [gather, serve, pinch, wipe] { identical(@cloud, old @cloud) }
   claim every method except [gather] { @air.caught() <= old @air.caught() }
 
 // How much of a kind has been spun, wherever it is now.
@@ -181,6 +181,20 @@ pub fn Sugar.serve(edit self) -> Cloud {
   @served += @cloud.milligrams
   @finished = proof_only(@finished + [@cloud])
   replace(edit @cloud, Cloud())
+}
+
+// Melts all the sugar that hasn't been served into the glaze.
+pub fn Sugar.wipe(edit self) {
+  @bowl.melt_litter()
+  @bowl.melt_strands(replace(edit @air, Air()).strands)
+  while @cup.pop_front() is some(flavor) { @bowl.melt(flavor, none) }
+  for tuft in @tufts.take() {
+    for scrap in tuft.scraps { @bowl.melt(scrap.wisp.flavor, scrap.wisp.fiber) }
+  }
+
+  for pile in replace(edit @cloud, Cloud()).piles {
+    for wisp in pile.wisps { @bowl.melt(wisp.flavor, wisp.fiber) }
+  }
 }
 
 // Pulls a tuft from the part of the cloud that's under the fingers, if any is.

@@ -70,6 +70,21 @@ test "a tuft stays whole between the fingers, and unravels into cold threads onc
   expect sugar.air.strands.all(strand => strand.specks.all(speck => not speck.fiber.is_warm()))
 }
 
+test "a wipe melts the sugar from every place into the glaze, in its own colors" {
+  var sugar = Sugar { poured: 8640, cloud: layered_cloud([:cherry, :mint]) }
+  sugar.pinch([Part { stick: Stick { at: vec2(0, -20) } }], vec2(2, -22))
+  sugar.pour(:lemon, 4000)
+  sugar.pour(:grape, 500)
+  run_machine(edit sugar, each(155, 182, 215), 300)
+  expect sugar.cup.size > 500 and sugar.tufts.size == 1
+  expect sugar.air.milligrams() > 0 and sugar.bowl.litter.size > 0
+
+  sugar.wipe()
+  expect sugar.tally() == Tally { bowl: 13_140, poured: 13_140 }
+  expect sugar.bowl.glaze == [4320, 4000, 4320, 0, 500]
+  expect sugar.air.strands.is_empty() and sugar.tufts.is_empty() and sugar.bowl.litter.is_empty()
+}
+
 // Which part of a cloud is pinched.
 type Side = whole | left | right
 
