@@ -93,6 +93,13 @@ pub fn World.obey(edit self, order: Order) {
   }
 }
 
+// Readies the machine for a new color. This isn't an order, since the vendor never wipes.
+pub fn World.wipe_down(edit self) {
+  @sugar.wipe()
+  for edit jar in @jars { jar.send_back() }
+  @task = :spinning
+}
+
 // The next hand is someone else's, so the way to it isn't a stroke.
 pub fn World.change_hands(edit self) { (@hand.is_pressed, @stick.grip) = (false, none) }
 

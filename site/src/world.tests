@@ -3,9 +3,13 @@ import ./plays {
   Move, Spell, Start, cloud_of_cherry_and, eat_half, fills_up, finished_cloud, make_move, pinch_at,
   play, run, torn_cloud, world_at_work, world_from,
 }
-import ./rules/cloud { PileId }
+import ./rules/cloud { Cloud, PileId }
 import ./rules/helpers { has_one_near, places_of }
 import ./rules/sugar { Tally }
+
+fn wisps_of(flavor: Flavor, cloud: Cloud) -> Int {
+  cloud.piles.sum(pile => pile.wisps.count(wisp => wisp.flavor == flavor))
+}
 
 // This finds every milligram for itself, and doesn't go by the totals that the rules keep.
 fn found_of(flavor: Flavor, world: World) -> Int {
@@ -15,7 +19,7 @@ fn found_of(flavor: Flavor, world: World) -> Int {
   )
   in_tufts = sugar.tufts.sum(tuft => tuft.scraps.count(scrap => scrap.wisp.flavor == flavor))
   in_clouds = (world.stand.treats.map(treat => treat.cloud) + [sugar.cloud]).sum(
-    cloud => cloud.piles.sum(pile => pile.wisps.count(wisp => wisp.flavor == flavor))
+    cloud => wisps_of(flavor, cloud)
   )
   sugar.cup.count(grain => grain == flavor)
     + in_strands
@@ -67,6 +71,43 @@ test "a minute of any play, from a cloud of any size, keeps every color and ever
   var world = world_from(start)
   var audit = Audit(world)
   play(edit world, spells, now => audit.check(now))
+}
+
+test "a wipe in the midst of any play keeps every color, and no later cloud has any of that sugar" (
+  start: Start,
+  before: Spell,
+  last_moves: [Move; 2],
+  after: [Spell; 3],
+) {
+  set_time_limit(6m)
+  var world = world_from(start)
+  play(edit world, [before], _ => {})
+  for move in last_moves {
+    make_move(edit world, move)
+    run(edit world, 25)
+  }
+
+  was = world.sugar.tally()
+  unserved = Flavor.all.map(
+    flavor => found_of(flavor, world)
+      - world.stand.treats.sum(treat => wisps_of(flavor, treat.cloud))
+  )
+  world.wipe_down()
+  expect world.sugar.tally()
+    == Tally { bowl: was.poured - was.served, served: was.served, poured: was.poured }
+  expect Flavor.all.map(flavor => world.sugar.bowl.glaze_of(flavor)) == unserved
+  expect world.task is :spinning and world.sugar.bowl.litter.is_empty()
+
+  // A color is only found outside the glaze once its jar has flowed again.
+  var audit = Audit(world), is_fresh = [false; 5]
+  play(edit world, after, now => {
+    audit.check(now)
+    for k, jar in now.jars {
+      is_fresh[k] = is_fresh[k] or jar.is_flowing
+      expect is_fresh[k] or wisps_of(jar.flavor, now.sugar.cloud) == 0
+      expect now.sugar.bowl.glaze_of(jar.flavor) >= unserved[k]
+    }
+  })
 }
 
 // This compares each pair of wisps in a pile. A thread may go round the bowl several times before
@@ -277,6 +318,20 @@ test "a cloud that's pinched on each half and closed is short by just the two tu
   run(edit world, steps_per_second)
   expect world.sugar.tally()
     == Tally { ..before, cloud: before.cloud - tufts, bowl: before.bowl + tufts }
+}
+
+test "a wipe takes an open cloud whole, and the tuft that's held, and then the stick twirls again" {
+  var world = torn_cloud()
+  world.hand = Hand { at: world.stick.at, is_pressed: true }
+  run(edit world, 10)
+  expect world.sugar.tufts.size == 1
+  world.obey(each(Order.tear_open, :close))
+  world.wipe_down()
+  expect world.parts().size == 1 and world.sugar.tufts.is_empty()
+
+  run(edit world, 60)
+  expect world.stick.is_twirling()
+  expect world.sugar.tally() == Tally { bowl: 15_000, poured: 15_000 }
 }
 
 test "a press while the halves are closing takes no tuft, and twirls once they've met" {

@@ -9,8 +9,9 @@ const pouring_steps = 50
 const trip_steps = 2 * lifting_steps + pouring_steps
 pub const scoop = 3000
 
-// `step` counts through a trip to the cup, and is 0 on the counter.
-pub data Jar { flavor: Flavor, step: Int = 0, is_flowing: Bool = false }
+// `step` counts through a trip to the cup, and is 0 on the counter. It counts down again for a jar
+// that has been sent back.
+pub data Jar { flavor: Flavor, step: Int = 0, is_flowing: Bool = false, is_sent_back: Bool = false }
 
 pub fn all() -> List<Jar> { Flavor.all.map(flavor => Jar { flavor }) }
 
@@ -26,8 +27,14 @@ pub fn standing_at(place: Vec2) -> Flavor? {
   Flavor.all.last_where(flavor => ((place - home_of(flavor)) * vec2(1.35, 1)).length() < 8)
 }
 
-// A jar that's already on its way carries on.
-pub fn Jar.pick_up(edit self) { @step = max(@step, 1) }
+// A jar that's already on its way carries on, and one that was sent back turns round.
+pub fn Jar.pick_up(edit self) { (@step, @is_sent_back) = (max(@step, 1), false) }
+
+// It pours no more, and sinks to the counter from the height that it has reached.
+pub fn Jar.send_back(edit self) {
+  @step = min(min(@step, trip_steps - @step), lifting_steps)
+  (@is_flowing, @is_sent_back) = (false, true)
+}
 
 pub fn Jar.advance(edit self, edit sugar: Sugar) {
   claim sugar.poured >= old sugar.poured and @flavor == old @flavor
@@ -37,6 +44,11 @@ pub fn Jar.advance(edit self, edit sugar: Sugar) {
   }
 
   if @step == 0 { return }
+  if @is_sent_back {
+    @step -= 1
+    return
+  }
+
   before = sugar.poured
   if lifting_steps < @step <= lifting_steps + pouring_steps {
     sugar.pour(@flavor, scoop / pouring_steps)
