@@ -24,13 +24,19 @@ pub action ask(question: Question) {
   skip if running
 
   is_yes = await dialog.confirm(
-    if question.request is :start_afresh { "Start afresh?" } else { "Watch the vendor?" },
+    heading_for(question.request),
     detail: loss_from(question.request, question.loses_cloud, question.loses_servings)
       + loss_of(question.coins_lost),
     accept: "Go ahead",
     is_destructive: true,
   )
   give(:answer(is_yes))
+}
+
+table heading_for(request: Request) -> Str {
+  :call_vendor  => "Watch the vendor?"
+  :start_afresh => "Start afresh?"
+  :wipe_down    => "Wipe down?"
 }
 
 table loss_from(request: Request, loses_cloud: Bool, loses_servings: Bool) -> Str {
@@ -66,6 +72,7 @@ fn all_shortcuts() -> List<shortcuts.Command<Action>> {
     shortcut("t", "Tear the cloud open", :give(:order(:tear_open))),
     shortcut("b", "Close the cloud", :give(:order(:close))),
     shortcut("s", "Serve the cloud", :give(:order(:serve))),
+    shortcut("w", "Wipe down", :give(:request(:wipe_down))),
     shortcut("n", "Next evening, at closing time", :give(:next_evening)),
     shortcut("v", "Watch the vendor", :give(:request(:call_vendor))),
     shortcut("?", "How to play", :help),

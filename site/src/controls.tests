@@ -242,7 +242,7 @@ test "a question says what would be lost, and only going ahead loses it" {
   click_and_wait(tab, "Start afresh")
   expect question(tab) == ["Start afresh?", "You'll lose the cloud on your stick."]
   expect tab.is_focused("Cancel") and before[3] > 12_000
-  press_and_wait(tab, ["s", "t", "1", "h", "v", "?", "escape"])
+  press_and_wait(tab, ["s", "t", "1", "h", "v", "w", "?", "escape"])
   wait(2s)
   expect question(tab).is_empty() and figures(tab) == before
   expect tab.value("Heat") == "182" and tab.is_visible("Tear open")
@@ -273,6 +273,40 @@ test "starting afresh asks about what the visitor has served, and watching the v
   click_and_wait(tab, "Take the stick")
   click_and_wait(tab, "Start afresh")
   expect question(tab)[1] == "You'll lose the cloud on your stick, and all that you've served."
+}
+
+test "W takes the stick from the vendor and stops his jar, with no question and no verdict" {
+  set_time_limit(4m)
+  tab = open_page()
+  wait(3s)
+  press_and_wait(tab, ["w"])
+  poured = figures(tab)[5]
+  expect 6000 < poured < 9000 and question(tab).is_empty() and tab.is_visible("Watch the vendor")
+  wait(3s)
+  expect figures(tab) == [0, 0, poured, 0, 0, poured] and tab.count(css(".toast")) == 0
+}
+
+test "wiping asks about the visitor's cloud, and not about what they've served" {
+  set_time_limit(4m)
+  tab = open_page()
+  wait(300ms)
+  click_and_wait(tab, "Serve")
+  point_at(tab, 24.0, 0.0)
+  tab.pointer_down()
+  wait(4s)
+  tab.pointer_up()
+  wait(1s)
+  [_, _, _, cloud, served, poured] = figures(tab) else panic("a figure is missing")
+  press_and_wait(tab, ["w"])
+  expect question(tab) == ["Wipe down?", "You'll lose the cloud on your stick."]
+  click_and_wait(tab, "Cancel")
+  expect figures(tab)[3] == cloud >= 400
+
+  press_and_wait(tab, ["w"])
+  click_and_wait(tab, "Go ahead")
+  expect figures(tab) == [0, 0, poured - served, 0, served, poured] and served > 2000
+  press_and_wait(tab, ["w"])
+  expect question(tab).is_empty()
 }
 
 test "the machine runs on behind a question, and the keys are dead wherever the focus is" {

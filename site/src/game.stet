@@ -16,7 +16,7 @@ pub type Command =
   | answer(is_yes: Bool)
 
 // These may cost the visitor something, and then they wait for an answer.
-pub type Request = call_vendor | start_afresh
+pub type Request = call_vendor | start_afresh | wipe_down
 
 // A request that's waiting, and what the visitor would lose by it.
 pub data Question { request: Request, loses_cloud: Bool, loses_servings: Bool, coins_lost: Int }
@@ -159,6 +159,10 @@ fn Game.grant(edit self, request: Request) {
     :start_afresh => {
       (@world, @vendor, @has_served, @buyers) = (@world.afresh(@seed), none, false, [])
       @evening.go_back_to_first()
+    }
+    :wipe_down => {
+      @take_stick()
+      @world.wipe_down()
     }
   }
 }

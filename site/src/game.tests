@@ -86,14 +86,16 @@ fn asks(game: Game, request: Request) -> Bool {
   has_acted = match request {
     :call_vendor => tried.vendor is not none
     :start_afresh => tried.world.sugar.cup.size == tried.world.sugar.poured
+    :wipe_down =>
+      tried.world.sugar.bowl.glaze.sum() == game.world.sugar.poured - game.world.sugar.served
   }
 
   expect tried.question is not none or has_acted
   tried.question is not none
 }
 
-test "both requests ask from 0.4 g on the visitor's stick" {
-  request = each(Request.call_vendor, Request.start_afresh)
+test "each request asks from 0.4 g on the visitor's stick" {
+  request = each(Request.call_vendor, Request.start_afresh, Request.wipe_down)
   expect not asks(game_with(399), request) and asks(game_with(400), request)
 }
 
@@ -104,7 +106,7 @@ test "only starting afresh asks about the visitor's servings, and only until it'
 
   game = game_with(400)
   game.obey(:order(:serve))
-  expect asks(game, :start_afresh) and not asks(game, :call_vendor)
+  expect asks(game, :start_afresh) and not asks(game, :call_vendor) and not asks(game, :wipe_down)
   game.obey(:request(:call_vendor))
   expect asks(game, :start_afresh) and not asks(game, :call_vendor)
 
@@ -118,6 +120,7 @@ test "the vendor's cloud and servings are never asked about" {
   var game = Game.new(1)
   while game.world.stand.count == 0 or not game.world.has_cloud() { game.advance(0.1) }
   expect not asks(game, :start_afresh) and not asks(game, :call_vendor)
+  expect not asks(game, :wipe_down)
 }
 
 test "a key that comes in the same frame as a question does nothing" {

@@ -5,6 +5,7 @@ import ./report { last_verdict, report_on }
 import ./rules/flavor { Flavor }
 import ./rules/machine { flatten, step_seconds }
 import ./rules/score { Score }
+import ./rules/sugar { Tally }
 import ./rules/wish { Wish, first_wishes }
 import ./world { Hand }
 
@@ -13,9 +14,9 @@ fn pass(edit game: Game, steps: Int) {
 }
 
 // The hand goes gently round the bowl.
-fn circle(edit game: Game, steps: Int) {
+fn circle(edit game: Game, steps: Int, radius: F32 = 34) {
   for _ in 0..steps {
-    at = flatten(direction(game.world.time() * -0.4) * 34)
+    at = flatten(direction(game.world.time() * -0.4) * radius)
     game.move_hand(Hand { at, is_pressed: true })
     pass(edit game, 1)
   }
@@ -250,6 +251,119 @@ test "a gentle hand earns 25 of 25, which stays the best through later evenings"
   pass(edit game, 1801)
   for _ in 0..5 { _ = fill_order(edit game) }
   expect game.evening.is_closed() and game.evening.till() < 25 and game.evening.best == 25
+}
+
+fn wipe(edit game: Game) { game.obey(:request(:wipe_down)) }
+
+fn is_all(flavor: Flavor, game: Game) -> Bool {
+  game.world.sugar.cloud.piles.all(pile => pile.wisps.all(wisp => wisp.flavor == flavor))
+}
+
+test "after a wipe there's nothing left to catch, and a second one changes no figure" {
+  var game = Game.new(1)
+  game.obey(:request(:start_afresh))
+  pass(edit game, 300)
+  wipe(edit game)
+  wiped = Tally { bowl: 3000, poured: 3000 }
+  expect game.world.sugar.tally() == wiped and game.world.sugar.bowl.glaze == [3000, 0, 0, 0, 0]
+
+  for step in 0..600 {
+    at = flatten(direction(F32(step) / 30) * (12 + F32(step) / 13))
+    game.move_hand(Hand { at, is_pressed: true })
+    pass(edit game, 1)
+    expect game.world.sugar.tally() == wiped
+  }
+
+  wipe(edit game)
+  expect game.world.sugar.tally() == wiped
+}
+
+test "a wipe takes the stick from the vendor, and leaves the next order and its clock alone" {
+  var game = Game.new(1)
+  pass(edit game, 180)
+  expect game.world.jars.filter(jar => jar.is_flowing).map(jar => jar.flavor) == [Flavor.lemon]
+  poured = game.world.sugar.poured
+  wipe(edit game)
+  pass(edit game, 120)
+  expect game.vendor is none and game.world.sugar.tally() == Tally { bowl: poured, poured }
+  expect game.world.stand.count == 0 and game.last_served() is none
+
+  game.obey(:order(:pour(:cherry)))
+  wind_to(edit game, 2001)
+  expect is_all(:cherry, game) and serve(edit game).ends_with(" 5 coins!")
+
+  // What's left of the cherry is lying by the wall.
+  served = game.world.sugar.served
+  while weight(game) < 100 and game.evening.waited < 300 { circle(edit game, 1, radius: 50) }
+  let_go(edit game)
+  while game.evening.waited < 300 { pass(edit game, 1) }
+  expect report_on(game).trade.progress?.seconds_left == 25 and 100 <= weight(game) < 400
+  wipe(edit game)
+  expect weight(game) == 0 and game.world.sugar.served == served and game.evening.till() == 5
+  pass(edit game, 300)
+  expect game.evening.wish() == first_wishes[1]
+  expect report_on(game).trade.progress?.seconds_left == 20
+}
+
+test "a wipe stops a jar that's pouring or on its way, and it can pour again" {
+  var game = fresh_game()
+  wipe(edit game)
+  game.obey(:order(:pour(:grape)))
+  while game.world.sugar.poured < 4200 { pass(edit game, 1) }
+  wipe(edit game)
+  pass(edit game, 120)
+  expect game.world.jars.all(jar => jar.step == 0)
+  expect game.world.sugar.tally() == Tally { bowl: 4200, poured: 4200 }
+
+  game.obey(:order(:pour(:grape)))
+  pass(edit game, 120)
+  expect game.world.sugar.poured == 7200
+  game.obey(:order(:pour(:mint)))
+  pass(edit game, each(0, 1, 30))
+  wipe(edit game)
+  pass(edit game, 120)
+  expect game.world.sugar.tally() == Tally { bowl: 7200, poured: 7200 }
+}
+
+test "a wipe empties a full cup that's too cold to spin, and leaves the heat alone" {
+  var game = fresh_game()
+  game.world.dial = 140
+  pass(edit game, 180)
+  for flavor in [Flavor.cherry, :lemon, :blueberry, :grape] { game.obey(:order(:pour(flavor))) }
+  pass(edit game, 120)
+  expect game.world.sugar.cup.size == 12_000
+  wipe(edit game)
+  expect game.world.sugar.cup.is_empty() and (game.world.dial, game.world.degrees) == (140, 140)
+
+  game.obey(:order(:pour(:mint)))
+  pass(edit game, 120)
+  expect game.world.sugar.cup.size == 3000
+  game.world.dial = 182
+  while not game.world.sugar.cup.is_empty() { circle(edit game, 1) }
+  strands = game.world.sugar.air.strands + game.world.sugar.bowl.litter
+  expect weight(game) > 1000 and is_all(:mint, game)
+  expect strands.all(strand => strand.specks.all(speck => speck.flavor == :mint))
+}
+
+test "the visitor's cloud is only wiped after a yes, which costs no coins and no servings" {
+  set_time_limit(2m)
+  var game = game_at_customer(2)
+  make(edit game, first_wishes[3])
+  _ = serve(edit game)
+  game.obey(:order(:pour(:grape)))
+  wind_to(edit game, 1000)
+  before = copy game
+  wipe(edit game)
+  expect game.question is not none
+  game.obey(:answer(false))
+  expect game.world.sugar.tally() == before.world.sugar.tally()
+
+  wipe(edit game)
+  game.obey(:answer(true))
+  (served, poured) = (before.world.sugar.served, before.world.sugar.poured)
+  expect game.world.sugar.tally() == Tally { bowl: poured - served, served, poured }
+  expect game.evening.till() == 5 and game.evening.waited == before.evening.waited
+  expect game.world.stand.treats.size == 1 and game.world.stand == before.world.stand
 }
 
 // Whatever a visitor might do next. A scoop is of the first color in the order that shows.
