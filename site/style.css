@@ -44,6 +44,8 @@ canvas:focus-visible { outline: 2px solid var(--gold); outline-offset: -2px; }
 }
 
 .sugars, .heat, .actions { display: flex; align-items: center; gap: 0.4rem; }
+.icons { display: flex; }
+.icons .icon { padding: 0; }
 
 .sugar {
   width: 2rem; height: 2rem; border-radius: 50%; transition: scale 0.12s;
@@ -114,6 +116,7 @@ canvas:focus-visible { outline: 2px solid var(--gold); outline-offset: -2px; }
   .books { position: fixed; inset: 5.5rem 0.5rem auto auto; width: 8rem; font-size: 0.7rem; }
   .toast { align-items: center; margin: 0; padding-block: 0.2rem; font-size: 0.85rem; line-height: 1.25; }
   .toast ~ .toast { display: none; }
+  .actions > button { padding-inline: 0.5rem; }
 }
 
 /* A tall window has the figures in a row above the dock. Its card is over the customer, whose hat
@@ -123,6 +126,7 @@ canvas:focus-visible { outline: 2px solid var(--gold); outline-offset: -2px; }
   .books div { flex-direction: column; text-align: center; white-space: nowrap; }
   .books div:last-child { margin: 0; padding: 0 0 0 0.6rem; border-top: 0; border-left: 1px solid; }
   .dock { column-gap: 0.7rem; }
+  .actions { gap: 0.2rem; }
   .advice { font-size: 0.85rem; }
   .sugar { width: 1.8rem; height: 1.8rem; }
   .toasts { --toasts-inset: 3.5rem 0.75rem auto auto; }
@@ -147,7 +151,8 @@ canvas:focus-visible { outline: 2px solid var(--gold); outline-offset: -2px; }
   .dock { column-gap: 0.3rem; padding-inline: 0.25rem; }
   .sugars, .heat, .actions { gap: 0.2rem; }
   .heat input { width: min(4.5rem, 100vw - 260px); }
-  .actions button:not(.icon) { padding-inline: 0.5rem; font-size: 0.85rem; white-space: nowrap; }
+  .actions > button { font-size: 0.85rem; white-space: nowrap; }
+  .icons .icon { width: min(44px, 25vw - 40px); min-width: 0; }
   .books { column-gap: 0.3rem; padding-inline: 0.4rem; font-size: 0.65rem; }
 }
 
@@ -213,7 +218,8 @@ canvas:focus-visible { outline: 2px solid var(--gold); outline-offset: -2px; }
   }
   .actions { gap: 0.2rem; }
   .actions button { min-width: 44px; min-height: 44px; font-size: 0.85rem; white-space: nowrap; }
-  .actions button:not(.icon) { padding-inline: 0.6rem; }
+  .actions > button { padding-inline: 0.4rem; }
+  .icons .icon { width: min(44px, 10vw - 20px); min-width: 0; }
 
   /* The heat takes whatever width is left, with its degrees over the track. */
   .heat { position: relative; width: 10rem; min-width: 0; }
@@ -232,6 +238,4 @@ canvas:focus-visible { outline: 2px solid var(--gold); outline-offset: -2px; }
 @media (min-width: 500px) and (max-width: 559px) and (orientation: landscape) {
   .books { width: 6rem; padding-inline: 0.3rem; font-size: 0.65rem; }
   .sugar { width: 30px; border-width: 2px; }
-  .actions button { min-width: 32px; }
-  .actions .icon { width: 32px; padding: 0; }
 }

@@ -232,6 +232,22 @@ test "sugar that's left in the bowl melts into a glaze of its own color" {
   expect count_beside(tab, -10.0, -15.5, is_glazed) >= 15
 }
 
+test "a wipe leaves a glaze of cherry, and no threads" {
+  set_time_limit(4m)
+  tab = open_stall()
+  wait(5s)
+  take_picture(tab)
+  expect count_below(tab, 0.0, -28.0, is_pink) >= 5
+  expect count_beside(tab, -10.0, -17.0, is_glazed) < 15
+
+  tab.click("Wipe down")
+  take_picture(tab)
+  expect figures(tab) == [0, 0, 3000, 0, 0, 3000]
+  expect count_beside(tab, -10.0, -17.0, is_glazed) >= 15
+  expect count_below(tab, 0.0, -28.0, is_pink) == 0 and not is_pink(color_at(tab, 0.0, -4.5))
+  expect [-15.0, 15.0].sum(x => count_below(tab, x, 11.0, is_pink)) == 0
+}
+
 test "threads fly over the bowl's floor, and stubs from a cool head come to rest on it" {
   set_time_limit(4m)
   tab = open_stall()

@@ -144,25 +144,33 @@ view Actions(report: Report) {
     <button class="primary" disabled={not report.has_cloud} on.click={give(:order(:serve))}>
       "Serve"
     </button>
-    if report.has_vendor {
-      <IconButton label="Take the stick" icon={icons.hand} on.click={give(:take_stick)}/>
-    } else {
+    <div class="icons">
       <IconButton
-        label="Watch the vendor"
-        icon={icons.play}
-        on.click={give(:request(:call_vendor))}
+        label="Wipe down"
+        icon={icons.brush_cleaning}
+        data-tip-keys="w"
+        on.click={give(:request(:wipe_down))}
       />
-    }
-    <IconButton
-      label="Start afresh"
-      icon={icons.rotate_ccw}
-      on.click={give(:request(:start_afresh))}
-    />
-    <IconButton
-      label="How to play"
-      icon={icons.circle_question_mark}
-      on.click={@shows_help = true}
-    />
+      if report.has_vendor {
+        <IconButton label="Take the stick" icon={icons.hand} on.click={give(:take_stick)}/>
+      } else {
+        <IconButton
+          label="Watch the vendor"
+          icon={icons.play}
+          on.click={give(:request(:call_vendor))}
+        />
+      }
+      <IconButton
+        label="Start afresh"
+        icon={icons.rotate_ccw}
+        on.click={give(:request(:start_afresh))}
+      />
+      <IconButton
+        label="How to play"
+        icon={icons.circle_question_mark}
+        on.click={@shows_help = true}
+      />
+    </div>
   </div>
 }
 
@@ -198,6 +206,10 @@ view Help() {
         "Pour some sugar, and hold the stick down among the threads to twirl it. "
         "Move slowly, and the cloud grows large and airy. "
         "The best threads come between {heat.threads_from} and {heat.threads_to} °C."
+      </p>
+      <p>
+        "Old sugar spoils the next cloud, so wipe down between orders with the brush, or W. "
+        "That clears the cup, the bowl and the stick, and costs no coins."
       </p>
       <p>
         "Five customers come each evening. Make the cloud on their card and serve it, "

@@ -87,6 +87,9 @@ test "the help lists the keys" {
   tab = open_stall()
   tab.click("How to play")
   expect tab.is_visible("Pour blueberry") and tab.is_visible("Hotter")
+  row = tab.texts(css("dialog dt")).find("Wipe down") else panic("wiping isn't listed")
+  expect tab.texts(css("dialog dd"))[row] == "W"
+  expect tab.has_text(css("dialog"), "wipe down between orders")
   tab.click("Back to the stall")
   expect not tab.is_visible("Hotter")
 }

@@ -1,6 +1,6 @@
 // These tests check where the controls lie over the picture.
 import shading { Vec2, vec2 }
-import test_tabs { BoundingBox, BrowserTab, css, wait }
+import test_tabs { BoundingBox, BrowserTab, css, role, wait }
 import ./art/customers { waiting_place }
 import ./art/paint { camera_for }
 import ./rules/flavor { Flavor }
@@ -69,11 +69,11 @@ fn expect_off_the_machine(tab: BrowserTab, selector: Str) {
   }
 }
 
-// Five colors, the heat and five actions.
+// Five colors, the heat and six actions.
 fn expect_room_for_fingers(tab: BrowserTab, least: F64) {
   window = tab.bounding_box(css("canvas"))
   controls = tab.bounding_boxes(css(".dock :is(button, input)"))
-  expect controls.size == 11
+  expect controls.size == 12
   for box in controls { expect box.width >= least and box.height >= least }
 
   boxes = controls + tab.bounding_boxes(css(".sign, .books, .advice, .order"))
@@ -173,6 +173,23 @@ test "in a small window, nothing hides the bowl, and a press at its front takes 
   tap_at(tab, vec2(0, 30))
   wait(300ms)
   expect tab.is_visible("Watch the vendor")
+}
+
+test "the button for wiping down is whole, fits a finger, and works at a tap" {
+  set_time_limit(4m)
+  (width, height, least) =
+    each((320, 568, 28.0), (540, 320, 28.0), (667, 375, 44.0), (800, 488, 28.0), (1280, 760, 28.0))
+  tab = open_window(width, height)
+  wait(300ms)
+  expect_clear_view(tab)
+  expect_room_for_fingers(tab, 28.0)
+  button = tab.bounding_box(role(:button, "Wipe down"))
+  expect is_inside(button, tab.bounding_box(css(".dock")))
+  expect min(button.width, button.height) >= least
+
+  tab.tap("Wipe down")
+  wait(300ms)
+  expect figures(tab) == [0, 0, 6000, 0, 0, 6000]
 }
 
 // These lie on both sides of each size at which the layout changes.
