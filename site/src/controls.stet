@@ -148,7 +148,7 @@ view Actions(report: Report) {
       <IconButton
         label="Wipe down"
         icon={icons.brush_cleaning}
-        data-tip-keys="w"
+        data-tip-keys="W"
         on.click={give(:request(:wipe_down))}
       />
       if report.has_vendor {
