@@ -15,6 +15,7 @@ import ./rules/cloud
 import ./rules/evening
 import ./rules/fiber
 import ./rules/strand
+import ./rules/sugar
 import ./rules/winding
 
 // Only the head makes molten sugar, so nothing can warm a strand up again.
@@ -25,6 +26,9 @@ claim never uses cloud.Cloud.wind except [winding.reel]
 
 // Customers only pay for a cloud that the visitor serves, which takes it off the stick.
 claim never uses evening.Evening.offer except [game.Game.obey]
+
+// Only a visitor's command wipes, so the vendor never does.
+claim never uses sugar.Sugar.wipe except [game.Game.obey]
 
 // The game only hears a yes that the visitor gave.
 claim before controls.give(command) { command is not :answer(true) or dialog.confirm returned true }

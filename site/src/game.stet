@@ -103,6 +103,20 @@ pub fn Game.obey(edit self, command: Command) {
   claim @evening.best >= old @evening.best
   claim if command is :next_evening { identical(@world, old @world) }
 
+  // A wipe is done at once unless the visitor holds a cloud, and otherwise when they agree. It
+  // leaves them the stick, and doesn't touch the order, its clock or the till.
+  spec wipes = match old @question {
+    some(question) => agrees and question.request is :wipe_down
+    none => command is :request(:wipe_down) and not holds_cloud
+  }
+
+  claim if wipes {
+    @world.is_wiped_from(old @world)
+      and @vendor is none
+      and @question is none
+      and identical((@evening, @buyers), (old @evening, old @buyers))
+  }
+
   if @question is not none and command is not :move_hand(_) | :answer(_) { return }
   match command {
     :order(order) => {

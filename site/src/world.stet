@@ -93,8 +93,19 @@ pub fn World.obey(edit self, order: Order) {
   }
 }
 
+// The sugar is all in the glaze, the jars are going back, and the rest is as it was.
+pub spec fn World.is_wiped_from(self, before: World) -> Bool {
+  @sugar.is_wiped()
+    and (@sugar.poured, @sugar.served) == (before.sugar.poured, before.sugar.served)
+    and (every jar in @jars { jar.is_sent_back })
+    and (@dial, @degrees) == (before.dial, before.degrees)
+    and identical(@stand, before.stand)
+}
+
 // Readies the machine for a new color. This isn't an order, since the vendor never wipes.
 pub fn World.wipe_down(edit self) {
+  claim @is_wiped_from(old self)
+
   @sugar.wipe()
   for edit jar in @jars { jar.send_back() }
   @task = :spinning
@@ -126,6 +137,11 @@ pub fn World.step(edit self) {
   claim every Sugar.gather(stick: used) returned _ { identical(used, @stick) }
   claim every Sugar.spin(degrees: used) returned _ { used == @degrees }
   claim @heats_on_from(old self)
+
+  // Jars that were sent back pour nothing until one is picked up again.
+  claim if (every jar in old @jars { jar.is_sent_back }) {
+    @sugar.poured == old @sugar.poured and every jar in @jars { jar.is_sent_back }
+  }
 
   // The cloud only loses a gram, and only as the fingers close. Nothing else changes it, unless the
   // stick is being used for spinning.

@@ -1,4 +1,5 @@
 // The sugar that has landed in the bowl.
+import ./cloud { Wisp }
 import ./fiber { Fiber }
 import ./flavor { Flavor }
 import ./kind { Kind }
@@ -82,14 +83,34 @@ pub fn Bowl.melt_oldest(edit self) {
 
 // Adds one milligram to the glaze.
 pub fn Bowl.melt(edit self, flavor: Flavor, fiber: Fiber?) {
+  claim identical(@litter, old @litter) and @weight() == old @weight() + 1
+  claim every kind: Kind {
+    @amount(kind) == old @amount(kind) + Int(Grain { flavor, fiber }.is_of(kind))
+  }
+
   @glaze[Int(flavor)] += 1
   @melted = proof_only(@melted + [Grain { flavor, fiber }])
 }
 
-pub fn Bowl.melt_strands(edit self, strands: [Strand]) {
-  for strand in strands {
-    for speck in strand.specks { @melt(speck.flavor, speck.fiber) }
-  }
+pub fn Bowl.melt_strand(edit self, strand: Strand) {
+  claim identical(@litter, old @litter) and @weight() == old @weight() + strand.specks.size
+  claim every kind: Kind { @amount(kind) == old @amount(kind) + strand.amount(kind) }
+
+  for speck in strand.specks { @melt(speck.flavor, speck.fiber) }
 }
 
-pub fn Bowl.melt_litter(edit self) { @melt_strands(@litter.take()) }
+pub fn Bowl.melt_wisps(edit self, wisps: [Wisp]) {
+  claim identical(@litter, old @litter) and @weight() == old @weight() + wisps.size
+  claim every kind: Kind {
+    @amount(kind) == old @amount(kind) + wisps.count(wisp => kind.has(wisp.flavor, wisp.fiber))
+  }
+
+  for wisp in wisps { @melt(wisp.flavor, wisp.fiber) }
+}
+
+pub fn Bowl.melt_litter(edit self) {
+  claim @litter.is_empty() and @weight() == old @weight()
+  claim every kind: Kind { @amount(kind) == old @amount(kind) }
+
+  for strand in @litter.take() { @melt_strand(strand) }
+}

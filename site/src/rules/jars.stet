@@ -39,6 +39,7 @@ pub fn Jar.send_back(edit self) {
 pub fn Jar.advance(edit self, edit sugar: Sugar) {
   claim sugar.poured >= old sugar.poured and @flavor == old @flavor
   claim sugar.pours == old sugar.pours + [@flavor].repeat(sugar.poured - old sugar.poured)
+  claim if old @is_sent_back { @is_sent_back and sugar.poured == old sugar.poured }
   claim every length: Length {
     sugar.amount(:set_at(length)) >= old sugar.amount(:set_at(length))
   }

@@ -20,8 +20,9 @@ pub const cup_capacity = 12_000
 
 // The cup holds one flavor for each milligram, and the first to be poured is the first to be spun.
 // Tufts count as being in the air, and `served` is the weight of all the finished clouds. `pours`
-// has every milligram that was ever poured, oldest first. `finished` has the served clouds. Those
-// two are only for proofs, and aren't stored.
+// has every milligram that was ever poured, oldest first. `finished` has the served clouds, and
+// `poured_by_wipe` is how much had been poured at the last wipe. Those three are only for proofs,
+// and aren't stored.
 pub type Sugar {
   pub readonly poured: Size = 0,
   pub readonly cup: Deque<Flavor> = Deque(),
@@ -32,6 +33,7 @@ pub type Sugar {
   pub readonly served: Size = 0,
   pub readonly pours: ProofOnly<List<Flavor>> = proof_only([]),
   pub readonly finished: ProofOnly<List<Cloud>> = proof_only([]),
+  pub readonly poured_by_wipe: ProofOnly<Size> = proof_only(0),
 }
   // This counts the very specks and wisps that are moved and drawn.
   claim @poured
@@ -52,6 +54,19 @@ pub type Sugar {
   }
   claim every method except [gather, serve, pinch, wipe] { identical(@cloud, old @cloud) }
   claim every method except [gather] { @air.caught() <= old @air.caught() }
+  // What was poured before the last wipe stays in the glaze, or in clouds that were served.
+  claim every method except [wipe] { @poured_by_wipe == old @poured_by_wipe }
+  claim @poured_by_wipe <= @poured - @cup.size
+  claim every flavor: Flavor {
+    @pours[..@poured_by_wipe].count(grain => grain == flavor)
+      <= @bowl.glaze_of(flavor) + @finished.sum(cloud => cloud.amount(:color(flavor)))
+  }
+
+// Wiped sugar never gets into a cloud: none has more of a color than has been poured since.
+pub proof fn has_only_fresh_sugar(sugar: Sugar, flavor: Flavor) {
+  claim sugar.cloud.amount(:color(flavor))
+    <= sugar.pours[sugar.poured_by_wipe..].count(grain => grain == flavor)
+}
 
 // How much of a kind has been spun, wherever it is now.
 pub spec fn Sugar.amount(self, kind: Kind) -> Int {
@@ -183,17 +198,83 @@ pub fn Sugar.serve(edit self) -> Cloud {
   replace(edit @cloud, Cloud())
 }
 
+// Nothing has been poured since the last wipe, and each color that wasn't served is all in the
+// glaze.
+pub spec fn Sugar.is_wiped(self) -> Bool {
+  @poured_by_wipe == @poured
+    and @cup.is_empty()
+    and @air.strands.is_empty()
+    and @tufts.is_empty()
+    and @bowl.litter.is_empty()
+    and @cloud.milligrams == 0
+    and every flavor: Flavor {
+      @bowl.glaze_of(flavor) + @finished.sum(cloud => cloud.amount(:color(flavor)))
+        == @pours.count(grain => grain == flavor)
+    }
+}
+
 // Melts all the sugar that hasn't been served into the glaze.
 pub fn Sugar.wipe(edit self) {
+  claim @is_wiped() and @poured == old @poured and @served == old @served
+
+  // The cup has the last of what was poured.
+  prove @pours == @pours[..@poured - @cup.size] + @cup.items()
+  melt_cup(edit @cup, edit @bowl)
+  melt_air(replace(edit @air, Air()), edit @bowl)
+  melt_tufts(@tufts.take(), edit @bowl)
+  melt_cloud(replace(edit @cloud, Cloud()), edit @bowl)
   @bowl.melt_litter()
-  @bowl.melt_strands(replace(edit @air, Air()).strands)
-  while @cup.pop_front() is some(flavor) { @bowl.melt(flavor, none) }
-  for tuft in @tufts.take() {
-    for scrap in tuft.scraps { @bowl.melt(scrap.wisp.flavor, scrap.wisp.fiber) }
+  @poured_by_wipe = proof_only(@poured)
+  prove every flavor: Flavor { @bowl.amount(:color(flavor)) == @bowl.glaze_of(flavor) }
+  prove every flavor: Flavor {
+    @amount(:color(flavor)) == @pours.count(grain => grain == flavor)
+  }
+}
+
+fn melt_cup(edit cup: Deque<Flavor>, edit bowl: Bowl) {
+  claim cup.is_empty() and bowl.weight() == old bowl.weight() + old cup.size
+  claim every kind: Kind {
+    bowl.amount(kind)
+      == old bowl.amount(kind) + (old cup).items().count(flavor => kind == :color(flavor))
   }
 
-  for pile in replace(edit @cloud, Cloud()).piles {
-    for wisp in pile.wisps { @bowl.melt(wisp.flavor, wisp.fiber) }
+  while cup.pop_front() is some(flavor) { bowl.melt(flavor, none) }
+}
+
+fn melt_air(air: Air, edit bowl: Bowl) {
+  claim bowl.weight() == old bowl.weight() + air.weight()
+  claim every kind: Kind {
+    bowl.amount(kind) == old bowl.amount(kind) + air.amount(kind)
+  }
+
+  for strand in air.strands { bowl.melt_strand(strand) }
+}
+
+fn melt_tufts(tufts: [Tuft], edit bowl: Bowl) {
+  claim bowl.weight() == old bowl.weight() + weight_of(tufts)
+  claim every kind: Kind {
+    bowl.amount(kind) == old bowl.amount(kind) + amount_in(tufts, kind)
+  }
+
+  for tuft in tufts { bowl.melt_wisps(tuft.scraps.map(scrap => scrap.wisp)) }
+}
+
+fn melt_cloud(cloud: Cloud, edit bowl: Bowl) {
+  claim bowl.weight() == old bowl.weight() + cloud.milligrams
+  claim every kind: Kind {
+    bowl.amount(kind) == old bowl.amount(kind) + cloud.amount(kind)
+  }
+
+  for id, pile in cloud.piles {
+    invariant bowl.weight() == old bowl.weight() + cloud.piles[..id].sum(done => done.wisps.size)
+    invariant every kind: Kind {
+      bowl.amount(kind)
+        == old bowl.amount(kind) + cloud.piles[..id].sum(
+          done => done.wisps.count(wisp => kind.has(wisp.flavor, wisp.fiber))
+        )
+    }
+
+    bowl.melt_wisps(pile.wisps)
   }
 }
 
