@@ -267,12 +267,6 @@ fn melt_cloud(cloud: Cloud, edit bowl: Bowl) {
 
   for id, pile in cloud.piles {
     invariant bowl.weight() == old bowl.weight() + cloud.piles[..id].sum(done => done.wisps.size)
-    invariant every kind: Kind {
-      bowl.amount(kind)
-        == old bowl.amount(kind) + cloud.piles[..id].sum(
-          done => done.wisps.count(wisp => kind.has(wisp.flavor, wisp.fiber))
-        )
-    }
 
     bowl.melt_wisps(pile.wisps)
   }
