@@ -1,6 +1,7 @@
 import test_tabs { BrowserTab, becomes_true, css, role, wait }
 import ./visits {
-  card, figures, open_page, open_stall, point_at, question, serve_four, wait_for_order, wind_scoops,
+  card, click_and_wait, figures, open_page, open_stall, point_at, question, serve_four,
+  wait_for_order, wind_scoops,
 }
 
 with test_tabs
@@ -10,11 +11,6 @@ fn seconds_left(tab: BrowserTab) -> Int {
 }
 
 fn verdict(tab: BrowserTab) -> Text { tab.texts(css(".toast")).join("").replace(" ×", "") }
-
-fn click_and_wait(tab: BrowserTab, target: Str) {
-  tab.click(target)
-  wait(200ms)
-}
 
 // From the outside in.
 fn colors_in_picture(tab: BrowserTab) -> List<Text> {

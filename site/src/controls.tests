@@ -1,6 +1,7 @@
 import test_tabs { BrowserTab, becomes_true, css, wait }
 import ./visits {
-  advice, figures, open_page, open_stall, open_torn_cloud, open_window, point_at, question,
+  advice, click_and_wait, figures, open_page, open_stall, open_torn_cloud, open_window, point_at,
+  press_and_wait, question,
 }
 
 with test_tabs
@@ -221,18 +222,6 @@ test "one stray tap doesn't take the visitor's cloud" {
   tab.click(each("Start afresh", "Watch the vendor"))
   wait(2s)
   expect figures(tab)[3] == before > 2000 and not advice(tab).starts_with("The vendor")
-}
-
-fn press_and_wait(tab: BrowserTab, keys: [Str]) {
-  for key in keys {
-    tab.press(key)
-    wait(200ms)
-  }
-}
-
-fn click_and_wait(tab: BrowserTab, target: Str) {
-  tab.click(target)
-  wait(200ms)
 }
 
 test "a question says what would be lost, and only going ahead loses it" {

@@ -16,10 +16,11 @@ pub fn open_window(width: Int, height: Int) -> BrowserTab {
 }
 
 // The visitor has a bare stick, a clean bowl, and a scoop of cherry in the cup.
-pub fn open_stall() -> BrowserTab {
-  tab = open_page()
-  tab.click("Start afresh")
-  wait(200ms)
+pub fn open_stall() -> BrowserTab { open_stall_in(640, 488) }
+
+pub fn open_stall_in(width: Int, height: Int) -> BrowserTab {
+  tab = open_window(width, height)
+  click_and_wait(tab, "Start afresh")
   tab
 }
 
@@ -30,6 +31,18 @@ pub fn open_torn_cloud() -> BrowserTab {
   tab.click("Tear open")
   wait(2s)
   tab
+}
+
+pub fn press_and_wait(tab: BrowserTab, keys: [Str]) {
+  for key in keys {
+    tab.press(key)
+    wait(200ms)
+  }
+}
+
+pub fn click_and_wait(tab: BrowserTab, target: Str) {
+  tab.click(target)
+  wait(200ms)
 }
 
 pub fn point_at(tab: BrowserTab, x: F64, y: F64) {
