@@ -1,6 +1,6 @@
 // These tests hold a finger or a key down while the page changes under it.
-import test_tabs { css, wait }
-import ./visits { figures, open_stall_in, press_and_wait, question }
+import test_tabs { BoundingBox, BrowserTab, css, wait }
+import ./visits { figures, open_stall, open_stall_in, press_and_wait, question }
 
 with test_tabs
 
@@ -27,4 +27,51 @@ test "a finger that's lifted from the bowl leaves the question up, and a new tap
   wait(500ms)
   expect question(tab).is_empty() and tab.is_visible("Watch the vendor")
   expect figures(tab)[3] == if answer == "Cancel" { cloud } else { 0 }
+}
+
+// The visitor has a cloud, so that all twelve controls work and some of them ask first.
+fn open_with_cloud() -> BrowserTab {
+  tab = open_stall()
+  tab.focus(css("canvas"))
+  tab.key_down("space")
+  wait(3s)
+  tab.key_up("space")
+  expect tab.is_enabled("Serve")
+  tab
+}
+
+// Working any control changes one of these within a second.
+fn outcome(tab: BrowserTab) -> (List<Text>, List<Text>, List<Int>, Text) {
+  wait(1s)
+  (question(tab), tab.texts(css(".actions")), figures(tab)[4..].list(), tab.value("Heat"))
+}
+
+// Puts a finger where the middle of a box is, on whatever is there now.
+fn touch_at(tab: BrowserTab, box: BoundingBox) {
+  surface = css(if question(tab).is_empty() { "html" } else { "dialog" })
+  corner = tab.bounding_box(surface)
+  (x, y) = (box.x + box.width / 2.0, box.y + box.height / 2.0)
+  tab.finger_down(surface, x - corner.x, y - corner.y)
+}
+
+// Tab scrolls the help down to its button.
+test "lifting a finger works no control that came under it, as a dialog opened or closed" {
+  set_time_limit(6m)
+  (open, close) = (each("w", "? tab").words().list(), ["escape"].list())
+  (there, back, selector) =
+    each((open, close, "dialog button"), (close, open, ".dock :is(button, input)"))
+  tab = open_with_cloud()
+  if there == open { press_and_wait(tab, open) }
+  boxes = tab.bounding_boxes(css(selector))
+  press_and_wait(tab, back)
+  expect not boxes.is_empty()
+  for box in boxes {
+    touch_at(tab, box)
+    press_and_wait(tab, there)
+    before = outcome(tab)
+    expect tab.bounding_boxes(css(selector)).has(box)
+    tab.finger_up()
+    expect outcome(tab) == before
+    press_and_wait(tab, back)
+  }
 }
