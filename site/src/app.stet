@@ -10,6 +10,7 @@ import ./card { Card }
 import ./controls { Controls }
 import ./game { Game }
 import ./pointer
+import ./presses
 import ./report { Report, last_verdict, report_on }
 import ./rules/cloud
 import ./rules/evening
@@ -88,7 +89,7 @@ fn update(edit visit: Game, seconds: F64) {
 }
 
 view Page() {
-  <main class="dark" on.keydown={controls.hear_key(event)}>
+  <main class="dark" on.mount={presses.guard()} on.keydown={controls.hear_key(event)}>
     <canvas
       role="img"
       aria-label="A cotton candy machine at a fairground. Press to twirl the stick, or hold Space and use the arrow keys."
