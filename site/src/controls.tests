@@ -1,7 +1,7 @@
 import test_tabs { BrowserTab, becomes_true, css, wait }
 import ./visits {
   advice, click_and_wait, figures, open_page, open_stall, open_torn_cloud, open_window, point_at,
-  press_and_wait, question,
+  press_and_wait, question, wind_scoops,
 }
 
 with test_tabs
@@ -322,4 +322,55 @@ test "the machine runs on behind a question, and the keys are dead wherever the 
   wait(500ms)
   expect figures(tab)[4..] == [0, 3000] and tab.value("Heat") == "182"
   expect advice(tab).starts_with("Hold the stick down")
+}
+
+test "the vendor's open cloud can't be wiped, and he goes on to serve all of it" {
+  set_time_limit(6m)
+  tab = open_page()
+  expect becomes_true(30s, () => tab.is_visible("Close it"))
+  cloud = figures(tab)[3]
+  press_and_wait(tab, ["w"])
+  expect figures(tab)[3] == cloud > 13_000 and question(tab).is_empty()
+  expect tab.is_disabled("Wipe down") and tab.is_visible("Take the stick")
+
+  expect becomes_true(10s, () => figures(tab)[4] > 0)
+  expect figures(tab)[4] == cloud and tab.is_visible("Take the stick")
+  click_and_wait(tab, "Wipe down")
+  expect figures(tab)[..2] == [0, 0] and tab.is_visible("Watch the vendor")
+}
+
+test "W does nothing from tearing a cloud open until its halves have met, and isn't kept" {
+  set_time_limit(4m)
+  tab = open_stall()
+  wind_scoops(tab, [], up_to: 900)
+  whole = figures(tab)[3]
+  tab.press("t")
+  press_and_wait(tab, ["w"])
+  expect question(tab).is_empty() and tab.is_disabled("Wipe down")
+  wait(2s)
+  expect figures(tab)[3] == whole and tab.is_visible("Close it")
+
+  for x in [-25.0, -17.0] {
+    if figures(tab)[3] < 400 { break }
+    point_at(tab, x, -22.0)
+    tab.click(css("canvas"))
+    wait(300ms)
+  }
+
+  left = figures(tab)[3]
+  press_and_wait(tab, ["w"])
+  expect figures(tab)[3] == left and 0 < left < 400
+
+  tab.press("b")
+  tab.key_down("w")
+  wait(300ms)
+  expect tab.is_visible("Tear open") and tab.is_disabled("Wipe down")
+  wait(2s)
+  tab.key_repeat("w")
+  tab.key_up("w")
+  wait(200ms)
+  expect figures(tab)[3] == left and tab.is_enabled("Wipe down")
+
+  press_and_wait(tab, ["w"])
+  expect question(tab).is_empty() and figures(tab) == [0, 0, 3000, 0, 0, 3000]
 }
