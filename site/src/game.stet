@@ -65,6 +65,17 @@ pub fn Game.obey(edit self, command: Command) {
 
   claim if @world.sugar.served > old @world.sugar.served { @has_served }
 
+  // No command changes an open cloud, whoever has it, except to serve it or to start afresh.
+  spec is_open = old @world.task is not :spinning
+  spec starts_afresh = match old @question {
+    some(question) => agrees and question.request is :start_afresh
+    none => command is :request(:start_afresh)
+  }
+
+  claim if is_open and command is not :order(:serve) and not starts_afresh {
+    identical(@world.sugar.cloud, old @world.sugar.cloud)
+  }
+
   // While a question is waiting, only a yes changes the world or who has the stick.
   claim if old @question is not none and not agrees {
     identical((@world, @vendor), (old @world, old @vendor))

@@ -52,6 +52,10 @@ pub type World {
       @sugar.amount(:set_at(length)) >= old @sugar.amount(:set_at(length))
     }
   }
+  // Only serving and a step's pinch take sugar from an open cloud. Their own claims say how much.
+  claim every method except [obey, serve, hand_over, step, use_hand] {
+    old @task is :spinning or identical(@sugar.cloud, old @sugar.cloud)
+  }
 
 // The dial is where it was, and the head has only moved toward it.
 pub spec fn World.heats_on_from(self, before: World) -> Bool {
