@@ -80,7 +80,8 @@ fn update(edit visit: Game, seconds: F64) {
   for command in controls.take_commands() { visit.obey(command) }
   if visit.question is some(question) { controls.ask(question) }
   if pointer.hand is some(hand) { visit.move_hand(hand) }
-  (visit.world.dial, visit.shows_help) = (controls.dial, controls.shows_help)
+  visit.set_dial(controls.dial)
+  visit.shows_help = controls.shows_help
   visit.advance(seconds)
 
   if visit.world.sugar.served > served_before and last_verdict(visit) is some(verdict) {

@@ -82,6 +82,8 @@ fn all_shortcuts() -> List<shortcuts.Command<Action>> {
 pub fn hear_key(event: KeyEvent) {
   if ask.running { return }
   match @listener.press(event, all_shortcuts()) else return {
+    // A W that came while the cloud was open mustn't wipe it later, by being held.
+    :give(:request(:wipe_down)) if event.repeat => {}
     :give(command) => give(command)
     :turn_dial(change) => @dial = (@dial + change).clamp(heat.coldest, heat.hottest)
     :help => @shows_help = true
@@ -149,6 +151,7 @@ view Actions(report: Report) {
         label="Wipe down"
         icon={icons.brush_cleaning}
         data-tip-keys="W"
+        disabled={report.is_open}
         on.click={give(:request(:wipe_down))}
       />
       if report.has_vendor {
@@ -209,7 +212,8 @@ view Help() {
       </p>
       <p>
         "Old sugar spoils the next cloud, so wipe down between orders with the brush, or W. "
-        "That clears the cup, the bowl and the stick, and costs no coins."
+        "That clears the cup, the bowl and the stick, and costs no coins. "
+        "If the cloud is open, close it first."
       </p>
       <p>
         "Five customers come each evening. Make the cloud on their card and serve it, "

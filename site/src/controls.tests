@@ -91,6 +91,7 @@ test "the help lists the keys" {
   row = tab.texts(css("dialog dt")).find("Wipe down") else panic("wiping isn't listed")
   expect tab.texts(css("dialog dd"))[row] == "W"
   expect tab.has_text(css("dialog"), "wipe down between orders")
+  expect tab.has_text(css("dialog"), "If the cloud is open, close it first.")
   tab.click("Back to the stall")
   expect not tab.is_visible("Hotter")
 }
@@ -353,7 +354,8 @@ test "W does nothing from tearing a cloud open until its halves have met, and is
   for x in [-25.0, -17.0] {
     if figures(tab)[3] < 400 { break }
     point_at(tab, x, -22.0)
-    tab.click(css("canvas"))
+    tab.pointer_down()
+    tab.pointer_up()
     wait(300ms)
   }
 

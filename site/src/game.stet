@@ -2,6 +2,7 @@
 // them.
 import ./rules/buyer { Buyer }
 import ./rules/evening { Evening }
+import ./rules/heat { Degrees }
 import ./rules/machine { steps_per_second }
 import ./rules/stand { Treat }
 import ./vendor { Vendor }
@@ -26,7 +27,7 @@ pub data Question { request: Request, loses_cloud: Bool, loses_servings: Bool, c
 // has seen yet, since several may come between two steps. `has_served` is whether the visitor has
 // served a cloud in this world. The newest of the `buyers` is last.
 pub type Game {
-  pub world: World,
+  pub readonly world: World,
   pub readonly vendor: Vendor?,
   pub readonly question: Question? = none,
   pub readonly evening: Evening,
@@ -38,6 +39,8 @@ pub type Game {
   hand: Hand? = none,
   grips: Deque<Hand> = Deque(),
 }
+  // Nobody can open the cloud while a wipe waits for its answer.
+  claim if @question?.request is some(:wipe_down) { @vendor is none and @world.task is :spinning }
 
 // The vendor has already been at work for this many seconds when the page opens.
 const head_start = 11
@@ -114,11 +117,14 @@ pub fn Game.obey(edit self, command: Command) {
   claim @evening.best >= old @evening.best
   claim if command is :next_evening { identical(@world, old @world) }
 
-  // A wipe is done at once unless the visitor holds a cloud, and otherwise when they agree. It
+  // While the cloud is open, asking for a wipe does nothing, then or later.
+  claim if is_open and command is :request(:wipe_down) { identical(self, old self) }
+
+  // Otherwise it's done at once unless the visitor holds a cloud, and then when they agree. It
   // leaves them the stick, and doesn't touch the order, its clock or the till.
   spec wipes = match old @question {
     some(question) => agrees and question.request is :wipe_down
-    none => command is :request(:wipe_down) and not holds_cloud
+    none => command is :request(:wipe_down) and not holds_cloud and not is_open
   }
 
   claim if wipes {
@@ -138,6 +144,7 @@ pub fn Game.obey(edit self, command: Command) {
     :move_hand(hand) => @move_hand(hand)
     :take_stick => @take_stick()
     :next_evening => @evening.begin_next()
+    :request(:wipe_down) if @world.is_open() => {}
     :request(request) => {
       @question = @question_for(request)
       if @question is none { @grant(request) }
@@ -179,6 +186,8 @@ fn Game.question_for(self, request: Request) -> Question? {
 }
 
 fn Game.grant(edit self, request: Request) {
+  proved require @question is none and not (request is :wipe_down and @world.is_open())
+
   match request {
     :call_vendor => @vendor = Vendor.new(@seed + @world.stand.count)
     :start_afresh => {
@@ -195,6 +204,8 @@ fn Game.grant(edit self, request: Request) {
 fn Game.take_stick(edit self) {
   if @vendor.take() is not none { @world.change_hands() }
 }
+
+pub fn Game.set_dial(edit self, degrees: Degrees) { @world.dial = degrees }
 
 pub fn Game.move_hand(edit self, hand: Hand) {
   if hand.is_pressed != (@hand?.is_pressed else false) { @grips.push_back(hand) }

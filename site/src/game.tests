@@ -27,7 +27,7 @@ test "quick pinches take the same sugar as slow ones, wherever the frames fall" 
 
 test "starting afresh with the heat at 140 melts nothing" {
   var game = Game.new(1)
-  game.world.dial = 140
+  game.set_dial(140)
   for _ in 0..50 { game.advance(0.1) }
   game.obey(:request(:start_afresh))
   for _ in 0..50 { game.advance(0.1) }

@@ -40,6 +40,7 @@ pub data Report {
   advice: Advice = :watch,
   has_cloud: Bool = false,
   is_tearing: Bool = false,
+  is_open: Bool = false,
   has_vendor: Bool = true,
 }
 
@@ -52,6 +53,7 @@ pub fn report_on(visit: Game) -> Report {
     has_vendor,
     has_cloud: world.has_cloud(),
     is_tearing: world.is_tearing(),
+    is_open: world.is_open(),
   }
 }
 

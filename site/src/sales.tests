@@ -327,7 +327,7 @@ test "a wipe stops a jar that's pouring or on its way, and it can pour again" {
 
 test "a wipe empties a full cup that's too cold to spin, and leaves the heat alone" {
   var game = fresh_game()
-  game.world.dial = 140
+  game.set_dial(140)
   pass(edit game, 180)
   for flavor in [Flavor.cherry, :lemon, :blueberry, :grape] { game.obey(:order(:pour(flavor))) }
   pass(edit game, 120)
@@ -338,7 +338,7 @@ test "a wipe empties a full cup that's too cold to spin, and leaves the heat alo
   game.obey(:order(:pour(:mint)))
   pass(edit game, 120)
   expect game.world.sugar.cup.size == 3000
-  game.world.dial = 182
+  game.set_dial(182)
   while not game.world.sugar.cup.is_empty() { circle(edit game, 1) }
   strands = game.world.sugar.air.strands + game.world.sugar.bowl.litter
   expect weight(game) > 1000 and is_all(:mint, game)

@@ -81,6 +81,9 @@ pub fn World.has_cloud(self) -> Bool { @sugar.cloud.milligrams >= smallest_cloud
 // The cloud has been torn open, or is about to be, and hasn't been told to close.
 pub fn World.is_tearing(self) -> Bool { @task is :lifting(_) | :tearing(_) }
 
+// This lasts from the order to tear the cloud until its halves have met again.
+pub fn World.is_open(self) -> Bool { @task is not :spinning }
+
 // Where the cloud is, whole or in halves.
 pub fn World.parts(self) -> List<Part> { parts_of(@stick, @task.book()) }
 
@@ -108,11 +111,11 @@ pub spec fn World.is_wiped_from(self, before: World) -> Bool {
 
 // Readies the machine for a new color. This isn't an order, since the vendor never wipes.
 pub fn World.wipe_down(edit self) {
+  proved require not @is_open()
   claim @is_wiped_from(old self)
 
   @sugar.wipe()
   for edit jar in @jars { jar.send_back() }
-  @task = :spinning
 }
 
 // The next hand is someone else's, so the way to it isn't a stroke.
@@ -141,6 +144,9 @@ pub fn World.step(edit self) {
   claim every Sugar.gather(stick: used) returned _ { identical(used, @stick) }
   claim every Sugar.spin(degrees: used) returned _ { used == @degrees }
   claim @heats_on_from(old self)
+
+  // A cloud never opens by itself.
+  claim if old @task is :spinning { @task is :spinning }
 
   // Jars that were sent back pour nothing until one is picked up again.
   claim if (every jar in old @jars { jar.is_sent_back }) {
@@ -173,6 +179,7 @@ fn World.use_hand(edit self) {
   claim old @sugar.cloud.milligrams - @sugar.cloud.milligrams <= 1000
   claim @was_pressed == old @hand.is_pressed
   claim @dial == old @dial and @degrees == old @degrees
+  claim if old @task is :spinning { @task is :spinning }
 
   match @task {
     :spinning => @stick.follow(@hand.at, @hand.is_pressed)

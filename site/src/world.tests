@@ -87,6 +87,8 @@ test "a wipe in the midst of any play keeps every color, and no later cloud has 
     run(edit world, 25)
   }
 
+  world.obey(:close)
+  while world.is_open() { world.step() }
   was = world.sugar.tally()
   unserved = Flavor.all.map(
     flavor => found_of(flavor, world)
@@ -320,12 +322,13 @@ test "a cloud that's pinched on each half and closed is short by just the two tu
     == Tally { ..before, cloud: before.cloud - tufts, bowl: before.bowl + tufts }
 }
 
-test "a wipe takes an open cloud whole, and the tuft that's held, and then the stick twirls again" {
+test "a wipe takes a cloud that has just closed, and its tuft, and the stick twirls on" {
   var world = torn_cloud()
   world.hand = Hand { at: world.stick.at, is_pressed: true }
   run(edit world, 10)
+  world.obey(:close)
+  while world.is_open() { world.step() }
   expect world.sugar.tufts.size == 1
-  world.obey(each(Order.tear_open, :close))
   world.wipe_down()
   expect world.parts().size == 1 and world.sugar.tufts.is_empty()
 
