@@ -1,6 +1,6 @@
 // These tests hold a finger or a key down while the page changes under it.
 import test_tabs { BoundingBox, BrowserTab, css, wait }
-import ./visits { figures, open_stall, open_stall_in, press_and_wait, question }
+import ./visits { advice, figures, open_stall, open_stall_in, press_and_wait, question }
 
 with test_tabs
 
@@ -74,4 +74,69 @@ test "lifting a finger works no control that came under it, as a dialog opened o
     expect outcome(tab) == before
     press_and_wait(tab, back)
   }
+}
+
+// The key repeats, wherever the focus is.
+fn keep_holding(tab: BrowserTab, key: Str, seconds: Int) {
+  for _ in 0..seconds * 4 {
+    wait(250ms)
+    tab.key_repeat(key)
+  }
+}
+
+fn twirl_with_space() -> BrowserTab {
+  tab = open_stall_in(1280, 760)
+  tab.focus(css("canvas"))
+  tab.key_down("space")
+  keep_holding(tab, "space", 4)
+  tab
+}
+
+fn is_twirling(tab: BrowserTab) -> Bool { advice(tab).starts_with("That's it") }
+
+test "a click on a color pours one scoop, and Space twirls on until it's let go" {
+  set_time_limit(4m)
+  tab = twirl_with_space()
+  tab.click("Pour lemon")
+  keep_holding(tab, "space", 3)
+  was_twirling = is_twirling(tab)
+  tab.key_up("space")
+  wait(3s)
+  expect figures(tab)[5] == 6000 and was_twirling and advice(tab).starts_with("Hold the stick")
+
+  for _ in 0..3 { tab.press("tab") }
+  expect tab.is_focused("Pour mint")
+  tab.press("space")
+  wait(2s)
+  expect figures(tab)[5] == 9000
+  tab.press("enter")
+  wait(2s)
+  expect figures(tab)[5] == 12_000
+}
+
+test "letting go of Space doesn't close a cloud that a click has torn open" {
+  set_time_limit(4m)
+  tab = twirl_with_space()
+  tab.click("Tear open")
+  keep_holding(tab, "space", 3)
+  tab.key_up("space")
+  wait(2s)
+  expect tab.is_visible("Close it")
+}
+
+test "letting go of Space doesn't answer a question that a click has brought up" {
+  set_time_limit(4m)
+  tab = twirl_with_space()
+  tab.press("1")
+  tab.click("Wipe down")
+  keep_holding(tab, "space", 3)
+  tab.key_up("space")
+  wait(1s)
+  expect question(tab).first() == "Wipe down?"
+
+  cloud = figures(tab)[3]
+  press_and_wait(tab, ["escape"])
+  wait(1s)
+  expect question(tab).is_empty() and figures(tab)[3] == cloud > 400
+  expect advice(tab).starts_with("Hold the stick")
 }
