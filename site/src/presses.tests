@@ -1,5 +1,6 @@
 // These tests hold a finger or a key down while the page changes under it.
 import test_tabs { BoundingBox, BrowserTab, css, wait }
+import ./rules/flavor { Flavor }
 import ./visits { advice, figures, open_stall, open_stall_in, press_and_wait, question }
 
 with test_tabs
@@ -139,4 +140,31 @@ test "letting go of Space doesn't answer a question that a click has brought up"
   wait(1s)
   expect question(tab).is_empty() and figures(tab)[3] == cloud > 400
   expect advice(tab).starts_with("Hold the stick")
+}
+
+// The key goes down on the picture, and then the focus moves to a button, in a dialog or not.
+fn expect_no_press(tab: BrowserTab, key: Str, opener: [Str], button: Str) {
+  tab.focus(css("canvas"))
+  tab.key_down(key)
+  press_and_wait(tab, opener)
+  tab.focus(button)
+  before = outcome(tab)
+  tab.key_repeat(key)
+  tab.key_up(key)
+  expect outcome(tab) == before
+  press_and_wait(tab, ["escape"])
+}
+
+test "a held key works no button that it wasn't pressed on, as it repeats or is let go" {
+  set_time_limit(6m)
+  key = each("space", "enter")
+  tab = open_with_cloud()
+  in_dock = Flavor.all.map(flavor => "Pour {flavor.name}")
+    + ["Tear open", "Serve", "Wipe down", "Watch the vendor", "Start afresh", "How to play"]
+  expect tab.count(css(".dock button")) == in_dock.size
+  for (opener, button) in [("w", "Cancel"), ("w", "Go ahead"), ("?", "Back to the stall")] {
+    expect_no_press(tab, key, [opener], button)
+  }
+
+  for button in in_dock { expect_no_press(tab, key, [], button) }
 }
