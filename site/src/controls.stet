@@ -5,6 +5,7 @@ import widgets/shortcuts
 import widgets/toasts
 import widgets/tooltips
 import ./game { Command, Question, Request }
+import ./pointer
 import ./report { Report }
 import ./rules/flavor { Flavor }
 import ./rules/heat { Degrees }
@@ -111,7 +112,8 @@ fn is_tap(event: PointerEvent) -> Bool {
 }
 
 // A browser sends no click for a tap while another finger is twirling. If it does send one, that
-// pours no more, since the jar is already on its way.
+// pours no more, since the jar is already on its way. While Space is twirling, the picture keeps the
+// focus, as it does when a jar is clicked.
 view Sugars() {
   <div class="sugars" role="group" aria-label="Sugar">
     for flavor in Flavor.all {
@@ -120,6 +122,7 @@ view Sugars() {
         aria-label="Pour {flavor.name}"
         data-tip="Pour {flavor.name}"
         data-tip-keys={key_for(flavor)}
+        on.mousedown={if pointer.is_space_down { event.prevent_default() }}
         on.click={give(:order(:pour(flavor)))}
         on.pointerup={if is_tap(event) { give(:order(:pour(flavor))) }}
       ></button>

@@ -6,7 +6,7 @@ import ./rules/jars
 import ./world { Hand, resting_place }
 
 var place: Vec2? = none
-var is_space_down = false
+pub var is_space_down = false
 
 // The keys moved it last, so no cursor shows where it is.
 pub var is_on_keys = false

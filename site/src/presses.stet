@@ -3,35 +3,54 @@
 // didn't begin on.
 import browser
 
-// What each pointer that's down was pressed on.
-var pressed = Map<Int, Element?>()
+// What each pointer and each key went down on.
+var pointers = Map<Int, Element?>()
+var keys = Map<Text, Element?>()
 
-// The same for the last one to go down or up, which is the one that a click comes from.
+// The same for the last pointer to go down or up, which is the one that a click comes from.
 var origin: Element? = none
 
 pub fn guard() {
   document.on_pointerdown(event => note_press(event), capture: true)
   document.on_pointerup(event => note_lift(event), capture: true)
-  document.on_pointercancel(event => _ = @pressed.swap_remove(event.pointer_id), capture: true)
+  document.on_pointercancel(event => _ = @pointers.swap_remove(event.pointer_id), capture: true)
 
   // A lifted finger sends both of these, and the first moves the focus. A key's click has no count.
   document.on_mousedown(event => drop_if_stray(event), capture: true)
   document.on_click(event => if event.detail > 0 { drop_if_stray(event) }, capture: true)
+
+  document.on_keydown(event => note_key(event), capture: true)
+  document.on_keyup(event => disarm_if_stray(event), capture: true)
 }
 
 fn note_press(event: browser.PointerEvent) {
   @origin = event.target_element
-  @pressed[event.pointer_id] = @origin
+  @pointers[event.pointer_id] = @origin
 }
 
 fn note_lift(event: browser.PointerEvent) {
-  @origin = @pressed.swap_remove(event.pointer_id) else none
+  @origin = @pointers.swap_remove(event.pointer_id) else none
   drop_if_stray(event)
 }
 
 fn drop_if_stray(event: Event) {
-  target = event.target_element else return
-  if (target.closest("button") else target).contains(@origin) { return }
+  if not is_stray(event, @origin) { return }
   event.prevent_default()
   event.stop_propagation()
+}
+
+fn note_key(event: KeyboardEvent) {
+  if event.repeat { disarm_if_stray(event) } else { @keys[event.key] = event.target_element }
+}
+
+// It's the browser that works a button by these two keys. The picture still needs to hear them.
+fn disarm_if_stray(event: KeyboardEvent) {
+  if event.key is " " | "Enter" and is_stray(event, @keys.get(event.key) else none) {
+    event.prevent_default()
+  }
+}
+
+fn is_stray(event: Event, pressed_on: Element?) -> Bool {
+  target = event.target_element else return false
+  not (target.closest("button") else target).contains(pressed_on)
 }
