@@ -15,14 +15,14 @@ test "a finger that's lifted from the bowl leaves the question up, and a new tap
   tab.finger_down(css("canvas"), x, y)
   wait(6s)
   press_and_wait(tab, [key])
-  box = tab.bounding_box("Go ahead")
+  (cloud, box) = (figures(tab)[3], tab.bounding_box("Go ahead"))
   expect box.x < x < box.x + box.width and box.y < y < box.y + box.height
 
   wait(2s)
   tab.finger_up()
   wait(500ms)
-  cloud = figures(tab)[3]
-  expect question(tab).first() == heading and tab.is_focused("Cancel") and cloud > 400
+  expect question(tab).first() == heading and tab.is_focused("Cancel")
+  expect figures(tab)[3] == cloud > 400
 
   tab.tap(answer)
   wait(500ms)
