@@ -112,8 +112,8 @@ fn is_tap(event: PointerEvent) -> Bool {
 }
 
 // A browser sends no click for a tap while another finger is twirling. If it does send one, that
-// pours no more, since the jar is already on its way. While Space is twirling, the picture keeps the
-// focus, as it does when a jar is clicked.
+// pours no more, since the jar is already on its way. While Space is twirling, the picture keeps
+// the focus, as it does when a jar is clicked.
 view Sugars() {
   <div class="sugars" role="group" aria-label="Sugar">
     for flavor in Flavor.all {

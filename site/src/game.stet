@@ -54,6 +54,9 @@ pub fn Game.new(seed: Int) -> Game {
 pub fn Game.obey(edit self, command: Command) {
   claim @world.heats_on_from(old @world)
 
+  // Only time adds to a cloud.
+  claim @world.sugar.cloud.milligrams <= old @world.sugar.cloud.milligrams
+
   // The visitor keeps a cloud of 0.4 g or more until they serve it, or agree to lose it. They keep
   // what they've served until they agree, too.
   spec holds_cloud = old @vendor is none and old @world.sugar.cloud.milligrams >= 400
@@ -217,6 +220,11 @@ pub fn Game.advance(edit self, seconds: F64) {
   // Neither time nor the vendor changes the till.
   claim @evening.payments == old @evening.payments and @evening.best == old @evening.best
 
+  // The visitor's cloud gains nothing while a question or the help is up.
+  claim if old @vendor is none and (old @question is not none or old @shows_help) {
+    @world.sugar.cloud.milligrams <= old @world.sugar.cloud.milligrams
+  }
+
   @steps_due = min(@steps_due + seconds * steps_per_second, 6.25)
   while @steps_due >= 1.0 {
     @step()
@@ -230,6 +238,13 @@ fn Game.step(edit self) {
       or @question is not none
       or @shows_help {
     @evening.waited == old @evening.waited
+  }
+
+  // The visitor never winds for free: a customer who is waiting counts each step that adds sugar.
+  claim if old @vendor is none
+      and old @evening.wish() is not none
+      and @world.sugar.cloud.milligrams > old @world.sugar.cloud.milligrams {
+    @evening.waited == old @evening.waited + 1
   }
 
   next = @grips.pop_front() else @hand else @world.hand
