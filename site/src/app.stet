@@ -66,12 +66,16 @@ task play {
     if @has_gpu != true { continue }
     if replace(edit seen_lost, @gpus_lost) != @gpus_lost { display = Display() }
 
+    was_interrupted = visit.is_interrupted()
     update(edit visit, seconds)
     graphics.resize_to_display(canvas, most_pixels: 2_600_000)
     scene.draw(visit, edit display, canvas, pointer.is_on_keys and visit.vendor is none)
 
-    // Figures that changed on every frame would be too quick to read.
-    if now - last_report >= 99.0 { (@latest, last_report) = (report_on(visit), now) }
+    // Figures that changed on every frame would be too quick to read. But they catch up at once
+    // when a dialog stops the stick, or the cloud would seem to grow behind it.
+    if now - last_report >= 99.0 or visit.is_interrupted() != was_interrupted {
+      (@latest, last_report) = (report_on(visit), now)
+    }
   }
 }
 

@@ -251,10 +251,15 @@ fn Game.step(edit self) {
   if edit @vendor is some(vendor) { vendor.act(edit @world) } else { @world.hand = next }
   @evening.step(@is_clock_running())
   buyer.step(edit @buyers)
-  @world.step()
+  @world.step(may_twirl: not @is_interrupted())
+}
+
+// The visitor has the stick, but a question or the help is in their way.
+pub fn Game.is_interrupted(self) -> Bool {
+  @vendor is none and (@question is not none or @shows_help)
 }
 
 // A customer only counts the time that the visitor could have spent spinning.
 fn Game.is_clock_running(self) -> Bool {
-  @vendor is none and @world.task is :spinning and @question is none and not @shows_help
+  @vendor is none and @world.task is :spinning and not @is_interrupted()
 }

@@ -139,7 +139,8 @@ fn World.fetch_stick(edit self) {
   @task = :spinning
 }
 
-pub fn World.step(edit self) {
+// A hand that may not twirl is still pressed, so it doesn't pinch anew when it may again.
+pub fn World.step(edit self, may_twirl: Bool = true) {
   // The sugar meets the stick and the heat that are drawn.
   claim every Sugar.gather(stick: used) returned _ { identical(used, @stick) }
   claim every Sugar.spin(degrees: used) returned _ { used == @degrees }
@@ -157,32 +158,37 @@ pub fn World.step(edit self) {
   // stick is being used for spinning.
   spec is_pinch = old @task is :tearing(_) and old @hand.is_pressed and not old @was_pressed
   claim old @sugar.cloud.milligrams - @sugar.cloud.milligrams <= if is_pinch { 1000 } else { 0 }
-  claim is_pinch or old @task is :spinning or identical(@sugar.cloud, old @sugar.cloud)
+  claim is_pinch
+    or (old @task is :spinning and may_twirl)
+    or identical(@sugar.cloud, old @sugar.cloud)
+  claim if is_pinch { @sugar.cloud.milligrams <= old @sugar.cloud.milligrams }
   claim @was_pressed == old @hand.is_pressed
 
   @steps += 1
   if @steps % 3 == 0 { @degrees += (@dial - @degrees).clamp(-1, 1) }
   for edit jar in @jars { jar.advance(edit @sugar) }
   @stand.step()
-  is_spinning = @task is :spinning
-  @use_hand()
+
+  // A stick takes a moment to stop turning, and mustn't wind meanwhile.
+  may_wind = @task is :spinning and may_twirl
+  @use_hand(may_twirl)
 
   // Gathering only moves the end of a strand. Spinning comes last, so that the rest has followed by
   // the time that it's drawn.
-  if is_spinning { @sugar.gather(@stick, edit @dice) } else { @sugar.let_go() }
+  if may_wind { @sugar.gather(@stick, edit @dice) } else { @sugar.let_go() }
   @sugar.spin(@degrees, @time(), edit @dice)
 }
 
-fn World.use_hand(edit self) {
+fn World.use_hand(edit self, may_twirl: Bool) {
   spec is_pinch = old @task is :tearing(_) and old @hand.is_pressed and not old @was_pressed
   claim is_pinch or identical(@sugar.cloud, old @sugar.cloud)
-  claim old @sugar.cloud.milligrams - @sugar.cloud.milligrams <= 1000
+  claim 0 <= old @sugar.cloud.milligrams - @sugar.cloud.milligrams <= 1000
   claim @was_pressed == old @hand.is_pressed
   claim @dial == old @dial and @degrees == old @degrees
   claim if old @task is :spinning { @task is :spinning }
 
   match @task {
-    :spinning => @stick.follow(@hand.at, @hand.is_pressed)
+    :spinning => @stick.follow(@hand.at, @hand.is_pressed and may_twirl)
     :lifting(steps_left) => {
       @hold_stick_up()
       @task = if steps_left > 0 {
