@@ -195,6 +195,10 @@ test "the help opens at its top, and explains the customers" {
   tab.click("How to play")
   expect tab.bounding_box(css("dialog h2")).y > 0.0
   expect tab.has_text(css("dialog"), "Five customers come each evening.")
+  expect tab.has_text(
+    css("dialog"),
+    "For clean layers, twirl from the first pour, and keep away from the wall.",
+  )
   expect tab.texts(css("dialog li strong"))
     == ["Colors.", "Pattern.", "Weight.", "Airiness.", "Time."]
   expect tab.is_visible("Next evening, at closing time")

@@ -1,4 +1,5 @@
 // These tests sell clouds in a whole game, with only a visitor's controls and no page.
+import math { tau }
 import shading { direction }
 import ./game { Command, Game }
 import ./report { last_verdict, report_on }
@@ -364,6 +365,65 @@ test "the visitor's cloud is only wiped after a yes, which costs no coins and no
   expect game.world.sugar.tally() == Tally { bowl: poured - served, served, poured }
   expect game.evening.till() == 5 and game.evening.waited == before.evening.waited
   expect game.world.stand.treats.size == 1 and game.world.stand == before.world.stand
+}
+
+// The hand is `radius` centimeters from the head, measured across the bowl. It begins at the angle
+// `start`, moves on by `turn` in each step, and twirls from the step `from`.
+fn wind_lemon_in_mint(edit game: Game, radius: F32, start: F32, turn: F32, from: Int = 0) {
+  wipe(edit game)
+  game.obey(:answer(true))
+  game.obey(:order(:pour(:lemon)))
+  for step in 0..1500 {
+    if step == 120 { game.obey(:order(:pour(:mint))) }
+    at = flatten(direction(start + turn * F32(step)) * radius)
+    game.move_hand(Hand { at, is_pressed: step >= from })
+    pass(edit game, 1)
+  }
+}
+
+// Of each 100 pairs of a lemon and a mint wisp that share a pile, those with the mint underneath.
+fn wrong_way_up(game: Game) -> F64 {
+  var pairs = 0, wrong = 0
+  for pile in game.world.sugar.cloud.piles {
+    for k, outer in pile.wisps {
+      unlike = pile.wisps[..k].count(inner => inner.flavor != outer.flavor)
+      pairs += unlike
+      if outer.flavor == :lemon { wrong += unlike }
+    }
+  }
+
+  expect pairs > 1000
+  100.0 * F64(wrong) / F64(pairs)
+}
+
+// The steps in which a hand goes once round the bowl.
+type Lap = Int where 8 * 60 <= it <= 16 * 60
+type Way = still | with_wind(Lap) | against_wind(Lap)
+
+// The wait changes the eddies, and which threads the head makes.
+test "a hand that twirls from the first pour, 25 cm out, has at most 20 pairs in 100 the wrong way up" (
+  way: Way,
+  start: u8,
+  wait: u8,
+) {
+  set_time_limit(6m)
+  var game = game_at_customer(2)
+  pass(edit game, wait)
+  wind_lemon_in_mint(edit game, 25, F32(start) / 256 * tau, match way {
+    :still => 0
+    :with_wind(lap) => tau / F32(lap)
+    :against_wind(lap) => -tau / F32(lap)
+  })
+
+  expect wrong_way_up(game) <= 20.0
+  expect game.evening.wish()?.words() == "Lemon inside mint, 4 to 5 g." and score_of(game).pattern
+}
+
+test "a late hand near the wall mixes the layers more, and may lose the tick for them" {
+  set_time_limit(2m)
+  var game = game_at_customer(2)
+  wind_lemon_in_mint(edit game, 45, 0, -tau / 960, from: 300)
+  expect wrong_way_up(game) > 25.0 and score_of(game).colors and not score_of(game).pattern
 }
 
 // Whatever a visitor might do next. A scoop is of the first color in the order that shows.
