@@ -230,7 +230,8 @@ view Help() {
         </li>
         <li>
           <strong>"Pattern. "</strong>
-          "For layers, pour the inside color first. For marbling, pour both at once."
+          "For layers, pour the inside color first. For marbling, pour both at once. "
+          "For clean layers, twirl from the first pour, and keep away from the wall."
         </li>
         <li><strong>"Weight. "</strong>"If it's too heavy, tear it open and pinch some off."</li>
         <li><strong>"Airiness. "</strong>"It's neither dense nor a lollipop."</li>
