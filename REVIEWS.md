@@ -99,3 +99,13 @@ touch screen may treat a long hold differently.
    size at 24 pixels, at 1280 by 760, the figures cover the buttons for cherry and lemon.
 10. **Should an upright phone show the newest cloud on the counter?** At 390 by 800 the fifth cloud
     that goes there is carried out of sight, and the first two stay in full view.
+
+## 2027-01-09, the owner's answers
+
+The three bugs are fixed, and none of the ten questions is open.
+
+- **Question 1.** A wipe goes on asking first from 0.4 g.
+- **Question 2.** The visitor's stick gains nothing while a question or the help is up, which is
+  README's rule 12. The vendor's work may still be sold.
+- **Questions 3 to 10.** The behavior that they describe stands. A jar that a wipe has sent back may
+  be pressed again at once.
