@@ -1,7 +1,9 @@
 // These tests hold a finger or a key down while the page changes under it.
 import test_tabs { BoundingBox, BrowserTab, css, wait }
 import ./rules/flavor { Flavor }
-import ./visits { advice, figures, open_stall, open_stall_in, press_and_wait, question }
+import ./visits {
+  advice, figures, open_stall, open_stall_in, open_torn_cloud, press_and_wait, question,
+}
 
 with test_tabs
 
@@ -167,4 +169,16 @@ test "a held key works no button that it wasn't pressed on, as it repeats or is 
   }
 
   for button in in_dock { expect_no_press(tab, key, [], button) }
+}
+
+test "a finger that goes down on a greyed-out button doesn't work it later" {
+  set_time_limit(4m)
+  tab = open_torn_cloud()
+  press_and_wait(tab, ["b"])
+  expect tab.is_disabled("Wipe down")
+  touch_at(tab, tab.bounding_box("Wipe down"))
+  before = outcome(tab)
+  expect tab.is_enabled("Wipe down")
+  tab.finger_up()
+  expect outcome(tab) == before
 }
