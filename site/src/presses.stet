@@ -23,8 +23,10 @@ pub fn guard() {
   document.on_keyup(event => disarm_if_stray(event), capture: true)
 }
 
+// A press on a greyed-out button is on nothing, even if that's working by the time that it ends.
 fn note_press(event: browser.PointerEvent) {
-  @origin = event.target_element
+  target = event.target_element
+  @origin = if target?.closest(":disabled") is none { target } else { none }
   @pointers[event.pointer_id] = @origin
 }
 
