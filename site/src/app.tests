@@ -1,5 +1,6 @@
 // These tests look in the picture. controls.tests has the ones that only read the page.
 import test_tabs { BrowserTab, TestColor, css, wait }
+import ./rules/sugar { Tally }
 import ./visits { figures, open_stall, open_torn_cloud, point_at }
 
 with test_tabs
@@ -195,14 +196,14 @@ test "a cloud that's served sets off fireworks, and stays on the stand even if t
   expect tab.is_disabled("Serve")
   wind_two_layers(tab)
   wait(1s)
-  wound = figures(tab)[3]
+  wound = figures(tab).cloud
   take_picture(tab)
   expect not is_blue(color_at(tab, 47.0, -33.0))
   expect count_beside(tab, -10.0, -43.0, is_bright) == 0
 
   tab.click("Serve")
   wait(2s)
-  expect figures(tab)[3] == 0 and figures(tab)[4] == wound > 4000
+  expect figures(tab).cloud == 0 and figures(tab).served == wound > 4000
   expect tab.has_text(css(".toast"), "cm across. Light as air!")
 
   take_picture(tab)
@@ -242,7 +243,7 @@ test "a wipe leaves a glaze of cherry, and no threads" {
 
   tab.click("Wipe down")
   take_picture(tab)
-  expect figures(tab) == [0, 0, 3000, 0, 0, 3000]
+  expect figures(tab) == Tally { bowl: 3000, poured: 3000 }
   expect count_beside(tab, -10.0, -17.0, is_glazed) >= 15
   expect count_below(tab, 0.0, -28.0, is_pink) == 0 and not is_pink(color_at(tab, 0.0, -4.5))
   expect [-15.0, 15.0].sum(x => count_below(tab, x, 11.0, is_pink)) == 0
@@ -258,14 +259,14 @@ test "threads fly over the bowl's floor, and stubs from a cool head come to rest
   // By now the cup is empty, and all the threads have landed by the wall.
   wait(16s)
   take_picture(tab)
-  expect figures(tab)[1] == 0
+  expect figures(tab).air == 0
   expect [9.0, 11.0, 13.0].sum(y => count_beside(tab, -32.0, y, is_pink)) == 0
 
   tab.type("Heat", "155")
   tab.click("Pour cherry")
   wait(20s)
   take_picture(tab)
-  expect figures(tab)[1] == 0
+  expect figures(tab).air == 0
   expect [9.0, 11.0, 13.0].sum(y => count_beside(tab, -32.0, y, is_pink)) >= 4
 }
 
@@ -296,10 +297,10 @@ test "the ring follows each arrow, Space pinches at it, and the pointer puts it 
   ] {
     point_at(tab, from.0, from.1)
     tab.press_in(css("canvas"), key)
-    before = figures(tab)[3]
+    before = figures(tab).cloud
     tab.press("space")
     take_picture(tab)
-    expect has_ring_at(tab, to.0, to.1) and (figures(tab)[3] < before) == (key == "left")
+    expect has_ring_at(tab, to.0, to.1) and (figures(tab).cloud < before) == (key == "left")
   }
 
   point_at(tab, 10.0, -48.4)

@@ -1,16 +1,11 @@
 import test_tabs { BrowserTab, becomes_true, css, role, wait }
 import ./visits {
   card, click_and_wait, figures, open_page, open_stall, open_stall_in, open_torn_cloud, point_at,
-  press_and_wait, question, serve_four, wait_for_order, wind_scoops,
+  press_and_wait, question, seconds_left, serve_four, verdict, wait_for_order, whole_card,
+  wind_scoops,
 }
 
 with test_tabs
-
-fn seconds_left(tab: BrowserTab) -> Int {
-  tab.texts(role(:timer))[0].replace(" s left", "").to_int() else panic("not a time")
-}
-
-fn verdict(tab: BrowserTab) -> Text { tab.texts(css(".toast")).join("").replace(" ×", "") }
 
 // From the outside in.
 fn colors_in_picture(tab: BrowserTab) -> List<Text> {
@@ -26,7 +21,7 @@ test "the first order shows while the vendor works, and its clock stands still" 
   wait(2s)
   tab.press("n")
   wait(200ms)
-  expect card(tab) == [
+  expect whole_card(tab) == [
     "Customer 1 of 5", "Till: 0", "Cherry, 2 to 3 g.", "Colors : not met", "Pattern : met",
     "Weight : not met", "Airiness : met", "Time : met", "30 s left", "Earns nothing if served now",
   ]
@@ -38,19 +33,20 @@ test "the first order shows while the vendor works, and its clock stands still" 
   // The vendor's cloud has too much blueberry in it.
   click_and_wait(tab, "Serve")
   expect verdict(tab).ends_with("A dainty puff.")
-    and card(tab)[..2] == ["Customer 1 of 5", "Till: 0"]
+  expect card(tab).customer == "Customer 1 of 5" and card(tab).till == "Till: 0"
 }
 
 test "the card offers nothing for a cloud that's too small to serve" {
   set_time_limit(4m)
   tab = open_stall()
-  expect card(tab) == ["Customer 1 of 5", "Till: 0", "Here comes a customer…"]
+  expect whole_card(tab) == ["Customer 1 of 5", "Till: 0", "Here comes a customer…"]
   tab.focus(css("canvas"))
   tab.key_down("space")
-  expect becomes_true(10s, () => figures(tab)[3] > 100)
-  expect card(tab)[3] == "Colors : met" and card(tab)[9] == "Earns nothing if served now"
-  expect becomes_true(10s, () => figures(tab)[3] >= 400)
-  expect card(tab)[9] == "Earns 4 coins if served now"
+  expect becomes_true(10s, () => figures(tab).cloud > 100)
+  expect card(tab).points.has("Colors : met")
+    and card(tab).earnings == "Earns nothing if served now"
+  expect becomes_true(10s, () => figures(tab).cloud >= 400)
+  expect card(tab).earnings == "Earns 4 coins if served now"
 }
 
 test "the seconds run down to nothing, but not while the help or a question is up" {
@@ -69,7 +65,8 @@ test "the seconds run down to nothing, but not while the help or a question is u
 
   // A still hand catches under 2 g of one scoop.
   wait(20s)
-  expect card(tab)[7..] == ["Time : not met", "0 s left", "Earns 3 coins if served now"]
+  expect card(tab).points.has("Time : not met") and card(tab).clock == "0 s left"
+  expect card(tab).earnings == "Earns 3 coins if served now"
   click_and_wait(tab, "Serve")
   expect verdict(tab).ends_with(" 3 coins. Missed: weight, time.")
 }
@@ -86,44 +83,45 @@ test "a held stick gains nothing while a question or the help is up, and twirls 
   tab.press("1")
   tab.press(each("w", "v", "?"))
   wait(20ms)
-  (cloud, seconds) = (figures(tab)[3], seconds_left(tab))
+  (cloud, seconds) = (figures(tab).cloud, seconds_left(tab))
   expect tab.is_visible(css("dialog")) and cloud > 400
 
   tab.set_frame_rate(10)
   for _ in 0..10 {
     wait(4s)
-    expect figures(tab)[3] == cloud and seconds_left(tab) == seconds
-    expect figures(tab)[..5].sum() == figures(tab)[5] == 6000
+    shown = figures(tab)
+    expect shown.cloud == cloud and seconds_left(tab) == seconds
+    expect shown.cup + shown.air + shown.bowl + shown.cloud + shown.served == shown.poured == 6000
   }
 
-  expect figures(tab)[0] == 0
+  expect figures(tab).cup == 0
   press_and_wait(tab, ["escape", "1"])
   wait(5s)
-  expect figures(tab)[3] > cloud + 100 and seconds_left(tab) <= seconds - 5
+  expect figures(tab).cloud > cloud + 100 and seconds_left(tab) <= seconds - 5
 }
 
 test "a pinch that's held through the help takes no second tuft" {
   set_time_limit(4m)
   tab = open_torn_cloud()
-  whole = figures(tab)[3]
+  whole = figures(tab).cloud
   point_at(tab, -25.0, -22.0)
   tab.pointer_down()
   wait(500ms)
-  pinched = figures(tab)[3]
+  pinched = figures(tab).cloud
   tab.press("?")
   wait(5s)
   press_and_wait(tab, ["escape"])
   wait(1s)
-  expect figures(tab)[3] == pinched < whole and not tab.is_visible(css("dialog"))
+  expect figures(tab).cloud == pinched < whole and not tab.is_visible(css("dialog"))
 }
 
 test "the vendor works on behind the help" {
   set_time_limit(4m)
   tab = open_page()
   press_and_wait(tab, ["?"])
-  before = figures(tab)[3]
+  before = figures(tab).cloud
   wait(5s)
-  expect figures(tab)[3] > before + 1000 and tab.is_visible(css("dialog"))
+  expect figures(tab).cloud > before + 1000 and tab.is_visible(css("dialog"))
 }
 
 test "a heavy cloud that's pinched down and served open earns what the card says, once" {
@@ -133,12 +131,12 @@ test "a heavy cloud that's pinched down and served open earns what the card says
   click_and_wait(tab, "Serve")
   wait_for_order(tab)
   wind_scoops(tab, ["2", "3", "3"], up_to: 5200)
-  expect 5000 < figures(tab)[3] < 5600 and colors_in_picture(tab) == ["mint", "lemon"]
-  expect card(tab)[..8] == [
-    "Customer 2 of 5", "Till: 4", "Lemon inside mint, 4 to 5 g.", "Colors : met", "Pattern : met",
-    "Weight : not met", "Airiness : met", "Time : met",
-  ]
-  expect card(tab)[9] == "Earns 4 coins if served now"
+  expect 5000 < figures(tab).cloud < 5600 and colors_in_picture(tab) == ["mint", "lemon"]
+  expect card(tab).customer == "Customer 2 of 5" and card(tab).till == "Till: 4"
+  expect card(tab).headline == "Lemon inside mint, 4 to 5 g."
+  expect card(tab).points
+    == ["Colors : met", "Pattern : met", "Weight : not met", "Airiness : met", "Time : met"]
+  expect card(tab).earnings == "Earns 4 coins if served now"
 
   click_and_wait(tab, "Tear open")
   seconds = seconds_left(tab)
@@ -148,27 +146,31 @@ test "a heavy cloud that's pinched down and served open earns what the card says
   tab.pointer_up()
   wait(300ms)
   before = figures(tab)
-  expect 4000 <= before[3] <= 5000 and seconds_left(tab) == seconds
-  expect card(tab)[9] == "Earns 5 coins if served now"
+  expect 4000 <= before.cloud <= 5000 and seconds_left(tab) == seconds
+  expect card(tab).earnings == "Earns 5 coins if served now"
 
   for _ in 0..2 {
     tab.press("s")
     wait(200ms)
-    expect verdict(tab).ends_with(" 5 coins!") and card(tab)[..2] == ["Customer 3 of 5", "Till: 9"]
-    expect figures(tab)[3..5] == [0, before[3] + before[4]]
+    expect verdict(tab).ends_with(" 5 coins!")
+    expect card(tab).customer == "Customer 3 of 5" and card(tab).till == "Till: 9"
+    expect figures(tab).cloud == 0 and figures(tab).served == before.cloud + before.served
   }
 
   wait_for_order(tab)
   expect colors_in_picture(tab) == ["blueberry", "swirls grape"]
   click_and_wait(tab, "Start afresh")
-  expect question(tab)[1]
-    == "You'll lose all that you've served. You'll also lose the 9 coins in the till."
+  expect question(tab) == [
+    "Start afresh?",
+    "You'll lose all that you've served. You'll also lose the 9 coins in the till.",
+  ]
   click_and_wait(tab, "Cancel")
-  expect card(tab)[1] == "Till: 9"
+  expect card(tab).till == "Till: 9"
   click_and_wait(tab, "Start afresh")
   click_and_wait(tab, "Go ahead")
   wait_for_order(tab)
-  expect card(tab)[..3] == ["Customer 1 of 5", "Till: 0", "Cherry, 2 to 3 g."]
+  expect card(tab).customer == "Customer 1 of 5" and card(tab).till == "Till: 0"
+  expect card(tab).headline == "Cherry, 2 to 3 g."
 }
 
 test "closing time gives the till and the best, and then the next evening can begin" {
@@ -180,13 +182,15 @@ test "closing time gives the till and the best, and then the next evening can be
   click_and_wait(tab, "Serve")
 
   // The first cloud and the last were too light.
-  expect card(tab) == ["Closing time! The till has 23 of 25.", "Best evening: 23", "Next evening"]
+  expect whole_card(tab)
+    == ["Closing time! The till has 23 of 25.", "Best evening: 23", "Next evening"]
 
   wait(10s)
   before = figures(tab)
   if each(true, false) { tab.press("n") } else { tab.click("Next evening") }
   wait_for_order(tab)
-  expect card(tab)[..2] == ["Customer 1 of 5", "Till: 0"] and figures(tab) == before
+  expect card(tab).customer == "Customer 1 of 5" and card(tab).till == "Till: 0"
+  expect figures(tab) == before
 }
 
 test "the help opens at its top, and explains the customers" {

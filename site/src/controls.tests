@@ -1,4 +1,5 @@
 import test_tabs { BrowserTab, becomes_true, css, wait }
+import ./rules/sugar { Tally }
 import ./visits {
   advice, click_and_wait, figures, open_page, open_stall, open_torn_cloud, open_window, point_at,
   press_and_wait, question, wind_scoops,
@@ -12,9 +13,8 @@ test "the figures say where the sugar is, and add up to what was poured" {
   tab.click("Pour lemon")
   tab.press("5")
   wait(3s)
-  expect tab.texts(css(".books dt")) == ["Cup", "Air", "Bowl", "Cloud", "Served", "Poured"]
-  expect tab.texts(css(".books dd"))[5] == "9.000 g"
-  [cup, air, bowl, cloud, served, _] = figures(tab) else panic("a figure is missing")
+  expect tab.texts(css(".books dd")).last() == "9.000 g"
+  Tally { cup, air, bowl, cloud, served, .. } = figures(tab)
   expect cup + air + bowl + cloud == 9000
   expect cup > 7500 and air > 500 and air > bowl > 0 and cloud == 0 and served == 0
 }
@@ -38,23 +38,23 @@ test "the vendor is at work when the page opens, until the visitor takes the sti
   tab = open_page()
   point_at(tab, 0.0, -45.0)
   wait(1s)
-  at_first = figures(tab)[3]
+  at_first = figures(tab).cloud
   wait(1s)
-  expect figures(tab)[3] > at_first > 2000 and advice(tab).starts_with("The vendor")
+  expect figures(tab).cloud > at_first > 2000 and advice(tab).starts_with("The vendor")
 
   tab.press("1")
   tab.pointer_down()
   tab.pointer_up()
   wait(1s)
-  left = figures(tab)[3]
+  left = figures(tab).cloud
   wait(1s)
-  expect figures(tab)[3] == left and advice(tab).starts_with("Hold the stick down")
+  expect figures(tab).cloud == left and advice(tab).starts_with("Hold the stick down")
 
   tab.click("Watch the vendor")
   wait(200ms)
   tab.click("Go ahead")
   wait(3s)
-  expect figures(tab)[3] > left
+  expect figures(tab).cloud > left
 }
 
 test "the keyboard can move the stick and twirl it" {
@@ -65,11 +65,11 @@ test "the keyboard can move the stick and twirl it" {
   wait(1s)
   tab.key_down("space")
   wait(2s)
-  expect figures(tab)[3] == 0
+  expect figures(tab).cloud == 0
 
   for _ in 0..30 { tab.press("down") }
   wait(3s)
-  expect figures(tab)[3] > 100
+  expect figures(tab).cloud > 100
 }
 
 test "one finger goes on twirling while another taps a jar" {
@@ -80,7 +80,7 @@ test "one finger goes on twirling while another taps a jar" {
   tab.finger_move(css("canvas"), 42.0, 336.0, finger: 2)
   tab.finger_up(finger: 2)
   wait(4s)
-  expect figures(tab)[5] == 6000 and figures(tab)[3] > 300
+  expect figures(tab).poured == 6000 and figures(tab).cloud > 300
 }
 
 test "the help lists the keys" {
@@ -113,18 +113,18 @@ test "the stick goes on twirling while the heat is changed" {
   tab.pointer_down()
   tab.type("Heat", "186")
   wait(4s)
-  expect figures(tab)[3] > 300 and advice(tab).starts_with("That's it")
+  expect figures(tab).cloud > 300 and advice(tab).starts_with("That's it")
 }
 
 test "a tap that's over before the next frame still pinches the cloud" {
   set_time_limit(4m)
   tab = open_torn_cloud()
-  before = figures(tab)[3]
+  before = figures(tab).cloud
   point_at(tab, -25.0, -22.0)
   tab.pointer_down()
   tab.pointer_up()
   wait(500ms)
-  expect 0 < before - figures(tab)[3] <= 1000
+  expect 0 < before - figures(tab).cloud <= 1000
 }
 
 test "Space goes on twirling while the mouse pours from a jar" {
@@ -137,7 +137,7 @@ test "Space goes on twirling while the mouse pours from a jar" {
   tab.pointer_up()
   point_at(tab, 24.0, 0.0)
   wait(4s)
-  expect figures(tab)[5] == 6000 and figures(tab)[3] > 300
+  expect figures(tab).poured == 6000 and figures(tab).cloud > 300
 }
 
 // The inputs are Space, a finger in the bowl and a finger on a jar. This order presses or releases
@@ -183,17 +183,17 @@ test "one finger goes on twirling while another taps a color's button" {
   tab = twirl_on_a_phone()
   tap_with_second_finger(tab, "Pour mint")
   wait(4s)
-  expect figures(tab)[5] == 6000 and figures(tab)[3] > 300
+  expect figures(tab).poured == 6000 and figures(tab).cloud > 300
 }
 
 test "a second finger works each control that's needed while twirling, and a tap counts once" {
   set_time_limit(4m)
   tab = twirl_on_a_phone()
   for k, name in ["cherry", "lemon", "mint", "blueberry", "grape"] {
-    expect becomes_true(20s, () => figures(tab)[0] <= 9000)
+    expect becomes_true(20s, () => figures(tab).cup <= 9000)
     tap_with_second_finger(tab, "Pour {name}")
     wait(2s)
-    expect figures(tab)[5] == 6000 + k * 3000
+    expect figures(tab).poured == 6000 + k * 3000
   }
 
   tap_with_second_finger(tab, "Heat")
@@ -211,7 +211,7 @@ test "a second finger works each control that's needed while twirling, and a tap
   tab.finger_up()
   tab.tap("Pour mint")
   wait(4s)
-  expect figures(tab)[5] == 6000
+  expect figures(tab).poured == 6000
 }
 
 test "one stray tap doesn't take the visitor's cloud" {
@@ -219,10 +219,10 @@ test "one stray tap doesn't take the visitor's cloud" {
   tab = open_page()
   tab.click("Take the stick")
   wait(500ms)
-  before = figures(tab)[3]
+  before = figures(tab).cloud
   tab.click(each("Start afresh", "Watch the vendor"))
   wait(2s)
-  expect figures(tab)[3] == before > 2000 and not advice(tab).starts_with("The vendor")
+  expect figures(tab).cloud == before > 2000 and not advice(tab).starts_with("The vendor")
 }
 
 test "a question says what would be lost, and only going ahead loses it" {
@@ -230,11 +230,11 @@ test "a question says what would be lost, and only going ahead loses it" {
   tab = open_page()
   wait(25s)
   tab.click("Take the stick")
-  expect becomes_true(30s, () => figures(tab)[0] + figures(tab)[1] == 0)
+  expect becomes_true(30s, () => figures(tab).cup + figures(tab).air == 0)
   before = figures(tab)
   click_and_wait(tab, "Start afresh")
   expect question(tab) == ["Start afresh?", "You'll lose the cloud on your stick."]
-  expect tab.is_focused("Cancel") and before[3] > 12_000
+  expect tab.is_focused("Cancel") and before.cloud > 12_000
   press_and_wait(tab, ["s", "t", "1", "h", "v", "w", "?", "escape"])
   wait(2s)
   expect question(tab).is_empty() and figures(tab) == before
@@ -248,7 +248,8 @@ test "a question says what would be lost, and only going ahead loses it" {
 
   click_and_wait(tab, "Start afresh")
   click_and_wait(tab, "Go ahead")
-  expect question(tab).is_empty() and figures(tab)[3..] == [0, 0, 3000]
+  expect question(tab).is_empty()
+    and figures(tab) is Tally { cloud: 0, served: 0, poured: 3000, .. }
 }
 
 test "starting afresh asks about what the visitor has served, and watching the vendor doesn't" {
@@ -262,10 +263,11 @@ test "starting afresh asks about what the visitor has served, and watching the v
   click_and_wait(tab, "Watch the vendor")
   expect question(tab).is_empty() and advice(tab).starts_with("The vendor")
 
-  expect becomes_true(20s, () => figures(tab)[3] > 400)
+  expect becomes_true(20s, () => figures(tab).cloud > 400)
   click_and_wait(tab, "Take the stick")
   click_and_wait(tab, "Start afresh")
-  expect question(tab)[1] == "You'll lose the cloud on your stick, and all that you've served."
+  expect question(tab)
+    == ["Start afresh?", "You'll lose the cloud on your stick, and all that you've served."]
 }
 
 test "W takes the stick from the vendor and stops his jar, with no question and no verdict" {
@@ -273,10 +275,10 @@ test "W takes the stick from the vendor and stops his jar, with no question and 
   tab = open_page()
   wait(3s)
   press_and_wait(tab, ["w"])
-  poured = figures(tab)[5]
+  poured = figures(tab).poured
   expect 6000 < poured < 9000 and question(tab).is_empty() and tab.is_visible("Watch the vendor")
   wait(3s)
-  expect figures(tab) == [0, 0, poured, 0, 0, poured] and tab.count(css(".toast")) == 0
+  expect figures(tab) == Tally { bowl: poured, poured } and tab.count(css(".toast")) == 0
 }
 
 test "wiping asks about the visitor's cloud, and not about what they've served" {
@@ -289,15 +291,15 @@ test "wiping asks about the visitor's cloud, and not about what they've served" 
   wait(4s)
   tab.pointer_up()
   wait(1s)
-  [_, _, _, cloud, served, poured] = figures(tab) else panic("a figure is missing")
+  Tally { cloud, served, poured, .. } = figures(tab)
   press_and_wait(tab, ["w"])
   expect question(tab) == ["Wipe down?", "You'll lose the cloud on your stick."]
   click_and_wait(tab, "Cancel")
-  expect figures(tab)[3] == cloud >= 400
+  expect figures(tab).cloud == cloud >= 400
 
   press_and_wait(tab, ["w"])
   click_and_wait(tab, "Go ahead")
-  expect figures(tab) == [0, 0, poured - served, 0, served, poured] and served > 2000
+  expect figures(tab) == Tally { bowl: poured - served, served, poured } and served > 2000
   press_and_wait(tab, ["w"])
   expect question(tab).is_empty()
 }
@@ -309,7 +311,7 @@ test "the machine runs on behind a question, and the keys are dead wherever the 
   tab.pointer_down()
   wait(4s)
   press_and_wait(tab, ["v"])
-  in_cup = figures(tab)[0]
+  in_cup = figures(tab).cup
 
   // The pointer lets go while the question is up, and then presses outside it.
   tab.pointer_up()
@@ -317,11 +319,11 @@ test "the machine runs on behind a question, and the keys are dead wherever the 
   tab.pointer_down()
   tab.pointer_up()
   press_and_wait(tab, ["s", "h", "2"])
-  expect question(tab).size == 2 and figures(tab)[0] < in_cup
+  expect question(tab).size == 2 and figures(tab).cup < in_cup
 
   click_and_wait(tab, "Cancel")
   wait(500ms)
-  expect figures(tab)[4..] == [0, 3000] and tab.value("Heat") == "182"
+  expect figures(tab) is Tally { served: 0, poured: 3000, .. } and tab.value("Heat") == "182"
   expect advice(tab).starts_with("Hold the stick down")
 }
 
@@ -329,39 +331,39 @@ test "the vendor's open cloud can't be wiped, and he goes on to serve all of it"
   set_time_limit(6m)
   tab = open_page()
   expect becomes_true(30s, () => tab.is_visible("Close it"))
-  cloud = figures(tab)[3]
+  cloud = figures(tab).cloud
   press_and_wait(tab, ["w"])
-  expect figures(tab)[3] == cloud > 13_000 and question(tab).is_empty()
+  expect figures(tab).cloud == cloud > 13_000 and question(tab).is_empty()
   expect tab.is_disabled("Wipe down") and tab.is_visible("Take the stick")
 
-  expect becomes_true(10s, () => figures(tab)[4] > 0)
-  expect figures(tab)[4] == cloud and tab.is_visible("Take the stick")
+  expect becomes_true(10s, () => figures(tab).served > 0)
+  expect figures(tab).served == cloud and tab.is_visible("Take the stick")
   click_and_wait(tab, "Wipe down")
-  expect figures(tab)[..2] == [0, 0] and tab.is_visible("Watch the vendor")
+  expect figures(tab) is Tally { cup: 0, air: 0, .. } and tab.is_visible("Watch the vendor")
 }
 
 test "W does nothing from tearing a cloud open until its halves have met, and isn't kept" {
   set_time_limit(4m)
   tab = open_stall()
   wind_scoops(tab, [], up_to: 900)
-  whole = figures(tab)[3]
+  whole = figures(tab).cloud
   tab.press("t")
   press_and_wait(tab, ["w"])
   expect question(tab).is_empty() and tab.is_disabled("Wipe down")
   wait(2s)
-  expect figures(tab)[3] == whole and tab.is_visible("Close it")
+  expect figures(tab).cloud == whole and tab.is_visible("Close it")
 
   for x in [-25.0, -17.0] {
-    if figures(tab)[3] < 400 { break }
+    if figures(tab).cloud < 400 { break }
     point_at(tab, x, -22.0)
     tab.pointer_down()
     tab.pointer_up()
     wait(300ms)
   }
 
-  left = figures(tab)[3]
+  left = figures(tab).cloud
   press_and_wait(tab, ["w"])
-  expect figures(tab)[3] == left and 0 < left < 400
+  expect figures(tab).cloud == left and 0 < left < 400
 
   tab.press("b")
   tab.key_down("w")
@@ -371,8 +373,8 @@ test "W does nothing from tearing a cloud open until its halves have met, and is
   tab.key_repeat("w")
   tab.key_up("w")
   wait(200ms)
-  expect figures(tab)[3] == left and tab.is_enabled("Wipe down")
+  expect figures(tab).cloud == left and tab.is_enabled("Wipe down")
 
   press_and_wait(tab, ["w"])
-  expect question(tab).is_empty() and figures(tab) == [0, 0, 3000, 0, 0, 3000]
+  expect question(tab).is_empty() and figures(tab) == Tally { bowl: 3000, poured: 3000 }
 }

@@ -6,7 +6,8 @@ import ./art/paint { camera_for }
 import ./rules/flavor { Flavor }
 import ./rules/jars { home_of }
 import ./rules/machine { bowl_radius, slant }
-import ./visits { advice, card, figures, open_window, serve_four, wind_scoops }
+import ./rules/sugar { Tally }
+import ./visits { advice, card, figures, open_window, serve_four, whole_card, wind_scoops }
 
 with test_tabs
 
@@ -38,7 +39,7 @@ test "on a phone held sideways, a finger reaches the grape jar and the front of 
   tab.click("Go ahead")
   tap_at(tab, home_of(:grape))
   wait(2s)
-  expect figures(tab)[5] == 6000
+  expect figures(tab).poured == 6000
 }
 
 fn box_round(tab: BrowserTab, middle: Vec2, half_size: Vec2) -> BoundingBox {
@@ -112,11 +113,11 @@ test "on any phone held sideways, the controls fit a finger, and leave the bowl 
   tab.finger_down(css("canvas"), F64(place.x), F64(place.y))
   wait(4s)
   tab.finger_up()
-  first = figures(tab)[4]
+  first = figures(tab).served
   tab.press("s")
   wait(500ms)
   [verdict] = tab.texts(css(".toast")) else panic("just one verdict should show")
-  second = figures(tab)[4] - first
+  second = figures(tab).served - first
   expect 0 < second < first - 500 and verdict.starts_with("{second / 1000}.{second / 100 % 10} g")
   try_each_phone(tab)
 }
@@ -158,7 +159,7 @@ test "in a window of any size from 320 pixels up, no button or figure is off the
   wait(15s)
   tab.press("t")
   wait(300ms)
-  expect tab.is_visible("Close it") and figures(tab)[5] >= 10_000
+  expect tab.is_visible("Close it") and figures(tab).poured >= 10_000
 
   for (width, height) in any_windows() { expect_all_in_window(tab, width, height) }
 }
@@ -189,7 +190,7 @@ test "the button for wiping down is whole, fits a finger, and works at a tap" {
 
   tab.tap("Wipe down")
   wait(300ms)
-  expect figures(tab) == [0, 0, 6000, 0, 0, 6000]
+  expect figures(tab) == Tally { bowl: 6000, poured: 6000 }
 }
 
 // These lie on both sides of each size at which the layout changes.
@@ -215,7 +216,7 @@ test "in any small window, the controls fit a finger and leave the bowl clear, w
   set_time_limit(6m)
   tab = open_window(320, 568)
   wait(15s)
-  expect advice(tab).starts_with("The vendor") and figures(tab)[5] >= 10_000
+  expect advice(tab).starts_with("The vendor") and figures(tab).poured >= 10_000
   try_small_windows(tab)
 
   tab.press("3")
@@ -233,7 +234,7 @@ test "in any small window, the controls fit a finger and leave the bowl clear, w
   expect advice(tab).starts_with("That's it") and tab.count(css(".toast")) == 1
   tab.press("s")
   wait(500ms)
-  expect figures(tab)[3] < 400
+  expect figures(tab).cloud < 400
   try_small_windows(tab)
 }
 
@@ -306,8 +307,8 @@ test "at each size, the longest order, a long verdict and closing time leave the
   tab = open_window(640, 488)
   tab.click("Start afresh")
   serve_four(tab)
-  expect card(tab)[..3]
-    == ["Customer 5 of 5", "Till: 19", "Cherry inside lemon inside blueberry, 7 to 8 g."]
+  expect card(tab).customer == "Customer 5 of 5" and card(tab).till == "Till: 19"
+  expect card(tab).headline == "Cherry inside lemon inside blueberry, 7 to 8 g."
   try_card_everywhere(tab)
 
   // Stubs that are poured the wrong way round miss all the points that a buyer can name.
@@ -318,6 +319,7 @@ test "at each size, the longest order, a long verdict and closing time leave the
   tab.press("s")
   wait(300ms)
   expect tab.has_text(css(".toast"), "dense. 1 coin. Missed: pattern, weight, airiness, time.")
-  expect card(tab) == ["Closing time! The till has 20 of 25.", "Best evening: 20", "Next evening"]
+  expect whole_card(tab)
+    == ["Closing time! The till has 20 of 25.", "Best evening: 20", "Next evening"]
   try_card_everywhere(tab)
 }

@@ -17,19 +17,19 @@ test "a finger that's lifted from the bowl leaves the question up, and a new tap
   tab.finger_down(css("canvas"), x, y)
   wait(6s)
   press_and_wait(tab, [key])
-  (cloud, box) = (figures(tab)[3], tab.bounding_box("Go ahead"))
+  (cloud, box) = (figures(tab).cloud, tab.bounding_box("Go ahead"))
   expect box.x < x < box.x + box.width and box.y < y < box.y + box.height
 
   wait(2s)
   tab.finger_up()
   wait(500ms)
   expect question(tab).first() == heading and tab.is_focused("Cancel")
-  expect figures(tab)[3] == cloud > 400
+  expect figures(tab).cloud == cloud > 400
 
   tab.tap(answer)
   wait(500ms)
   expect question(tab).is_empty() and tab.is_visible("Watch the vendor")
-  expect figures(tab)[3] == if answer == "Cancel" { cloud } else { 0 }
+  expect figures(tab).cloud == if answer == "Cancel" { cloud } else { 0 }
 }
 
 // The visitor has a cloud, so that all twelve controls work and some of them ask first.
@@ -44,9 +44,17 @@ fn open_with_cloud() -> BrowserTab {
 }
 
 // Working any control changes one of these within a second.
-fn outcome(tab: BrowserTab) -> (List<Text>, List<Text>, List<Int>, Text) {
+data Outcome { question: List<Text>, actions: List<Text>, served: Int, poured: Int, heat: Text }
+
+fn outcome(tab: BrowserTab) -> Outcome {
   wait(1s)
-  (question(tab), tab.texts(css(".actions")), figures(tab)[4..].list(), tab.value("Heat"))
+  Outcome {
+    question: question(tab),
+    actions: tab.texts(css(".actions")),
+    served: figures(tab).served,
+    poured: figures(tab).poured,
+    heat: tab.value("Heat"),
+  }
 }
 
 // Puts a finger where the middle of a box is, on whatever is there now.
@@ -105,16 +113,16 @@ test "a click on a color pours one scoop, and Space twirls on until it's let go"
   was_twirling = is_twirling(tab)
   tab.key_up("space")
   wait(3s)
-  expect figures(tab)[5] == 6000 and was_twirling and advice(tab).starts_with("Hold the stick")
+  expect figures(tab).poured == 6000 and was_twirling and advice(tab).starts_with("Hold the stick")
 
   for _ in 0..3 { tab.press("tab") }
   expect tab.is_focused("Pour mint")
   tab.press("space")
   wait(2s)
-  expect figures(tab)[5] == 9000
+  expect figures(tab).poured == 9000
   tab.press("enter")
   wait(2s)
-  expect figures(tab)[5] == 12_000
+  expect figures(tab).poured == 12_000
 }
 
 test "letting go of Space doesn't close a cloud that a click has torn open" {
@@ -137,10 +145,10 @@ test "letting go of Space doesn't answer a question that a click has brought up"
   wait(1s)
   expect question(tab).first() == "Wipe down?"
 
-  cloud = figures(tab)[3]
+  cloud = figures(tab).cloud
   press_and_wait(tab, ["escape"])
   wait(1s)
-  expect question(tab).is_empty() and figures(tab)[3] == cloud > 400
+  expect question(tab).is_empty() and figures(tab).cloud == cloud > 400
   expect advice(tab).starts_with("Hold the stick")
 }
 

@@ -1,5 +1,6 @@
 // Helpers for the tests that open the page.
 import test_tabs { BrowserTab, becomes_true, css, open_blank_tab, wait }
+import ./rules/sugar { Tally }
 
 // At this size a centimeter is 4 pixels, and the head is at (320, 260).
 pub fn open_page() -> BrowserTab { open_window(640, 488) }
@@ -49,20 +50,58 @@ pub fn point_at(tab: BrowserTab, x: F64, y: F64) {
   tab.point_at(css("canvas"), 320.0 + x * 4.0, 260.0 + y * 4.0)
 }
 
-// The figures for each place in milligrams, and last of all what was poured.
-pub fn figures(tab: BrowserTab) -> List<Int> {
-  tab.texts(css(".books dd"))
-    .map(text => text.replace(".", "").replace(" g", "").to_int() else panic("not a weight"))
+// The figures that the page shows, in milligrams.
+pub fn figures(tab: BrowserTab) -> Tally {
+  (labels, weights) = (tab.texts(css(".books dt")), tab.texts(css(".books dd")))
+  expect labels == ["Cup", "Air", "Bowl", "Cloud", "Served", "Poured"]
+  [cup, air, bowl, cloud, served, poured] = weights.map(milligrams_in) else {
+    panic("a figure is missing")
+  }
+
+  Tally { cup, air, bowl, cloud, served, poured }
 }
 
-pub fn advice(tab: BrowserTab) -> Text { tab.texts(css(".advice")).join("") }
+fn milligrams_in(figure: Text) -> Int {
+  figure.replace(".", "").replace(" g", "").to_int() else panic("{figure} isn't a weight")
+}
+
+fn text_of(tab: BrowserTab, selector: Str) -> Text { tab.texts(css(selector)).join("") }
+
+pub fn advice(tab: BrowserTab) -> Text { text_of(tab, ".advice") }
+
+pub fn verdict(tab: BrowserTab) -> Text { text_of(tab, ".toast").replace(" ×", "") }
 
 // The heading and the words of the question that's up, if one is.
 pub fn question(tab: BrowserTab) -> List<Text> { tab.texts(css("dialog :is(h2, p)")) }
 
-// What the card says, from top to bottom.
-pub fn card(tab: BrowserTab) -> List<Text> {
+// What each part of the card says. A part that doesn't show is empty.
+pub data CardParts {
+  customer: Text,
+  till: Text,
+  headline: Text,
+  points: List<Text>,
+  clock: Text,
+  earnings: Text,
+}
+
+pub fn card(tab: BrowserTab) -> CardParts {
+  CardParts {
+    customer: text_of(tab, ".order .customer"),
+    till: text_of(tab, ".order .till"),
+    headline: text_of(tab, ".order .headline"),
+    points: tab.texts(css(".order li")),
+    clock: text_of(tab, ".order [role=timer]"),
+    earnings: text_of(tab, ".order .outlook strong"),
+  }
+}
+
+// All that the card says, from top to bottom.
+pub fn whole_card(tab: BrowserTab) -> List<Text> {
   tab.texts(css(".order :is(.pair > *, .headline, li, .best, button)"))
+}
+
+pub fn seconds_left(tab: BrowserTab) -> Int {
+  card(tab).clock.replace(" s left", "").to_int() else panic("the card has no clock")
 }
 
 pub fn wait_for_order(tab: BrowserTab) {
@@ -80,8 +119,8 @@ pub fn wind_scoops(tab: BrowserTab, keys: [Str], apart: Duration = 2s, up_to: In
   }
 
   wait(1s)
-  expect becomes_true(40s, () => figures(tab)[0] == 0 or figures(tab)[3] >= up_to)
-  if figures(tab)[3] < up_to { wait(2s) }
+  expect becomes_true(40s, () => figures(tab).cup == 0 or figures(tab).cloud >= up_to)
+  if figures(tab).cloud < up_to { wait(2s) }
   tab.key_up("space")
   wait(1s)
 }
