@@ -1,7 +1,7 @@
 // These tests look in the picture. controls.tests has the ones that only read the page.
 import test_tabs { BrowserTab, TestColor, css, wait }
 import ./rules/sugar { Tally }
-import ./visits { figures, open_stall, open_torn_cloud, point_at }
+import ./visits { color_at, figures, open_stall, open_torn_cloud, point_at }
 
 with test_tabs
 
@@ -10,11 +10,6 @@ fn take_picture(tab: BrowserTab) {
   tab.set_gpu_drawing(true)
   wait(200ms)
   tab.set_gpu_drawing(false)
-}
-
-// x and y are in the world's centimeters.
-fn color_at(tab: BrowserTab, x: F64, y: F64) -> TestColor {
-  tab.color_at(css("canvas"), 320.0 + x * 4.0, 260.0 + y * 4.0)
 }
 
 // Counts the matching pixels in a line of 20, which runs down from a place.

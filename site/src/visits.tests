@@ -1,5 +1,5 @@
 // Helpers for the tests that open the page.
-import test_tabs { BrowserTab, becomes_true, css, open_blank_tab, wait }
+import test_tabs { BrowserTab, TestColor, becomes_true, css, open_blank_tab, wait }
 import ./rules/sugar { Tally }
 
 // At this size a centimeter is 4 pixels, and the head is at (320, 260).
@@ -46,8 +46,17 @@ pub fn click_and_wait(tab: BrowserTab, target: Str) {
   wait(200ms)
 }
 
+// Where a place in the world is in the window of `open_page`. x and y are in centimeters.
+fn pixel_at(x: F64, y: F64) -> (F64, F64) { (320.0 + x * 4.0, 260.0 + y * 4.0) }
+
 pub fn point_at(tab: BrowserTab, x: F64, y: F64) {
-  tab.point_at(css("canvas"), 320.0 + x * 4.0, 260.0 + y * 4.0)
+  (across, down) = pixel_at(x, y)
+  tab.point_at(css("canvas"), across, down)
+}
+
+pub fn color_at(tab: BrowserTab, x: F64, y: F64) -> TestColor {
+  (across, down) = pixel_at(x, y)
+  tab.color_at(css("canvas"), across, down)
 }
 
 // The figures that the page shows, in milligrams.

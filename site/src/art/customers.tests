@@ -1,14 +1,10 @@
-import ../rules/helpers { cloud_for, weighed_cloud }
+import ../rules/helpers { cloud_for, pass, weighed_cloud }
 import ../rules/score { Score }
 import ../rules/stand { Treat }
 import ../rules/stick { Stick }
 import ./paint { camera_for }
 
 fn stage_for(aspect: F32) -> Stage { Stage { camera: camera_for(aspect), pixel: 0.25, time: 0 } }
-
-fn pass(edit evening: Evening, steps: Int) {
-  for _ in 0..steps { evening.step(true) }
-}
 
 test "no two of an evening's customers look alike, nor like any of the evening before" (
   first: u16,

@@ -1,5 +1,4 @@
-import ../rules/fiber { Fiber }
-import ../rules/strand { Speck }
+import ../rules/helpers { cold_thread }
 
 // The length of each strand's ribbon, measured down its middle, in the order that they were added.
 pub fn drawn_lengths(threads: Threads) -> List<F32> {
@@ -22,15 +21,8 @@ pub fn drawn_lengths(threads: Threads) -> List<F32> {
 }
 
 test "a caught strand is drawn all the way to where it's tied to the cloud" {
-  specks = [vec2(0, 0), vec2(3, 0)].map(at => Speck {
-    at,
-    velocity: Vec2.zero(),
-    flavor: :mint,
-    fiber: Fiber.molten(0),
-  })
-
   var threads = Threads()
-  threads.add_caught(Strand { specks, form: :thread, hold: :caught, range: 1, seed: 0 }, vec2(5, 2))
+  threads.add_caught(cold_thread(vec2(0, 0), :caught, size: 2, spacing: 3), vec2(5, 2))
 
   stage = Stage { camera: paint.camera_for(1), pixel: 0.1, time: 0 }
   expect threads.pieces[1].corner(1, 0, stage).0 == vec2(5, 2)

@@ -1,25 +1,25 @@
-const pink = Wisp { flavor: :cherry, form: :thread, loft: 50, fiber: Fiber.molten(0) }
+import ./helpers { wisp_of }
 
 test "a bare stick takes sugar that touches it, and none that misses" {
   var cloud = Cloud()
-  expect not cloud.wind(pink, Spot { pile: 200, distance: 101 })
+  expect not cloud.wind(wisp_of(:cherry), Spot { pile: 200, distance: 101 })
   expect cloud.milligrams == 0
 
-  expect cloud.wind(pink, Spot { pile: 200, distance: 100 })
-  expect cloud.milligrams == 1 and cloud.piles[200].wisps == [pink]
+  expect cloud.wind(wisp_of(:cherry), Spot { pile: 200, distance: 100 })
+  expect cloud.milligrams == 1 and cloud.piles[200].wisps == [wisp_of(:cherry)]
 }
 
 test "sugar that was caught catches what the stick couldn't reach" {
   var cloud = Cloud()
-  _ = cloud.wind(pink, Spot { pile: 200, distance: 0 })
-  expect not cloud.wind(pink, Spot { pile: 201, distance: 150 })
-  expect cloud.wind(pink, Spot { pile: 200, distance: 150 })
+  _ = cloud.wind(wisp_of(:cherry), Spot { pile: 200, distance: 0 })
+  expect not cloud.wind(wisp_of(:cherry), Spot { pile: 201, distance: 150 })
+  expect cloud.wind(wisp_of(:cherry), Spot { pile: 200, distance: 150 })
 }
 
 test "wisps slip into hollows, across the seam too" {
   var cloud = Cloud()
   for _ in 0..100 {
-    _ = cloud.wind(pink, Spot { pile: pile_at(9, 0), distance: 0 })
+    _ = cloud.wind(wisp_of(:cherry), Spot { pile: pile_at(9, 0), distance: 0 })
   }
 
   expect cloud.piles[pile_at(9, 0)].wisps.size <= 5
@@ -30,7 +30,7 @@ test "wisps slip into hollows, across the seam too" {
 test "a full cloud takes no more" {
   var cloud = Cloud()
   for k in 0..pile_count * 60 {
-    _ = cloud.wind(pink, Spot { pile: k % pile_count, distance: 0 })
+    _ = cloud.wind(wisp_of(:cherry), Spot { pile: k % pile_count, distance: 0 })
   }
 
   expect cloud.radius() == 2300 and cloud.milligrams == pile_count * 46

@@ -1,8 +1,4 @@
-import ./helpers { cloud_for, weighed_cloud }
-
-fn pass(edit evening: Evening, steps: Int, is_clock_running: Bool = true) {
-  for _ in 0..steps { evening.step(is_clock_running) }
-}
+import ./helpers { cloud_for, pass, weighed_cloud }
 
 // The next order appears within three seconds.
 fn next_wish(edit evening: Evening) -> Wish {

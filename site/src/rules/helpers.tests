@@ -1,15 +1,30 @@
-import shading { Vec2, direction }
+// Helpers for the tests of the rules.
+import shading { Vec2, direction, vec2 }
 import ./book { Book, Part, parts_of }
 import ./cloud { Cloud, Loft, PileId, Spot, Wisp, pile_count }
+import ./evening { Evening }
 import ./fiber { Fiber }
 import ./flavor { Flavor }
 import ./shape
 import ./stick { Stick }
+import ./strand { Hold, Speck, Strand }
 import ./tuft { Tuft }
 import ./wish { Wish }
 
 pub fn wisp_of(flavor: Flavor) -> Wisp {
   Wisp { flavor, form: :thread, loft: 50, fiber: Fiber.molten(0) }
+}
+
+// A cold, straight thread. Each speck is `spacing` centimeters to the right of the one before.
+pub fn cold_thread(start: Vec2, hold: Hold, size: Size = 10, spacing: F32 = 0.4) -> Strand {
+  specks = List.filled_by(size, k => Speck {
+    at: start + vec2(F32(k) * spacing, 0),
+    velocity: Vec2.zero(),
+    flavor: :mint,
+    fiber: Fiber.molten(0),
+  })
+
+  Strand { specks, form: :thread, hold, range: 1, seed: 0 }
 }
 
 // A smooth cloud with five centimeters of each flavor, from the inside out.
@@ -111,4 +126,8 @@ pub fn places_of(tuft: Tuft) -> List<Vec2> {
 
 pub fn has_one_near(places: [Vec2], fingers: Vec2, centimeters: F32) -> Bool {
   places.any(place => (place - fingers).length() < centimeters)
+}
+
+pub fn pass(edit evening: Evening, steps: Int, is_clock_running: Bool = true) {
+  for _ in 0..steps { evening.step(is_clock_running) }
 }

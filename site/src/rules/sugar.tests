@@ -1,5 +1,5 @@
 import shading { vec2 }
-import ./helpers { halves_of, has_one_near, layered_cloud, places_of, places_on }
+import ./helpers { cold_thread, halves_of, has_one_near, layered_cloud, places_of, places_on }
 import ./fiber { Fiber }
 import ./strand { Speck, Strand }
 import ./machine { step_seconds }
@@ -156,23 +156,12 @@ test "a thread that lands while it's warm has set by the time that the stick pic
   expect not lifted.any(fiber => fiber.is_warm())
 }
 
-// A cold thread of 20 specks that runs to the left, and so toward a stick at the middle.
-fn thread_at(x: F32, y: F32, hold: strand.Hold) -> Strand {
-  specks = List.filled_by(20, k => Speck {
-    at: vec2(x - F32(k) * 0.4, y),
-    velocity: Vec2.zero(),
-    flavor: :mint,
-    fiber: Fiber.molten(0),
-  })
-
-  Strand { specks, form: :thread, hold, range: 1, seed: 0 }
-}
-
+// The threads run to the left, and so toward the stick.
 test "a thread that's far from the stick is taken in tow, if it touches the tail of a caught one" {
   for (gap, left) in [(F32(0.5), 0), (1.5, 20)] {
     var air = Air(), dice = random.new(1)
-    air.add(thread_at(9, 0, :caught))
-    air.add(thread_at(17.2, gap, :loose))
+    air.add(cold_thread(vec2(9, 0), :caught, size: 20, spacing: -0.4))
+    air.add(cold_thread(vec2(17.2, gap), :loose, size: 20, spacing: -0.4))
     var sugar = Sugar { poured: 40, pours: proof_only([Flavor.mint].repeat(40)), air }
     for _ in 0..10 { sugar.gather(Stick { at: Vec2.zero(), twirl: 1 }, edit dice) }
     [caught, loose] = sugar.air.strands else panic("the stick has caught one itself")
@@ -183,7 +172,10 @@ test "a thread that's far from the stick is taken in tow, if it touches the tail
 test "a rough hand snaps caught threads, and a gentle one doesn't" {
   for (roughness, fewest, most) in [(F32(0), 0, 0), (1, 8, 30)] {
     var air = Air(), cloud = Cloud(), dice = random.new(1)
-    for _ in 0..100 { air.add(thread_at(9, 0, :caught)) }
+    for _ in 0..100 {
+      air.add(cold_thread(vec2(9, 0), :caught, size: 20, spacing: -0.4))
+    }
+
     stick = Stick { at: Vec2.zero(), twirl: 1, roughness }
     for _ in 0..5 { air.wind_onto(edit cloud, stick, edit dice) }
     expect fewest <= air.strands.count(one => one.hold is :loose) <= most

@@ -1,8 +1,7 @@
 import shading { direction, vec2 }
 import ./heat { Degrees }
 import ./sugar { Sugar }
-import ./fiber
-import ./helpers
+import ./helpers { cold_thread, layered_cloud, shaped_cloud }
 
 // Spins `milligrams` of sugar while the hand goes where `hand` says for each moment.
 fn spin_with(
@@ -57,26 +56,14 @@ test "the stick picks up threads that have landed" {
   expect sugar.cloud.milligrams > 100 and sugar.bowl.milligrams() < landed
 }
 
-// A cold thread that runs to the right, with its specks 0.4 centimeters apart.
-fn thread_from(start: Vec2, hold: strand.Hold) -> Strand {
-  specks = List.filled_by(10, k => Speck {
-    at: start + vec2(F32(k) * 0.4, 0),
-    velocity: Vec2.zero(),
-    flavor: :mint,
-    fiber: fiber.Fiber.molten(0),
-  })
-
-  Strand { specks, form: :thread, hold, range: 1, seed: 0 }
-}
-
 test "a caught thread catches a loose one that its end brushes, and no other" {
-  var caught = thread_from(vec2(2, 0), :caught), loose = thread_from(vec2(0, 0.85), :loose)
+  var caught = cold_thread(vec2(2, 0), :caught), loose = cold_thread(vec2(0, 0.85), :loose)
   tow(edit caught, edit loose)
   expect caught.specks.size == 16 and loose.specks.size == 4
   expect caught.specks[5].at == vec2(2, 0.85) and caught.specks[6].at == vec2(2, 0)
 
   for (hold, gap) in [(strand.Hold.caught, F32(0.95)), (:loose, 0)] {
-    var first = thread_from(vec2(2, 0), hold), second = thread_from(vec2(0, gap), :loose)
+    var first = cold_thread(vec2(2, 0), hold), second = cold_thread(vec2(0, gap), :loose)
     tow(edit first, edit second)
     expect first.specks.size == 10
   }
@@ -85,12 +72,12 @@ test "a caught thread catches a loose one that its end brushes, and no other" {
 // The bare tip's surface is at -0.7, and these threads have 0.4 centimeters to spare.
 test "a caught thread that falls behind is pulled along, and one that's far behind slips off" {
   stick = Stick { at: Vec2.zero(), twirl: 1 }
-  var near = thread_from(vec2(-8, 0), :caught), far = thread_from(vec2(-18, 0), :caught)
+  var near = cold_thread(vec2(-8, 0), :caught), far = cold_thread(vec2(-18, 0), :caught)
   keep_up(edit near, Cloud(), stick)
   expect near.hold is :caught and (near.specks[9].at - vec2(-1.1, 0)).length() < 0.001
 
   keep_up(edit far, Cloud(), stick)
-  expect far == thread_from(vec2(-18, 0), :loose)
+  expect far == cold_thread(vec2(-18, 0), :loose)
 }
 
 // The cloud here is a smooth capsule, 5.7 centimeters thick on each side of the stick's axis.
@@ -100,14 +87,14 @@ test "sugar is only caught or wound on when it touches, however the stick is hel
   tilt: i8,
   turn: u8,
 ) {
-  var cloud = helpers.layered_cloud([:cherry]), dice = random.new(1)
+  var cloud = layered_cloud([:cherry]), dice = random.new(1)
   stick = Stick { at: vec2(7, -3), tilt: F32(tilt) / 100, turn: F32(turn) / 40, twirl: 1 }
   place = stick.at + vec2(F32(x), F32(y)) / 8
   axis = vec2(-stick.tilt.sin(), stick.tilt.cos())
   along = (place - stick.at).dot(axis).clamp(-4.5, 4.5)
   gap = (place - stick.at - axis * along).length() - 5.7
 
-  var speck = thread_from(place, :loose)
+  var speck = cold_thread(place, :loose)
   speck.specks.truncate(1)
   is_caught = touching_speck(speck, cloud, stick, edit dice) is not none
   if gap > 1.01 { expect not is_caught }
@@ -122,14 +109,14 @@ test "sugar is only caught or wound on when it touches, however the stick is hel
 // The piles on one half of the stick are 20 centimeters tall, and the rest are bare. The stick is
 // turned so that the tall half is on its right, and then on its left.
 test "a lopsided cloud takes a speck on its tall side, and not one as far out on its bare side" {
-  lopsided = helpers.shaped_cloud(50, id => if id % 24 < 12 { 40 } else { 0 })
+  lopsided = shaped_cloud(50, id => if id % 24 < 12 { 40 } else { 0 })
   turns: [(F32, F32)] = [(4.8, 1), (1.6, -1)]
   cases: [(F32, Bool)] = [(22.4, true), (22.5, false), (-2.4, true), (-2.5, false), (-20, false)]
   for (turn, tall_side) in turns {
     stick = Stick { at: vec2(7, -3), tilt: 0.3, turn, twirl: 1 }
     across = vec2(stick.tilt.cos(), stick.tilt.sin()) * tall_side
     for (out, is_wound) in cases {
-      var cloud = copy lopsided, speck = thread_from(stick.at + across * out, :caught)
+      var cloud = copy lopsided, speck = cold_thread(stick.at + across * out, :caught)
       speck.specks.truncate(1)
       reel(edit speck, edit cloud, stick)
       expect cloud.milligrams == lopsided.milligrams + Int(is_wound)
