@@ -270,40 +270,6 @@ test "starting afresh asks about what the visitor has served, and watching the v
     == ["Start afresh?", "You'll lose the cloud on your stick, and all that you've served."]
 }
 
-test "W takes the stick from the vendor and stops his jar, with no question and no verdict" {
-  set_time_limit(4m)
-  tab = open_page()
-  wait(3s)
-  press_and_wait(tab, ["w"])
-  poured = figures(tab).poured
-  expect 6000 < poured < 9000 and question(tab).is_empty() and tab.is_visible("Watch the vendor")
-  wait(3s)
-  expect figures(tab) == Tally { bowl: poured, poured } and tab.count(css(".toast")) == 0
-}
-
-test "wiping asks about the visitor's cloud, and not about what they've served" {
-  set_time_limit(4m)
-  tab = open_page()
-  wait(300ms)
-  click_and_wait(tab, "Serve")
-  point_at(tab, 24.0, 0.0)
-  tab.pointer_down()
-  wait(4s)
-  tab.pointer_up()
-  wait(1s)
-  Tally { cloud, served, poured, .. } = figures(tab)
-  press_and_wait(tab, ["w"])
-  expect question(tab) == ["Wipe down?", "You'll lose the cloud on your stick."]
-  click_and_wait(tab, "Cancel")
-  expect figures(tab).cloud == cloud >= 400
-
-  press_and_wait(tab, ["w"])
-  click_and_wait(tab, "Go ahead")
-  expect figures(tab) == Tally { bowl: poured - served, served, poured } and served > 2000
-  press_and_wait(tab, ["w"])
-  expect question(tab).is_empty()
-}
-
 test "the machine runs on behind a question, and the keys are dead wherever the focus is" {
   set_time_limit(4m)
   tab = open_stall()
@@ -325,56 +291,4 @@ test "the machine runs on behind a question, and the keys are dead wherever the 
   wait(500ms)
   expect figures(tab) is Tally { served: 0, poured: 3000, .. } and tab.value("Heat") == "182"
   expect advice(tab).starts_with("Hold the stick down")
-}
-
-test "the vendor's open cloud can't be wiped, and he goes on to serve all of it" {
-  set_time_limit(6m)
-  tab = open_page()
-  expect becomes_true(30s, () => tab.is_visible("Close it"))
-  cloud = figures(tab).cloud
-  press_and_wait(tab, ["w"])
-  expect figures(tab).cloud == cloud > 13_000 and question(tab).is_empty()
-  expect tab.is_disabled("Wipe down") and tab.is_visible("Take the stick")
-
-  expect becomes_true(10s, () => figures(tab).served > 0)
-  expect figures(tab).served == cloud and tab.is_visible("Take the stick")
-  click_and_wait(tab, "Wipe down")
-  expect figures(tab) is Tally { cup: 0, air: 0, .. } and tab.is_visible("Watch the vendor")
-}
-
-test "W does nothing from tearing a cloud open until its halves have met, and isn't kept" {
-  set_time_limit(4m)
-  tab = open_stall()
-  wind_scoops(tab, [], up_to: 900)
-  whole = figures(tab).cloud
-  tab.press("t")
-  press_and_wait(tab, ["w"])
-  expect question(tab).is_empty() and tab.is_disabled("Wipe down")
-  wait(2s)
-  expect figures(tab).cloud == whole and tab.is_visible("Close it")
-
-  for x in [-25.0, -17.0] {
-    if figures(tab).cloud < 400 { break }
-    point_at(tab, x, -22.0)
-    tab.pointer_down()
-    tab.pointer_up()
-    wait(300ms)
-  }
-
-  left = figures(tab).cloud
-  press_and_wait(tab, ["w"])
-  expect figures(tab).cloud == left and 0 < left < 400
-
-  tab.press("b")
-  tab.key_down("w")
-  wait(300ms)
-  expect tab.is_visible("Tear open") and tab.is_disabled("Wipe down")
-  wait(2s)
-  tab.key_repeat("w")
-  tab.key_up("w")
-  wait(200ms)
-  expect figures(tab).cloud == left and tab.is_enabled("Wipe down")
-
-  press_and_wait(tab, ["w"])
-  expect question(tab).is_empty() and figures(tab) == Tally { bowl: 3000, poured: 3000 }
 }

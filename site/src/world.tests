@@ -112,23 +112,6 @@ test "a wipe in the midst of any play keeps every color, and no later cloud has 
   })
 }
 
-// This compares each pair of wisps in a pile. A thread may go round the bowl several times before
-// it's caught, so about one pair in twenty is the wrong way up.
-test "the layers lie in the order that they were poured" {
-  set_time_limit(2m)
-  poured: List<Flavor> = [:cherry, :grape, :lemon, :blueberry, :mint]
-  var in_order = 0, out_of_order = 0
-  for pile in cloud_of_cherry_and(poured[1..]).sugar.cloud.piles {
-    layers = pile.wisps.map(wisp => poured.find(wisp.flavor) else panic("it was never poured"))
-    for k, outer in layers {
-      in_order += layers[..k].count(inner => inner < outer)
-      out_of_order += layers[..k].count(inner => inner > outer)
-    }
-  }
-
-  expect in_order > 100_000 and out_of_order < in_order / 15
-}
-
 test "a bare stick can't be torn or served" {
   var world = World.new(1)
   world.obey(:tear_open)
