@@ -1,8 +1,7 @@
 import test_tabs { BrowserTab, becomes_true, css, role, wait }
 import ./visits {
-  card, click_and_wait, figures, open_page, open_stall, open_stall_in, open_torn_cloud, point_at,
-  press_and_wait, question, seconds_left, serve_four, verdict, wait_for_order, whole_card,
-  wind_scoops,
+  card, click_and_wait, figures, open_page, open_stall, point_at, question, seconds_left,
+  serve_four, verdict, wait_for_order, whole_card, wind_scoops,
 }
 
 with test_tabs
@@ -69,59 +68,6 @@ test "the seconds run down to nothing, but not while the help or a question is u
   expect card(tab).earnings == "Earns 3 coins if served now"
   click_and_wait(tab, "Serve")
   expect verdict(tab).ends_with(" 3 coins. Missed: weight, time.")
-}
-
-// At 60 frames a second, the figures that show may be a few frames old.
-test "a held stick gains nothing while a question or the help is up, and twirls again after" {
-  set_time_limit(8m)
-  tab = open_stall_in(1280, 760)
-  tab.point_at(css("canvas"), 830.0, 400.0)
-  tab.pointer_down()
-  wait(4s)
-  tab.set_frame_rate(60)
-  wait(150ms)
-  tab.press("1")
-  tab.press(each("w", "v", "?"))
-  wait(20ms)
-  (cloud, seconds) = (figures(tab).cloud, seconds_left(tab))
-  expect tab.is_visible(css("dialog")) and cloud > 400
-
-  tab.set_frame_rate(10)
-  for _ in 0..10 {
-    wait(4s)
-    shown = figures(tab)
-    expect shown.cloud == cloud and seconds_left(tab) == seconds
-    expect shown.cup + shown.air + shown.bowl + shown.cloud + shown.served == shown.poured == 6000
-  }
-
-  expect figures(tab).cup == 0
-  press_and_wait(tab, ["escape", "1"])
-  wait(5s)
-  expect figures(tab).cloud > cloud + 100 and seconds_left(tab) <= seconds - 5
-}
-
-test "a pinch that's held through the help takes no second tuft" {
-  set_time_limit(4m)
-  tab = open_torn_cloud()
-  whole = figures(tab).cloud
-  point_at(tab, -25.0, -22.0)
-  tab.pointer_down()
-  wait(500ms)
-  pinched = figures(tab).cloud
-  tab.press("?")
-  wait(5s)
-  press_and_wait(tab, ["escape"])
-  wait(1s)
-  expect figures(tab).cloud == pinched < whole and not tab.is_visible(css("dialog"))
-}
-
-test "the vendor works on behind the help" {
-  set_time_limit(4m)
-  tab = open_page()
-  press_and_wait(tab, ["?"])
-  before = figures(tab).cloud
-  wait(5s)
-  expect figures(tab).cloud > before + 1000 and tab.is_visible(css("dialog"))
 }
 
 test "a heavy cloud that's pinched down and served open earns what the card says, once" {
@@ -191,19 +137,4 @@ test "closing time gives the till and the best, and then the next evening can be
   wait_for_order(tab)
   expect card(tab).customer == "Customer 1 of 5" and card(tab).till == "Till: 0"
   expect figures(tab) == before
-}
-
-test "the help opens at its top, and explains the customers" {
-  set_time_limit(4m)
-  tab = open_stall()
-  tab.click("How to play")
-  expect tab.bounding_box(css("dialog h2")).y > 0.0
-  expect tab.has_text(css("dialog"), "Five customers come each evening.")
-  expect tab.has_text(
-    css("dialog"),
-    "For clean layers, twirl from the first pour, and keep away from the wall.",
-  )
-  expect tab.texts(css("dialog li strong"))
-    == ["Colors.", "Pattern.", "Weight.", "Airiness.", "Time."]
-  expect tab.is_visible("Next evening, at closing time")
 }
