@@ -1,6 +1,6 @@
 // These tests are about the page as a whole.
 import test_tabs { wait }
-import ./visits { advice, figures, open_page, point_at }
+import ./visits { advice, figures, open_page, open_stall_in, point_at, seconds_left }
 
 with test_tabs
 
@@ -36,4 +36,16 @@ test "a browser with no GPU is told so" {
 test "the page survives being pressed at random" {
   set_time_limit(4m)
   open_page().run_random_steps(25)
+}
+
+test "a minute in a hidden tab costs next to no time and no sugar" {
+  set_time_limit(4m)
+  tab = open_stall_in(1280, 760)
+  wait(4s)
+  (seconds, in_cup) = (seconds_left(tab), figures(tab).cup)
+  tab.hide()
+  wait(1m)
+  tab.show()
+  wait(200ms)
+  expect 0 <= seconds - seconds_left(tab) <= 1 and 0 < in_cup - figures(tab).cup < 300
 }

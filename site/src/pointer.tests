@@ -137,3 +137,18 @@ test "a second finger works each control that's needed while twirling, and a tap
   wait(4s)
   expect figures(tab).poured == 6000
 }
+
+test "the right button leaves the stick with the vendor, and the left one takes it" {
+  set_time_limit(4m)
+  tab = open_window(1280, 760)
+  wait(300ms)
+  tab.right_click(css("canvas"))
+  wait(300ms)
+  expect tab.is_visible("Take the stick")
+
+  tab.point_at(css("canvas"), 830.0, 400.0)
+  tab.pointer_down()
+  tab.pointer_up()
+  wait(300ms)
+  expect tab.is_visible("Watch the vendor")
+}

@@ -1,6 +1,9 @@
-import test_tabs { becomes_true, wait }
+import test_tabs { becomes_true, css, wait }
 import ./rules/sugar { Tally }
-import ./visits { advice, click_and_wait, figures, open_page, press_and_wait, question }
+import ./visits {
+  advice, card, click_and_wait, figures, open_page, open_stall_in, open_window, press_and_wait,
+  question, seconds_left, verdict,
+}
 
 with test_tabs
 
@@ -58,4 +61,43 @@ test "starting afresh asks about what the visitor has served, and watching the v
   click_and_wait(tab, "Start afresh")
   expect question(tab)
     == ["Start afresh?", "You'll lose the cloud on your stick, and all that you've served."]
+}
+
+test "starting afresh asks about an open cloud, and leaves a closed, bare stick" {
+  set_time_limit(4m)
+  tab = open_window(1280, 760)
+  wait(300ms)
+  tab.click("Tear open")
+  wait(2s)
+  click_and_wait(tab, "Start afresh")
+  expect question(tab) == ["Start afresh?", "You'll lose the cloud on your stick."]
+  click_and_wait(tab, "Go ahead")
+  expect figures(tab) is Tally { cloud: 0, poured: 3000, .. }
+  expect tab.is_disabled("Tear open") and tab.is_disabled("Serve") and tab.is_enabled("Wipe down")
+}
+
+test "the vendor works on behind a question about the till, and a no leaves him the stick" {
+  set_time_limit(4m)
+  tab = open_stall_in(1280, 760)
+  tab.point_at(css("canvas"), 830.0, 400.0)
+  tab.pointer_down()
+  wait(5s)
+  press_and_wait(tab, ["s"])
+  expect verdict(tab).contains(" 4 coins.")
+  tab.pointer_up()
+  tab.press("v")
+  wait(5s)
+  click_and_wait(tab, "Start afresh")
+  expect question(tab) == [
+    "Start afresh?",
+    "You'll lose all that you've served. You'll also lose the 4 coins in the till.",
+  ]
+
+  before = figures(tab).cloud
+  wait(3s)
+  expect figures(tab).cloud > before
+  press_and_wait(tab, ["escape"])
+  expect question(tab).is_empty() and tab.is_visible("Take the stick")
+  expect card(tab).customer == "Customer 2 of 5" and card(tab).till == "Till: 4"
+  expect seconds_left(tab) == 30
 }
