@@ -58,7 +58,7 @@ task find_gpu {
 task play {
   run while @screen is some(canvas)
 
-  var visit = Game.new(1), display = Display(), seen_lost = 0
+  var game = Game.new(1), display = Display(), seen_lost = 0
   var last_frame = await Window.next_frame(), last_report = 0.0
   loop {
     now = await Window.next_frame()
@@ -66,29 +66,29 @@ task play {
     if @has_gpu != true { continue }
     if replace(edit seen_lost, @gpus_lost) != @gpus_lost { display = Display() }
 
-    was_interrupted = visit.is_interrupted()
-    update(edit visit, seconds)
+    was_interrupted = game.is_interrupted()
+    update(edit game, seconds)
     graphics.resize_to_display(canvas, most_pixels: 2_600_000)
-    scene.draw(visit, edit display, canvas, pointer.is_on_keys and visit.vendor is none)
+    scene.draw(game, edit display, canvas, pointer.is_on_keys and game.vendor is none)
 
     // Figures that changed on every frame would be too quick to read. But they catch up at once
     // when a dialog stops the stick, or the cloud would seem to grow behind it.
-    if now - last_report >= 99.0 or visit.is_interrupted() != was_interrupted {
-      (@latest, last_report) = (report_on(visit), now)
+    if now - last_report >= 99.0 or game.is_interrupted() != was_interrupted {
+      (@latest, last_report) = (report_on(game), now)
     }
   }
 }
 
-fn update(edit visit: Game, seconds: F64) {
-  served_before = visit.world.sugar.served
-  for command in controls.take_commands() { visit.obey(command) }
-  if visit.question is some(question) { controls.ask(question) }
-  if pointer.hand is some(hand) { visit.move_hand(hand) }
-  visit.set_dial(controls.dial)
-  visit.shows_help = controls.shows_help
-  visit.advance(seconds)
+fn update(edit game: Game, seconds: F64) {
+  served_before = game.world.sugar.served
+  for command in controls.take_commands() { game.obey(command) }
+  if game.question is some(question) { controls.ask(question) }
+  if pointer.hand is some(hand) { game.move_hand(hand) }
+  game.set_dial(controls.dial)
+  game.shows_help = controls.shows_help
+  game.advance(seconds)
 
-  if visit.world.sugar.served > served_before and last_verdict(visit) is some(verdict) {
+  if game.world.sugar.served > served_before and last_verdict(game) is some(verdict) {
     toasts.show(verdict)
   }
 }

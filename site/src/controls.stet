@@ -55,24 +55,24 @@ fn loss_of(coins: Int) -> Text {
   }
 }
 
-type Action = give(Command) | turn_dial(Int) | help
+type Effect = give(Command) | turn_dial(Int) | help
 
 fn key_for(flavor: Flavor) -> Text { "{Int(flavor) + 1}" }
 
-fn shortcut(keys: shortcuts.Keys, label: Str, id: Action) -> shortcuts.Command<Action> {
+fn shortcut(keys: shortcuts.Keys, label: Str, id: Effect) -> shortcuts.Command<Effect> {
   shortcuts.Command { id, label, keys }
 }
 
-fn all_shortcuts() -> List<shortcuts.Command<Action>> {
+fn all_shortcuts() -> List<shortcuts.Command<Effect>> {
   pours = Flavor.all.map(
-    flavor => shortcut(key_for(flavor), "Pour {flavor.name}", :give(:order(:pour(flavor))))
+    flavor => shortcut(key_for(flavor), "Pour {flavor.name}", :give(:act(:pour(flavor))))
   )
   pours + [
     shortcut("c", "Cooler", :turn_dial(-4)),
     shortcut("h", "Hotter", :turn_dial(4)),
-    shortcut("t", "Tear the cloud open", :give(:order(:tear_open))),
-    shortcut("b", "Close the cloud", :give(:order(:close))),
-    shortcut("s", "Serve the cloud", :give(:order(:serve))),
+    shortcut("t", "Tear the cloud open", :give(:act(:tear_open))),
+    shortcut("b", "Close the cloud", :give(:act(:close))),
+    shortcut("s", "Serve the cloud", :give(:act(:serve))),
     shortcut("w", "Wipe down", :give(:request(:wipe_down))),
     shortcut("n", "Next evening, at closing time", :give(:next_evening)),
     shortcut("v", "Watch the vendor", :give(:request(:call_vendor))),
@@ -123,8 +123,8 @@ view Sugars() {
         data-tip="Pour {flavor.name}"
         data-tip-keys={key_for(flavor)}
         on.mousedown={if pointer.is_space_down { event.prevent_default() }}
-        on.click={give(:order(:pour(flavor)))}
-        on.pointerup={if is_tap(event) { give(:order(:pour(flavor))) }}
+        on.click={give(:act(:pour(flavor)))}
+        on.pointerup={if is_tap(event) { give(:act(:pour(flavor))) }}
       ></button>
     }
   </div>
@@ -142,11 +142,11 @@ view Actions(report: Report) {
   <div class="actions">
     <button
       disabled={not report.has_cloud and not report.is_tearing}
-      on.click={give(:order(if report.is_tearing { :close } else { :tear_open }))}
+      on.click={give(:act(if report.is_tearing { :close } else { :tear_open }))}
     >
       if report.is_tearing { "Close it" } else { "Tear open" }
     </button>
-    <button class="primary" disabled={not report.has_cloud} on.click={give(:order(:serve))}>
+    <button class="primary" disabled={not report.has_cloud} on.click={give(:act(:serve))}>
       "Serve"
     </button>
     <div class="icons">

@@ -6,10 +6,10 @@ import ./rules/heat { Degrees }
 import ./rules/machine { steps_per_second }
 import ./rules/stand { Treat }
 import ./vendor { Vendor }
-import ./world { Hand, Order, World }
+import ./world { Action, Hand, World }
 
 pub type Command =
-  | order(Order)
+  | act(Action)
   | move_hand(Hand)
   | take_stick
   | next_evening
@@ -61,7 +61,7 @@ pub fn Game.obey(edit self, command: Command) {
   // what they've served until they agree, too.
   spec holds_cloud = old @vendor is none and old @world.sugar.cloud.milligrams >= 400
   spec agrees = old @question is not none and command is :answer(true)
-  claim if holds_cloud and not agrees and command is not :order(:serve) {
+  claim if holds_cloud and not agrees and command is not :act(:serve) {
     @vendor is none and identical(@world.sugar.cloud, old @world.sugar.cloud)
   }
 
@@ -78,7 +78,7 @@ pub fn Game.obey(edit self, command: Command) {
     none => command is :request(:start_afresh)
   }
 
-  claim if is_open and command is not :order(:serve) and not starts_afresh {
+  claim if is_open and command is not :act(:serve) and not starts_afresh {
     identical(@world.sugar.cloud, old @world.sugar.cloud)
   }
 
@@ -92,7 +92,7 @@ pub fn Game.obey(edit self, command: Command) {
   spec paid = old @evening.payments
   spec cloud = old @world.sugar.cloud
   claim if @evening.payments.size > paid.size {
-    command is :order(:serve)
+    command is :act(:serve)
       and old @evening.score_for(cloud) is some(score)
       and score.colors
       and @evening.payments == paid + [score.coins()]
@@ -104,7 +104,7 @@ pub fn Game.obey(edit self, command: Command) {
   }
 
   // A cloud in the colors of the order that's showing is always bought.
-  claim if command is :order(:serve)
+  claim if command is :act(:serve)
       and old @question is none
       and cloud.milligrams >= 400
       and old @evening.score_for(cloud) is some(score)
@@ -139,10 +139,10 @@ pub fn Game.obey(edit self, command: Command) {
 
   if @question is not none and command is not :move_hand(_) | :answer(_) { return }
   match command {
-    :order(order) => {
+    :act(action) => {
       // Anyone may pour while the vendor works, but to handle the cloud is to take it from him.
-      if order is not :pour(_) { @take_stick() }
-      if order is :serve and @world.has_cloud() { @serve() } else { @world.obey(order) }
+      if action is not :pour(_) { @take_stick() }
+      if action is :serve and @world.has_cloud() { @serve() } else { @world.obey(action) }
     }
     :move_hand(hand) => @move_hand(hand)
     :take_stick => @take_stick()

@@ -35,7 +35,7 @@ test "starting afresh with the heat at 140 melts nothing" {
 }
 
 // A finger is put down anywhere, and never moves while it's down.
-type Calm = touch(x: i8, y: i8) | lift | order(Order) | take_stick | request(Request)
+type Calm = touch(x: i8, y: i8) | lift | act(Action) | take_stick | request(Request)
 
 test "a hand that's still while it twirls is never rough, however far the stick has to come" (
   moves: [Calm; 6],
@@ -51,7 +51,7 @@ test "a hand that's still while it twirls is never rough, however far the stick 
         game.move_hand(Hand { at, is_pressed: true })
       }
       :lift => game.move_hand(Hand { at })
-      :order(order) => game.obey(:order(order))
+      :act(action) => game.obey(:act(action))
       :take_stick => game.obey(:take_stick)
       :request(request) => {
         game.obey(:request(request))
@@ -101,11 +101,11 @@ test "each request asks from 0.4 g on the visitor's stick" {
 
 test "only starting afresh asks about the visitor's servings, and only until it's done" {
   var game = game_with(399)
-  game.obey(:order(:serve))
+  game.obey(:act(:serve))
   expect not asks(game, :start_afresh)
 
   game = game_with(400)
-  game.obey(:order(:serve))
+  game.obey(:act(:serve))
   expect asks(game, :start_afresh) and not asks(game, :call_vendor) and not asks(game, :wipe_down)
   game.obey(:request(:call_vendor))
   expect asks(game, :start_afresh) and not asks(game, :call_vendor)
@@ -125,7 +125,7 @@ test "the vendor's cloud and servings are never asked about" {
 
 test "a key that comes in the same frame as a question does nothing" {
   var game = game_with(400)
-  for command in [Command.request(:call_vendor), :order(:serve), :request(:start_afresh)] {
+  for command in [Command.request(:call_vendor), :act(:serve), :request(:start_afresh)] {
     game.obey(command)
   }
 

@@ -55,7 +55,7 @@ pub fn score_of(game: Game) -> Score {
 }
 
 pub fn serve(edit game: Game) -> Text {
-  game.obey(:order(:serve))
+  game.obey(:act(:serve))
   last_verdict(game) else panic("nothing was served")
 }
 
@@ -63,7 +63,7 @@ pub fn serve(edit game: Game) -> Text {
 pub fn pour_for(edit game: Game, wish: Wish) {
   scoops = if wish.colors.size == 1 { wish.colors.repeat(wish.grams / 2) } else { wish.colors }
   for flavor in scoops {
-    game.obey(:order(:pour(flavor)))
+    game.obey(:act(:pour(flavor)))
     if wish.pattern is :layered { circle(edit game, 120) }
   }
 }

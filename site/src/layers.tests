@@ -30,9 +30,9 @@ test "the layers lie in the order that they were poured" {
 fn wind_lemon_in_mint(edit game: Game, radius: F32, start: F32, turn: F32, from: Int = 0) {
   game.obey(:request(:wipe_down))
   game.obey(:answer(true))
-  game.obey(:order(:pour(:lemon)))
+  game.obey(:act(:pour(:lemon)))
   for step in 0..1500 {
-    if step == 120 { game.obey(:order(:pour(:mint))) }
+    if step == 120 { game.obey(:act(:pour(:mint))) }
     at = flatten(direction(start + turn * F32(step)) * radius)
     game.move_hand(Hand { at, is_pressed: step >= from })
     pass(edit game, 1)
@@ -88,9 +88,9 @@ test "two jars at once get the marbling's tick by 4 g, and two seconds apart the
   set_time_limit(2m)
   var game = game_at_customer(3)
   gap = each(0, 120)
-  game.obey(:order(:pour(:blueberry)))
+  game.obey(:act(:pour(:blueberry)))
   circle(edit game, gap)
-  game.obey(:order(:pour(:grape)))
+  game.obey(:act(:pour(:grape)))
   wind_to(edit game, 4000)
   expect score_of(game).colors and score_of(game).pattern == (gap == 0)
 }

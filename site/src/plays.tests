@@ -6,7 +6,7 @@ import ./rules/helpers { places_on }
 import ./rules/jars
 import ./rules/machine { flatten, steps_per_second }
 import ./rules/sugar { cup_capacity }
-import ./world { Hand, Order, World }
+import ./world { Action, Hand, World }
 
 pub const beside_head: Vec2 = vec2(30, 0)
 
@@ -17,11 +17,11 @@ pub fn run(edit world: World, steps: Int) {
 pub fn is_pouring(world: World) -> Bool { world.jars.any(jar => jar.step > 0) }
 
 // Whatever a visitor might do, each for a third of a second.
-pub type Move = order(Order) | point(x: i8, y: i8, is_pressed: Bool) | set_dial(Degrees) | wait
+pub type Move = act(Action) | point(x: i8, y: i8, is_pressed: Bool) | set_dial(Degrees) | wait
 
 pub fn make_move(edit world: World, move: Move) {
   match move {
-    :order(order) => world.obey(order)
+    :act(action) => world.obey(action)
     :point(x, y, is_pressed) => world.hand = Hand { at: vec2(F32(x), F32(y) / 2), is_pressed }
     :set_dial(degrees) => world.dial = degrees
     :wait => {}
@@ -132,7 +132,7 @@ pub type Habit = circle(radius: u8, speed: i8) | jab(x: i8, y: i8) | rest
 // Five seconds of a long game. A scoop is usually poured, so that there's sugar to play with.
 pub data Spell { scoop: Flavor?, move: Move, habit: Habit }
 
-// `look` is given the world after each spell's orders, and after each step.
+// `look` is given the world after each spell's scoop and move, and after each step.
 pub fn play(edit world: World, spells: [Spell], look: fn(World)) {
   for spell in spells {
     if spell.scoop is some(flavor) { world.obey(:pour(flavor)) }

@@ -33,7 +33,7 @@ fn place_of(event: PointerEvent) -> Vec2 {
 pub fn press(event: PointerEvent) {
   if event.button != 0 { return }
   at = place_of(event)
-  if jars.standing_at(at) is some(flavor) { return controls.give(:order(:pour(flavor))) }
+  if jars.standing_at(at) is some(flavor) { return controls.give(:act(:pour(flavor))) }
   if is_bystander(event) { return }
   controls.give(:take_stick)
   (@place, @is_on_keys, @holder) = (at, false, event.id)

@@ -44,11 +44,11 @@ pub data Report {
   has_vendor: Bool = true,
 }
 
-pub fn report_on(visit: Game) -> Report {
-  (world, has_vendor) = (visit.world, visit.vendor is not none)
+pub fn report_on(game: Game) -> Report {
+  (world, has_vendor) = (game.world, game.vendor is not none)
   Report {
     tally: world.sugar.tally(),
-    trade: trade_in(visit),
+    trade: trade_in(game),
     advice: advice_for(world, has_vendor),
     has_vendor,
     has_cloud: world.has_cloud(),
@@ -57,23 +57,23 @@ pub fn report_on(visit: Game) -> Report {
   }
 }
 
-fn trade_in(visit: Game) -> Trade {
+fn trade_in(game: Game) -> Trade {
   Trade {
-    customer: visit.evening.payments.size + 1,
-    progress: progress_in(visit),
-    till: visit.evening.till(),
-    best: visit.evening.best,
-    is_closed: visit.evening.is_closed(),
+    customer: game.evening.payments.size + 1,
+    progress: progress_in(game),
+    till: game.evening.till(),
+    best: game.evening.best,
+    is_closed: game.evening.is_closed(),
   }
 }
 
-fn progress_in(visit: Game) -> Progress? {
-  score = try visit.evening.score_for(visit.world.sugar.cloud)
+fn progress_in(game: Game) -> Progress? {
+  score = try game.evening.score_for(game.world.sugar.cloud)
   Progress {
-    wish: try visit.evening.wish(),
+    wish: try game.evening.wish(),
     score,
-    seconds_left: max(time_allowed - visit.evening.waited, 0).ceil_div(steps_per_second),
-    coins: if visit.world.has_cloud() { score.coins() } else { 0 },
+    seconds_left: max(time_allowed - game.evening.waited, 0).ceil_div(steps_per_second),
+    coins: if game.world.has_cloud() { score.coins() } else { 0 },
   }
 }
 
@@ -95,9 +95,9 @@ fn advice_on_heat(degrees: heat.Degrees) -> Advice? {
 }
 
 // What's said of the last cloud that was served, and of what it earned.
-pub fn last_verdict(visit: Game) -> Text? {
-  verdict = verdict_on(try visit.last_served()?.cloud)
-  if visit.last_buyer() is some(buyer) { "{verdict} {buyer.score.words()}" } else { verdict }
+pub fn last_verdict(game: Game) -> Text? {
+  verdict = verdict_on(try game.last_served()?.cloud)
+  if game.last_buyer() is some(buyer) { "{verdict} {buyer.score.words()}" } else { verdict }
 }
 
 // What's said of a cloud as it's served. Its weight is rounded down.

@@ -26,13 +26,13 @@ test "a cloud that's too heavy can be pinched down off the clock, and sold open,
   set_time_limit(2m)
   var game = game_at_customer(2)
   pour_for(edit game, first_wishes[1])
-  game.obey(:order(:pour(:mint)))
+  game.obey(:act(:pour(:mint)))
   wind_to(edit game, 5300)
   expect score_of(game).words() == "4 coins. Missed: weight."
 
   waited = game.evening.waited
   let_go(edit game)
-  game.obey(:order(:tear_open))
+  game.obey(:act(:tear_open))
   pass(edit game, 3600)
   while weight(game) > 5000 {
     game.move_hand(Hand { at: game.world.stick.at, is_pressed: true })
@@ -44,7 +44,7 @@ test "a cloud that's too heavy can be pinched down off the clock, and sold open,
   expect game.evening.waited == waited and score_of(game).coins() == 5
   (bitten, served) = (copy game.world.sugar.cloud, game.world.sugar.served)
   expect serve(edit game).ends_with(" 5 coins!")
-  game.obey(:order(:serve))
+  game.obey(:act(:serve))
   expect game.evening.payments == [5, 5] and game.world.sugar.served == served + bitten.milligrams
 
   expect game.buyers[0].treat.book is not none
@@ -75,9 +75,9 @@ test "a perfect cloud earns 5 coins at exactly 30 seconds, and the help and a qu
 test "the clock goes on once the halves have met" {
   var game = fresh_game()
   circle(edit game, 240)
-  game.obey(:order(:tear_open))
+  game.obey(:act(:tear_open))
   pass(edit game, 120)
-  game.obey(:order(:close))
+  game.obey(:act(:close))
   while game.world.parts().size == 2 { pass(edit game, 1) }
   expect game.evening.waited == 240
   pass(edit game, 10)
@@ -101,7 +101,7 @@ test "the vendor doesn't sell even a cloud that's in the customer's colors" {
   set_time_limit(2m)
   var game = game_at_customer(4)
   while not game.world.sugar.cloud.is_full() {
-    if game.world.sugar.cup.size < 3000 { game.obey(:order(:pour(:mint))) }
+    if game.world.sugar.cup.size < 3000 { game.obey(:act(:pour(:mint))) }
     circle(edit game, 10)
   }
 
@@ -129,7 +129,7 @@ test "a gentle hand earns 25 of 25, which stays the best through later evenings"
   for _ in 0..5 { expect fill_order(edit game).ends_with(" 5 coins!") }
   expect game.evening.is_closed() and game.evening.till() == 25 and game.evening.best == 25
 
-  game.obey(:order(:pour(:cherry)))
+  game.obey(:act(:pour(:cherry)))
   wind_to(edit game, 500)
   _ = serve(edit game)
   expect game.world.stand.count == 1 and game.evening.till() == 25
@@ -161,26 +161,26 @@ test "a gentle hand earns 25 of 25, which stays the best through later evenings"
 
 // Whatever a visitor might do next. A scoop is of the first color in the order that shows.
 // A hand is only moved by twirling and letting go, since a generated place may not be a number.
-type Act = give(Command) | scoop | twirl(steps: u8)
+type Choice = give(Command) | scoop | twirl(steps: u8)
 
 test "whatever a visitor does, the till has just what the verdicts said, and the sugar adds up" (
-  acts: [Act; 24],
+  choices: [Choice; 24],
 ) {
   set_time_limit(4m)
   var game = fresh_game(), till = 0, buyers = 0
   wind_to(edit game, 500)
-  for act in acts[..] + [Act.give(:answer(false)), :give(:order(:serve))] {
+  for choice in choices[..] + [Choice.give(:answer(false)), :give(:act(:serve))] {
     before = game.world.sugar.tally()
     (on_counter, question) = (game.world.stand.count, game.question)
-    match act {
+    match choice {
       :give(:move_hand(_)) => let_go(edit game)
       :give(command) => game.obey(command)
-      :scoop => game.obey(:order(:pour(game.evening.wish()?.colors[0] else :grape)))
+      :scoop => game.obey(:act(:pour(game.evening.wish()?.colors[0] else :grape)))
       :twirl(steps) => circle(edit game, steps)
     }
 
     after = game.world.sugar.tally()
-    if act is :give(:answer(true)) and question?.request is some(:start_afresh) {
+    if choice is :give(:answer(true)) and question?.request is some(:start_afresh) {
       expect question?.coins_lost == till
       (till, buyers) = (0, 0)
     } else if after.served > before.served and game.world.stand.count == on_counter {

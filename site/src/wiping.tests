@@ -48,7 +48,7 @@ test "a wipe takes the stick from the vendor, and leaves the next order and its 
   expect game.vendor is none and game.world.sugar.tally() == Tally { bowl: poured, poured }
   expect game.world.stand.count == 0 and game.last_served() is none
 
-  game.obey(:order(:pour(:cherry)))
+  game.obey(:act(:pour(:cherry)))
   wind_to(edit game, 2001)
   expect is_all(:cherry, game) and serve(edit game).ends_with(" 5 coins!")
 
@@ -68,17 +68,17 @@ test "a wipe takes the stick from the vendor, and leaves the next order and its 
 test "a wipe stops a jar that's pouring or on its way, and it can pour again" {
   var game = fresh_game()
   wipe(edit game)
-  game.obey(:order(:pour(:grape)))
+  game.obey(:act(:pour(:grape)))
   while game.world.sugar.poured < 4200 { pass(edit game, 1) }
   wipe(edit game)
   pass(edit game, 120)
   expect game.world.jars.all(jar => jar.step == 0)
   expect game.world.sugar.tally() == Tally { bowl: 4200, poured: 4200 }
 
-  game.obey(:order(:pour(:grape)))
+  game.obey(:act(:pour(:grape)))
   pass(edit game, 120)
   expect game.world.sugar.poured == 7200
-  game.obey(:order(:pour(:mint)))
+  game.obey(:act(:pour(:mint)))
   pass(edit game, each(0, 1, 30))
   wipe(edit game)
   pass(edit game, 120)
@@ -89,13 +89,13 @@ test "a wipe empties a full cup that's too cold to spin, and leaves the heat alo
   var game = fresh_game()
   game.set_dial(140)
   pass(edit game, 180)
-  for flavor in [Flavor.cherry, :lemon, :blueberry, :grape] { game.obey(:order(:pour(flavor))) }
+  for flavor in [Flavor.cherry, :lemon, :blueberry, :grape] { game.obey(:act(:pour(flavor))) }
   pass(edit game, 120)
   expect game.world.sugar.cup.size == 12_000
   wipe(edit game)
   expect game.world.sugar.cup.is_empty() and (game.world.dial, game.world.degrees) == (140, 140)
 
-  game.obey(:order(:pour(:mint)))
+  game.obey(:act(:pour(:mint)))
   pass(edit game, 120)
   expect game.world.sugar.cup.size == 3000
   game.set_dial(182)
@@ -110,7 +110,7 @@ test "the visitor's cloud is only wiped after a yes, which costs no coins and no
   var game = game_at_customer(2)
   make(edit game, first_wishes[3])
   _ = serve(edit game)
-  game.obey(:order(:pour(:grape)))
+  game.obey(:act(:pour(:grape)))
   wind_to(edit game, 1000)
   before = copy game
   wipe(edit game)

@@ -16,7 +16,8 @@ pub const resting_place: Vec2 = vec2(34, 2)
 // Pressing twirls the stick, or pinches the cloud while that's being torn.
 pub data Hand { at: Vec2, is_pressed: Bool = false }
 
-pub type Order = pour(Flavor) | tear_open | close | serve
+// What the visitor and the vendor can both do, besides moving a hand.
+pub type Action = pour(Flavor) | tear_open | close | serve
 
 // To be torn, the cloud is first lifted out of the bowl, which takes `steps_left`. It's then open,
 // and can be pinched, until it's told to close.
@@ -81,16 +82,16 @@ pub fn World.has_cloud(self) -> Bool { @sugar.cloud.milligrams >= smallest_cloud
 // The cloud has been torn open, or is about to be, and hasn't been told to close.
 pub fn World.is_tearing(self) -> Bool { @task is :lifting(_) | :tearing(_) }
 
-// This lasts from the order to tear the cloud until its halves have met again.
+// This lasts from the moment that the cloud is torn until its halves have met again.
 pub fn World.is_open(self) -> Bool { @task is not :spinning }
 
 // Where the cloud is, whole or in halves.
 pub fn World.parts(self) -> List<Part> { parts_of(@stick, @task.book()) }
 
-pub fn World.obey(edit self, order: Order) {
-  claim order is :serve or identical(@sugar.cloud, old @sugar.cloud)
+pub fn World.obey(edit self, action: Action) {
+  claim action is :serve or identical(@sugar.cloud, old @sugar.cloud)
 
-  match order {
+  match action {
     :pour(flavor) => @jars[Int(flavor)].pick_up()
     :tear_open => if @has_cloud() and not @is_tearing() {
       @task = if @task.book() is some(book) { :tearing(book) } else { :lifting(45) }
@@ -109,7 +110,7 @@ pub spec fn World.is_wiped_from(self, before: World) -> Bool {
     and identical(@stand, before.stand)
 }
 
-// Readies the machine for a new color. This isn't an order, since the vendor never wipes.
+// Readies the machine for a new color. This isn't an Action, since the vendor never wipes.
 pub fn World.wipe_down(edit self) {
   proved require not @is_open()
   claim @is_wiped_from(old self)

@@ -32,9 +32,9 @@ test "each color keeps its weight through spinning, tearing, catching again and 
   set_time_limit(2m)
   var world = world_at_work()
   moves: List<Move> = [
-    :order(:pour(:mint)), :order(:pour(:grape)), :set_dial(160), :set_dial(205), :set_dial(182),
-    :wait, :order(:tear_open), :point(-27, -44, false), :point(-27, -44, true),
-    :point(30, 0, false), :order(:close), :point(30, 0, true), :order(:serve), :wait,
+    :act(:pour(:mint)), :act(:pour(:grape)), :set_dial(160), :set_dial(205), :set_dial(182),
+    :wait, :act(:tear_open), :point(-27, -44, false), :point(-27, -44, true),
+    :point(30, 0, false), :act(:close), :point(30, 0, true), :act(:serve), :wait,
   ]
 
   for k, move in moves {
@@ -183,12 +183,12 @@ test "a full cloud that's torn, pinched, wound again and served keeps every colo
   var world = world_from(:full)
   var audit = Audit(world), weights = [world.sugar.cloud.milligrams].list()
   spells: List<Spell> = [
-    Spell { scoop: none, move: :order(:tear_open), habit: :rest },
+    Spell { scoop: none, move: :act(:tear_open), habit: :rest },
     Spell { scoop: none, move: :wait, habit: :jab(-88, 0) },
     Spell { scoop: none, move: :wait, habit: :jab(62, 0) },
-    Spell { scoop: :mint, move: :order(:close), habit: :circle(80, -8) },
+    Spell { scoop: :mint, move: :act(:close), habit: :circle(80, -8) },
     Spell { scoop: none, move: :set_dial(200), habit: :circle(160, 12) },
-    Spell { scoop: :grape, move: :order(:serve), habit: :jab(-62, 0) },
+    Spell { scoop: :grape, move: :act(:serve), habit: :jab(-62, 0) },
   ]
 
   for spell in spells {
@@ -227,13 +227,13 @@ test "looking at a cloud's layers for a minute costs nothing" {
   expect world.task is :spinning and world.sugar.cloud == before.cloud
 }
 
-// Each order is followed by some steps. The hand never lets go, so it can't pinch.
+// Each action is followed by some steps. The hand never lets go, so it can't pinch.
 test "opening and closing a cloud at any moment never changes it, even in the midst of twirling" (
-  orders: [(Bool, u8); 10],
+  actions: [(Bool, u8); 10],
 ) {
   set_time_limit(3m)
   var world = world_at_work()
-  for (opens, steps) in orders {
+  for (opens, steps) in actions {
     world.obey(if opens { :tear_open } else { :close })
     for _ in 0..steps {
       (before, was_spinning) = (copy world.sugar.cloud, world.task is :spinning)
@@ -267,13 +267,13 @@ fn gap_in(world: World) -> F32 {
 test "the halves swing, and don't jump, even if they're sent back halfway" {
   var world = torn_cloud()
   wide = gap_in(world)
-  for (order, steps, least, most) in [
-    (Order.close, 22, wide * 0.4, wide * 0.6),
-    (Order.tear_open, 22, wide, wide),
+  for (action, steps, least, most) in [
+    (Action.close, 22, wide * 0.4, wide * 0.6),
+    (Action.tear_open, 22, wide, wide),
     (:close, 59, 0, 0),
   ] {
     var last = gap_in(world)
-    world.obey(order)
+    world.obey(action)
     for _ in 0..steps {
       world.step()
       expect (replace(edit last, gap_in(world)) - gap_in(world)).abs() < 2
@@ -334,8 +334,8 @@ test "a press while the halves are closing takes no tuft, and twirls once they'v
 test "a cloud that's opened and closed goes on growing, and both halves get the new layer" {
   set_time_limit(2m)
   var world = cloud_of_cherry_and([])
-  for order in [Order.tear_open, :close] {
-    world.obey(order)
+  for action in [Action.tear_open, :close] {
+    world.obey(action)
     run(edit world, 120)
   }
 

@@ -19,8 +19,8 @@ import ./stall
 import ./stand { Display }
 import ./threads { Threads }
 
-pub fn draw(visit: Game, edit display: Display, canvas: HTMLCanvasElement, is_on_keys: Bool) {
-  world = visit.world
+pub fn draw(game: Game, edit display: Display, canvas: HTMLCanvasElement, is_on_keys: Bool) {
+  world = game.world
   var frame = Frame.new(canvas)
   camera = camera_for(F32(frame.width) / F32(frame.height))
   stage = Stage { camera, pixel: camera.size.y / F32(frame.height), time: world.time() }
@@ -30,20 +30,20 @@ pub fn draw(visit: Game, edit display: Display, canvas: HTMLCanvasElement, is_on
   beyond = frame.render_to_texture(width, height, transparent, (edit pass) => {
     pass.camera = camera
     fair.draw(edit pass, Stage { ..stage, pixel: max(stage.pixel * 2, 0.35) })
-    if visit.last_served() is some(newest) { fireworks.draw(edit pass, stage, newest) }
+    if game.last_served() is some(newest) { fireworks.draw(edit pass, stage, newest) }
   })
 
   frame.render_to_screen(black, (edit pass) => {
     pass.camera = camera
     stall.draw_counter(edit pass, stage, beyond)
-    customers.draw(edit pass, stage, visit.evening, visit.buyers)
+    customers.draw(edit pass, stage, game.evening, game.buyers)
     stall.draw_awning(edit pass, stage)
     display.draw_still(edit pass, stage)
     jars.draw(edit pass, stage, world.jars.filter(jar => jar.step == 0))
     draw_machine(edit pass, stage, world)
     jars.draw(edit pass, stage, world.jars.filter(jar => jar.step > 0))
     stand.draw_moving(edit pass, stage, world.stand)
-    customers.draw_handovers(edit pass, stage, visit.buyers)
+    customers.draw_handovers(edit pass, stage, game.buyers)
     draw_cloud(edit pass, stage, world)
     if is_on_keys and world.is_tearing() { fingers.draw(edit pass, stage, world.hand.at) }
   })

@@ -54,7 +54,7 @@ test "a cloud that has lost a half winds more, and draws no thread too long" {
   expect world.sugar.cloud.milligrams > before
 }
 
-// On a fast screen, a frame may be drawn after an order and before the next step.
+// On a fast screen, a frame may be drawn after an action and before the next step.
 test "a thread isn't left tied to the stick that replaces a served one" {
   var world = world_at_work()
   expect world.sugar.air.strands.any(strand => strand.hold is :caught)
