@@ -3,8 +3,8 @@ import icons { Icon }
 import ./controls
 import ./report { Progress, Trade }
 import ./rules/evening { top_till }
+import ./rules/order { Order, customers }
 import ./rules/score { Point }
-import ./rules/wish { Wish, customers }
 
 // Only the headline is announced, since the rest changes all the time.
 pub view Card(trade: Trade) {
@@ -15,7 +15,7 @@ pub view Card(trade: Trade) {
         <span class="till number">"Till: {trade.till}"</span>
       </p>
     }
-    if trade.progress is some(progress) { <Picture wish={progress.wish}/> }
+    if trade.progress is some(progress) { <Picture order={progress.order}/> }
     <p class="headline" role="status">{headline_for(trade)}</p>
     if trade.progress is some(progress) { <Points progress={progress}/> }
     if trade.is_closed {
@@ -30,7 +30,7 @@ fn headline_for(trade: Trade) -> Text {
     return "Closing time! The till has {trade.till} of {top_till}."
   }
 
-  trade.progress?.wish.words() else "Here comes a customer…"
+  trade.progress?.order.words() else "Here comes a customer…"
 }
 
 fn earnings(coins: Int) -> Text {
@@ -63,8 +63,8 @@ view Points(progress: Progress) {
 const puff = "M0-17q6-4 9 2q7 0 6 6q6 4 2 9q4 6-2 9q0 7-6 6q-4 6-9 2q-6 4-9-2q-7 0-6-6q-6-4-2-9q-4-6 2-9q0-7 6-6q4-6 9-2"
 
 // The cloud is cut open, so each layer is a smaller puff on top of the one outside it.
-view Picture(wish: Wish) {
-  layers = if wish.pattern is :marbled { wish.colors[..1] } else { wish.colors[..] }
+view Picture(order: Order) {
+  layers = if order.pattern is :marbled { order.colors[..1] } else { order.colors[..] }
 
   <svg class="cut" viewBox="-20 -20 40 46" role="img" aria-label="The cloud, cut open">
     for k, flavor in layers.reversed() key k {
@@ -74,9 +74,9 @@ view Picture(wish: Wish) {
         d={puff}
       />
     }
-    if wish.pattern is :marbled {
+    if order.pattern is :marbled {
       <path
-        class="swirls {wish.colors[1].name}"
+        class="swirls {order.colors[1].name}"
         d="M-9-10q4-5 9-1t9-1M-14-2q5-6 10-1t10 0t8-1M-14 5q5-5 10-1t10 0t8-1M-8 12q4-5 8-1t8-1"
       />
     }

@@ -242,7 +242,7 @@ fn Game.step(edit self) {
 
   // The visitor never winds for free: a customer who is waiting counts each step that adds sugar.
   claim if old @vendor is none
-      and old @evening.wish() is not none
+      and old @evening.order() is not none
       and @world.sugar.cloud.milligrams > old @world.sugar.cloud.milligrams {
     @evening.waited == old @evening.waited + 1
   }

@@ -3,8 +3,8 @@ import shading { direction }
 import ./game { Game }
 import ./report { last_verdict }
 import ./rules/machine { flatten }
+import ./rules/order { Order }
 import ./rules/score { Score }
-import ./rules/wish { Wish }
 import ./world { Hand }
 
 pub fn pass(edit game: Game, steps: Int) {
@@ -33,9 +33,9 @@ pub fn wind_to(edit game: Game, milligrams: Int) {
   panic("the cloud has stopped at {weight(game)} mg")
 }
 
-pub fn wait_for_order(edit game: Game) -> Wish {
+pub fn wait_for_order(edit game: Game) -> Order {
   for _ in 0..180 {
-    if game.evening.wish() is some(wish) { return wish }
+    if game.evening.order() is some(order) { return order }
     pass(edit game, 1)
   }
 
@@ -60,19 +60,19 @@ pub fn serve(edit game: Game) -> Text {
 }
 
 // Each scoop goes in two seconds after the last, unless they're to be marbled.
-pub fn pour_for(edit game: Game, wish: Wish) {
-  scoops = if wish.colors.size == 1 { wish.colors.repeat(wish.grams / 2) } else { wish.colors }
+pub fn pour_for(edit game: Game, order: Order) {
+  scoops = if order.colors.size == 1 { order.colors.repeat(order.grams / 2) } else { order.colors }
   for flavor in scoops {
     game.obey(:act(:pour(flavor)))
-    if wish.pattern is :layered { circle(edit game, 120) }
+    if order.pattern is :layered { circle(edit game, 120) }
   }
 }
 
 // Winds nearly as much as is wanted, or all that there is, so that little is left for the next.
-pub fn make(edit game: Game, wish: Wish) {
-  if game.world.sugar.cup.size < 2000 { pour_for(edit game, wish) }
-  wind_to(edit game, wish.grams * 1000)
-  while weight(game) < wish.grams * 1000 + 900 and game.world.sugar.tally().air > 0 {
+pub fn make(edit game: Game, order: Order) {
+  if game.world.sugar.cup.size < 2000 { pour_for(edit game, order) }
+  wind_to(edit game, order.grams * 1000)
+  while weight(game) < order.grams * 1000 + 900 and game.world.sugar.tally().air > 0 {
     circle(edit game, 1)
   }
 }

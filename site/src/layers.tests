@@ -74,7 +74,7 @@ test "a hand that twirls from the first pour, 25 cm out, has at most 20 pairs in
   })
 
   expect wrong_way_up(game) <= 20.0
-  expect game.evening.wish()?.words() == "Lemon inside mint, 4 to 5 g." and score_of(game).pattern
+  expect game.evening.order()?.words() == "Lemon inside mint, 4 to 5 g." and score_of(game).pattern
 }
 
 test "a late hand near the wall mixes the layers more, and may lose the tick for them" {

@@ -3,10 +3,10 @@ import ./game { Game }
 import ./rules/cloud { Cloud, Density }
 import ./rules/heat
 import ./rules/machine { steps_per_second }
+import ./rules/order { Order }
 import ./rules/score { Score, time_allowed }
 import ./rules/shape
 import ./rules/sugar { Tally }
-import ./rules/wish { Wish }
 import ./world { World }
 
 pub table Advice | text: Str {
@@ -23,7 +23,7 @@ pub table Advice | text: Str {
 }
 
 // How the cloud on the stick measures up to an order, and the coins that serving it would earn.
-pub data Progress { wish: Wish, score: Score, seconds_left: Int, coins: Int }
+pub data Progress { order: Order, score: Score, seconds_left: Int, coins: Int }
 
 // `customer` counts from 1, and `progress` is none while no order shows.
 pub data Trade {
@@ -70,7 +70,7 @@ fn trade_in(game: Game) -> Trade {
 fn progress_in(game: Game) -> Progress? {
   score = try game.evening.score_for(game.world.sugar.cloud)
   Progress {
-    wish: try game.evening.wish(),
+    order: try game.evening.order(),
     score,
     seconds_left: max(time_allowed - game.evening.waited, 0).ceil_div(steps_per_second),
     coins: if game.world.has_cloud() { score.coins() } else { 0 },

@@ -5,13 +5,13 @@ import ./games {
   wait_for_order, weight, wind_to,
 }
 import ./report { last_verdict, report_on }
-import ./rules/wish { first_wishes }
+import ./rules/order { first_orders }
 import ./world { Hand }
 
 test "a refused cloud stands on the counter, and the same customer waits on" {
   set_time_limit(2m)
   var game = game_at_customer(2)
-  make(edit game, first_wishes[3])
+  make(edit game, first_orders[3])
   (cloud, served, waited) =
     (copy game.world.sugar.cloud, game.world.sugar.served, game.evening.waited)
   expect serve(edit game).ends_with("cm across. A dainty puff.")
@@ -19,13 +19,13 @@ test "a refused cloud stands on the counter, and the same customer waits on" {
   expect game.world.sugar.served == served + cloud.milligrams and game.evening.till() == 5
 
   pass(edit game, 60)
-  expect game.evening.wish() == first_wishes[1] and game.evening.waited == waited + 60
+  expect game.evening.order() == first_orders[1] and game.evening.waited == waited + 60
 }
 
 test "a cloud that's too heavy can be pinched down off the clock, and sold open, just once" {
   set_time_limit(2m)
   var game = game_at_customer(2)
-  pour_for(edit game, first_wishes[1])
+  pour_for(edit game, first_orders[1])
   game.obey(:act(:pour(:mint)))
   wind_to(edit game, 5300)
   expect score_of(game).words() == "4 coins. Missed: weight."
@@ -90,7 +90,7 @@ test "the vendor's clouds go on the counter, and take none of the first customer
   while game.world.stand.count < 2 { game.advance(0.1) }
   game.obey(:next_evening)
   expect game.world.stand.treats.size == 2 and game.evening.till() == 0
-  expect game.evening.wish() == first_wishes[0] and game.evening.waited == 0
+  expect game.evening.order() == first_orders[0] and game.evening.waited == 0
   expect game.evening.since_refusal is none and game.vendor is not none
 
   game.obey(:request(:start_afresh))
@@ -118,7 +118,7 @@ test "a cloud that's served between customers goes on the counter, and its verdi
   wind_to(edit game, 500)
   expect serve(edit game).ends_with(" 4 coins. Missed: weight.")
   wind_to(edit game, 400)
-  expect game.evening.wish() is none and game.buyers.size == 1
+  expect game.evening.order() is none and game.buyers.size == 1
   expect serve(edit game).ends_with("A dainty puff.")
   expect game.world.stand.count == 1 and game.evening.payments == [4]
 }
@@ -153,7 +153,7 @@ test "a gentle hand earns 25 of 25, which stays the best through later evenings"
 
   game.obey(:request(:start_afresh))
   game.obey(:answer(true))
-  expect game.evening.till() == 0 and wait_for_order(edit game) == first_wishes[0]
+  expect game.evening.till() == 0 and wait_for_order(edit game) == first_orders[0]
   pass(edit game, 1801)
   for _ in 0..5 { _ = fill_order(edit game) }
   expect game.evening.is_closed() and game.evening.till() < 25 and game.evening.best == 25
@@ -175,7 +175,7 @@ test "whatever a visitor does, the till has just what the verdicts said, and the
     match choice {
       :give(:move_hand(_)) => let_go(edit game)
       :give(command) => game.obey(command)
-      :scoop => game.obey(:act(:pour(game.evening.wish()?.colors[0] else :grape)))
+      :scoop => game.obey(:act(:pour(game.evening.order()?.colors[0] else :grape)))
       :twirl(steps) => circle(edit game, steps)
     }
 

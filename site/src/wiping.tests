@@ -6,8 +6,8 @@ import ./games { circle, fresh_game, game_at_customer, let_go, make, pass, serve
 import ./report { report_on }
 import ./rules/flavor { Flavor }
 import ./rules/machine { flatten }
+import ./rules/order { first_orders }
 import ./rules/sugar { Tally }
-import ./rules/wish { first_wishes }
 import ./visits {
   click_and_wait, figures, open_page, open_stall, point_at, press_and_wait, question, wind_scoops,
 }
@@ -61,7 +61,7 @@ test "a wipe takes the stick from the vendor, and leaves the next order and its 
   wipe(edit game)
   expect weight(game) == 0 and game.world.sugar.served == served and game.evening.till() == 5
   pass(edit game, 300)
-  expect game.evening.wish() == first_wishes[1]
+  expect game.evening.order() == first_orders[1]
   expect report_on(game).trade.progress?.seconds_left == 20
 }
 
@@ -108,7 +108,7 @@ test "a wipe empties a full cup that's too cold to spin, and leaves the heat alo
 test "the visitor's cloud is only wiped after a yes, which costs no coins and no servings" {
   set_time_limit(2m)
   var game = game_at_customer(2)
-  make(edit game, first_wishes[3])
+  make(edit game, first_orders[3])
   _ = serve(edit game)
   game.obey(:act(:pour(:grape)))
   wind_to(edit game, 1000)

@@ -40,7 +40,7 @@ test "in a window of any shape, customers come from out of sight, and go out of 
   expect next_customer(stage, evening).all(cutout => cutout.at.x + cutout.size.x < -edge)
 
   pass(edit evening, walking_steps)
-  cloud = cloud_for(evening.wishes[0])
+  cloud = cloud_for(evening.orders[0])
   score = evening.offer(cloud) else panic("the cloud was refused")
   treat = Treat {
     number: 0,

@@ -5,11 +5,11 @@ import ./cloud { Cloud, Loft, PileId, Spot, Wisp, pile_count }
 import ./evening { Evening }
 import ./fiber { Fiber }
 import ./flavor { Flavor }
+import ./order { Order }
 import ./shape
 import ./stick { Stick }
 import ./strand { Hold, Speck, Strand }
 import ./tuft { Tuft }
-import ./wish { Wish }
 
 pub fn wisp_of(flavor: Flavor) -> Wisp {
   Wisp { flavor, form: :thread, loft: 50, fiber: Fiber.molten(0) }
@@ -83,12 +83,12 @@ pub fn weighed_cloud(amounts: [(Flavor, Int)], loft: Loft = 50) -> Cloud {
   )
 }
 
-// A cloud that's all that a customer wishes for. Marbling changes color at each level.
-pub fn cloud_for(wish: Wish) -> Cloud {
-  levels = (wish.grams * 1000).ceil_div(pile_count)
-  pile = List.filled_by(levels, level => match wish.pattern {
-    :layered => wish.colors[level * wish.colors.size / levels]
-    :marbled => wish.colors[level % wish.colors.size]
+// A cloud that's all that an order asks for. Marbling changes color at each level.
+pub fn cloud_for(order: Order) -> Cloud {
+  levels = (order.grams * 1000).ceil_div(pile_count)
+  pile = List.filled_by(levels, level => match order.pattern {
+    :layered => order.colors[level * order.colors.size / levels]
+    :marbled => order.colors[level % order.colors.size]
   })
 
   piled_cloud(50, _ => pile)

@@ -2,7 +2,7 @@
 import ./cloud { Cloud, Pile, Wisp }
 import ./flavor { Flavor }
 import ./machine { steps_per_second }
-import ./wish { Wish }
+import ./order { Order }
 
 pub table Point | label: Str {
   colors        | "Colors"
@@ -78,27 +78,27 @@ spec fn unlike_below(wisps: [Wisp]) -> Int {
 }
 
 // `waited` is the number of steps on the customer's clock.
-pub fn judge(cloud: Cloud, wish: Wish, waited: Int) -> Score {
-  claim result.colors == is_in_colors(cloud, wish.colors)
-  claim result.pattern == match wish.pattern {
-    :layered => every k in 1..wish.colors.size {
-      is_layered(cloud, wish.colors[k - 1], wish.colors[k])
+pub fn judge(cloud: Cloud, order: Order, waited: Int) -> Score {
+  claim result.colors == is_in_colors(cloud, order.colors)
+  claim result.pattern == match order.pattern {
+    :layered => every k in 1..order.colors.size {
+      is_layered(cloud, order.colors[k - 1], order.colors[k])
     }
     :marbled => is_mixed(cloud)
   }
 
-  claim result.weight == (1000 * wish.grams <= cloud.milligrams <= 1000 * wish.grams + 1000)
+  claim result.weight == (1000 * order.grams <= cloud.milligrams <= 1000 * order.grams + 1000)
   claim result.airiness
     == (cloud.milligrams > 0 and cloud.piles.sum(pile => pile.height) >= 45 * cloud.milligrams)
   claim result.time == (waited <= 30 * 60)
 
   Score {
-    colors: has_colors(cloud, wish.colors),
-    pattern: match wish.pattern {
-      :layered => has_layers(cloud, wish.colors)
+    colors: has_colors(cloud, order.colors),
+    pattern: match order.pattern {
+      :layered => has_layers(cloud, order.colors)
       :marbled => is_marbled(cloud)
     },
-    weight: wish.grams * 1000 <= cloud.milligrams <= (wish.grams + 1) * 1000,
+    weight: order.grams * 1000 <= cloud.milligrams <= (order.grams + 1) * 1000,
     airiness: cloud.density() is :airy,
     time: waited <= time_allowed,
   }

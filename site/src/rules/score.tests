@@ -1,12 +1,12 @@
 import ./cloud { Loft }
 import ./helpers { piled_cloud, spelled, spelled_cloud, weighed_cloud }
-import ./wish { first_wishes }
+import ./order { first_orders }
 
 const late = time_allowed + 1
 
 // Customers are numbered from 1.
 fn said_by(customer: Int, cloud: Cloud, waited: Int = 0) -> Text {
-  score = judge(cloud, first_wishes[customer - 1], waited)
+  score = judge(cloud, first_orders[customer - 1], waited)
   if score.coins() == 0 { "refused" } else { score.words() }
 }
 
@@ -78,20 +78,20 @@ test "a cloud is in time at exactly 30 seconds, and late from then on" {
 }
 
 // This goes by the ticket's words, and looks at every wisp and every pair.
-fn plain_score(piles: [List<Flavor>], loft: Int, wish: Wish, waited: Int) -> Score {
+fn plain_score(piles: [List<Flavor>], loft: Int, order: Order, waited: Int) -> Score {
   wisps = piles.flat_map(pile => pile)
   var pattern = true
-  if wish.pattern is :marbled {
+  if order.pattern is :marbled {
     differs =
       piles.flat_map(pile => List.filled_by(max(pile.size - 1, 0), k => pile[k] != pile[k + 1]))
     pattern = not differs.is_empty() and 3 * differs.count(it => it) >= differs.size
   } else {
-    for k, outer in wish.colors[1..] {
+    for k, outer in order.colors[1..] {
       var right = 0, all = 0
       for pile in piles {
         for i, a in pile {
           for j, b in pile {
-            if a == wish.colors[k] and b == outer { (right, all) = (right + Int(i < j), all + 1) }
+            if a == order.colors[k] and b == outer { (right, all) = (right + Int(i < j), all + 1) }
           }
         }
       }
@@ -102,10 +102,10 @@ fn plain_score(piles: [List<Flavor>], loft: Int, wish: Wish, waited: Int) -> Sco
 
   Score {
     colors: not wisps.is_empty()
-      and wish.colors.all(color => 10 * wisps.count(wisp => wisp == color) >= wisps.size)
-      and 5 * wisps.count(wisp => not wish.colors.has(wisp)) <= wisps.size,
+      and order.colors.all(color => 10 * wisps.count(wisp => wisp == color) >= wisps.size)
+      and 5 * wisps.count(wisp => not order.colors.has(wisp)) <= wisps.size,
     pattern,
-    weight: wisps.size >= wish.grams * 1000 and wisps.size <= wish.grams * 1000 + 1000,
+    weight: wisps.size >= order.grams * 1000 and wisps.size <= order.grams * 1000 + 1000,
     airiness: not wisps.is_empty() and loft >= 45,
     time: waited <= 1800,
   }
@@ -121,20 +121,20 @@ test "a customer's score agrees with a plain model, for clouds with three kinds 
   waited: u16,
 ) {
   set_time_limit(2m)
-  for wish in first_wishes {
-    choices = wish.colors.repeat(6) + Flavor.all
+  for order in first_orders {
+    choices = order.colors.repeat(6) + Flavor.all
     spellings =
       kinds.map(runs => runs.flat_map(run => [choices[run.pick % choices.size]].repeat(run.length)))
     piles = List.filled_by(432, id => spellings[id % 3])
-    expect judge(piled_cloud(loft, id => piles[id]), wish, waited)
-      == plain_score(piles, loft, wish, waited)
+    expect judge(piled_cloud(loft, id => piles[id]), order, waited)
+      == plain_score(piles, loft, order, waited)
   }
 }
 
 // The page judges the cloud ten times a second.
 test "the heaviest cloud that a stick can hold is judged like any other" {
   set_time_limit(2m)
-  layers = first_wishes[4].colors.flat_map(flavor => [flavor].repeat(54))
+  layers = first_orders[4].colors.flat_map(flavor => [flavor].repeat(54))
   cloud = piled_cloud(14, _ => layers)
   expect cloud.milligrams == 69_984
   for _ in 0..100 {
