@@ -62,7 +62,7 @@ pub fn Audit.new(world: World) -> Audit {
 
 pub fn Audit.check(edit self, world: World) {
   if replace(edit @clouds_served, world.stand.count) < world.stand.count {
-    @served.add_cloud(world.stand.treats[world.stand.treats.size - 1].cloud)
+    @served.add_cloud(world.stand.exhibits[world.stand.exhibits.size - 1].treat.cloud)
   }
 
   spun = @follow_cup(world)

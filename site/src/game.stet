@@ -4,7 +4,6 @@ import ./rules/buyer { Buyer }
 import ./rules/evening { Evening }
 import ./rules/heat { Degrees }
 import ./rules/machine { steps_per_second }
-import ./rules/stand { Treat }
 import ./vendor { Vendor }
 import ./world { Action, Hand, World }
 
@@ -161,20 +160,18 @@ fn Game.serve(edit self) {
   @has_served = true
   customer = @evening.customer()
   match @evening.offer(@world.sugar.cloud) {
-    some(score) => @buyers.push(Buyer { treat: @world.hand_over(customer), score })
+    some(score) => @buyers.push(Buyer { customer, treat: @world.hand_over(), score })
     none => @world.obey(:serve)
   }
 }
 
-// The buyer of the last cloud that was served, if it was bought and they haven't gone.
+// The buyer of the last cloud that was served, if it was bought and they haven't gone. The vendor
+// serves without the game hearing of it, so this goes by age: a cloud on the stand that's younger
+// than the buyer's was served after it.
 pub fn Game.last_buyer(self) -> read Buyer? {
   buyer = try @buyers.last()
-  if @world.stand.treats.any(treat => treat.age < buyer.treat.age) { none } else { buyer }
-}
-
-// The last cloud that was served, until its buyer has gone.
-pub fn Game.last_served(self) -> read Treat? {
-  if @last_buyer() is some(buyer) { buyer.treat } else { @world.stand.treats.last() }
+  is_outdated = @world.stand.exhibits.any(exhibit => exhibit.treat.age < buyer.treat.age)
+  if is_outdated { none } else { buyer }
 }
 
 fn Game.question_for(self, request: Request) -> Question? {

@@ -96,8 +96,10 @@ fn advice_on_heat(degrees: heat.Degrees) -> Advice? {
 
 // What's said of the last cloud that was served, and of what it earned.
 pub fn last_verdict(game: Game) -> Text? {
-  verdict = verdict_on(try game.last_served()?.cloud)
-  if game.last_buyer() is some(buyer) { "{verdict} {buyer.score.words()}" } else { verdict }
+  match game.last_buyer() {
+    some(buyer) => "{verdict_on(buyer.treat.cloud)} {buyer.score.words()}"
+    none => verdict_on(try game.world.stand.exhibits.last()?.treat.cloud)
+  }
 }
 
 // What's said of a cloud as it's served. Its weight is rounded down.

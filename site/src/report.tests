@@ -115,11 +115,12 @@ test "a cloud that's served open gets the same verdict and weight, and stands cl
   run(edit open, each(20, 60, 120))
   shut.obey(:serve)
   open.obey(:serve)
-  expect verdict_on(open.stand.treats[0].cloud) == verdict_on(shut.stand.treats[0].cloud)
+  expect verdict_on(open.stand.exhibits[0].treat.cloud)
+    == verdict_on(shut.stand.exhibits[0].treat.cloud)
   expect shut.sugar.served == weight and open.sugar.served == weight
 
-  // A treat that's still is drawn once and for all, so it has to be shut by then.
-  while not open.stand.treats[0].is_still() { open.step() }
-  expect open.stand.treats[0].book is none and open.parts().size == 1
-  expect open.stand.treats[0].cloud == shut.stand.treats[0].cloud
+  // An exhibit that's still is drawn once and for all, so it has to be shut by then.
+  while not open.stand.exhibits[0].is_still() { open.step() }
+  expect open.stand.exhibits[0].treat.book is none and open.parts().size == 1
+  expect open.stand.exhibits[0].treat.cloud == shut.stand.exhibits[0].treat.cloud
 }

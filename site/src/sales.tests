@@ -15,7 +15,8 @@ test "a refused cloud stands on the counter, and the same customer waits on" {
   (cloud, served, waited) =
     (copy game.world.sugar.cloud, game.world.sugar.served, game.evening.waited)
   expect serve(edit game).ends_with("cm across. A dainty puff.")
-  expect game.world.stand.treats.map(treat => treat.cloud) == [cloud] and game.buyers.is_empty()
+  expect game.world.stand.exhibits.map(exhibit => exhibit.treat.cloud) == [cloud]
+    and game.buyers.is_empty()
   expect game.world.sugar.served == served + cloud.milligrams and game.evening.till() == 5
 
   pass(edit game, 60)
@@ -89,7 +90,7 @@ test "the vendor's clouds go on the counter, and take none of the first customer
   var game = Game.new(1)
   while game.world.stand.count < 2 { game.advance(0.1) }
   game.obey(:next_evening)
-  expect game.world.stand.treats.size == 2 and game.evening.till() == 0
+  expect game.world.stand.exhibits.size == 2 and game.evening.till() == 0
   expect game.evening.order() == first_orders[0] and game.evening.waited == 0
   expect game.evening.since_refusal is none and game.vendor is not none
 

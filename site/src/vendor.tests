@@ -16,7 +16,8 @@ test "the vendor makes one large cloud after another, and serves the first open 
   expect world.parts().size == 2 and world.stand.count == 0
 
   watch(edit world, edit vendor, 110)
-  [first, second, ..] = world.stand.treats else panic("too few clouds were served")
+  [first, second, ..] =
+    world.stand.exhibits.map(exhibit => exhibit.treat) else panic("too few clouds were served")
   expect first.cloud == shown and first.book is none
   for treat in [first, second] {
     expect treat.cloud.radius() > 1400 and treat.cloud.piles.all(pile => pile.height > 700)
@@ -46,5 +47,5 @@ test "the vendor keeps every color and every cold fiber, through more clouds tha
     audit.check(world)
   }
 
-  expect world.stand.count > world.stand.treats.size
+  expect world.stand.count > world.stand.exhibits.size
 }

@@ -3,7 +3,7 @@ import shading { direction }
 import test_tabs { becomes_true, css, wait }
 import ./game { Game }
 import ./games { circle, fresh_game, game_at_customer, let_go, make, pass, serve, weight, wind_to }
-import ./report { report_on }
+import ./report { last_verdict, report_on }
 import ./rules/flavor { Flavor }
 import ./rules/machine { flatten }
 import ./rules/order { first_orders }
@@ -46,7 +46,7 @@ test "a wipe takes the stick from the vendor, and leaves the next order and its 
   wipe(edit game)
   pass(edit game, 120)
   expect game.vendor is none and game.world.sugar.tally() == Tally { bowl: poured, poured }
-  expect game.world.stand.count == 0 and game.last_served() is none
+  expect game.world.stand.count == 0 and last_verdict(game) is none
 
   game.obey(:act(:pour(:cherry)))
   wind_to(edit game, 2001)
@@ -123,7 +123,7 @@ test "the visitor's cloud is only wiped after a yes, which costs no coins and no
   (served, poured) = (before.world.sugar.served, before.world.sugar.poured)
   expect game.world.sugar.tally() == Tally { bowl: poured - served, served, poured }
   expect game.evening.till() == 5 and game.evening.waited == before.evening.waited
-  expect game.world.stand.treats.size == 1 and game.world.stand == before.world.stand
+  expect game.world.stand.exhibits.size == 1 and game.world.stand == before.world.stand
 }
 
 test "W takes the stick from the vendor and stops his jar, with no question and no verdict"

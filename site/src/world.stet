@@ -7,9 +7,10 @@ import ./rules/flavor { Flavor }
 import ./rules/heat { Degrees }
 import ./rules/jars { Jar }
 import ./rules/machine { step_seconds, steps_per_second }
-import ./rules/stand { Stand, Treat }
+import ./rules/stand { Stand }
 import ./rules/stick { Stick }
 import ./rules/sugar { Sugar }
+import ./rules/treat { Treat }
 
 pub const resting_place: Vec2 = vec2(34, 2)
 
@@ -54,7 +55,7 @@ pub type World {
     }
   }
   // Only serving and a step's pinch take sugar from an open cloud. Their own claims say how much.
-  claim every method except [obey, serve, hand_over, step, use_hand] {
+  claim every method except [obey, hand_over, step, use_hand] {
     old @task is :spinning or identical(@sugar.cloud, old @sugar.cloud)
   }
 
@@ -97,7 +98,7 @@ pub fn World.obey(edit self, action: Action) {
       @task = if @task.book() is some(book) { :tearing(book) } else { :lifting(45) }
     }
     :close => @task = if @task.book() is some(book) { :closing(book) } else { :spinning }
-    :serve => if @has_cloud() { @serve() }
+    :serve => if @has_cloud() { @stand.add(@hand_over()) }
   }
 }
 
@@ -122,22 +123,12 @@ pub fn World.wipe_down(edit self) {
 // The next hand is someone else's, so the way to it isn't a stroke.
 pub fn World.change_hands(edit self) { (@hand.is_pressed, @stick.grip) = (false, none) }
 
-fn World.serve(edit self) {
-  @stand.add(@sugar.serve(), @stick, @task.book())
-  @fetch_stick()
-}
-
-// Serves the cloud to a customer, so that it doesn't go on the stand.
-pub fn World.hand_over(edit self, customer: Size) -> Treat {
-  treat = Treat { number: customer, cloud: @sugar.serve(), from: @stick, book: @task.book() }
-  @fetch_stick()
-  treat
-}
-
-// A new stick comes up from under the counter.
-fn World.fetch_stick(edit self) {
+// Serves the cloud, for the stand or for a buyer. A new stick comes up from under the counter.
+pub fn World.hand_over(edit self) -> Treat {
+  treat = Treat { cloud: @sugar.serve(), from: @stick, book: @task.book() }
   @stick = Stick { at: vec2(@hand.at.x, 80), seed: F32(@dice.below(100)) }
   @task = :spinning
+  treat
 }
 
 // A hand that may not twirl is still pressed, so it doesn't pinch anew when it may again.

@@ -18,7 +18,7 @@ fn found_of(flavor: Flavor, world: World) -> Int {
     strand => strand.specks.count(speck => speck.flavor == flavor)
   )
   in_tufts = sugar.tufts.sum(tuft => tuft.scraps.count(scrap => scrap.wisp.flavor == flavor))
-  in_clouds = (world.stand.treats.map(treat => treat.cloud) + [sugar.cloud]).sum(
+  in_clouds = (world.stand.exhibits.map(exhibit => exhibit.treat.cloud) + [sugar.cloud]).sum(
     cloud => wisps_of(flavor, cloud)
   )
   sugar.cup.count(grain => grain == flavor)
@@ -92,7 +92,7 @@ test "a wipe in the midst of any play keeps every color, and no later cloud has 
   was = world.sugar.tally()
   unserved = Flavor.all.map(
     flavor => found_of(flavor, world)
-      - world.stand.treats.sum(treat => wisps_of(flavor, treat.cloud))
+      - world.stand.exhibits.sum(exhibit => wisps_of(flavor, exhibit.treat.cloud))
   )
   world.wipe_down()
   expect world.sugar.tally()

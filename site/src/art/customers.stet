@@ -6,7 +6,7 @@ import ../rules/buyer { Buyer, leaving_steps }
 import ../rules/evening { Evening, walking_steps }
 import ../rules/machine { step_seconds }
 import ../rules/score { time_allowed }
-import ../rules/stand { carrying_steps }
+import ../rules/treat { carrying_steps }
 import ./cutouts { Cutout, placed }
 import ./floss { Candy }
 import ./paint { Stage }
@@ -31,14 +31,14 @@ pub fn draw(edit pass: RenderPass, stage: Stage, evening: Evening, buyers: [Buye
 
   for buyer in buyers {
     cutouts.draw(edit pass, stage, leaving_customer(stage, buyer))
-    if buyer.treat.is_still() { candy_of(stage, buyer).draw(edit pass, stage) }
+    if buyer.treat.has_arrived() { candy_of(stage, buyer).draw(edit pass, stage) }
   }
 }
 
 // A cloud passes over the machine on its way to its buyer.
 pub fn draw_handovers(edit pass: RenderPass, stage: Stage, buyers: [Buyer]) {
   for buyer in buyers {
-    if not buyer.treat.is_still() { candy_of(stage, buyer).draw(edit pass, stage) }
+    if not buyer.treat.has_arrived() { candy_of(stage, buyer).draw(edit pass, stage) }
   }
 }
 
@@ -96,7 +96,7 @@ fn leaving_customer(stage: Stage, buyer: Buyer) -> List<Cutout> {
   mood = mood_of(buyer)
   nod = if mood is :pleased { sin(stage.time * 5) * 0.08 } else { 0.12 }
   bearing = Bearing { mood, glance: 0.9, nod, is_blinking: false, hand: holding_hand }
-  var figure = cutouts_of(look_of(buyer.treat.number), bearing)
+  var figure = cutouts_of(look_of(buyer.customer), bearing)
   if is_delighted(buyer) {
     for k in 0..3 {
       rise = fract(F32(buyer.treat.age) * step_seconds * 0.6 + F32(k) / 3)

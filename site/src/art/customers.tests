@@ -1,7 +1,7 @@
 import ../rules/helpers { cloud_for, pass, weighed_cloud }
 import ../rules/score { Score }
-import ../rules/stand { Treat }
 import ../rules/stick { Stick }
+import ../rules/treat { Treat }
 import ./paint { camera_for }
 
 fn stage_for(aspect: F32) -> Stage { Stage { camera: camera_for(aspect), pixel: 0.25, time: 0 } }
@@ -42,20 +42,14 @@ test "in a window of any shape, customers come from out of sight, and go out of 
   pass(edit evening, walking_steps)
   cloud = cloud_for(evening.orders[0])
   score = evening.offer(cloud) else panic("the cloud was refused")
-  treat = Treat {
-    number: 0,
-    cloud,
-    from: Stick { at: Vec2.zero() },
-    book: none,
-    age: leaving_steps - 1,
-  }
+  treat = Treat { cloud, from: Stick { at: Vec2.zero() }, book: none, age: leaving_steps - 1 }
 
-  expect leaving_customer(stage, Buyer { treat, score })
+  expect leaving_customer(stage, Buyer { customer: 0, treat, score })
     .all(cutout => cutout.at.x - cutout.size.x > edge)
 }
 
 test "a buyer is pleased from 3 coins up, and delighted at 5" {
-  treat = Treat { number: 0, cloud: weighed_cloud([]), from: Stick { at: Vec2.zero() }, book: none }
+  treat = Treat { cloud: weighed_cloud([]), from: Stick { at: Vec2.zero() }, book: none }
   coins = each(1..=5)
   score = Score {
     colors: true,
@@ -65,7 +59,7 @@ test "a buyer is pleased from 3 coins up, and delighted at 5" {
     time: coins > 4,
   }
 
-  buyer = Buyer { treat, score }
+  buyer = Buyer { customer: 0, treat, score }
   expect mood_of(buyer) == [Mood.let_down, :let_down, :pleased, :pleased, :pleased][coins - 1]
   expect is_delighted(buyer) == (coins == 5)
 }

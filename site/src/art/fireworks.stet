@@ -3,7 +3,7 @@ import gpu
 import graphics { RenderPass }
 import shading { Quad, Rgb, Vec2, direction, random, sin, smoothstep, sqrt, vec2, white }
 import ../rules/machine { step_seconds }
-import ../rules/stand { Treat }
+import ../rules/treat { Treat }
 import ./paint { Stage, bump, color_of }
 
 const bursts = 5
@@ -12,7 +12,8 @@ const burning_seconds: F32 = 2.2
 
 data Spark { at: Vec2, tail: Vec2, color: Rgb }
 
-pub fn draw(edit pass: RenderPass, stage: Stage, treat: Treat) {
+// `seed` decides where in the sky they burst.
+pub fn draw(edit pass: RenderPass, stage: Stage, treat: Treat, seed: Size) {
   wisps = treat.cloud.piles.max_by(pile => pile.wisps.size)?.wisps else return
   var sparks = List<Spark>()
   for burst in 0..bursts {
@@ -21,7 +22,7 @@ pub fn draw(edit pass: RenderPass, stage: Stage, treat: Treat) {
     wisp = wisps.get(wisps.size * burst / bursts) else continue
 
     // A tall window has more sky to fill.
-    key = (treat.number * bursts + burst) * 2
+    key = (seed * bursts + burst) * 2
     sky_height = -56 - stage.camera.top_left.y
     center = vec2(random(key) * 70 - 35, -40 - random(key + 1) * sky_height * 0.7)
     sparks.append(

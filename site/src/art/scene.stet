@@ -30,7 +30,7 @@ pub fn draw(game: Game, edit display: Display, canvas: HTMLCanvasElement, is_on_
   beyond = frame.render_to_texture(width, height, transparent, (edit pass) => {
     pass.camera = camera
     fair.draw(edit pass, Stage { ..stage, pixel: max(stage.pixel * 2, 0.35) })
-    if game.last_served() is some(newest) { fireworks.draw(edit pass, stage, newest) }
+    draw_fireworks(edit pass, stage, game)
   })
 
   frame.render_to_screen(black, (edit pass) => {
@@ -47,6 +47,15 @@ pub fn draw(game: Game, edit display: Display, canvas: HTMLCanvasElement, is_on_
     draw_cloud(edit pass, stage, world)
     if is_on_keys and world.is_tearing() { fingers.draw(edit pass, stage, world.hand.at) }
   })
+}
+
+// They're for the last cloud that was served.
+fn draw_fireworks(edit pass: RenderPass, stage: Stage, game: Game) {
+  if game.last_buyer() is some(buyer) {
+    fireworks.draw(edit pass, stage, buyer.treat, buyer.customer)
+  } else if game.world.stand.exhibits.last() is some(exhibit) {
+    fireworks.draw(edit pass, stage, exhibit.treat, exhibit.number)
+  }
 }
 
 fn draw_machine(edit pass: RenderPass, stage: Stage, world: World) {
