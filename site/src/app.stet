@@ -99,7 +99,7 @@ view Page() {
       role="img"
       aria-label="A cotton candy machine at a fairground. Press to twirl the stick, or hold Space and use the arrow keys."
       tabindex="0"
-      class.tearing={@latest.is_tearing}
+      class.tearing={@latest.is_staying_open}
       on.mount={@screen = element}
       on.pointerdown={pointer.press(event)}
       on.pointermove={pointer.move(event)}

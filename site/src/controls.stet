@@ -141,10 +141,10 @@ view Dial() {
 view Actions(report: Report) {
   <div class="actions">
     <button
-      disabled={not report.has_cloud and not report.is_tearing}
-      on.click={give(:act(if report.is_tearing { :close } else { :tear_open }))}
+      disabled={not report.has_cloud and not report.is_staying_open}
+      on.click={give(:act(if report.is_staying_open { :close } else { :tear_open }))}
     >
-      if report.is_tearing { "Close it" } else { "Tear open" }
+      if report.is_staying_open { "Close it" } else { "Tear open" }
     </button>
     <button class="primary" disabled={not report.has_cloud} on.click={give(:act(:serve))}>
       "Serve"
@@ -154,7 +154,7 @@ view Actions(report: Report) {
         label="Wipe down"
         icon={icons.brush_cleaning}
         data-tip-keys="W"
-        disabled={report.is_open}
+        disabled={report.is_open_or_closing}
         on.click={give(:request(:wipe_down))}
       />
       if report.has_vendor {

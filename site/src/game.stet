@@ -39,7 +39,9 @@ pub type Game {
   grips: Deque<Hand> = Deque(),
 }
   // Nobody can open the cloud while a wipe waits for its answer.
-  claim if @question?.request is some(:wipe_down) { @vendor is none and @world.task is :spinning }
+  claim if @question?.request is some(:wipe_down) {
+    @vendor is none and not @world.is_open_or_closing()
+  }
 
 // The vendor has already been at work for this many seconds when the page opens.
 const head_start = 11
@@ -71,7 +73,7 @@ pub fn Game.obey(edit self, command: Command) {
   claim if @world.sugar.served > old @world.sugar.served { @has_served }
 
   // No command changes an open cloud, whoever has it, except to serve it or to start afresh.
-  spec is_open = old @world.task is not :spinning
+  spec is_open = old @world.is_open_or_closing()
   spec starts_afresh = match old @question {
     some(question) => agrees and question.request is :start_afresh
     none => command is :request(:start_afresh)
@@ -146,7 +148,7 @@ pub fn Game.obey(edit self, command: Command) {
     :move_hand(hand) => @move_hand(hand)
     :take_stick => @take_stick()
     :next_evening => @evening.begin_next()
-    :request(:wipe_down) if @world.is_open() => {}
+    :request(:wipe_down) if @world.is_open_or_closing() => {}
     :request(request) => {
       @question = @question_for(request)
       if @question is none { @grant(request) }
@@ -186,7 +188,7 @@ fn Game.question_for(self, request: Request) -> Question? {
 }
 
 fn Game.grant(edit self, request: Request) {
-  proved require @question is none and not (request is :wipe_down and @world.is_open())
+  proved require @question is none and not (request is :wipe_down and @world.is_open_or_closing())
 
   match request {
     :call_vendor => @vendor = Vendor.new(@seed + @world.stand.count)
@@ -231,7 +233,7 @@ pub fn Game.advance(edit self, seconds: F64) {
 
 fn Game.step(edit self) {
   claim if old @vendor is not none
-      or old @world.task is not :spinning
+      or old @world.is_open_or_closing()
       or @question is not none
       or @shows_help {
     @evening.waited == old @evening.waited
@@ -258,5 +260,5 @@ pub fn Game.is_interrupted(self) -> Bool {
 
 // A customer only counts the time that the visitor could have spent spinning.
 fn Game.is_clock_running(self) -> Bool {
-  @vendor is none and @world.task is :spinning and not @is_interrupted()
+  @vendor is none and not @world.is_open_or_closing() and not @is_interrupted()
 }

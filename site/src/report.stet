@@ -39,8 +39,8 @@ pub data Report {
   trade: Trade = Trade {},
   advice: Advice = :watch,
   has_cloud: Bool = false,
-  is_tearing: Bool = false,
-  is_open: Bool = false,
+  is_staying_open: Bool = false,
+  is_open_or_closing: Bool = false,
   has_vendor: Bool = true,
 }
 
@@ -52,8 +52,8 @@ pub fn report_on(game: Game) -> Report {
     advice: advice_for(world, has_vendor),
     has_vendor,
     has_cloud: world.has_cloud(),
-    is_tearing: world.is_tearing(),
-    is_open: world.is_open(),
+    is_staying_open: world.is_staying_open(),
+    is_open_or_closing: world.is_open_or_closing(),
   }
 }
 
@@ -79,7 +79,7 @@ fn progress_in(game: Game) -> Progress? {
 
 fn advice_for(world: World, has_vendor: Bool) -> Advice {
   if has_vendor { return advice_on_heat(world.degrees) else :watch }
-  if world.is_tearing() { return :pinch }
+  if world.is_staying_open() { return :pinch }
   if world.sugar.cloud.is_full() { return :full }
   if world.sugar.cup.is_empty() { return :pour }
   if advice_on_heat(world.degrees) is some(advice) { return advice }

@@ -10,7 +10,7 @@ fn watch(edit world: World, edit vendor: Vendor, seconds: Int) {
 test "the vendor makes one large cloud after another, and serves the first open but whole" {
   set_time_limit(2m)
   var world = World.new(1), vendor = Vendor.new(1)
-  while not world.is_tearing() { watch(edit world, edit vendor, 1) }
+  while not world.is_staying_open() { watch(edit world, edit vendor, 1) }
   shown = copy world.sugar.cloud
   watch(edit world, edit vendor, 4)
   expect world.parts().size == 2 and world.stand.count == 0
@@ -34,7 +34,7 @@ test "the vendor carries on from wherever a visitor left off" {
 
   vendor = Vendor.new(2)
   watch(edit world, edit vendor, 6)
-  expect world.task is :spinning and world.sugar.cloud.milligrams > left + 1000
+  expect not world.is_open_or_closing() and world.sugar.cloud.milligrams > left + 1000
 }
 
 test "the vendor keeps every color and every cold fiber, through more clouds than the stand holds" {

@@ -28,6 +28,14 @@ fn Task.book(self) -> Book? {
   if self is :tearing(book) | :closing(book) { book } else { none }
 }
 
+// This lasts from the moment that the cloud is torn until its halves have met again.
+fn Task.is_open_or_closing(self) -> Bool {
+  // Other claims go by this function, so it has one of its own.
+  claim result == (self is :lifting(_) | :tearing(_) | :closing(_))
+
+  self is not :spinning
+}
+
 // Less than this many milligrams is too little to tear or to serve.
 const smallest_cloud = 400
 
@@ -56,7 +64,7 @@ pub type World {
   }
   // Only serving and a step's pinch take sugar from an open cloud. Their own claims say how much.
   claim every method except [obey, hand_over, step, use_hand] {
-    old @task is :spinning or identical(@sugar.cloud, old @sugar.cloud)
+    if old @task.is_open_or_closing() { identical(@sugar.cloud, old @sugar.cloud) }
   }
 
 // The dial is where it was, and the head has only moved toward it.
@@ -81,10 +89,9 @@ pub fn World.time(self) -> F32 { F32(@steps % (3600 * steps_per_second)) * step_
 pub fn World.has_cloud(self) -> Bool { @sugar.cloud.milligrams >= smallest_cloud }
 
 // The cloud has been torn open, or is about to be, and hasn't been told to close.
-pub fn World.is_tearing(self) -> Bool { @task is :lifting(_) | :tearing(_) }
+pub fn World.is_staying_open(self) -> Bool { @task is :lifting(_) | :tearing(_) }
 
-// This lasts from the moment that the cloud is torn until its halves have met again.
-pub fn World.is_open(self) -> Bool { @task is not :spinning }
+pub fn World.is_open_or_closing(self) -> Bool { @task.is_open_or_closing() }
 
 // Where the cloud is, whole or in halves.
 pub fn World.parts(self) -> List<Part> { parts_of(@stick, @task.book()) }
@@ -94,7 +101,7 @@ pub fn World.obey(edit self, action: Action) {
 
   match action {
     :pour(flavor) => @jars[Int(flavor)].pick_up()
-    :tear_open => if @has_cloud() and not @is_tearing() {
+    :tear_open => if @has_cloud() and not @is_staying_open() {
       @task = if @task.book() is some(book) { :tearing(book) } else { :lifting(45) }
     }
     :close => @task = if @task.book() is some(book) { :closing(book) } else { :spinning }
@@ -113,7 +120,7 @@ pub spec fn World.is_wiped_from(self, before: World) -> Bool {
 
 // Readies the machine for a new color. This isn't an Action, since the vendor never wipes.
 pub fn World.wipe_down(edit self) {
-  proved require not @is_open()
+  proved require not @is_open_or_closing()
   claim @is_wiped_from(old self)
 
   @sugar.wipe()
@@ -139,7 +146,7 @@ pub fn World.step(edit self, may_twirl: Bool = true) {
   claim @heats_on_from(old self)
 
   // A cloud never opens by itself.
-  claim if old @task is :spinning { @task is :spinning }
+  claim if @is_open_or_closing() { old @is_open_or_closing() }
 
   // Jars that were sent back pour nothing until one is picked up again.
   claim if (every jar in old @jars { jar.is_sent_back }) {
@@ -151,7 +158,7 @@ pub fn World.step(edit self, may_twirl: Bool = true) {
   spec is_pinch = old @task is :tearing(_) and old @hand.is_pressed and not old @was_pressed
   claim old @sugar.cloud.milligrams - @sugar.cloud.milligrams <= if is_pinch { 1000 } else { 0 }
   claim is_pinch
-    or (old @task is :spinning and may_twirl)
+    or (may_twirl and not old @is_open_or_closing())
     or identical(@sugar.cloud, old @sugar.cloud)
   claim if is_pinch { @sugar.cloud.milligrams <= old @sugar.cloud.milligrams }
   claim @was_pressed == old @hand.is_pressed
@@ -162,7 +169,7 @@ pub fn World.step(edit self, may_twirl: Bool = true) {
   @stand.step()
 
   // A stick takes a moment to stop turning, and mustn't wind meanwhile.
-  may_wind = @task is :spinning and may_twirl
+  may_wind = may_twirl and not @is_open_or_closing()
   @use_hand(may_twirl)
 
   // Gathering only moves the end of a strand. Spinning comes last, so that the rest has followed by
@@ -177,7 +184,7 @@ fn World.use_hand(edit self, may_twirl: Bool) {
   claim 0 <= old @sugar.cloud.milligrams - @sugar.cloud.milligrams <= 1000
   claim @was_pressed == old @hand.is_pressed
   claim @dial == old @dial and @degrees == old @degrees
-  claim if old @task is :spinning { @task is :spinning }
+  claim if @is_open_or_closing() { old @is_open_or_closing() }
 
   match @task {
     :spinning => @stick.follow(@hand.at, @hand.is_pressed and may_twirl)

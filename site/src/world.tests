@@ -88,7 +88,7 @@ test "a wipe in the midst of any play keeps every color, and no later cloud has 
   }
 
   world.obey(:close)
-  while world.is_open() { world.step() }
+  while world.is_open_or_closing() { world.step() }
   was = world.sugar.tally()
   unserved = Flavor.all.map(
     flavor => found_of(flavor, world)
@@ -98,7 +98,7 @@ test "a wipe in the midst of any play keeps every color, and no later cloud has 
   expect world.sugar.tally()
     == Tally { bowl: was.poured - was.served, served: was.served, poured: was.poured }
   expect Flavor.all.map(flavor => world.sugar.bowl.glaze_of(flavor)) == unserved
-  expect world.task is :spinning and world.sugar.bowl.litter.is_empty()
+  expect not world.is_open_or_closing() and world.sugar.bowl.litter.is_empty()
 
   // A color is only found outside the glaze once its jar has flowed again.
   var audit = Audit(world), is_fresh = [false; 5]
@@ -116,7 +116,7 @@ test "a bare stick can't be torn or served" {
   var world = World.new(1)
   world.obey(:tear_open)
   world.obey(:serve)
-  expect world.task is :spinning and world.stand.count == 0
+  expect not world.is_open_or_closing() and world.stand.count == 0
 }
 
 test "the head takes a few seconds to follow the dial" {
@@ -224,7 +224,7 @@ test "looking at a cloud's layers for a minute costs nothing" {
 
   world.obey(:close)
   run(edit world, steps_per_second)
-  expect world.task is :spinning and world.sugar.cloud == before.cloud
+  expect not world.is_open_or_closing() and world.sugar.cloud == before.cloud
 }
 
 // Each action is followed by some steps. The hand never lets go, so it can't pinch.
@@ -236,9 +236,9 @@ test "opening and closing a cloud at any moment never changes it, even in the mi
   for (opens, steps) in actions {
     world.obey(if opens { :tear_open } else { :close })
     for _ in 0..steps {
-      (before, was_spinning) = (copy world.sugar.cloud, world.task is :spinning)
+      (before, was_open) = (copy world.sugar.cloud, world.is_open_or_closing())
       world.step()
-      expect was_spinning or world.sugar.cloud == before
+      if was_open { expect world.sugar.cloud == before }
     }
   }
 }
@@ -254,7 +254,7 @@ test "a cloud that's opened and closed ten times, early or late, has each wisp w
     expect world.parts().size == if steps > 45 { 2 } else { 1 }
     world.obey(:close)
     run(edit world, steps_per_second)
-    expect world.task is :spinning and world.parts().size == 1
+    expect not world.is_open_or_closing() and world.parts().size == 1
     expect world.sugar.cloud == before.cloud and world.sugar.tally() == before.tally()
   }
 }
@@ -310,7 +310,7 @@ test "a wipe takes a cloud that has just closed, and its tuft, and the stick twi
   world.hand = Hand { at: world.stick.at, is_pressed: true }
   run(edit world, 10)
   world.obey(:close)
-  while world.is_open() { world.step() }
+  while world.is_open_or_closing() { world.step() }
   expect world.sugar.tufts.size == 1
   world.wipe_down()
   expect world.parts().size == 1 and world.sugar.tufts.is_empty()

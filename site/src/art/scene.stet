@@ -45,7 +45,7 @@ pub fn draw(game: Game, edit display: Display, canvas: HTMLCanvasElement, is_on_
     stand.draw_moving(edit pass, stage, world.stand)
     customers.draw_handovers(edit pass, stage, game.buyers)
     draw_cloud(edit pass, stage, world)
-    if is_on_keys and world.is_tearing() { fingers.draw(edit pass, stage, world.hand.at) }
+    if is_on_keys and world.is_staying_open() { fingers.draw(edit pass, stage, world.hand.at) }
   })
 }
 
