@@ -75,13 +75,13 @@ canvas:focus-visible { outline: 2px solid var(--gold); outline-offset: -2px; }
 .actions .ghost { color: var(--cream); }
 .heat span { min-width: 3.2em; white-space: nowrap; }
 
-.books {
+.figures {
   position: absolute; left: 0; bottom: 0; display: grid; width: 9rem; margin: 0;
   padding: 0.5rem 0.75rem; border-radius: var(--radius); background: var(--panel); font-size: 0.8rem;
 }
-.books div { display: flex; justify-content: space-between; }
-.books dt, .books dd { margin: 0; color: inherit; font: inherit; font-variant-numeric: tabular-nums; }
-.books div:last-child { margin-top: 0.2rem; padding-top: 0.2rem; border-top: 1px solid; color: var(--gold); }
+.figures div { display: flex; justify-content: space-between; }
+.figures dt, .figures dd { margin: 0; color: inherit; font: inherit; font-variant-numeric: tabular-nums; }
+.figures div:last-child { margin-top: 0.2rem; padding-top: 0.2rem; border-top: 1px solid; color: var(--gold); }
 
 .order {
   position: fixed; top: 0.5rem; left: 0.5rem; box-sizing: border-box;
@@ -113,7 +113,7 @@ canvas:focus-visible { outline: 2px solid var(--gold); outline-offset: -2px; }
 /* With no room beside the dock, the figures go under the verdict. A stack of verdicts would cover
    them or the card, so only the newest shows. */
 @media (max-width: 1150px) {
-  .books { position: fixed; inset: 5.5rem 0.5rem auto auto; width: 8rem; font-size: 0.7rem; }
+  .figures { position: fixed; inset: 5.5rem 0.5rem auto auto; width: 8rem; font-size: 0.7rem; }
   .toast { align-items: center; margin: 0; padding-block: 0.2rem; font-size: 0.85rem; line-height: 1.25; }
   .toast ~ .toast { display: none; }
   .actions > button { padding-inline: 0.5rem; }
@@ -122,9 +122,9 @@ canvas:focus-visible { outline: 2px solid var(--gold); outline-offset: -2px; }
 /* A tall window has the figures in a row above the dock. Its card is over the customer, whose hat
    is 40vw above the middle. */
 @media (max-width: 1150px) and (orientation: portrait) {
-  .books { position: static; grid-auto-flow: column; gap: 0.7rem; width: auto; padding-block: 0.3rem; }
-  .books div { flex-direction: column; text-align: center; white-space: nowrap; }
-  .books div:last-child { margin: 0; padding: 0 0 0 0.6rem; border-top: 0; border-left: 1px solid; }
+  .figures { position: static; grid-auto-flow: column; gap: 0.7rem; width: auto; padding-block: 0.3rem; }
+  .figures div { flex-direction: column; text-align: center; white-space: nowrap; }
+  .figures div:last-child { margin: 0; padding: 0 0 0 0.6rem; border-top: 0; border-left: 1px solid; }
   .dock { column-gap: 0.7rem; }
   .actions { gap: 0.2rem; }
   .advice { font-size: 0.85rem; }
@@ -153,7 +153,7 @@ canvas:focus-visible { outline: 2px solid var(--gold); outline-offset: -2px; }
   .heat input { width: min(4.5rem, 100vw - 260px); }
   .actions > button { font-size: 0.85rem; white-space: nowrap; }
   .icons .icon { width: min(44px, 25vw - 40px); min-width: 0; }
-  .books { column-gap: 0.3rem; padding-inline: 0.4rem; font-size: 0.65rem; }
+  .figures { column-gap: 0.3rem; padding-inline: 0.4rem; font-size: 0.65rem; }
 }
 
 /* With no room between the sign and the card, a verdict goes over the sign. */
@@ -178,7 +178,7 @@ canvas:focus-visible { outline: 2px solid var(--gold); outline-offset: -2px; }
 @media (max-width: 559px) and (orientation: portrait) and (max-height: calc(262px + 76vw)),
   (max-width: 499px) and (orientation: landscape) {
   .sign { top: 0.25rem; left: 0.25rem; translate: none; padding-inline: 0.5em; font-size: 0.7rem; }
-  .books { inset: 2.3rem auto auto 0.25rem; }
+  .figures { inset: 2.3rem auto auto 0.25rem; }
   .order {
     inset: 0.15rem 0.25rem auto auto; gap: 0; width: max(12.1rem, 58vw); padding: 0.1em 0.4em;
     font-size: 0.6875rem;
@@ -203,7 +203,7 @@ canvas:focus-visible { outline: 2px solid var(--gold); outline-offset: -2px; }
   .order .headline { font-size: 1em; }
   .order button { min-height: 36px; }
   .sign { top: 0.2rem; left: calc(var(--card-width) + 0.5rem); translate: none; padding-inline: 0.6em; font-size: 0.9rem; }
-  .books { top: 3.3rem; right: 0.25rem; width: 7.2rem; padding: 0.3rem 0.5rem; line-height: 1.2; }
+  .figures { top: 3.3rem; right: 0.25rem; width: 7.2rem; padding: 0.3rem 0.5rem; line-height: 1.2; }
   .advice {
     position: fixed; inset: 0.25rem 0.25rem auto calc(var(--card-width) + 9.6rem); width: fit-content;
     margin-inline: auto; padding-inline: 0.5rem; font-size: clamp(0.75rem, 2vw, 0.85rem); line-height: 1.15;
@@ -236,6 +236,6 @@ canvas:focus-visible { outline: 2px solid var(--gold); outline-offset: -2px; }
 
 /* In the narrowest of those, the row only fits with smaller buttons, and the bowl is nearer the figures. */
 @media (min-width: 500px) and (max-width: 559px) and (orientation: landscape) {
-  .books { width: 6rem; padding-inline: 0.3rem; font-size: 0.65rem; }
+  .figures { width: 6rem; padding-inline: 0.3rem; font-size: 0.65rem; }
   .sugar { width: 30px; border-width: 2px; }
 }

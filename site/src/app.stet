@@ -7,10 +7,15 @@ import widgets/toasts
 import ./art/scene
 import ./art/stand { Display }
 import ./card { Card }
+import ./commands
 import ./controls { Controls }
+import ./dial
 import ./game { Game }
+import ./help
+import ./keys
 import ./pointer
 import ./presses
+import ./questions
 import ./report { Report, last_verdict, report_on }
 import ./rules/cloud
 import ./rules/evening
@@ -32,7 +37,7 @@ claim never uses evening.Evening.offer except [game.Game.obey]
 claim never uses sugar.Sugar.wipe except [game.Game.obey]
 
 // The game only hears a yes that the visitor gave.
-claim before controls.give(command) { command is not :answer(true) or dialog.confirm returned true }
+claim before commands.give(command) { command is not :answer(true) or dialog.confirm returned true }
 
 var screen: HTMLCanvasElement? = none
 var has_gpu: Bool? = none
@@ -81,11 +86,11 @@ task play {
 
 fn update(edit game: Game, seconds: F64) {
   served_before = game.world.sugar.served
-  for command in controls.take_commands() { game.obey(command) }
-  if game.question is some(question) { controls.ask(question) }
+  for command in commands.take_given() { game.obey(command) }
+  if game.question is some(question) { questions.ask(question) }
   if pointer.hand is some(hand) { game.move_hand(hand) }
-  game.set_dial(controls.dial)
-  game.shows_help = controls.shows_help
+  game.set_dial(dial.degrees)
+  game.shows_help = help.is_up
   game.advance(seconds)
 
   if game.world.sugar.served > served_before and last_verdict(game) is some(verdict) {
@@ -94,7 +99,7 @@ fn update(edit game: Game, seconds: F64) {
 }
 
 view Page() {
-  <main class="dark" on.mount={presses.guard()} on.keydown={controls.hear_key(event)}>
+  <main class="dark" on.mount={presses.guard()} on.keydown={keys.hear(event)}>
     <canvas
       role="img"
       aria-label="A cotton candy machine at a fairground. Press to twirl the stick, or hold Space and use the arrow keys."

@@ -1,6 +1,6 @@
 // The card, which shows the customer's order and how the evening is going.
 import icons { Icon }
-import ./controls
+import ./commands { give }
 import ./report { Progress, Trade }
 import ./rules/evening { top_till }
 import ./rules/order { Order, customers }
@@ -20,7 +20,7 @@ pub view Card(trade: Trade) {
     if trade.progress is some(progress) { <Points progress={progress}/> }
     if trade.is_closed {
       <p class="best">"Best evening: {trade.best}"</p>
-      <button class="primary" on.click={controls.give(:next_evening)}>"Next evening"</button>
+      <button class="primary" on.click={give(:next_evening)}>"Next evening"</button>
     }
   </section>
 }

@@ -10,7 +10,7 @@ test "the figures say where the sugar is, and add up to what was poured" {
   tab.click("Pour lemon")
   tab.press("5")
   wait(3s)
-  expect tab.texts(css(".books dd")).last() == "9.000 g"
+  expect tab.texts(css(".figures dd")).last() == "9.000 g"
   Tally { cup, air, bowl, cloud, served, .. } = figures(tab)
   expect cup + air + bowl + cloud == 9000
   expect cup > 7500 and air > 500 and air > bowl > 0 and cloud == 0 and served == 0

@@ -77,7 +77,7 @@ fn expect_room_for_fingers(tab: BrowserTab, least: F64) {
   expect controls.size == 12
   for box in controls { expect box.width >= least and box.height >= least }
 
-  boxes = controls + tab.bounding_boxes(css(".sign, .books, .advice, .order"))
+  boxes = controls + tab.bounding_boxes(css(".sign, .figures, .advice, .order"))
   for k, box in boxes {
     expect box.x >= 0.0 and box.x + box.width <= window.width
     expect box.y >= 0.0 and box.y + box.height <= window.height
@@ -250,7 +250,7 @@ fn expect_room_for_card(tab: BrowserTab) {
   expect_off_the_machine(tab, ".order")
   frame = tab.bounding_box(css(".order"))
   expect is_inside(frame, tab.bounding_box(css("canvas")))
-  expect not tab.bounding_boxes(css(".sign, .dock, .books, .advice, .toast"))
+  expect not tab.bounding_boxes(css(".sign, .dock, .figures, .advice, .toast"))
     .any(box => box.overlaps(frame))
 
   parts = tab.bounding_boxes(css(".order :is(.pair > *, .cut, .headline, li, .best, button)"))
@@ -269,7 +269,7 @@ fn expect_room_for_card(tab: BrowserTab) {
 fn expect_clear_face(tab: BrowserTab) {
   face = box_round(tab, waiting_place + vec2(0, 1.5), vec2(6, 4.5))
   expect is_inside(face, tab.bounding_box(css("canvas")))
-  expect not tab.bounding_boxes(css(".sign, .dock, .books, .advice, .toast, .order"))
+  expect not tab.bounding_boxes(css(".sign, .dock, .figures, .advice, .toast, .order"))
     .any(box => box.overlaps(face))
 }
 
@@ -286,8 +286,9 @@ fn try_card_everywhere(tab: BrowserTab) {
     expect_room_for_card(tab)
     expect_clear_view(tab)
     expect_clear_face(tab)
-    books = tab.bounding_box(css(".books"))
-    expect not tab.bounding_boxes(css(".dock, .advice, .toast")).any(box => box.overlaps(books))
+    figures_box = tab.bounding_box(css(".figures"))
+    expect not tab.bounding_boxes(css(".dock, .advice, .toast"))
+      .any(box => box.overlaps(figures_box))
   }
 
   for (width, height) in any_windows() {

@@ -1,7 +1,7 @@
 // The visitor's hand, which follows the pointer or the arrow keys.
 import shading { Vec2, vec2 }
 import ./art/paint { camera_for }
-import ./controls
+import ./commands { give }
 import ./rules/jars
 import ./world { Hand, resting_place }
 
@@ -18,7 +18,7 @@ pub live hand = @place.map(at => Hand { at, is_pressed: @is_space_down or @holde
 
 // The game looks at the hand once a frame, which would miss a quick press.
 fn report_grip() {
-  if @hand is some(now) { controls.give(:move_hand(now)) }
+  if @hand is some(now) { give(:move_hand(now)) }
 }
 
 fn is_bystander(event: PointerEvent) -> Bool { @holder is some(id) and id != event.id }
@@ -33,9 +33,9 @@ fn place_of(event: PointerEvent) -> Vec2 {
 pub fn press(event: PointerEvent) {
   if event.button != 0 { return }
   at = place_of(event)
-  if jars.standing_at(at) is some(flavor) { return controls.give(:act(:pour(flavor))) }
+  if jars.standing_at(at) is some(flavor) { return give(:act(:pour(flavor))) }
   if is_bystander(event) { return }
-  controls.give(:take_stick)
+  give(:take_stick)
   (@place, @is_on_keys, @holder) = (at, false, event.id)
   report_grip()
 }
@@ -69,7 +69,7 @@ pub fn hear_key(event: KeyEvent) {
   }
 
   event.prevent_default()
-  controls.give(:take_stick)
+  give(:take_stick)
   @place = ((@place else resting_place) + way * nudge).max(vec2(-62, -55)).min(vec2(62, 45))
   @is_on_keys = true
   if event.key == " " { @is_space_down = true }

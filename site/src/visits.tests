@@ -61,7 +61,7 @@ pub fn color_at(tab: BrowserTab, x: F64, y: F64) -> TestColor {
 
 // The figures that the page shows, in milligrams.
 pub fn figures(tab: BrowserTab) -> Tally {
-  (labels, weights) = (tab.texts(css(".books dt")), tab.texts(css(".books dd")))
+  (labels, weights) = (tab.texts(css(".figures dt")), tab.texts(css(".figures dd")))
   expect labels == ["Cup", "Air", "Bowl", "Cloud", "Served", "Poured"]
   [cup, air, bowl, cloud, served, poured] = weights.map(milligrams_in) else {
     panic("a figure is missing")
