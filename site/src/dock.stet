@@ -4,7 +4,7 @@ import ./commands { give }
 import ./dial { Dial }
 import ./help
 import ./keys { key_for }
-import ./pointer
+import ./presses
 import ./report { Report }
 import ./rules/flavor { Flavor }
 
@@ -21,8 +21,7 @@ fn is_tap(event: PointerEvent) -> Bool {
 }
 
 // A browser sends no click for a tap while another finger is twirling. If it does send one, that
-// pours no more, since the jar is already on its way. While Space is twirling, the picture keeps
-// the focus, as it does when a jar is clicked.
+// pours no more, since the jar is already on its way.
 view Sugars() {
   <div class="sugars" role="group" aria-label="Sugar">
     for flavor in Flavor.all {
@@ -31,7 +30,7 @@ view Sugars() {
         aria-label="Pour {flavor.name}"
         data-tip="Pour {flavor.name}"
         data-tip-keys={key_for(flavor)}
-        on.mousedown={if pointer.is_space_down { event.prevent_default() }}
+        on.mousedown={presses.keep_space_twirling(event)}
         on.click={give(:act(:pour(flavor)))}
         on.pointerup={if is_tap(event) { give(:act(:pour(flavor))) }}
       ></button>

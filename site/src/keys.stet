@@ -4,6 +4,7 @@ import ./commands { give }
 import ./dial
 import ./game { Command }
 import ./help
+import ./presses
 import ./questions
 import ./rules/flavor { Flavor }
 
@@ -37,9 +38,7 @@ fn all_shortcuts() -> List<shortcuts.Command<Effect>> {
 pub fn hear(event: KeyEvent) {
   if questions.ask.running { return }
   match @listener.press(event, all_shortcuts()) else return {
-    // A W that came while the cloud was open mustn't wipe it later, by being held.
-    :give(:request(:wipe_down)) if event.repeat => {}
-    :give(command) => give(command)
+    :give(command) => if not presses.is_held_wipe(event, command) { give(command) }
     :turn_dial(change) => dial.turn(change)
     :help => help.open()
   }

@@ -1,7 +1,18 @@
-// A browser gives the end of a press to whatever is there by then, such as the button of a question
-// that has just come up. These listeners hear it first, and keep it from any control that the press
-// didn't begin on.
+// A press that's held keeps to what it began on, however the page changes under it.
 import browser
+import ./game { Command }
+import ./pointer
+
+// A held key repeats its shortcut, except for W. One that was refused while the cloud was open
+// would otherwise wipe it once it had closed.
+pub fn is_held_wipe(event: KeyEvent, command: Command) -> Bool {
+  event.repeat and command is :request(:wipe_down)
+}
+
+// Space only twirls while the picture has the focus, so this keeps a click from taking that away.
+pub fn keep_space_twirling(event: PointerEvent) {
+  if pointer.is_space_down { event.prevent_default() }
+}
 
 // What each pointer and each key went down on.
 var pointers = Map<Int, Element?>()
@@ -10,6 +21,9 @@ var keys = Map<Text, Element?>()
 // The same for the last pointer to go down or up, which is the one that a click comes from.
 var origin: Element? = none
 
+// A browser gives the end of a press to whatever is there by then, such as the button of a question
+// that has just come up. These listeners hear it first, and keep it from any control that the press
+// didn't begin on.
 pub fn guard() {
   document.on_pointerdown(event => note_press(event), capture: true)
   document.on_pointerup(event => note_lift(event), capture: true)
