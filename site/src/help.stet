@@ -1,6 +1,8 @@
 // The help, which says how to play.
 import widgets/dialog
+import ./rules/evening { top_till }
 import ./rules/heat
+import ./rules/score { seconds_allowed }
 
 pub var is_up = false
 
@@ -41,12 +43,12 @@ pub view Help(children: view()) {
         <li><strong>"Airiness. "</strong>"It's neither dense nor a lollipop."</li>
         <li>
           <strong>"Time. "</strong>
-          "You have 30 seconds. The clock stops while the cloud is open, the vendor has the stick, "
-          "or a question or this help is up."
+          "You have {seconds_allowed} seconds. The clock stops while the cloud is open, "
+          "the vendor has the stick, or a question or this help is up."
         </li>
       </ul>
       <p>
-        "After the fifth sale it's closing time, and you can try for all 25 coins next evening."
+        "After the fifth sale it's closing time, and you can try for all {top_till} coins next evening."
       </p>
       <p>
         "With the picture focused, the arrow keys move the stick, and Space twirls it. "

@@ -13,6 +13,11 @@ test "the help opens at its top, and explains the customers" {
     css("dialog"),
     "For clean layers, twirl from the first pour, and keep away from the wall.",
   )
+  expect tab.has_text(
+    css("dialog"),
+    "You have 30 seconds. The clock stops while the cloud is open, the vendor has the stick,",
+  )
+  expect tab.has_text(css("dialog"), "you can try for all 25 coins next evening.")
   expect tab.texts(css("dialog li strong"))
     == ["Colors.", "Pattern.", "Weight.", "Airiness.", "Time."]
   expect tab.is_visible("Next evening, at closing time")

@@ -39,8 +39,10 @@ pub fn Score.coins(self) -> Int {
   if @colors { Point.all.count(point => @meets(point)) } else { 0 }
 }
 
+pub const seconds_allowed = 30
+
 // In steps.
-pub const time_allowed = 30 * steps_per_second
+pub const time_allowed = seconds_allowed * steps_per_second
 
 // Each color is at least a tenth of the cloud, and together they're at least four fifths.
 pub spec fn is_in_colors(cloud: Cloud, colors: [Flavor]) -> Bool {
