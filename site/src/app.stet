@@ -10,7 +10,7 @@ import ./card { Card }
 import ./commands
 import ./controls { Controls }
 import ./dial
-import ./game { Game }
+import ./game { Command, Game }
 import ./help
 import ./keys
 import ./pointer
@@ -86,16 +86,20 @@ task play {
 
 fn update(edit game: Game, seconds: F64) {
   served_before = game.world.sugar.served
-  for command in commands.take_given() { game.obey(command) }
+  for command in commands_for_frame() { game.obey(command) }
   if game.question is some(question) { questions.ask(question) }
-  if pointer.hand is some(hand) { game.move_hand(hand) }
-  game.set_dial(dial.degrees)
-  game.shows_help = help.is_up
   game.advance(seconds)
 
   if game.world.sugar.served > served_before and last_verdict(game) is some(verdict) {
     toasts.show(verdict)
   }
+}
+
+// What the visitor has done since the last frame, and then how they've left things.
+fn commands_for_frame() -> List<Command> {
+  var given = commands.take_given()
+  if pointer.hand is some(hand) { given.push(:move_hand(hand)) }
+  given + [:set_dial(dial.degrees), :show_help(help.is_up)]
 }
 
 view Page() {

@@ -7,13 +7,20 @@ import ./rules/machine { steps_per_second }
 import ./vendor { Vendor }
 import ./world { Action, Hand, World }
 
+// Only these and time change a game.
 pub type Command =
   | act(Action)
   | move_hand(Hand)
+  | set_dial(Degrees)
+  | show_help(is_up: Bool)
   | take_stick
   | next_evening
   | request(Request)
   | answer(is_yes: Bool)
+
+fn Command.is_heard_during_a_question(self) -> Bool {
+  self is :move_hand(_) | :set_dial(_) | :show_help(_) | :answer(_)
+}
 
 // These may cost the visitor something, and then they wait for an answer.
 pub type Request = call_vendor | start_afresh | wipe_down
@@ -31,7 +38,7 @@ pub type Game {
   pub readonly question: Question? = none,
   pub readonly evening: Evening,
   pub readonly buyers: List<Buyer> = [],
-  pub shows_help: Bool = false,
+  pub readonly shows_help: Bool = false,
   has_served: Bool = false,
   seed: Int,
   steps_due: F64 = 0.25,
@@ -53,7 +60,11 @@ pub fn Game.new(seed: Int) -> Game {
 }
 
 pub fn Game.obey(edit self, command: Command) {
-  claim @world.heats_on_from(old @world)
+  claim if command is :set_dial(degrees) {
+    @world.has_only_dial_set(old @world, degrees) and identical(@vendor, old @vendor)
+  } else {
+    @world.heats_on_from(old @world)
+  }
 
   // Only time adds to a cloud.
   claim @world.sugar.cloud.milligrams <= old @world.sugar.cloud.milligrams
@@ -83,8 +94,8 @@ pub fn Game.obey(edit self, command: Command) {
     identical(@world.sugar.cloud, old @world.sugar.cloud)
   }
 
-  // While a question is waiting, only a yes changes the world or who has the stick.
-  claim if old @question is not none and not agrees {
+  // While a question is waiting, only a yes changes who has the stick, or the world but its dial.
+  claim if old @question is not none and not agrees and command is not :set_dial(_) {
     identical((@world, @vendor), (old @world, old @vendor))
   }
 
@@ -138,7 +149,7 @@ pub fn Game.obey(edit self, command: Command) {
       and identical((@evening, @buyers), (old @evening, old @buyers))
   }
 
-  if @question is not none and command is not :move_hand(_) | :answer(_) { return }
+  if @question is not none and not command.is_heard_during_a_question() { return }
   match command {
     :act(action) => {
       // Anyone may pour while the vendor works, but to handle the cloud is to take it from him.
@@ -146,6 +157,8 @@ pub fn Game.obey(edit self, command: Command) {
       if action is :serve and @world.has_cloud() { @serve() } else { @world.obey(action) }
     }
     :move_hand(hand) => @move_hand(hand)
+    :set_dial(degrees) => @world.dial = degrees
+    :show_help(is_up) => @shows_help = is_up
     :take_stick => @take_stick()
     :next_evening => @evening.begin_next()
     :request(:wipe_down) if @world.is_open_or_closing() => {}
@@ -207,9 +220,7 @@ fn Game.take_stick(edit self) {
   if @vendor.take() is not none { @world.change_hands() }
 }
 
-pub fn Game.set_dial(edit self, degrees: Degrees) { @world.dial = degrees }
-
-pub fn Game.move_hand(edit self, hand: Hand) {
+fn Game.move_hand(edit self, hand: Hand) {
   if hand.is_pressed != (@hand?.is_pressed else false) { @grips.push_back(hand) }
   @hand = hand
 }

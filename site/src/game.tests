@@ -16,7 +16,7 @@ test "quick pinches take the same sugar as slow ones, wherever the frames fall" 
     at = vec2(0, -22) + vec2(F32(gesture.x) * 2, F32(gesture.y)) / 5
     slow.hand = Hand { at, is_pressed: gesture.is_pressed }
     run(edit slow, 2)
-    quick.move_hand(slow.hand)
+    quick.obey(:move_hand(slow.hand))
     if gesture.frame is some(milliseconds) { quick.advance(F64(milliseconds) / 1000.0) }
   }
 
@@ -27,7 +27,7 @@ test "quick pinches take the same sugar as slow ones, wherever the frames fall" 
 
 test "starting afresh with the heat at 140 melts nothing" {
   var game = Game.new(1)
-  game.set_dial(140)
+  game.obey(:set_dial(140))
   for _ in 0..50 { game.advance(0.1) }
   game.obey(:request(:start_afresh))
   for _ in 0..50 { game.advance(0.1) }
@@ -46,11 +46,11 @@ test "a hand that's still while it twirls is never rough, however far the stick 
     before = game.world.stick.roughness
     match move {
       :touch(x, y) => {
-        game.move_hand(Hand { at })
+        game.obey(:move_hand(Hand { at }))
         at = vec2(F32(x), F32(y)) / 2
-        game.move_hand(Hand { at, is_pressed: true })
+        game.obey(:move_hand(Hand { at, is_pressed: true }))
       }
-      :lift => game.move_hand(Hand { at })
+      :lift => game.obey(:move_hand(Hand { at }))
       :act(action) => game.obey(:act(action))
       :take_stick => game.obey(:take_stick)
       :request(request) => {
@@ -131,4 +131,13 @@ test "a key that comes in the same frame as a question does nothing" {
 
   game.obey(:answer(true))
   expect game.vendor is not none and game.world.sugar.cloud.milligrams == 400
+}
+
+test "the dial and the help are heard during a question, which stays up" {
+  var game = game_with(400)
+  for command in [Command.request(:wipe_down), :set_dial(150), :show_help(true)] {
+    game.obey(command)
+  }
+
+  expect game.world.dial == 150 and game.shows_help and game.question is not none
 }

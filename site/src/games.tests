@@ -15,12 +15,12 @@ pub fn pass(edit game: Game, steps: Int) {
 pub fn circle(edit game: Game, steps: Int, radius: F32 = 34) {
   for _ in 0..steps {
     at = flatten(direction(game.world.time() * -0.4) * radius)
-    game.move_hand(Hand { at, is_pressed: true })
+    game.obey(:move_hand(Hand { at, is_pressed: true }))
     pass(edit game, 1)
   }
 }
 
-pub fn let_go(edit game: Game) { game.move_hand(Hand { at: game.world.hand.at }) }
+pub fn let_go(edit game: Game) { game.obey(:move_hand(Hand { at: game.world.hand.at })) }
 
 pub fn weight(game: Game) -> Int { game.world.sugar.tally().cloud }
 

@@ -34,7 +34,7 @@ fn wind_lemon_in_mint(edit game: Game, radius: F32, start: F32, turn: F32, from:
   for step in 0..1500 {
     if step == 120 { game.obey(:act(:pour(:mint))) }
     at = flatten(direction(start + turn * F32(step)) * radius)
-    game.move_hand(Hand { at, is_pressed: step >= from })
+    game.obey(:move_hand(Hand { at, is_pressed: step >= from }))
     pass(edit game, 1)
   }
 }

@@ -16,7 +16,7 @@ var holder: Int? = none
 
 pub live hand = @place.map(at => Hand { at, is_pressed: @is_space_down or @holder is not none })
 
-// The game looks at the hand once a frame, which would miss a quick press.
+// The game is told where the hand is once a frame, which alone would miss a quick press.
 fn report_grip() {
   if @hand is some(now) { give(:move_hand(now)) }
 }

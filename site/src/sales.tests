@@ -5,6 +5,7 @@ import ./games {
   wait_for_order, weight, wind_to,
 }
 import ./report { last_verdict, report_on }
+import ./rules/heat
 import ./rules/order { first_orders }
 import ./world { Hand }
 
@@ -36,7 +37,7 @@ test "a cloud that's too heavy can be pinched down off the clock, and sold open,
   game.obey(:act(:tear_open))
   pass(edit game, 3600)
   while weight(game) > 5000 {
-    game.move_hand(Hand { at: game.world.stick.at, is_pressed: true })
+    game.obey(:move_hand(Hand { at: game.world.stick.at, is_pressed: true }))
     pass(edit game, 2)
     let_go(edit game)
     pass(edit game, 2)
@@ -59,9 +60,9 @@ test "a perfect cloud earns 5 coins at exactly 30 seconds, and the help and a qu
   var game = fresh_game()
   circle(edit game, 480)
   let_go(edit game)
-  game.shows_help = true
+  game.obey(:show_help(true))
   pass(edit game, 3600)
-  game.shows_help = false
+  game.obey(:show_help(false))
   game.obey(:request(:start_afresh))
   pass(edit game, 3600)
   game.obey(:answer(false))
@@ -162,10 +163,11 @@ test "a gentle hand earns 25 of 25, which stays the best through later evenings"
 
 // Whatever a visitor might do next. A scoop is of the first color in the order that shows.
 // A hand is only moved by twirling and letting go, since a generated place may not be a number.
+// A twirl closes the help and sets a good heat first, so that there's usually a cloud to sell.
 type Choice = give(Command) | scoop | twirl(steps: u8)
 
 test "whatever a visitor does, the till has just what the verdicts said, and the sugar adds up" (
-  choices: [Choice; 24],
+  choices: [Choice; 32],
 ) {
   set_time_limit(4m)
   var game = fresh_game(), till = 0, buyers = 0
@@ -177,7 +179,10 @@ test "whatever a visitor does, the till has just what the verdicts said, and the
       :give(:move_hand(_)) => let_go(edit game)
       :give(command) => game.obey(command)
       :scoop => game.obey(:act(:pour(game.evening.order()?.colors[0] else :grape)))
-      :twirl(steps) => circle(edit game, steps)
+      :twirl(steps) => {
+        for command in [Command.show_help(false), :set_dial(heat.ideal)] { game.obey(command) }
+        circle(edit game, steps)
+      }
     }
 
     after = game.world.sugar.tally()

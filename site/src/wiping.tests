@@ -29,7 +29,7 @@ test "after a wipe there's nothing left to catch, and a second one changes no fi
 
   for step in 0..600 {
     at = flatten(direction(F32(step) / 30) * (12 + F32(step) / 13))
-    game.move_hand(Hand { at, is_pressed: true })
+    game.obey(:move_hand(Hand { at, is_pressed: true }))
     pass(edit game, 1)
     expect game.world.sugar.tally() == wiped
   }
@@ -87,7 +87,7 @@ test "a wipe stops a jar that's pouring or on its way, and it can pour again" {
 
 test "a wipe empties a full cup that's too cold to spin, and leaves the heat alone" {
   var game = fresh_game()
-  game.set_dial(140)
+  game.obey(:set_dial(140))
   pass(edit game, 180)
   for flavor in [Flavor.cherry, :lemon, :blueberry, :grape] { game.obey(:act(:pour(flavor))) }
   pass(edit game, 120)
@@ -98,7 +98,7 @@ test "a wipe empties a full cup that's too cold to spin, and leaves the heat alo
   game.obey(:act(:pour(:mint)))
   pass(edit game, 120)
   expect game.world.sugar.cup.size == 3000
-  game.set_dial(182)
+  game.obey(:set_dial(182))
   while not game.world.sugar.cup.is_empty() { circle(edit game, 1) }
   strands = game.world.sugar.air.strands + game.world.sugar.bowl.litter
   expect weight(game) > 1000 and is_all(:mint, game)

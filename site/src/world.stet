@@ -72,6 +72,10 @@ pub spec fn World.heats_on_from(self, before: World) -> Bool {
   @dial == before.dial and min(before.degrees, @dial) <= @degrees <= max(before.degrees, @dial)
 }
 
+pub spec fn World.has_only_dial_set(self, before: World, degrees: Degrees) -> Bool {
+  identical(self, World { ..before, dial: degrees })
+}
+
 pub fn World.new(seed: Int) -> World {
   var sugar = Sugar()
   sugar.pour(:cherry, jars.scoop)
