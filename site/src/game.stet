@@ -7,6 +7,8 @@ import ./rules/machine { steps_per_second }
 import ./vendor { Vendor }
 import ./world { Action, Hand, World }
 
+part promises
+
 // Only these and time change a game.
 pub type Command =
   | act(Action)
@@ -60,94 +62,15 @@ pub fn Game.new(seed: Int) -> Game {
 }
 
 pub fn Game.obey(edit self, command: Command) {
-  claim if command is :set_dial(degrees) {
-    @world.has_only_dial_set(old @world, degrees) and identical(@vendor, old @vendor)
-  } else {
-    @world.heats_on_from(old @world)
-  }
-
-  // Only time adds to a cloud.
-  claim @world.sugar.cloud.milligrams <= old @world.sugar.cloud.milligrams
-
-  // The visitor keeps a cloud of 0.4 g or more until they serve it, or agree to lose it. They keep
-  // what they've served until they agree, too.
-  spec holds_cloud = old @vendor is none and old @world.sugar.cloud.milligrams >= 400
-  spec agrees = old @question is not none and command is :answer(true)
-  claim if holds_cloud and not agrees and command is not :act(:serve) {
-    @vendor is none and identical(@world.sugar.cloud, old @world.sugar.cloud)
-  }
-
-  claim if old @has_served and not agrees {
-    @has_served and @world.sugar.served >= old @world.sugar.served
-  }
-
-  claim if @world.sugar.served > old @world.sugar.served { @has_served }
-
-  // No command changes an open cloud, whoever has it, except to serve it or to start afresh.
-  spec is_open = old @world.is_open_or_closing()
-  spec starts_afresh = match old @question {
-    some(question) => agrees and question.request is :start_afresh
-    none => command is :request(:start_afresh)
-  }
-
-  claim if is_open and command is not :act(:serve) and not starts_afresh {
-    identical(@world.sugar.cloud, old @world.sugar.cloud)
-  }
-
-  // While a question is waiting, only a yes changes who has the stick, or the world but its dial.
-  claim if old @question is not none and not agrees and command is not :set_dial(_) {
-    identical((@world, @vendor), (old @world, old @vendor))
-  }
-
-  // A payment is for the cloud that was on the stick, which goes to its buyer and nowhere else.
-  // That leaves the stick bare, so the cloud can't be sold again.
-  spec paid = old @evening.payments
-  spec cloud = old @world.sugar.cloud
-  claim if @evening.payments.size > paid.size {
-    command is :act(:serve)
-      and old @evening.score_for(cloud) is some(score)
-      and score.colors
-      and @evening.payments == paid + [score.coins()]
-      and @buyers.last() is some(buyer)
-      and identical(buyer.treat.cloud, cloud)
-      and identical(@world.stand, old @world.stand)
-      and @world.sugar.cloud.milligrams == 0
-      and @world.sugar.served == old @world.sugar.served + cloud.milligrams
-  }
-
-  // A cloud in the colors of the order that's showing is always bought.
-  claim if command is :act(:serve)
-      and old @question is none
-      and cloud.milligrams >= 400
-      and old @evening.score_for(cloud) is some(score)
-      and score.colors {
-    @evening.payments.size > paid.size
-  }
-
-  // The till is only emptied for the next evening, or once the visitor has agreed.
-  spec moves_on = command is :next_evening and old @evening.is_closed()
-  claim @evening.payments.size > paid.size
-    or @evening.payments == paid
-    or (@evening.payments.is_empty() and (agrees or moves_on))
-  claim @evening.best >= old @evening.best
-  claim if command is :next_evening { identical(@world, old @world) }
-
-  // While the cloud is open, asking for a wipe does nothing, then or later.
-  claim if is_open and command is :request(:wipe_down) { identical(self, old self) }
-
-  // Otherwise it's done at once unless the visitor holds a cloud, and then when they agree. It
-  // leaves them the stick, and doesn't touch the order, its clock or the till.
-  spec wipes = match old @question {
-    some(question) => agrees and question.request is :wipe_down
-    none => command is :request(:wipe_down) and not holds_cloud and not is_open
-  }
-
-  claim if wipes {
-    @world.is_wiped_from(old @world)
-      and @vendor is none
-      and @question is none
-      and identical((@evening, @buyers), (old @evening, old @buyers))
-  }
+  // promises.stet spells out each of these rules.
+  spec turn = Turn { game: old self, command }
+  claim turn.keeps_the_heat(self)
+  claim turn.adds_no_sugar(self)
+  claim turn.spares_an_open_cloud(self)
+  claim turn.loses_nothing_unasked(self)
+  claim turn.sells_fairly(self)
+  claim turn.keeps_the_till(self)
+  claim turn.wipes_when_asked(self)
 
   if @question is not none and not command.is_heard_during_a_question() { return }
   match command {
