@@ -16,7 +16,7 @@ pub fn run(edit world: World, steps: Int) {
 
 pub fn is_pouring(world: World) -> Bool { world.jars.any(jar => jar.step > 0) }
 
-// Whatever a visitor might do, each for a third of a second.
+// Whatever a visitor might do between two steps.
 pub type Move = act(Action) | point(x: i8, y: i8, is_pressed: Bool) | set_dial(Degrees) | wait
 
 pub fn make_move(edit world: World, move: Move) {

@@ -45,7 +45,7 @@ pub fn Threads.add_landed(edit self, strand: Strand) { @add(strand, 0.5, 0) }
 fn Threads.add(edit self, strand: Strand, opacity: F32, blur_seconds: F32) {
   specks = strand.specks
   for k, speck in specks {
-    warmth = if blur_seconds > 0 { saturate(F32(speck.fiber.warmth) / 55) } else { 0 }
+    warmth = saturate(F32(speck.fiber.warmth) / 55)
     color = color_of(speck.flavor).mix(molten, warmth.powi(3) * 0.7)
     if strand.form is :bead {
       radius = 0.35 + (strand.seed / 100).powi(3) * 0.75

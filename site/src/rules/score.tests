@@ -77,7 +77,7 @@ test "a cloud is in time at exactly 30 seconds, and late from then on" {
   expect said_by(1, cloud, waited: each(1801, 37_800)) == "4 coins. Missed: time."
 }
 
-// This goes by the ticket's words, and looks at every wisp and every pair.
+// This goes by README.md's words, and looks at every wisp and every pair.
 fn plain_score(piles: [List<Flavor>], loft: Int, order: Order, waited: Int) -> Score {
   wisps = piles.flat_map(pile => pile)
   var pattern = true

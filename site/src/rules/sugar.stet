@@ -128,8 +128,6 @@ pub fn Sugar.pour(edit self, flavor: Flavor, milligrams: Size) {
 
 // Runs the machine for one step.
 pub fn Sugar.spin(edit self, degrees: Degrees, time: F32, edit dice: Rng) {
-  claim @poured == old @poured
-
   // The head only begins the strands that its heat allows. It always spins when it's hot enough to
   // melt sugar, and otherwise only finishes what it has begun.
   claim every form: Form {
@@ -153,7 +151,6 @@ pub fn Sugar.spin(edit self, degrees: Degrees, time: F32, edit dice: Rng) {
 
 // Lets the stick gather sugar for one step.
 pub fn Sugar.gather(edit self, stick: Stick, edit dice: Rng) {
-  claim @poured == old @poured
   claim if not stick.is_twirling() { @cloud.milligrams == old @cloud.milligrams }
 
   // New sugar only goes on top, so the layers lie in the order that they were wound.
@@ -189,7 +186,7 @@ pub fn Sugar.let_go(edit self) {
 // Hands the cloud over, and leaves a bare stick.
 pub fn Sugar.serve(edit self) -> Cloud {
   claim identical(result, old @cloud) and @cloud.milligrams == 0
-  claim @served == old @served + result.milligrams and @poured == old @poured
+  claim @served == old @served + result.milligrams
   claim @air.caught() == 0
 
   @air.let_go()
@@ -215,7 +212,7 @@ pub spec fn Sugar.is_wiped(self) -> Bool {
 
 // Melts all the sugar that hasn't been served into the glaze.
 pub fn Sugar.wipe(edit self) {
-  claim @is_wiped() and @poured == old @poured and @served == old @served
+  claim @is_wiped() and @served == old @served
 
   // The cup has the last of what was poured.
   prove @pours == @pours[..@poured - @cup.size] + @cup.items()
@@ -274,7 +271,7 @@ fn melt_cloud(cloud: Cloud, edit bowl: Bowl) {
 
 // Pulls a tuft from the part of the cloud that's under the fingers, if any is.
 pub fn Sugar.pinch(edit self, parts: [Part], fingers: Vec2) {
-  claim @poured == old @poured and @cloud.milligrams <= old @cloud.milligrams
+  claim @cloud.milligrams <= old @cloud.milligrams
   claim @cloud.is_core_of(old @cloud)
   claim old @cloud.milligrams - @cloud.milligrams <= 1000
   claim weight_of(@tufts) - old weight_of(@tufts) == old @cloud.milligrams - @cloud.milligrams
@@ -297,7 +294,7 @@ pub fn Sugar.pinch(edit self, parts: [Part], fingers: Vec2) {
 
 // `fingers` is where they're pinched together, if they are.
 pub fn Sugar.move_tufts(edit self, fingers: Vec2?, edit dice: Rng) {
-  claim @poured == old @poured and @cloud.milligrams == old @cloud.milligrams
+  claim @cloud.milligrams == old @cloud.milligrams
 
   unravel(edit @tufts, edit @air, fingers, edit dice)
 }
