@@ -1,4 +1,4 @@
-// The colored sugars that the stall keeps.
+// The colored sugars that the stall keeps. style.css has the same colors, for the buttons and card.
 
 pub table Flavor | label: Str  | hex: u32 {
   cherry         | "Cherry"    | 0xff7fb5
