@@ -11,6 +11,54 @@ import ./visits { advice, card, figures, open_window, serve_four, whole_card, wi
 
 with test_tabs
 
+// The windows that are tried, by what's promised of them. In all of them the card is whole, and
+// clear of the machine. In some, nothing at all covers the customer's face, or the bowl and jars.
+table Windows    | clears_face: Bool | clears_bowl: Bool {
+  sideways_phone | true              | true
+  small          | true              | true
+  ordinary       | true              | true
+  squarish       | true              | false
+  any_shape      | false             | false
+}
+
+// Where two sizes are a pixel apart, they lie on both sides of a limit in style.css.
+fn Windows.sizes(self) -> List<(Int, Int)> {
+  match self {
+    :sideways_phone => [(800, 370), (667, 375), (640, 360), (740, 320), (844, 390), (956, 440)]
+    :small => {
+      upright = [320, 344, 360, 375, 389, 390, 414].flat_map(
+        width => [0, 30, 60, 90, 120, 150].map(more => (width, width / 2 + 360 + more))
+      )
+      sideways = each_by_each([500, 540, 559, 560, 600], [320, 360])
+      low = each_by_each([839, 840], [488, 660, 661])
+      [(320, 568), (375, 553), (800, 488)] + upright + sideways + low
+    }
+    :ordinary => [(390, 800), (1280, 760), (1280, 800)]
+    :squarish => [(560, 560), (560, 752), (800, 850), (900, 850), (1150, 1150), (1200, 1300)]
+    :any_shape => each_by_each(
+      [320, 344, 360, 389, 390, 499, 500, 559, 560, 768, 1150, 1151],
+      [320, 480, 481, 1200],
+    )
+  }
+}
+
+fn each_by_each(widths: [Int], heights: [Int]) -> List<(Int, Int)> {
+  widths.flat_map(width => heights.map(height => (width, height)))
+}
+
+fn is_inside(inner: BoundingBox, outer: BoundingBox) -> Bool {
+  outer.x <= inner.x
+    and inner.x + inner.width <= outer.x + outer.width
+    and outer.y <= inner.y
+    and inner.y + inner.height <= outer.y + outer.height
+}
+
+// The picture fills the window.
+fn expect_in_window(tab: BrowserTab, boxes: [BoundingBox]) {
+  window = tab.bounding_box(css("canvas"))
+  for box in boxes { expect is_inside(box, window) }
+}
+
 // Where a place in the world is in the window, in pixels.
 fn pixel_of(tab: BrowserTab, place: Vec2) -> Vec2 {
   canvas = tab.bounding_box(css("canvas"))
@@ -72,26 +120,21 @@ fn expect_off_the_machine(tab: BrowserTab, selector: Str) {
 
 // Five colors, the heat and six actions.
 fn expect_room_for_fingers(tab: BrowserTab, least: F64) {
-  window = tab.bounding_box(css("canvas"))
   controls = tab.bounding_boxes(css(".dock :is(button, input)"))
   expect controls.size == 12
   for box in controls { expect box.width >= least and box.height >= least }
 
   boxes = controls + tab.bounding_boxes(css(".sign, .figures, .advice, .order"))
-  for k, box in boxes {
-    expect box.x >= 0.0 and box.x + box.width <= window.width
-    expect box.y >= 0.0 and box.y + box.height <= window.height
-    expect not boxes[..k].any(other => other.overlaps(box))
-  }
+  expect_in_window(tab, boxes)
+  for k, box in boxes { expect not boxes[..k].any(other => other.overlaps(box)) }
 }
 
-const sideways_phones = [(800, 370), (667, 375), (640, 360), (740, 320), (844, 390), (956, 440)]
-
-fn try_each_phone(tab: BrowserTab) {
-  for (width, height) in sideways_phones {
+fn try_controls(tab: BrowserTab, windows: Windows, least: F64) {
+  for (width, height) in windows.sizes() {
     tab.resize(width, height)
     expect_clear_view(tab)
-    expect_room_for_fingers(tab, 44.0)
+    expect_room_for_fingers(tab, least)
+    for box in tab.bounding_boxes(css("button")) { expect min(box.width, box.height) >= 28.0 }
   }
 }
 
@@ -99,13 +142,13 @@ test "on any phone held sideways, the controls fit a finger, and leave the bowl 
   set_time_limit(4m)
   tab = open_window(800, 370)
   wait(300ms)
-  try_each_phone(tab)
+  try_controls(tab, :sideways_phone, 44.0)
 
   tab.click("Pour mint")
   tab.click("Tear open")
   wait(2s)
   expect tab.is_visible("Close it")
-  try_each_phone(tab)
+  try_controls(tab, :sideways_phone, 44.0)
 
   // A second cloud is served while the first one's verdict still shows.
   tab.click("Serve")
@@ -119,7 +162,7 @@ test "on any phone held sideways, the controls fit a finger, and leave the bowl 
   [verdict] = tab.texts(css(".toast")) else panic("just one verdict should show")
   second = figures(tab).served - first
   expect 0 < second < first - 500 and verdict.starts_with("{second / 1000}.{second / 100 % 10} g")
-  try_each_phone(tab)
+  try_controls(tab, :sideways_phone, 44.0)
 }
 
 test "on a desktop and an upright phone, the controls leave the bowl and jars clear" {
@@ -133,10 +176,9 @@ test "on a desktop and an upright phone, the controls leave the bowl and jars cl
 
 fn expect_all_in_window(tab: BrowserTab, width: Int, height: Int) {
   tab.resize(width, height)
-  for box in tab.bounding_boxes(css(".sign, .controls *, .order")) {
-    expect box.x >= 0.0 and box.x + box.width <= F64(width)
-    expect box.y >= 0.0 and box.y + box.height <= F64(height)
-  }
+  expect tab.bounding_box(css("canvas"))
+    == BoundingBox { x: 0.0, y: 0.0, width: F64(width), height: F64(height) }
+  expect_in_window(tab, tab.bounding_boxes(css(".sign, .controls *, .order")))
 }
 
 test "on a small upright phone, no button or figure is off the edge" {
@@ -144,13 +186,6 @@ test "on a small upright phone, no button or figure is off the edge" {
   tab = open_window(320, 568)
   wait(300ms)
   expect_all_in_window(tab, 320, 568)
-}
-
-// These lie on both sides of each size at which the layout changes.
-fn any_windows() -> List<(Int, Int)> {
-  [320, 344, 360, 389, 390, 499, 500, 559, 560, 768, 1150, 1151].flat_map(
-    width => [320, 480, 481, 1200].map(height => (width, height))
-  )
 }
 
 test "in a window of any size from 320 pixels up, no button or figure is off the edge" {
@@ -161,7 +196,7 @@ test "in a window of any size from 320 pixels up, no button or figure is off the
   wait(300ms)
   expect tab.is_visible("Close it") and figures(tab).poured >= 10_000
 
-  for (width, height) in any_windows() { expect_all_in_window(tab, width, height) }
+  for (width, height) in Windows.any_shape.sizes() { expect_all_in_window(tab, width, height) }
 }
 
 test "in a small window, nothing hides the bowl, and a press at its front takes the stick" {
@@ -193,37 +228,18 @@ test "the button for wiping down is whole, fits a finger, and works at a tap" {
   expect figures(tab) == Tally { bowl: 6000, poured: 6000 }
 }
 
-// These lie on both sides of each size at which the layout changes.
-fn small_windows() -> List<(Int, Int)> {
-  upright = [320, 344, 360, 375, 389, 390, 414].flat_map(
-    width => [0, 30, 60, 90, 120, 150].map(more => (width, width / 2 + 360 + more))
-  )
-  sideways = [500, 540, 559, 560, 600].flat_map(width => [320, 360].map(height => (width, height)))
-  low = [839, 840].flat_map(width => [488, 660, 661].map(height => (width, height)))
-  [(320, 568), (375, 553), (800, 488)] + upright + sideways + low
-}
-
-fn try_small_windows(tab: BrowserTab) {
-  for (width, height) in small_windows() {
-    tab.resize(width, height)
-    expect_clear_view(tab)
-    expect_room_for_fingers(tab, 28.0)
-    for box in tab.bounding_boxes(css("button")) { expect min(box.width, box.height) >= 28.0 }
-  }
-}
-
 test "in any small window, the controls fit a finger and leave the bowl clear, whatever they say" {
   set_time_limit(6m)
   tab = open_window(320, 568)
   wait(15s)
   expect advice(tab).starts_with("The vendor") and figures(tab).poured >= 10_000
-  try_small_windows(tab)
+  try_controls(tab, :small, 28.0)
 
   tab.press("3")
   tab.press("t")
   wait(300ms)
   expect tab.is_visible("Close it")
-  try_small_windows(tab)
+  try_controls(tab, :small, 28.0)
 
   // A second cloud is served while the first one's verdict still shows.
   tab.resize(320, 568)
@@ -235,21 +251,14 @@ test "in any small window, the controls fit a finger and leave the bowl clear, w
   tab.press("s")
   wait(500ms)
   expect figures(tab).cloud < 400
-  try_small_windows(tab)
-}
-
-fn is_inside(inner: BoundingBox, outer: BoundingBox) -> Bool {
-  outer.x <= inner.x
-    and inner.x + inner.width <= outer.x + outer.width
-    and outer.y <= inner.y
-    and inner.y + inner.height <= outer.y + outer.height
+  try_controls(tab, :small, 28.0)
 }
 
 // The card is whole, with no line under 12 pixels high, and covers nothing that matters.
 fn expect_room_for_card(tab: BrowserTab) {
   expect_off_the_machine(tab, ".order")
   frame = tab.bounding_box(css(".order"))
-  expect is_inside(frame, tab.bounding_box(css("canvas")))
+  expect_in_window(tab, [frame])
   expect not tab.bounding_boxes(css(".sign, .dock, .figures, .advice, .toast"))
     .any(box => box.overlaps(frame))
 
@@ -268,38 +277,23 @@ fn expect_room_for_card(tab: BrowserTab) {
 // The face is from the brows to the chin.
 fn expect_clear_face(tab: BrowserTab) {
   face = box_round(tab, waiting_place + vec2(0, 1.5), vec2(6, 4.5))
-  expect is_inside(face, tab.bounding_box(css("canvas")))
+  expect_in_window(tab, [face])
   expect not tab.bounding_boxes(css(".sign, .dock, .figures, .advice, .toast, .order"))
     .any(box => box.overlaps(face))
 }
 
-const squarish_windows = [
-  (560, 560), (560, 752), (800, 850), (900, 850), (1150, 1150), (1200, 1300),
-]
-
-// Some of `any_windows` are too small for even the controls to leave the bowl clear.
 fn try_card_everywhere(tab: BrowserTab) {
-  for (width, height) in small_windows()
-      + sideways_phones
-      + [(390, 800), (1280, 760), (1280, 800)] {
-    tab.resize(width, height)
-    expect_room_for_card(tab)
-    expect_clear_view(tab)
-    expect_clear_face(tab)
-    figures_box = tab.bounding_box(css(".figures"))
-    expect not tab.bounding_boxes(css(".dock, .advice, .toast"))
-      .any(box => box.overlaps(figures_box))
-  }
-
-  for (width, height) in any_windows() {
-    tab.resize(width, height)
-    expect_room_for_card(tab)
-  }
-
-  for (width, height) in squarish_windows {
-    tab.resize(width, height)
-    expect_room_for_card(tab)
-    expect_clear_face(tab)
+  for windows in Windows.all {
+    for (width, height) in windows.sizes() {
+      tab.resize(width, height)
+      expect_room_for_card(tab)
+      if windows.clears_face { expect_clear_face(tab) }
+      if windows.clears_bowl {
+        expect_clear_view(tab)
+        panel = tab.bounding_box(css(".figures"))
+        expect not tab.bounding_boxes(css(".dock, .advice, .toast")).any(box => box.overlaps(panel))
+      }
+    }
   }
 }
 
