@@ -1,4 +1,4 @@
-test "the first evening's orders are the five that README.md lists" {
+test "the first evening's orders are always these five" {
   expect first_orders.map(order => order.words()) == [
     "Cherry, 2 to 3 g.",
     "Lemon inside mint, 4 to 5 g.",
